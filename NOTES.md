@@ -1,0 +1,21 @@
+# Notes
+
+## Open questions
+- **How small is a "vanishingly small" pivot?** SPEC.md gives no number. A pivot is judged against
+  its own unknown's diagonal entry, so that the choice of units doesn't matter, and the caller can
+  set the ratio.
+- **Is a fused multiply-add "basic" arithmetic?** It's taken not to be.
+
+## Rules that must always hold
+1. My checker gets the very same figures as I do, to the bit, on any machine and any number of
+   threads. So floats only meet `+`, `-`, `*`, `/` and `sqrt`, in an order that the input alone
+   decides.
+2. The answer solves my system: its residual is tiny, and on a small problem it's what plain dense
+   elimination gives, to within rounding.
+3. A negative or vanishing pivot never gives me figures. I'm told which of my unknowns is
+   responsible, and my checker is told the same one.
+4. Input that makes no sense is refused, and I'm never handed an infinity or a NaN as an answer.
+5. A vault of a hundred thousand unknowns factors in seconds, with little fill, and no update is
+   kept once its parent has absorbed it.
+6. I can use one factor for any number of loads, and no load changes the answer to another.
+7. The stresses are those of the stone that I described, and the supports carry all of the load.
