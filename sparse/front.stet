@@ -1,0 +1,170 @@
+// A front is the dense matrix at one node of the elimination tree. Its first rows are its pivots,
+// which it eliminates, and the rest are its border, which its ancestors eliminate. The lower
+// triangle is stored in three parts:
+//
+//     pivots | head
+//     border | tail  update
+import ./strips { FailedPivot, Strip, height }
+
+// A band of this many strips stays in the cache while other strips are read past it.
+const band_size = 8
+
+pub type Front { panel: Panel, update: Update }
+
+// A front's columns of the factor.
+pub type Panel { pivot_count: Size, head: List<Strip>, tail: List<Strip> }
+
+// What a front leaves for its parent. It can't be copied, so absorbing it frees it.
+pub unique type Update { size: Size, strips: List<Strip> }
+
+// Returns a front of zeros.
+pub fn Front.new(pivot_count: Size, border_size: Size) -> Front {
+  border_strips = border_size.ceil_div(height)
+  head = List.filled_by(
+    pivot_count.ceil_div(height),
+    index => strips.zeros(min((index + 1) * height, pivot_count)),
+  )
+
+  tail = List.filled_by(border_strips, _ => strips.zeros(pivot_count))
+  update = List.filled_by(border_strips, index => strips.zeros((index + 1) * height))
+  Front {
+    panel: Panel { pivot_count, head, tail },
+    update: Update { size: border_size, strips: update },
+  }
+}
+
+// Adds a value to an entry in a pivot's column.
+pub fn Front.add(edit self, row: Int, column: Int, value: F64) {
+  require 0 <= column <= row, column < @panel.pivot_count
+
+  if row < @panel.pivot_count {
+    @panel.head[row / height][column][row % height] += value
+  } else {
+    border_row = row - @panel.pivot_count
+    @panel.tail[border_row / height][column][border_row % height] += value
+  }
+}
+
+// Adds a child's update. `rows` has this front's row for each of the update's, in rising order.
+pub fn Front.absorb(edit self, take update: Update, rows: [Int]) {
+  require rows.size == update.size
+
+  pivot_count = @panel.pivot_count
+  split = rows.partition_point(row => row < pivot_count)
+  places = rows.map(row => if row < pivot_count { row } else { row - pivot_count })
+  pivots = Span { start: 0, end: split }
+  border = Span { start: split, end: rows.size }
+  scatter(edit @panel.head, update, places, pivots, pivots)
+  scatter(edit @panel.tail, update, places, border, pivots)
+  scatter(edit @update.strips, update, places, border, border)
+}
+
+data Span { start: Int, end: Int }
+
+// Adds a block of an update to one part of a front, where `places` has each row's and column's
+// number.
+fn scatter(edit part: [Strip], update: Update, places: [Int], rows: Span, columns: Span) {
+  for row in rows.start..rows.end {
+    end = min(columns.end, row + 1)
+    add_row(
+      edit part[places[row] / height],
+      places[row] % height,
+      update.strips[row / height][columns.start..end],
+      row % height,
+      places[columns.start..end],
+    )
+  }
+}
+
+fn add_row(edit to: [strips.Lanes], to_lane: Int, from: [strips.Lanes], lane: Int, places: [Int]) {
+  require 0 <= to_lane < height, 0 <= lane < height, from.size == places.size
+
+  for column, place in places { to[place][to_lane] += from[column][lane] }
+}
+
+// Eliminates the pivots. Each has to be above its floor, and the first that isn't is reported.
+pub fn Front.eliminate(take self, floors: [F64]) -> (Panel, Update) fails FailedPivot {
+  require floors.size == @panel.pivot_count
+
+  var panel = take @panel, update = take @update
+  factor_head(edit panel.head, floors)
+  finish_below(edit panel.tail, panel.head)
+  subtract_tail(edit update.strips, panel.tail)
+  (panel, update)
+}
+
+fn factor_head(edit head: [Strip], floors: [F64]) fails FailedPivot {
+  for start in 0..head.size by band_size {
+    end = min(start + band_size, head.size)
+    for index in start..end {
+      finish_below(edit head[index..index + 1], head[start..index])
+      strips.finish_diagonal(edit head[index], floors)
+    }
+
+    finish_below(edit head[end..], head[start..end])
+  }
+}
+
+// Finishes the columns of `below` that are under the pivots of `finished`.
+fn finish_below(edit below: [Strip], finished: [Strip]) {
+  for start in 0..below.size by band_size {
+    edit band = below[start..min(start + band_size, below.size)]
+    for above in finished {
+      for edit strip in band { strips.finish_below(edit strip, above) }
+    }
+  }
+}
+
+// Subtracts the product of the finished tail and its transpose.
+fn subtract_tail(edit update: [Strip], tail: [Strip]) {
+  for start in 0..update.size by band_size {
+    edit band = update[start..min(start + band_size, update.size)]
+    for block in 0..start + band.size {
+      for index in max(block - start, 0)..band.size {
+        strips.subtract_block(
+          edit band[index].chunk(block, height),
+          tail[start + index],
+          tail[block],
+        )
+      }
+    }
+  }
+}
+
+// Takes this panel's step of solving L y = b. It solves for the pivots' values, and subtracts their
+// effect from the border's.
+pub fn Panel.solve_forward(self, edit pivots: [F64], edit border: [F64]) {
+  require pivots.size == @pivot_count
+
+  for index, strip in @head {
+    first = index * height
+    strips.subtract_times(edit pivots[first..strip.size], strip[..first], pivots[..first])
+    for at in first..strip.size {
+      pivots[at] /= strip[at][at - first]
+      for row in at + 1..strip.size { pivots[row] -= strip[at][row - first] * pivots[at] }
+    }
+  }
+
+  for index, strip in @tail {
+    strips.subtract_times(edit border.chunk_up_to(index, height), strip, pivots)
+  }
+}
+
+// Takes this panel's step of solving Lᵀ x = y, once the border's values are known.
+pub fn Panel.solve_backward(self, edit pivots: [F64], border: [F64]) {
+  require pivots.size == @pivot_count
+
+  for index, strip in @tail {
+    strips.subtract_transpose_times(edit pivots, strip, border.chunk_up_to(index, height))
+  }
+
+  for index, strip in reverse @head {
+    first = index * height
+    for at in reverse first..strip.size {
+      for row in at + 1..strip.size { pivots[at] -= strip[at][row - first] * pivots[row] }
+      pivots[at] /= strip[at][at - first]
+    }
+
+    strips.subtract_transpose_times(edit pivots[..first], strip[..first], pivots[first..strip.size])
+  }
+}
