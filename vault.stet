@@ -3,6 +3,7 @@
 pub module
 
 import ./sparse/matrix
+import ./sparse/multifrontal
 
 pub type UnknownCount = matrix.UnknownCount
 
@@ -10,3 +11,8 @@ pub type Matrix = matrix.Matrix
 pub type MatrixBuilder = matrix.MatrixBuilder
 pub type BadEntry = matrix.BadEntry
 pub type Position = matrix.Position
+
+pub type Factor = multifrontal.Factor
+pub type PivotTolerance = multifrontal.PivotTolerance
+pub type BadPivot = multifrontal.BadPivot
+pub type BadLoads = multifrontal.BadLoads

@@ -117,3 +117,27 @@ pub fn Matrix.times(self, vector: [F64]) -> List<F64> {
     sum
   })
 }
+
+// Measures how nearly `solution` solves the system, as |b - A x| / (|A| |x| + |b|) in the maximum
+// norm. Rounding alone leaves about 1e-16. It's none if any part of that isn't finite.
+pub fn Matrix.relative_residual(self, solution: [F64], loads: [F64]) -> F64? {
+  require solution.size == @size(), loads.size == @size()
+
+  product = @times(solution)
+  residual = try largest(List.filled_by(@size(), row => loads[row] - product[row]))
+  norm = try largest(@columns.map(column => column.values.sum(value => value.abs())))
+  scale = norm * (try largest(solution)) + (try largest(loads))
+  if not scale.is_finite() { return none }
+  if residual == 0.0 { 0.0 } else { residual / scale }
+}
+
+// Returns the largest magnitude, or none if a value isn't finite.
+fn largest(values: [F64]) -> F64? {
+  var most = 0.0
+  for value in values {
+    if not value.is_finite() { return none }
+    most = max(most, value.abs())
+  }
+
+  most
+}

@@ -50,3 +50,15 @@ test "a sum that overflows is refused" {
   for _ in 0..2 { builder.add(1, 0, F64.max_value()) }
   expect builder.finish() fails :not_finite(Position { row: 1, column: 0 })
 }
+
+test "the relative residual tells a solution from a wrong one" {
+  var builder = MatrixBuilder.new(2)
+  builder.add(0, 0, 2.0)
+  builder.add(1, 0, -1.0)
+  builder.add(1, 1, 3.0)
+  matrix = builder.finish()
+  expect matrix.relative_residual([1.0, 2.0], [0.0, 5.0]) == 0.0
+  expect matrix.relative_residual([0.0, 0.0], [0.0, 0.0]) == 0.0
+  expect matrix.relative_residual([1.0, 2.0], [0.0, 2.0]) == 3.0 / (4.0 * 2.0 + 2.0)
+  expect matrix.relative_residual([each(F64.nan(), 6e307), 2.0], [0.0, 5.0]) is none
+}

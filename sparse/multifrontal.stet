@@ -1,0 +1,130 @@
+// The multifrontal Cholesky factorisation, and solving with it.
+import ./front { Front, Panel, Update }
+import ./graph as graphs
+import ./matrix { Matrix }
+import ./tree { Node, Tree }
+
+// A pivot has vanished if it's no more than this fraction of its unknown's diagonal entry.
+pub type PivotTolerance = F64 where 0.0 <= it < 1.0
+
+pub const default_pivot_tolerance = 1e-10
+
+// The first pivot, in the order of elimination, that was negative or had vanished. `unknown` is in
+// the caller's numbering, and `diagonal` is its entry in the matrix.
+pub data BadPivot { unknown: Int, pivot: F64, diagonal: F64 }
+
+BadPivot is Shown {
+  fn text(self) -> Text {
+    "unknown {@unknown} has a negative or vanishing pivot ({@pivot}, from a diagonal of {@diagonal})"
+  }
+}
+
+pub type BadLoads = wrong_count(Int) | not_finite(Int) | overflow(Int)
+
+BadLoads is Shown {
+  fn text(self) -> Text {
+    match self {
+      :wrong_count(needed) => "there have to be {needed} loads, one for each unknown"
+      :not_finite(unknown) => "the load on unknown {unknown} isn't finite"
+      :overflow(unknown) => "the solution overflows at unknown {unknown}"
+    }
+  }
+}
+
+// A factored matrix, which can solve for any number of loads. It has a panel for each node.
+pub type Factor { tree: Tree, panels: List<Panel> }
+
+// Orders and factors a matrix.
+pub fn Factor.new(
+  matrix: Matrix,
+  pivot_tolerance: PivotTolerance = default_pivot_tolerance,
+) -> Factor fails BadPivot {
+  (graph, members) = graphs.of_matrix(matrix)
+  tree = Tree(graph, members, List.filled_by(graph.size(), vertex => vertex))
+  panels = Job { matrix, tree, pivot_tolerance }.factor_run(0, tree.nodes.size).panels
+  Factor { tree, panels }
+}
+
+type Job { matrix: read Matrix, tree: read Tree, pivot_tolerance: F64 }
+
+// A run of nodes that have been factored, with the updates that wait for later nodes.
+type Factored { panels: List<Panel> = [], updates: List<Update> = [] }
+
+// Factors a run of whole subtrees.
+fn Job.factor_run(self, start: Int, end: Int) -> Factored fails BadPivot {
+  var factored = Factored {}
+  for node in @tree.nodes[start..end] { @factor_node(node, edit factored) }
+  factored
+}
+
+// Factors the next node, whose children's updates are the last that are waiting. Each entry of its
+// front is the matrix's, plus the first child's, plus the second's and so on.
+fn Job.factor_node(self, node: Node, edit factored: Factored) fails BadPivot {
+  unknowns = @tree.unknown_at[node.first_pivot..node.first_pivot + node.pivot_count]
+  var front = Front(node.pivot_count, node.border.size)
+  for pivot, unknown in unknowns {
+    column = @matrix.column(unknown)
+    for at, row in column.rows {
+      place = @tree.place_of[row]
+      if place >= node.first_pivot + pivot {
+        front.add(node.row_of(place), pivot, column.values[at])
+      }
+    }
+  }
+
+  updates = factored.updates.split_off(factored.updates.size - node.children.size)
+  for index, update in take updates {
+    child = @tree.nodes[node.children[index]]
+    front.absorb(update, child.border.map(place => node.row_of(place)))
+  }
+
+  diagonals = unknowns.map(unknown => @matrix.at(unknown, unknown))
+  (panel, update) = front.eliminate(
+    diagonals.map(diagonal => @pivot_tolerance * diagonal)
+  ) catch e {
+    fail BadPivot { unknown: unknowns[e.column], pivot: e.pivot, diagonal: diagonals[e.column] }
+  }
+
+  factored.panels.push(panel)
+  factored.updates.push(update)
+}
+
+// The number of unknowns.
+pub fn Factor.size(self) -> Size { @tree.place_of.size }
+
+// The number of entries in the triangular factor, including any zeros that its fronts store.
+pub fn Factor.entry_count(self) -> Int { @tree.entry_count() }
+
+// Returns the vector that the matrix turns into `loads`.
+pub fn Factor.solve(self, loads: [F64]) -> List<F64> fails BadLoads {
+  claim if succeeds {
+    result.size == loads.size and result.all(value => value.is_finite())
+  }
+
+  claim if loads.size != @size() or loads.any(load => not load.is_finite()) { fails }
+
+  if loads.size != @size() { fail :wrong_count(@size()) }
+  if loads.find_where(load => not load.is_finite()) is some(at) { fail :not_finite(at) }
+
+  var values = @tree.unknown_at.map(unknown => loads[unknown])
+  @substitute(edit values)
+  solution = @tree.place_of.map(place => values[place])
+  if solution.find_where(value => not value.is_finite()) is some(at) { fail :overflow(at) }
+  solution
+}
+
+// Turns loads into their solution, both in the order of elimination.
+fn Factor.substitute(self, edit values: [F64]) {
+  for index, node in @tree.nodes {
+    var border = node.border.map(place => values[place])
+    end = node.first_pivot + node.pivot_count
+    @panels[index].solve_forward(edit values[node.first_pivot..end], edit border)
+    for row, place in node.border { values[place] = border[row] }
+  }
+
+  for index, node in reverse @tree.nodes {
+    border = node.border.map(place => values[place])
+    end = node.first_pivot + node.pivot_count
+    @panels[index].solve_backward(edit values[node.first_pivot..end], border)
+  }
+}

@@ -1,0 +1,156 @@
+import random
+import ./sparse/samples
+
+// Gaussian elimination with partial pivoting, on a dense table.
+fn dense_solve(matrix: Matrix, loads: [F64]) -> List<F64> {
+  size = loads.size
+  var rows = List.filled_by(size, row => {
+    List.filled_by(size, column => matrix.at(row, column)) + [loads[row]]
+  })
+
+  for k in 0..size {
+    rows.swap(k, k + (rows[k..].find_max_by(row => row[k].abs()) else panic("row k is there")))
+    for row in k + 1..size {
+      ratio = rows[row][k] / rows[k][k]
+      for column in k..=size { rows[row][column] -= ratio * rows[k][column] }
+    }
+  }
+
+  var solution = List.filled(size, 0.0)
+  for row in reverse 0..size {
+    var rest = rows[row][size]
+    for column in row + 1..size { rest -= rows[row][column] * solution[column] }
+    solution[row] = rest / rows[row][row]
+  }
+
+  solution
+}
+
+fn random_loads(size: Int, seed: Int) -> List<F64> {
+  var rng = random.new(seed)
+  List.filled_by(size, _ => rng.float() - 0.5)
+}
+
+fn from_entries(size: Int, entries: [(Int, Int, F64)]) -> Matrix {
+  var builder = MatrixBuilder.new(size)
+  for (row, column, value) in entries { builder.add(row, column, value) }
+  builder.finish()
+}
+
+// Returns a copy whose entries have gone through `change`, which is given their row and column.
+fn changed(matrix: Matrix, change: fn(Int, Int, F64) -> F64) -> Matrix {
+  var builder = MatrixBuilder.new(matrix.size())
+  for row in 0..matrix.size() {
+    for column in 0..=row {
+      value = matrix.at(row, column)
+      if value != 0.0 { builder.add(row, column, change(row, column, value)) }
+    }
+  }
+
+  builder.finish()
+}
+
+fn is_solved(matrix: Matrix, solution: [F64], loads: [F64]) -> Bool {
+  matrix.relative_residual(solution, loads) is some(residual) and residual < 1e-15
+}
+
+test "a small system's solution is dense elimination's" (points: u8, links: u8, is_tripled: Bool) {
+  matrix = if is_tripled {
+    size = Int(points % 40)
+    samples.springs(3 * size, samples.in_threes(size, samples.random_links(size, links, points)))
+  } else {
+    samples.springs(points % 160, samples.random_links(points % 160, 2 * Int(links), points))
+  }
+
+  loads = random_loads(matrix.size(), links)
+  solution = Factor(matrix).solve(loads)
+  expect is_solved(matrix, solution, loads)
+  expected = dense_solve(matrix, loads)
+  scale = expected.map(value => value.abs()).max() else 0.0
+  for unknown, value in solution { expect value.is_near(expected[unknown], 1e-11 * scale) }
+}
+
+test "systems of awkward shapes are solved" {
+  size = 150
+  matrix = samples.springs(
+    size,
+    each(
+      List<(Int, Int)>(),
+      samples.grid_links(size, 1),
+      samples.grid_links(5, 5, 6),
+      List.filled_by(size, leaf => (leaf, 7)),
+      List.filled_by(size * size, pair => (pair / size, pair % size)),
+      List.filled_by(size * size / 4, pair => (2 * (pair / 75), 2 * (pair % 75) + 1)),
+    ),
+  )
+
+  loads = random_loads(size, 1)
+  expect is_solved(matrix, Factor(matrix).solve(loads), loads)
+}
+
+test "a system with no unknowns has an empty solution" {
+  expect Factor(from_entries(0, [])).solve([]).is_empty()
+}
+
+test "one load doesn't change the answer to another" {
+  matrix = samples.springs(144, samples.grid_links(12, 12))
+  factor = Factor(matrix)
+  for seed in [1, 2, 1, 3] {
+    loads = random_loads(144, seed)
+    expect factor.solve(loads) == Factor(matrix).solve(loads)
+  }
+}
+
+test "a negative diagonal is named in the caller's numbering" (spoiled: u8) {
+  unknown = Int(spoiled % 144)
+  matrix = changed(samples.springs(144, samples.grid_links(12, 12)), (row, column, value) => {
+    if row == unknown and column == unknown { -value } else { value }
+  })
+
+  expect Factor(matrix) fails BadPivot { unknown: named, pivot, diagonal }
+    and named == unknown
+    and pivot < 0.0
+    and diagonal == matrix.at(unknown, unknown)
+}
+
+test "a part that nothing holds is named" {
+  // Unknowns 100 to 199 are a grid of their own, and only the other grid is tied down.
+  grid = samples.grid_links(10, 10)
+  loose = samples.springs(200, grid + grid.map(((a, b)) => (a + 100, b + 100)), ground: 0.0)
+  matrix = changed(loose, (row, _, value) => if row == 0 { 2.0 * value } else { value })
+  expect Factor(matrix) fails BadPivot { unknown: 100..=199, .. }
+}
+
+test "an unknown with no entries is named" {
+  expect Factor(from_entries(3, [(0, 0, 1.0), (2, 2, 1.0)])) fails BadPivot { unknown: 1, .. }
+}
+
+test "an indefinite matrix is refused, even if eliminating it overflows" {
+  coupling = each(2.0, 1e300)
+  expect Factor(from_entries(2, [(0, 0, 1e-200), (1, 0, coupling), (1, 1, 1.0)])) fails BadPivot {
+    unknown: 1,
+    ..,
+  }
+}
+
+test "the caller can say when a pivot has vanished" {
+  matrix = from_entries(2, [(0, 0, 1.0), (1, 0, 1.0), (1, 1, 1.0 + 1e-12)])
+  expect Factor(matrix) fails BadPivot { unknown: 1, .. }
+  expect Factor(matrix, pivot_tolerance: 1e-13).solve([1.0, 1.0]) == [1.0, 0.0]
+}
+
+test "the units of the unknowns don't decide whether a pivot has vanished" {
+  matrix = samples.springs(36, samples.grid_links(6, 6))
+  units = List.filled_by(36, unknown => 1.0.ldexp(unknown % 5 * 100 - 200))
+  rescaled = changed(matrix, (row, column, value) => value * units[row] * units[column])
+  loads = random_loads(36, 4)
+  solution = Factor(rescaled).solve(List.filled_by(36, at => loads[at] * units[at]))
+  expect List.filled_by(36, at => solution[at] * units[at]) == Factor(matrix).solve(loads)
+}
+
+test "bad loads and an answer that overflows are refused" {
+  factor = Factor(from_entries(2, [(0, 0, 1.0), (1, 1, 1e-200)]))
+  expect factor.solve([1.0]) fails :wrong_count(2)
+  expect factor.solve([1.0, each(F64.nan(), F64.infinity())]) fails :not_finite(1)
+  expect factor.solve([1.0, 1e200]) fails :overflow(1)
+}
