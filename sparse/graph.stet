@@ -49,3 +49,24 @@ pub fn of_matrix(matrix: Matrix) -> (Graph, List<List<Int>>) {
 
   (graph, members)
 }
+
+// Returns the number of each vertex's connected component, and how many there are.
+pub fn Graph.components(self) -> (List<Int>, Int) {
+  var component_of = List.filled(@size(), -1), count = 0, waiting = List<Int>()
+  for start in 0..@size() {
+    if component_of[start] >= 0 { continue }
+    component_of[start] = count
+    waiting.push(start)
+    while waiting.pop() is some(vertex) {
+      for edge in @edges_of(vertex) {
+        if component_of[edge.to] >= 0 { continue }
+        component_of[edge.to] = count
+        waiting.push(edge.to)
+      }
+    }
+
+    count += 1
+  }
+
+  (component_of, count)
+}

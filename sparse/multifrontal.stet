@@ -1,4 +1,5 @@
 // The multifrontal Cholesky factorisation, and solving with it.
+import ./dissection
 import ./front { Front, Panel, Update }
 import ./graph as graphs
 import ./matrix { Matrix }
@@ -40,7 +41,7 @@ pub fn Factor.new(
   pivot_tolerance: PivotTolerance = default_pivot_tolerance,
 ) -> Factor fails BadPivot {
   (graph, members) = graphs.of_matrix(matrix)
-  tree = Tree(graph, members, List.filled_by(graph.size(), vertex => vertex))
+  tree = Tree(graph, members, dissection.order(graph))
   panels = Job { matrix, tree, pivot_tolerance }.factor_run(0, tree.nodes.size).panels
   Factor { tree, panels }
 }
