@@ -2,34 +2,35 @@
 // join them, and each side is ordered in the same way.
 import random
 import ./graph { Edge, Graph }
+import ./minimum_degree
 import ./separator { Side }
 
-// A part with no more vertices than this isn't dissected.
-const leaf_size = 8
+// A part with no more vertices than this is ordered by minimum degree instead.
+const leaf_size = 128
 
 // Some of a graph's vertices, with the edges between them. `vertices` has their original numbers.
 type Part { graph: Graph, vertices: List<Int> }
 
 // Lists the vertices in the order in which to eliminate them.
 pub fn order(graph: Graph) -> List<Int> {
-  dissect(Part { graph, vertices: List.filled_by(graph.size(), vertex => vertex) })
+  dissect(graph, Part { graph, vertices: List.filled_by(graph.size(), vertex => vertex) })
 }
 
 // A side has at most three fifths of its part's weight, so this recursion is shallow.
-fn dissect(part: Part) -> List<Int> {
-  if part.vertices.size <= leaf_size { return part.vertices }
+fn dissect(whole: Graph, part: Part) -> List<Int> {
+  if part.vertices.size <= leaf_size { return minimum_degree.order(whole, part.vertices) }
 
   (component_of, count) = part.graph.components()
   if count > 1 {
-    return part.split(component_of, count).map(piece => dissect(piece)).flatten()
+    return part.split(component_of, count).map(piece => dissect(whole, piece)).flatten()
   }
 
   // Each part has its own generator, so its cut doesn't depend on when the others are made.
   var rng = random.new(part.vertices[0])
   sides = separator.find(part.graph, edit rng).sides
   pieces = part.split(sides.map(side => Int(side)), Side.all.size)
-  dissect(pieces[Int(Side.left)])
-    + dissect(pieces[Int(Side.right)])
+  dissect(whole, pieces[Int(Side.left)])
+    + dissect(whole, pieces[Int(Side.right)])
     + pieces[Int(Side.separator)].vertices
 }
 
