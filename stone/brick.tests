@@ -1,0 +1,66 @@
+import arrays
+import ./stress { limestone }
+
+fn mapped_cube(place: fn(F64, F64, F64) -> Vector) -> [Vector; point_count] {
+  var points = [Vector.zero(); point_count]
+  for index, edit point in points {
+    point = place(F64(index % 3), F64(index / 3 % 3), F64(index / 9))
+  }
+
+  points
+}
+
+// Shearing a box of 2 by 4 by 1 along curves doesn't change its volume.
+fn curved_brick() -> Brick {
+  Brick.of(mapped_cube((u, v, w) => Vector {
+    x: u + 0.1 * v * v + 0.2 * w,
+    y: 2.0 * v + 0.1 * w * w,
+    z: 0.5 * w,
+  })) else panic("it's the right way out")
+}
+
+fn forces(brick: Brick, displacements: [Vector; point_count]) -> List<F64> {
+  flat = displacements.flat_map(each => [each.x, each.y, each.z].list())
+  brick.stiffness(limestone).map(row => List.filled_by(flat.size, at => row[at] * flat[at]).sum())
+}
+
+expect curved_brick().volumes().sum().is_near(8.0, 1e-13)
+
+test "a brick that's flat, inside out or nowhere is refused" {
+  height = each(0.0, -1.0, F64.nan())
+  expect Brick.of(mapped_cube((u, v, w) => Vector { x: u, y: v, z: height * w })) is none
+}
+
+test "moving or turning a brick takes no force" {
+  brick = curved_brick()
+  turn = Vector { x: 3e-3, y: -1e-3, z: 2e-3 }
+  displacements = arrays.map(brick.points, point => turn.cross(point) + 0.01)
+  expect forces(brick, displacements).all(force => force.abs() < 1e-5)
+}
+
+test "an even strain gives its stress at every point, and takes the work that it should" {
+  brick = curved_brick()
+  by_x = Vector { x: 1e-4, y: 2e-4, z: 0.0 }
+  by_y = Vector { x: -3e-4, y: 5e-4, z: 1e-4 }
+  by_z = Vector { x: 4e-4, y: 2e-4, z: -2e-4 }
+  displacements =
+    arrays.map(brick.points, point => by_x * point.x + by_y * point.y + by_z * point.z)
+  even = limestone.stress(by_x, by_y, by_z)
+  for stress in brick.stresses(limestone, displacements) {
+    expect (stress - even).components().all(error => error.abs() < 1e-5)
+  }
+
+  needed = forces(brick, displacements)
+  var work = 0.0
+  for point, moved in displacements {
+    work += moved.dot(Vector {
+      x: needed[3 * point],
+      y: needed[3 * point + 1],
+      z: needed[3 * point + 2],
+    })
+  }
+
+  per_volume =
+    1e-4 * (even.xx + 5.0 * even.yy - 2.0 * even.zz - even.xy + 3.0 * even.yz + 4.0 * even.zx)
+  expect work.is_near(8.0 * per_volume, 1e-7)
+}
