@@ -1,0 +1,23 @@
+// Finds the stresses in masonry, with the solver in vault.stet.
+
+pub module
+
+import ./stone/mesh
+import ./stone/stress
+import ./stone/structure
+import ./vault
+
+pub type Vector = stress.Vector
+pub type Stone = stress.Stone
+pub type Stress = stress.Stress
+
+pub const limestone: Stone = stress.limestone
+
+pub type Mesh = mesh.Mesh
+pub type Axis = mesh.Axis
+pub type Freedom = mesh.Freedom
+
+pub type Structure = structure.Structure
+pub type Load = structure.Load
+pub type Response = structure.Response
+pub type Problem = structure.Problem

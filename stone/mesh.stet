@@ -1,0 +1,21 @@
+// The shape of a piece of masonry, and where it's held.
+import ./brick { point_count }
+import ./stress { Vector }
+
+// z points up.
+pub type Axis = x | y | z
+
+// One point's movement along one axis.
+pub data Freedom { point: Int, axis: Axis }
+
+// A brick lists its 27 points, where item i + 3 j + 9 k is i steps along its first axis, j along
+// its second and k along its third, and those axes are right-handed. The supports prevent each
+// movement in `held`.
+pub data Mesh { points: List<Vector>, bricks: List<[Int; point_count]>, held: List<Freedom> }
+
+// Returns the first of the points that are nearest to a place, or none if the mesh is empty.
+pub fn Mesh.nearest_point(self, place: Vector) -> Int? {
+  require place.is_finite()
+
+  @points.find_min_by(point => (point - place).dot(point - place))
+}

@@ -1,0 +1,108 @@
+import ./stress { limestone }
+
+// A pier of 0.4 by 0.4 metres, whose base is held on the given axes. Each course is one brick.
+fn pier(courses: Int, axes: [Axis], course_height: F64 = 1.0) -> Mesh {
+  Mesh {
+    points: List.filled_by(9 * (2 * courses + 1), at => {
+      Vector {
+        x: 0.2 * F64(at % 3),
+        y: 0.2 * F64(at / 3 % 3),
+        z: 0.5 * course_height * F64(at / 9),
+      }
+    }),
+    bricks: List.filled_by(courses, level => {
+      var points = [0; point_count]
+      for at in 0..point_count { points[at] = 18 * level + at }
+      points
+    }),
+    held: axes.flat_map(axis => List.filled_by(9, point => Freedom { point, axis })),
+  }
+}
+
+const without_narrowing = Stone { ..limestone, poissons_ratio: 0.0 }
+const unit_weight = 2200.0 * 9.80665
+
+test "each course of a pier carries the stone above it" {
+  mesh = pier(3, Axis.all)
+  response = Structure(mesh, without_narrowing).respond([:own_weight])
+  for point, place in mesh.points {
+    expected = Stress { ..Stress.zero(), zz: -unit_weight * (3.0 - place.z) }
+    expect (response.stresses[point] - expected).components().all(error => error.abs() < 1e-6)
+    sinking = unit_weight * place.z * (3.0 - place.z / 2.0) / 20e9
+    expect response.displacements[point].z.is_near(-sinking, 1e-16)
+  }
+
+  expect response.relative_residual < 1e-15
+}
+
+test "a pier that's pushed sideways bends as a cantilever does" {
+  mesh = pier(40, Axis.all, course_height: 0.25)
+  response = Structure(mesh, without_narrowing).respond([:push(Vector { x: 0.1, y: 0.0, z: 0.0 })])
+  per_metre = 0.1 * unit_weight * 0.16
+  inertia = 0.16 * 0.16 / 12.0
+  top = try mesh.nearest_point(Vector { x: 0.2, y: 0.2, z: 10.0 })
+  expect (response.displacements[top].x / (per_metre * 1e4 / (8.0 * 20e9 * inertia))).is_near(
+    1.0,
+    0.01,
+  )
+  expect (response.stresses[3].zz / (per_metre * 50.0 * 0.2 / inertia)).is_near(1.0, 0.002)
+}
+
+test "the supports balance any force, and its moment" (at: u8, x: i8, y: i8, z: i8) {
+  mesh = pier(2, Axis.all)
+  point = Int(at % 45)
+  force = Vector { x: F64(x), y: F64(y), z: F64(z) }
+  response = Structure(mesh, limestone).respond([:force(point, force)])
+  var total = force, moment = mesh.points[point].cross(force)
+  for index, reaction in response.reactions {
+    if index >= 9 { expect reaction == Vector.zero() }
+    total += reaction
+    moment += mesh.points[index].cross(reaction)
+  }
+
+  expect total.length() < 1e-7 and moment.length() < 1e-7
+}
+
+test "loads that act together add up" {
+  structure = Structure(pier(2, Axis.all), limestone)
+  force = Load.force(40, Vector { x: 300.0, y: 0.0, z: 0.0 })
+  together = structure.respond([force, :own_weight]).stresses[0]
+  apart = structure.respond([force]).stresses[0] + structure.respond([:own_weight]).stresses[0]
+  expect (together - apart).components().all(error => error.abs() < 1e-6)
+}
+
+test "a pier that can slide is refused, and the direction is named" {
+  expect Structure(pier(2, [:x, :z]), limestone) fails :unstable(Freedom { axis: :y, .. })
+}
+
+test "a point that belongs to no brick is named" {
+  var mesh = pier(1, Axis.all)
+  mesh.points.push(Vector.zero())
+  expect Structure(mesh, limestone) fails :unstable(Freedom { point: 27, .. })
+}
+
+test "a bad mesh or stone is refused" {
+  var missing = pier(2, Axis.all), folded = pier(2, Axis.all), unheld = pier(2, Axis.all)
+  missing.bricks[1][4] = 45
+  folded.points[40].z = 0.0
+  unheld.held.push(Freedom { point: -1, axis: :x })
+  expect Structure(missing, limestone) fails :no_such_point(45)
+  expect Structure(folded, limestone) fails :distorted_brick(1)
+  expect Structure(unheld, limestone) fails :no_such_point(-1)
+  mesh = pier(1, Axis.all)
+  expect Structure(mesh, Stone { ..limestone, density: -1.0 }) fails :impossible_stone
+  expect Structure(mesh, Stone {
+    ..limestone,
+    youngs_modulus: 1e308,
+    poissons_ratio: 0.49,
+  }) fails :not_finite
+}
+
+test "a bad load is refused, even on a support" {
+  structure = Structure(pier(1, Axis.all), limestone)
+  expect structure.respond([:force(27, Vector.zero())]) fails :no_such_point(27)
+  expect structure.respond([
+    :force(each(0, 26), Vector { x: F64.nan(), y: 0.0, z: 0.0 }),
+  ]) fails :not_finite
+  expect structure.respond([:force(26, Vector { x: 1e307, y: 0.0, z: 0.0 })]) fails :not_finite
+}
