@@ -2,6 +2,7 @@
 
 pub module
 
+import ./stone/barrel
 import ./stone/mesh
 import ./stone/stress
 import ./stone/structure
@@ -16,6 +17,10 @@ pub const limestone: Stone = stress.limestone
 pub type Mesh = mesh.Mesh
 pub type Axis = mesh.Axis
 pub type Freedom = mesh.Freedom
+
+pub type Barrel = barrel.Barrel
+pub type Fineness = barrel.Fineness
+pub type BadBarrel = barrel.BadBarrel
 
 pub type Structure = structure.Structure
 pub type Load = structure.Load

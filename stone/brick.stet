@@ -47,12 +47,14 @@ fn gauss_weight(place: Int) -> F64 {
 
 // Returns none if the brick is flat or inside out at any place where it's sampled.
 pub fn Brick.of(points: [Vector; point_count]) -> Brick? {
-  for sample in at_gauss_points + at_own_points {
-    (u, v, w) = rates(points, sample.slopes)
-    if not 0.0 < u.dot(v.cross(w)) < F64.infinity() { return none }
-  }
+  is_sound = at_gauss_points.all(sample => has_volume(points, sample))
+    and at_own_points.all(sample => has_volume(points, sample))
+  if is_sound { Brick { points } } else { none }
+}
 
-  Brick { points }
+fn has_volume(points: [Vector; point_count], sample: Sample) -> Bool {
+  (u, v, w) = rates(points, sample.slopes)
+  0.0 < u.dot(v.cross(w)) < F64.infinity()
 }
 
 // How fast a field changes along each axis, given its value at each point.
