@@ -2,6 +2,7 @@
 
 pub module
 
+import ./sparse/fingerprint as fingerprints
 import ./sparse/matrix
 import ./sparse/multifrontal
 
@@ -16,3 +17,6 @@ pub type Factor = multifrontal.Factor
 pub type PivotTolerance = multifrontal.PivotTolerance
 pub type BadPivot = multifrontal.BadPivot
 pub type BadLoads = multifrontal.BadLoads
+
+// Returns a SHA-256 of some figures, which changes if any bit of them does.
+pub fn fingerprint(values: [F64]) -> Text { fingerprints.of(values) }

@@ -154,3 +154,7 @@ test "bad loads and an answer that overflows are refused" {
   expect factor.solve([1.0, each(F64.nan(), F64.infinity())]) fails :not_finite(1)
   expect factor.solve([1.0, 1e200]) fails :overflow(1)
 }
+
+// Python's hashlib gave this.
+expect fingerprint([1.5, -0.0])
+  == "c6193a9253a7e29bc407738e870f69afcda25c56bddd1c4f23d299cac8bc498c"

@@ -1,6 +1,7 @@
 // Turns a mesh into a stiffness matrix, and the solutions of that into stresses and reactions.
 import arrays
 import parallel
+import ../sparse/fingerprint
 import ../sparse/matrix { Matrix, MatrixBuilder }
 import ../sparse/multifrontal { Factor }
 import ./brick { Brick, point_count }
@@ -42,6 +43,15 @@ pub data Response {
   stresses: List<Stress>,   // the mean over the bricks that share the point
   reactions: List<Vector>,  // the force of the supports on the stone
   relative_residual: F64,
+}
+
+// Returns a SHA-256 of the displacements, stresses and reactions, for a checker to compare.
+pub fn Response.fingerprint(self) -> Text {
+  fingerprint.of(
+    flattened(@displacements)
+      + @stresses.flat_map(stress => stress.components())
+      + flattened(@reactions)
+  )
 }
 
 // A mesh whose stiffness has been factored, so that each further load is quick.
@@ -182,6 +192,8 @@ pub fn Structure.respond(self, loads: [Load]) -> Response fails Problem {
 
 fn are_finite(values: [F64]) -> Bool { values.all(value => value.is_finite()) }
 
+fn flattened(vectors: [Vector]) -> List<F64> { vectors.flat_map(each => [each.x, each.y, each.z]) }
+
 fn as_vectors(values: [F64]) -> List<Vector> {
   values.chunks(3).map(parts => Vector { x: parts[0], y: parts[1], z: parts[2] })
 }
@@ -200,7 +212,7 @@ fn Model.forces(self, loads: [Load]) -> List<F64> fails Problem {
     }
   }
 
-  forces.flat_map(force => [force.x, force.y, force.z])
+  flattened(forces)
 }
 
 fn Model.stresses(self, displacements: [Vector]) -> List<Stress> {
