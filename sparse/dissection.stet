@@ -1,5 +1,6 @@
 // Nested dissection. A separator is eliminated after the two sides that it parts, so no fill can
 // join them, and each side is ordered in the same way.
+import parallel
 import random
 import ./graph { Edge, Graph }
 import ./minimum_degree
@@ -21,17 +22,17 @@ fn dissect(whole: Graph, part: Part) -> List<Int> {
   if part.vertices.size <= leaf_size { return minimum_degree.order(whole, part.vertices) }
 
   (component_of, count) = part.graph.components()
-  if count > 1 {
-    return part.split(component_of, count).map(piece => dissect(whole, piece)).flatten()
-  }
+  if count > 1 { return dissect_each(whole, part.split(component_of, count)) }
 
   // Each part has its own generator, so its cut doesn't depend on when the others are made.
   var rng = random.new(part.vertices[0])
   sides = separator.find(part.graph, edit rng).sides
   pieces = part.split(sides.map(side => Int(side)), Side.all.size)
-  dissect(whole, pieces[Int(Side.left)])
-    + dissect(whole, pieces[Int(Side.right)])
-    + pieces[Int(Side.separator)].vertices
+  dissect_each(whole, pieces[..Int(Side.separator)]) + pieces[Int(Side.separator)].vertices
+}
+
+fn dissect_each(whole: Graph, parts: [Part]) -> List<Int> {
+  parallel.map(parts, part => dissect(whole, part)).flatten()
 }
 
 // Deals the vertices into `count` pieces, and drops the edges that run between pieces.

@@ -1,4 +1,5 @@
 // The multifrontal Cholesky factorisation, and solving with it.
+import parallel
 import ./dissection
 import ./front { Front, Panel, Update }
 import ./graph as graphs
@@ -42,19 +43,44 @@ pub fn Factor.new(
 ) -> Factor fails BadPivot {
   (graph, members) = graphs.of_matrix(matrix)
   tree = Tree(graph, members, dissection.order(graph))
-  panels = Job { matrix, tree, pivot_tolerance }.factor_run(0, tree.nodes.size).panels
+  job = Job { matrix, tree, pivot_tolerance, grain: least_shared_work }
+  panels = job.factor_forest(tree.roots, 0).panels
   Factor { tree, panels }
 }
 
-type Job { matrix: read Matrix, tree: read Tree, pivot_tolerance: F64 }
+// A subtree with less work than this, which takes about a millisecond, stays on one thread.
+const least_shared_work = 1e7
+
+// Subtrees this far down stay on one thread, so that a tall tree can't overflow the stack.
+const max_fork_depth = 64
+
+type Job { matrix: read Matrix, tree: read Tree, pivot_tolerance: F64, grain: F64 }
 
 // A run of nodes that have been factored, with the updates that wait for later nodes.
 type Factored { panels: List<Panel> = [], updates: List<Update> = [] }
 
-// Factors a run of whole subtrees.
-fn Job.factor_run(self, start: Int, end: Int) -> Factored fails BadPivot {
+// Factors sibling subtrees on separate threads. parallel.map gives their results in the order of
+// the list, whichever finishes first, and if several fail, it gives the first one's failure.
+fn Job.factor_forest(self, roots: [Int], depth: Int) -> Factored fails BadPivot {
+  var forest = Factored {}
+  for subtree in take parallel.map(roots, root => @factor_subtree(root, depth)) {
+    forest.panels.append(take subtree.panels)
+    forest.updates.append(take subtree.updates)
+  }
+
+  forest
+}
+
+fn Job.factor_subtree(self, root: Int, depth: Int) -> Factored fails BadPivot {
+  top = @tree.nodes[root]
+  if top.subtree_work >= @grain and depth < max_fork_depth {
+    var factored = @factor_forest(top.children, depth + 1)
+    @factor_node(top, edit factored)
+    return factored
+  }
+
   var factored = Factored {}
-  for node in @tree.nodes[start..end] { @factor_node(node, edit factored) }
+  for node in @tree.nodes[top.subtree_start..root + 1] { @factor_node(node, edit factored) }
   factored
 }
 

@@ -7,12 +7,17 @@ const small_front = 8
 // A larger front may store one zero for this many entries.
 const entries_per_zero = 32
 
+// Assembling a front takes about as long as eliminating this many pivots from it.
+const assembly_cost = 30.0
+
 // The shape of one front. Rows and columns are numbered by their place in the order of elimination.
 pub data Node {
   first_pivot: Size,
   pivot_count: Size,
   border: List<Int>,    // in rising order
   children: List<Int>,  // in rising order, which is the order in which their updates are added
+  subtree_start: Int = 0,
+  subtree_work: F64 = 0.0,  // roughly, in arithmetic operations
 }
 
 // The nodes are in postorder, so each subtree is a run of them that ends with its root.
@@ -74,7 +79,20 @@ pub fn Tree.new(graph: Graph, members: [List<Int>], order: [Int]) -> Tree {
     tree.nodes[index].border = border
   }
 
+  measure_subtrees(edit tree.nodes)
   tree
+}
+
+fn measure_subtrees(edit nodes: [Node]) {
+  for index in 0..nodes.size {
+    children = copy nodes[index].children
+    start = if children.first() is some(first) { nodes[first].subtree_start } else { index }
+    work = children.sum(child => nodes[child].subtree_work)
+    edit node = nodes[index]
+    size = F64(node.pivot_count + node.border.size)
+    node.subtree_start = start
+    node.subtree_work = work + (F64(node.pivot_count) + assembly_cost) * size * size
+  }
 }
 
 // Vertices that will share a front. A cluster is kept at the index of its top vertex, which is the

@@ -1,0 +1,49 @@
+import ./matrix { MatrixBuilder }
+import ./samples
+
+fn tree_of(matrix: Matrix) -> Tree {
+  (graph, members) = graphs.of_matrix(matrix)
+  Tree(graph, members, dissection.order(graph))
+}
+
+fn factor_with(matrix: Matrix, tree: Tree, grain: F64) -> Factored {
+  Job { matrix, tree, pivot_tolerance: default_pivot_tolerance, grain }.factor_forest(tree.roots, 0)
+}
+
+test "how the tree is shared out changes no bit, and only the roots leave updates" (seed: u8) {
+  links = samples.grid_links(15, 15) + samples.random_links(240, 20, seed)
+  matrix = samples.springs(240, links)
+  tree = tree_of(matrix)
+  loads = List.filled_by(240, at => F64(at % 11) - 4.5)
+  solutions = [0.0, 3e4, F64.infinity()].map(grain => {
+    factored = factor_with(matrix, tree, grain)
+    expect factored.updates.size == tree.roots.size
+    Factor { tree, panels: factored.panels }.solve(loads).map(value => value.bits())
+  })
+
+  expect solutions[0] == solutions[2] and solutions[1] == solutions[2]
+}
+
+test "of many bad pivots, the first in the order of elimination is named" {
+  var builder = MatrixBuilder.new(400)
+  for (row, column) in samples.grid_links(20, 20) { builder.add(row, column, -1.0) }
+  for at in 0..400 {
+    builder.add(at, at, if at % 37 == 5 { -1.0 } else { 5.0 })
+  }
+
+  matrix = builder.finish()
+  tree = tree_of(matrix)
+  first = try tree.unknown_at.first_where(unknown => unknown % 37 == 5)
+  expect factor_with(matrix, tree, each(0.0, F64.infinity())) fails BadPivot { unknown, .. }
+    and unknown == first
+}
+
+test "a tree that's taller than the forks go is factored" {
+  matrix = samples.springs(1000, samples.grid_links(1000, 1))
+  (graph, members) = graphs.of_matrix(matrix)
+  tree = Tree(graph, members, List.filled_by(1000, vertex => vertex))
+  expect tree.nodes.size > max_fork_depth
+  loads = List.filled(1000, 1.0)
+  solution = Factor { tree, panels: factor_with(matrix, tree, 0.0).panels }.solve(loads)
+  expect (try matrix.relative_residual(solution, loads)) < 1e-15
+}
