@@ -9,6 +9,13 @@ import ./strips { FailedPivot, Strip, height }
 // A band of this many strips stays in the cache while other strips are read past it.
 const band_size = 8
 
+// Products are taken over this many columns at a time, so that their operands fit the fastest
+// cache.
+const slab_width = 192
+
+// A part with fewer strips than this is too little work to share between threads.
+const least_shared_strips = 32
+
 pub type Front { panel: Panel, update: Update }
 
 // A front's columns of the factor.
@@ -17,16 +24,32 @@ pub type Panel { pivot_count: Size, head: List<Strip>, tail: List<Strip> }
 // What a front leaves for its parent. It can't be copied, so absorbing it frees it.
 pub unique type Update { size: Size, strips: List<Strip> }
 
+// Calls `work` on each band of a part, with the index of its first strip. A band's strips are only
+// written by its own call, so it doesn't matter which thread makes that, or when.
+inline fn each_band(edit part: [Strip], work: pure fn(Int, edit [Strip])) {
+  if part.size >= least_shared_strips {
+    part.parallel_chunks(band_size, (start, edit band) => work(start, edit band))
+  } else {
+    for start in 0..part.size by band_size {
+      work(start, edit part[start..min(start + band_size, part.size)])
+    }
+  }
+}
+
+fn zeros(row_count: Int, width_of: pure fn(Int) -> Int) -> List<Strip> {
+  var part = List.filled(row_count.ceil_div(height), Strip())
+  each_band(edit part, (start, edit band) => {
+    for index, edit strip in band { strip = strips.zeros(width_of(start + index)) }
+  })
+
+  part
+}
+
 // Returns a front of zeros.
 pub fn Front.new(pivot_count: Size, border_size: Size) -> Front {
-  border_strips = border_size.ceil_div(height)
-  head = List.filled_by(
-    pivot_count.ceil_div(height),
-    index => strips.zeros(min((index + 1) * height, pivot_count)),
-  )
-
-  tail = List.filled_by(border_strips, _ => strips.zeros(pivot_count))
-  update = List.filled_by(border_strips, index => strips.zeros((index + 1) * height))
+  head = zeros(pivot_count, index => min((index + 1) * height, pivot_count))
+  tail = zeros(border_size, _ => pivot_count)
+  update = zeros(border_size, index => (index + 1) * height)
   Front {
     panel: Panel { pivot_count, head, tail },
     update: Update { size: border_size, strips: update },
@@ -64,16 +87,24 @@ data Span { start: Int, end: Int }
 // Adds a block of an update to one part of a front, where `places` has each row's and column's
 // number.
 fn scatter(edit part: [Strip], update: Update, places: [Int], rows: Span, columns: Span) {
-  for row in rows.start..rows.end {
-    end = min(columns.end, row + 1)
-    add_row(
-      edit part[places[row] / height],
-      places[row] % height,
-      update.strips[row / height][columns.start..end],
-      row % height,
-      places[columns.start..end],
-    )
-  }
+  if rows.start == rows.end { return }
+  row_places = places[rows.start..rows.end]
+  first = places[rows.start] / height
+  each_band(edit part[first..places[rows.end - 1] / height + 1], (start, edit band) => {
+    top = (first + start) * height
+    from = rows.start + row_places.partition_point(place => place < top)
+    to = rows.start + row_places.partition_point(place => place < top + band.size * height)
+    for row in from..to {
+      end = min(columns.end, row + 1)
+      add_row(
+        edit band[(places[row] - top) / height],
+        places[row] % height,
+        update.strips[row / height][columns.start..end],
+        row % height,
+        places[columns.start..end],
+      )
+    }
+  })
 }
 
 fn add_row(edit to: [strips.Lanes], to_lane: Int, from: [strips.Lanes], lane: Int, places: [Int]) {
@@ -89,7 +120,7 @@ pub fn Front.eliminate(take self, floors: [F64]) -> (Panel, Update) fails Failed
   var panel = take @panel, update = take @update
   factor_head(edit panel.head, floors)
   finish_below(edit panel.tail, panel.head)
-  subtract_tail(edit update.strips, panel.tail)
+  subtract_tail(edit update.strips, panel.tail, panel.pivot_count)
   (panel, update)
 }
 
@@ -107,28 +138,26 @@ fn factor_head(edit head: [Strip], floors: [F64]) fails FailedPivot {
 
 // Finishes the columns of `below` that are under the pivots of `finished`.
 fn finish_below(edit below: [Strip], finished: [Strip]) {
-  for start in 0..below.size by band_size {
-    edit band = below[start..min(start + band_size, below.size)]
+  each_band(edit below, (_, edit band) => {
     for above in finished {
       for edit strip in band { strips.finish_below(edit strip, above) }
     }
-  }
+  })
 }
 
 // Subtracts the product of the finished tail and its transpose.
-fn subtract_tail(edit update: [Strip], tail: [Strip]) {
-  for start in 0..update.size by band_size {
-    edit band = update[start..min(start + band_size, update.size)]
-    for block in 0..start + band.size {
-      for index in max(block - start, 0)..band.size {
-        strips.subtract_block(
-          edit band[index].chunk(block, height),
-          tail[start + index],
-          tail[block],
-        )
+fn subtract_tail(edit update: [Strip], tail: [Strip], pivot_count: Size) {
+  each_band(edit update, (start, edit band) => {
+    for slab in 0..pivot_count.ceil_div(slab_width) {
+      for block in 0..start + band.size {
+        right = tail[block].chunk_up_to(slab, slab_width)
+        for index in max(block - start, 0)..band.size {
+          left = tail[start + index].chunk_up_to(slab, slab_width)
+          strips.subtract_block(edit band[index].chunk(block, height), left, right)
+        }
       }
     }
-  }
+  })
 }
 
 // Takes this panel's step of solving L y = b. It solves for the pivots' values, and subtracts their

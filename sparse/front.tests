@@ -51,26 +51,41 @@ fn as_dense(panel: Panel, update: Update) -> Dense {
   }))
 }
 
-test "a blocked front has exactly the textbook's figures" {
-  pivot_count = each(1, 3, 4, 7, 8, 9, 14, 64, 77)
-  var dense = random_dense(pivot_count + each(0, 1, 8, 13, 70), pivot_count)
+fn matches_textbook(pivot_count: Int, border_size: Int) -> Bool {
+  var dense = random_dense(pivot_count + border_size, pivot_count)
   (panel, update) = Front.of(dense, pivot_count).eliminate(List.filled(pivot_count, 0.0))
   plain_eliminate(edit dense, pivot_count)
-  expect as_dense(panel, update) == dense
+  as_dense(panel, update) == dense
 }
 
-test "an update's entries are added at its rows, and nowhere else" (chosen: [Bool; 30], seed: u8) {
-  rows = List.filled_by(30, row => row).filter(row => chosen[row])
-  child = random_dense(rows.size, seed)
-  var expected = random_dense(30, 1)
-  var front = Front.of(expected, 1 + seed % 30)
+test "a blocked front has exactly the textbook's figures" {
+  expect matches_textbook(each(1, 3, 4, 7, 8, 9, 14, 64, 77), each(0, 1, 8, 13, 70))
+}
+
+test "so does one that's large enough for slabs and for threads" {
+  expect matches_textbook(slab_width + 11, least_shared_strips * height + 3)
+}
+
+fn absorbs_exactly(size: Int, pivot_count: Int, rows: [Int]) -> Bool {
+  child = random_dense(rows.size, pivot_count)
+  var expected = random_dense(size, 1)
+  var front = Front.of(expected, pivot_count)
   Front { update, .. } = take Front.of(child, 0)
   front.absorb(update, rows)
   for row, values in child {
     for column, value in values { expected[rows[row]][rows[column]] += value }
   }
 
-  expect as_dense(front.panel, front.update) == expected
+  as_dense(front.panel, front.update) == expected
+}
+
+test "an update's entries are added at its rows, and nowhere else" (chosen: [Bool; 30], seed: u8) {
+  rows = List.filled_by(30, row => row).filter(row => chosen[row])
+  expect absorbs_exactly(30, 1 + seed % 30, rows)
+}
+
+test "an update is added across many bands" {
+  expect absorbs_exactly(600, 290, List.filled_by(580, at => at + 13).filter(row => row % 7 < 4))
 }
 
 test "the first pivot that isn't above its floor is reported" {
