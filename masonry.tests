@@ -82,6 +82,20 @@ test "a vault whose walls take no thrust slides, and is refused" {
   expect Structure(mesh, limestone) fails :unstable(Freedom { axis: :x, .. })
 }
 
+// Rounding leaves each of these a pivot that's positive, and above the tolerance.
+test "a vault that can swing about one edge is refused" {
+  (thickness, up) = each((0.35, 4), (0.2, 5), (0.05, 6))
+  var mesh = Barrel { thickness, bay_count: 1, rib_depth: 0.0 }.mesh(Fineness { ..coarse, up })
+  mesh.held.retain(freedom => mesh.points[freedom.point].x.is_near(5.0, 1e-9))
+  expect Structure(mesh, limestone) fails :unstable(_)
+}
+
+test "a thin vault that hangs from one wall is flexible, but isn't refused" {
+  var mesh = Barrel { thickness: 0.05, bay_count: 1, rib_depth: 0.0 }.mesh(coarse)
+  mesh.held.retain(freedom => mesh.points[freedom.point].x > 0.0)
+  expect Structure(mesh, limestone).respond([:own_weight]).relative_residual < 1e-15
+}
+
 test "a vault that can't be built is refused" {
   expect each(
     Barrel { thickness: 0.0 },

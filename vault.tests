@@ -139,6 +139,12 @@ test "the caller can say when a pivot has vanished" {
   expect Factor(matrix, pivot_tolerance: 1e-13).solve([1.0, 1.0]) == [1.0, 0.0]
 }
 
+test "a pivot that's lost in rounding has vanished, whatever the tolerance" {
+  matrix = from_entries(3, [(0, 0, 1.0), (1, 0, 1.0), (1, 1, 1.0 + F64.epsilon()), (2, 2, 1.0)])
+  expect Factor(matrix, pivot_tolerance: 0.0) fails BadPivot { unknown: 1, pivot, .. }
+    and pivot == F64.epsilon()
+}
+
 test "the units of the unknowns don't decide whether a pivot has vanished" {
   matrix = samples.springs(36, samples.grid_links(6, 6))
   units = List.filled_by(36, unknown => 1.0.ldexp(unknown % 5 * 100 - 200))

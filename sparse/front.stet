@@ -160,6 +160,12 @@ fn subtract_tail(edit update: [Strip], tail: [Strip], pivot_count: Size) {
   })
 }
 
+// One of the pivots that were eliminated, to within rounding.
+pub fn Panel.pivot(self, column: Int) -> F64 {
+  root = @head[column / height][column][column % height]
+  root * root
+}
+
 // Takes this panel's step of solving L y = b. It solves for the pivots' values, and subtracts their
 // effect from the border's.
 pub fn Panel.solve_forward(self, edit pivots: [F64], edit border: [F64]) {

@@ -1,5 +1,6 @@
 // The multifrontal Cholesky factorisation, and solving with it.
 import parallel
+import random
 import ./dissection
 import ./front { Front, Panel, Update }
 import ./graph as graphs
@@ -45,7 +46,44 @@ pub fn Factor.new(
   tree = Tree(graph, members, dissection.order(graph))
   job = Job { matrix, tree, pivot_tolerance, grain: least_shared_work }
   panels = job.factor_forest(tree.roots, 0).panels
-  Factor { tree, panels }
+  factor = Factor { tree, panels }
+  factor.check_for_noise(matrix)
+  factor
+}
+
+// Each pivot's rounding error is estimated from this many random loads, which are always the same.
+const probe_count = 4
+
+// A pivot has also vanished if its rounding error may be this fraction of it. In 864 trial vaults,
+// the estimate was at most 1.3e-5 if they could stand, and at least 0.15 if they could swing.
+const max_noise = 1e-3
+
+// Fails at the first pivot that's lost in rounding. The pivot of a structure that can swing should
+// be 0, but it collects errors from everything that swings with it, and those can pass the
+// tolerance.
+//
+// If D is the matrix's diagonal, a pivot's relative error is up to about epsilon times the squared
+// length of its row of L⁻¹ √D. Multiplying that by random vectors measures all its rows at once.
+fn Factor.check_for_noise(self, matrix: Matrix) fails BadPivot {
+  diagonals = @tree.unknown_at.map(unknown => matrix.at(unknown, unknown))
+  probes = parallel.filled_by(probe_count, seed => {
+    var rng = random.new(seed)
+    var values = diagonals.map(diagonal => diagonal.sqrt() * (rng.float() - 0.5))
+    @solve_forward(edit values)
+    values
+  })
+
+  variance = 1.0 / 12.0  // of rng.float()
+  for index, node in @tree.nodes {
+    for column in 0..node.pivot_count {
+      place = node.first_pivot + column
+      squared_length =
+        probes.sum(probe => probe[place] * probe[place]) / (F64(probe_count) * variance)
+      if F64.epsilon() * squared_length < max_noise { continue }
+      pivot = @panels[index].pivot(column)
+      fail BadPivot { unknown: @tree.unknown_at[place], pivot, diagonal: diagonals[place] }
+    }
+  }
 }
 
 // A subtree with less work than this, which takes about a millisecond, stays on one thread.
@@ -134,21 +172,25 @@ pub fn Factor.solve(self, loads: [F64]) -> List<F64> fails BadLoads {
   if loads.find_where(load => not load.is_finite()) is some(at) { fail :not_finite(at) }
 
   var values = @tree.unknown_at.map(unknown => loads[unknown])
-  @substitute(edit values)
+  @solve_forward(edit values)
+  @solve_backward(edit values)
   solution = @tree.place_of.map(place => values[place])
   if solution.find_where(value => not value.is_finite()) is some(at) { fail :overflow(at) }
   solution
 }
 
-// Turns loads into their solution, both in the order of elimination.
-fn Factor.substitute(self, edit values: [F64]) {
+// Solves L y = b in place, in the order of elimination.
+fn Factor.solve_forward(self, edit values: [F64]) {
   for index, node in @tree.nodes {
     var border = node.border.map(place => values[place])
     end = node.first_pivot + node.pivot_count
     @panels[index].solve_forward(edit values[node.first_pivot..end], edit border)
     for row, place in node.border { values[place] = border[row] }
   }
+}
 
+// Solves Lᵀ x = y in place, in the order of elimination.
+fn Factor.solve_backward(self, edit values: [F64]) {
   for index, node in reverse @tree.nodes {
     border = node.border.map(place => values[place])
     end = node.first_pivot + node.pivot_count
