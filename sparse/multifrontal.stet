@@ -92,6 +92,10 @@ const least_shared_work = 1e7
 // Subtrees this far down stay on one thread, so that a tall tree can't overflow the stack.
 const max_fork_depth = 64
 
+// A node absorbs this many children before any more are started, so that one with thousands never
+// holds all of their updates at once.
+const batch_size = 32
+
 type Job { matrix: read Matrix, tree: read Tree, pivot_tolerance: F64, grain: F64 }
 
 // A run of nodes that have been factored, with the updates that wait for later nodes.
@@ -111,23 +115,44 @@ fn Job.factor_forest(self, roots: [Int], depth: Int) -> Factored fails BadPivot 
 
 fn Job.factor_subtree(self, root: Int, depth: Int) -> Factored fails BadPivot {
   top = @tree.nodes[root]
-  if top.subtree_work >= @grain and depth < max_fork_depth {
-    var factored = @factor_forest(top.children, depth + 1)
-    @factor_node(top, edit factored)
-    return factored
+  if top.subtree_work < @grain or depth >= max_fork_depth { return @factor_in_order(root) }
+
+  // The front isn't made until it's needed, since it would only take up memory.
+  first_batch = top.children.first_items(batch_size)
+  var factored = @factor_forest(first_batch, depth + 1)
+  var front = @assemble(top)
+  @absorb(edit front, top, first_batch, factored.updates.take())
+  for batch in top.children[first_batch.size..].chunks(batch_size) {
+    Factored { panels, updates } = take @factor_forest(batch, depth + 1)
+    factored.panels.append(panels)
+    @absorb(edit front, top, batch, updates)
   }
 
-  var factored = Factored {}
-  for node in @tree.nodes[top.subtree_start..root + 1] { @factor_node(node, edit factored) }
+  @eliminate(front, top, edit factored)
   factored
 }
 
-// Factors the next node, whose children's updates are the last that are waiting. Each entry of its
-// front is the matrix's, plus the first child's, plus the second's and so on.
-fn Job.factor_node(self, node: Node, edit factored: Factored) fails BadPivot {
-  unknowns = @tree.unknown_at[node.first_pivot..node.first_pivot + node.pivot_count]
+// Factors a subtree a node at a time. Each node's children's updates are the last that are waiting.
+fn Job.factor_in_order(self, root: Int) -> Factored fails BadPivot {
+  var factored = Factored {}
+  for node in @tree.nodes[@tree.nodes[root].subtree_start..root + 1] {
+    var front = @assemble(node)
+    updates = factored.updates.split_off(factored.updates.size - node.children.size)
+    @absorb(edit front, node, node.children, updates)
+    @eliminate(front, node, edit factored)
+  }
+
+  factored
+}
+
+fn Job.unknowns_of(self, node: Node) -> [Int] {
+  @tree.unknown_at[node.first_pivot..node.first_pivot + node.pivot_count]
+}
+
+// Returns a front that has the matrix's own entries.
+fn Job.assemble(self, node: Node) -> Front {
   var front = Front(node.pivot_count, node.border.size)
-  for pivot, unknown in unknowns {
+  for pivot, unknown in @unknowns_of(node) {
     column = @matrix.column(unknown)
     for at, row in column.rows {
       place = @tree.place_of[row]
@@ -137,16 +162,23 @@ fn Job.factor_node(self, node: Node, edit factored: Factored) fails BadPivot {
     }
   }
 
-  updates = factored.updates.split_off(factored.updates.size - node.children.size)
-  for index, update in take updates {
-    child = @tree.nodes[node.children[index]]
-    front.absorb(update, child.border.map(place => node.row_of(place)))
-  }
+  front
+}
 
+// Adds some children's updates in the order in which they're listed, and frees each as it goes.
+fn Job.absorb(self, edit front: Front, node: Node, children: [Int], take updates: List<Update>) {
+  require children.size == updates.size
+
+  for index, update in take updates {
+    front.absorb(update, @tree.nodes[children[index]].border.map(place => node.row_of(place)))
+  }
+}
+
+fn Job.eliminate(self, take front: Front, node: Node, edit factored: Factored) fails BadPivot {
+  unknowns = @unknowns_of(node)
   diagonals = unknowns.map(unknown => @matrix.at(unknown, unknown))
-  (panel, update) = front.eliminate(
-    diagonals.map(diagonal => @pivot_tolerance * diagonal)
-  ) catch e {
+  floors = diagonals.map(diagonal => @pivot_tolerance * diagonal)
+  (panel, update) = front.eliminate(floors) catch e {
     fail BadPivot { unknown: unknowns[e.column], pivot: e.pivot, diagonal: diagonals[e.column] }
   }
 

@@ -1,3 +1,4 @@
+import tasks
 import ./matrix { MatrixBuilder }
 import ./samples
 
@@ -46,4 +47,29 @@ test "a tree that's taller than the forks go is factored" {
   loads = List.filled(1000, 1.0)
   solution = Factor { tree, panels: factor_with(matrix, tree, 0.0).panels }.solve(loads)
   expect (try matrix.relative_residual(solution, loads)) < 1e-15
+}
+
+// Each of the leaves is linked to all of the hubs, so it's a child of their front.
+fn hubs_and_leaves(hubs: Int, leaves: Int) -> Matrix {
+  samples.springs(
+    hubs + leaves,
+    List.filled_by(hubs * leaves, link => (link % hubs, hubs + link / hubs)),
+  )
+}
+
+test "children that come in batches are added in the same order" {
+  matrix = hubs_and_leaves(5, 100)
+  tree = tree_of(matrix)
+  expect tree.nodes.any(node => node.children.size > 2 * batch_size)
+  expect factor_with(matrix, tree, 0.0).panels == factor_with(matrix, tree, F64.infinity()).panels
+}
+
+test "updates are freed as they're absorbed" {
+  matrix = hubs_and_leaves(64, 1200)
+  tree = tree_of(matrix)
+  limit = 12 << 20
+  expect tree.nodes.sum(node => 4 * node.border.size * node.border.size) > limit
+  expect tasks.isolated(limits: tasks.Limits { memory: limit }, () => {
+    factor_with(matrix, tree, least_shared_work).panels.size
+  }) == tree.nodes.size
 }
