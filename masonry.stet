@@ -26,3 +26,7 @@ pub type Structure = structure.Structure
 pub type Load = structure.Load
 pub type Response = structure.Response
 pub type Problem = structure.Problem
+
+// A Structure lends out its stiffness and its factor.
+pub type Matrix = vault.Matrix
+pub type Factor = vault.Factor

@@ -2,7 +2,8 @@
 
 pub module
 
-import ./sparse/fingerprint as fingerprints
+import codec
+import sha256 { Sha256 }
 import ./sparse/matrix
 import ./sparse/multifrontal
 
@@ -18,5 +19,10 @@ pub type PivotTolerance = multifrontal.PivotTolerance
 pub type BadPivot = multifrontal.BadPivot
 pub type BadLoads = multifrontal.BadLoads
 
-// Returns a SHA-256 of some figures, which changes if any bit of them does.
-pub fn fingerprint(values: [F64]) -> Text { fingerprints.of(values) }
+// Lets two people compare their figures by reading out one line. It's the SHA-256 of the values'
+// bits, eight bytes each with the lowest first, in hexadecimal.
+pub fn fingerprint(values: [F64]) -> Text {
+  var hash = Sha256()
+  for value in values { hash.add(value.bits().le_bytes()) }
+  codec.hex(hash.digest())
+}

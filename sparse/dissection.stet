@@ -17,11 +17,12 @@ pub fn order(graph: Graph) -> List<Int> {
   dissect(graph, Part { graph, vertices: List.filled_by(graph.size(), vertex => vertex) })
 }
 
-// A side has at most three fifths of its part's weight, so this recursion is shallow.
 fn dissect(whole: Graph, part: Part) -> List<Int> {
   if part.vertices.size <= leaf_size { return minimum_degree.order(whole, part.vertices) }
 
   (component_of, count) = part.graph.components()
+
+  // allow(may-not-terminate): a side has at most three fifths of its part's weight.
   if count > 1 { return dissect_each(whole, part.split(component_of, count)) }
 
   // Each part has its own generator, so its cut doesn't depend on when the others are made.

@@ -105,6 +105,8 @@ type Factored { panels: List<Panel> = [], updates: List<Update> = [] }
 // the list, whichever finishes first, and if several fail, it gives the first one's failure.
 fn Job.factor_forest(self, roots: [Int], depth: Int) -> Factored fails BadPivot {
   var forest = Factored {}
+
+  // allow(may-not-terminate): it goes no deeper than max_fork_depth.
   for subtree in take parallel.map(roots, root => @factor_subtree(root, depth)) {
     forest.panels.append(take subtree.panels)
     forest.updates.append(take subtree.updates)

@@ -28,6 +28,7 @@ pub fn find(graph: Graph, edit rng: Rng) -> Cut {
 
     // Some graphs, such as a star, have few pairs to merge.
     if coarse.size() <= graph.size() * 9 / 10 {
+      // allow(may-not-terminate): each graph is smaller than the last by a tenth or more.
       coarse_cut = find(coarse, edit rng)
       var cut = Cut { ..coarse_cut, sides: merged_into.map(vertex => coarse_cut.sides[vertex]) }
       cut.refine(graph)

@@ -1,4 +1,3 @@
-import arrays
 import ./stress { limestone }
 
 fn mapped_cube(place: fn(F64, F64, F64) -> Vector) -> [Vector; point_count] {
@@ -19,6 +18,12 @@ fn curved_brick() -> Brick {
   })) else panic("it's the right way out")
 }
 
+fn displaced(brick: Brick, movement: fn(Vector) -> Vector) -> [Vector; point_count] {
+  var displacements = brick.points
+  for edit each in displacements { each = movement(each) }
+  displacements
+}
+
 fn forces(brick: Brick, displacements: [Vector; point_count]) -> List<F64> {
   flat = displacements.flat_map(each => [each.x, each.y, each.z].list())
   brick.stiffness(limestone).map(row => List.filled_by(flat.size, at => row[at] * flat[at]).sum())
@@ -34,7 +39,7 @@ test "a brick that's flat, inside out or nowhere is refused" {
 test "moving or turning a brick takes no force" {
   brick = curved_brick()
   turn = Vector { x: 3e-3, y: -1e-3, z: 2e-3 }
-  displacements = arrays.map(brick.points, point => turn.cross(point) + 0.01)
+  displacements = displaced(brick, point => turn.cross(point) + 0.01)
   expect forces(brick, displacements).all(force => force.abs() < 1e-5)
 }
 
@@ -43,8 +48,7 @@ test "an even strain gives its stress at every point, and takes the work that it
   by_x = Vector { x: 1e-4, y: 2e-4, z: 0.0 }
   by_y = Vector { x: -3e-4, y: 5e-4, z: 1e-4 }
   by_z = Vector { x: 4e-4, y: 2e-4, z: -2e-4 }
-  displacements =
-    arrays.map(brick.points, point => by_x * point.x + by_y * point.y + by_z * point.z)
+  displacements = displaced(brick, point => by_x * point.x + by_y * point.y + by_z * point.z)
   even = limestone.stress(by_x, by_y, by_z)
   for stress in brick.stresses(limestone, displacements) {
     expect (stress - even).components().all(error => error.abs() < 1e-5)

@@ -1,7 +1,5 @@
-import arrays
-
 test "principal stresses have the tensor's three invariants" (parts: [i8; 6]) {
-  [xx, yy, zz, xy, yz, zx] = arrays.map(parts, part => F64(part))
+  [xx, yy, zz, xy, yz, zx] = parts.map(part => F64(part)) else panic("there are six")
   [a, b, c] = Stress { xx, yy, zz, xy, yz, zx }.principal()
   expect a <= b <= c
   expect (a + b + c).is_near(xx + yy + zz, 1e-11)

@@ -1,9 +1,6 @@
 // Turns a mesh into a stiffness matrix, and the solutions of that into stresses and reactions.
-import arrays
 import parallel
-import ../sparse/fingerprint
-import ../sparse/matrix { Matrix, MatrixBuilder }
-import ../sparse/multifrontal { Factor }
+import ../vault { Factor, Matrix, MatrixBuilder }
 import ./brick { Brick, point_count }
 import ./mesh { Axis, Freedom, Mesh }
 import ./stress { Stone, Stress, Vector }
@@ -47,7 +44,7 @@ pub data Response {
 
 // Returns a SHA-256 of the displacements, stresses and reactions, for a checker to compare.
 pub fn Response.fingerprint(self) -> Text {
-  fingerprint.of(
+  vault.fingerprint(
     flattened(@displacements)
       + @stresses.flat_map(stress => stress.components())
       + flattened(@reactions)
@@ -90,12 +87,18 @@ fn check_point(mesh: Mesh, point: Int) fails Problem {
   if not 0 <= point < mesh.points.size { fail :no_such_point(point) }
 }
 
+// Returns a field's values at a brick's points.
+fn gather(field: [Vector], points: [Int; point_count]) -> [Vector; point_count] {
+  var values = [Vector.zero(); point_count]
+  for at, point in points { values[at] = field[point] }
+  values
+}
+
 fn Model.new(take mesh: Mesh, stone: Stone) -> Model fails Problem {
   if not stone.is_possible() { fail :impossible_stone }
   bricks = parallel.filled_by(mesh.bricks.size, index => {
     for point in mesh.bricks[index] { check_point(mesh, point) }
-    Brick.of(arrays.map(mesh.bricks[index], point => mesh.points[point]))
-      else fail Problem.distorted_brick(index)
+    Brick.of(gather(mesh.points, mesh.bricks[index])) else fail Problem.distorted_brick(index)
   })
 
   var masses = List.filled(mesh.points.size, 0.0)
@@ -217,7 +220,7 @@ fn Model.forces(self, loads: [Load]) -> List<F64> fails Problem {
 
 fn Model.stresses(self, displacements: [Vector]) -> List<Stress> {
   in_bricks = parallel.filled_by(@bricks.size, index => {
-    @bricks[index].stresses(@stone, arrays.map(@mesh.bricks[index], point => displacements[point]))
+    @bricks[index].stresses(@stone, gather(displacements, @mesh.bricks[index]))
   })
 
   var sharers = List.filled(displacements.size, 0)
