@@ -101,6 +101,7 @@ test "a vault that can't be built is refused" {
     Barrel { thickness: 0.0 },
     Barrel { span: F64.nan() },
     Barrel { rise: 4.9 },
+    Barrel { rise: 1e200 },
     Barrel { bay_count: 0 },
     Barrel { bay_count: Int.max_value() },
     Barrel { rib_width: 5.0 },

@@ -53,7 +53,12 @@ pub fn Barrel.mesh(self, fineness: Fineness = Fineness {}) -> Mesh fails BadBarr
   }
 
   for station, point in point_at {
-    mesh.points.push(@place(station, fineness))
+    place = @place(station, fineness)
+    if not place.is_finite() {
+      fail BadBarrel { reason: "the lengths are too extreme to compute with" }
+    }
+
+    mesh.points.push(place)
     if station.around.abs() == 2 * fineness.up {
       for axis in Axis.all { mesh.held.push(Freedom { point, axis }) }
     }
@@ -76,7 +81,7 @@ fn Barrel.flaw(self, fineness: Fineness) -> Str? {
   } else if not 0.0 <= @rib_depth < @span / 2.0 {
     "a rib's depth isn't from 0 to less than half the span"
   } else if @most_unknowns(fineness) > F64(1 << 32) {
-    "the mesh would have more unknowns than a matrix can"
+    "the mesh is too fine for a matrix of 2^32 unknowns"
   } else {
     none
   }
