@@ -111,3 +111,10 @@ test "a vault that can't be built is refused" {
 
   expect Barrel {}.mesh(Fineness { through: 0 }) fails BadBarrel { .. }
 }
+
+// Every processor and every target has to give these bits, which the demo's small.txt has too.
+test "a small vault has the recorded fingerprint" {
+  response = Structure(Barrel { bay_count: 1 }.mesh(coarse), limestone).respond([:own_weight])
+  expect response.fingerprint()
+    == "28fe2b5346066ece94244c5e1993858adb058bbe68cd515a0d38514136218a12"
+}
