@@ -3,7 +3,8 @@
 ## Open questions
 - **How small is a "vanishingly small" pivot?** SPEC.md gives no number. A pivot is judged against
   its own unknown's diagonal entry, so that the choice of units doesn't matter, and the caller can
-  set the ratio.
+  set the ratio. Whatever the ratio, a pivot has also vanished if it's subnormal, or if its
+  estimated rounding error is a thousandth of it. That estimate is made once the last front is done.
 - **Is a fused multiply-add "basic" arithmetic?** It's taken not to be.
 
 ## Rules that must always hold
@@ -19,3 +20,18 @@
    kept once its parent has absorbed it.
 6. I can use one factor for any number of loads, and no load changes the answer to another.
 7. The stresses are those of the stone that I described, and the supports carry all of the load.
+
+## Other rules
+- The unknown that's named is the first to fail in the order of elimination. If a whole part is
+  loose, that's one of the unknowns that move with it, and it may be far from the missing support.
+- Subtrees that are already under way beside a bad pivot run to their end before the failure is
+  reported.
+- An entry above the diagonal is refused, and not mirrored.
+- The same input means the same entries in the same order. An entry's values are summed as they
+  came, and an explicit zero counts as an entry, so either can change the last bits.
+- Figures repeat within one version of the package. A change to the ordering or to the merging of
+  fronts changes the last bits, and the recorded figures in the tests with them.
+- A matrix has at most 2^32 unknowns.
+- A solution that overflows is refused.
+- A point's stress is the mean over the bricks that share it.
+- A barrel's rise is at least half its span, and it's one rib's width longer than its bays.

@@ -1,4 +1,96 @@
 # vault
 
-A sparse solver for symmetric positive definite systems, which gives the same figures, bit for bit,
-on any number of threads. SPEC.md describes it.
+A solver for sparse, symmetric positive definite systems that gives the same figures, bit for bit,
+on any machine and any number of threads. It orders the unknowns by nested dissection, and factors a
+dense front at each node of the elimination tree, with independent subtrees on separate threads. A
+second module, `masonry`, uses it to find the stresses in a stone vault.
+
+Add it to a project with `stet add PATH/TO/THIS/FOLDER stone/vault`.
+
+## Solving a system
+
+```stet
+import stone/vault
+
+fn main() {
+  // Give the lower triangle, as (row, column, value). Values for the same entry are summed.
+  var builder = vault.MatrixBuilder.new(2)
+  builder.add(0, 0, 4.0)
+  builder.add(1, 0, 2.0)
+  builder.add(1, 1, 10.0)
+  matrix = builder.finish()
+
+  factor = vault.Factor.new(matrix)  // A BadPivot failure has the unknown that's responsible.
+  Console.print("{factor.solve([8.0, 22.0])}")  // [1, 2]
+  Console.print("{factor.solve([4.0, 2.0])}")   // [1, 0]
+}
+```
+
+`matrix.relative_residual(solution, loads)` says how good a solution is, and
+`vault.fingerprint(solution)` is one line for a checker to compare. A pivot is refused if it's no
+more than 1e-10 of its diagonal entry, which `Factor.new(matrix, pivot_tolerance: …)` changes, or if
+it's lost in rounding. The environment variable `STET_CORES` limits the threads.
+
+## Analysing a vault
+
+```stet
+import stone/vault/masonry { Barrel, Structure }
+
+fn main() {
+  mesh = Barrel { span: 8.0, rise: 5.0, bay_count: 2 }.mesh()
+  structure = Structure.new(mesh, masonry.limestone)  // This factors it, once.
+
+  response = structure.respond([:own_weight])
+  crown = mesh.nearest_point(masonry.Vector { x: 0.0, y: 2.8, z: 5.0 }) else return
+  Console.print("{response.stresses[crown].principal()} Pa, {response.fingerprint()}")
+}
+```
+
+`Barrel` generates a pointed barrel vault with ribs, built in at both springings, and you can fill in
+a `Mesh` for any other shape. Units are metres, kilograms, newtons and pascals, and tension is
+positive. The stone is linear elastic, so it doesn't crack: tension shows where real joints would
+open. As in any such model, the peak at a built-in corner keeps rising as the mesh is refined.
+
+The demo analyses a nave of six bays under three loads, and `--help` lists its options:
+
+    stet build src/demo/main.stet -o tmp/demo
+    tmp/demo
+    STET_CORES=1 tmp/demo    # the same figures
+    tmp/demo --slide         # fails, and names a point that nothing holds
+
+| Unknowns | Entries in the factor | Cores | Assemble, order and factor | Each load | Peak memory |
+|-|-|-|-|-|-|
+| 113,049 | 45 million | 1 | 3.3 s | 0.2 s | 0.7 GB |
+| 113,049 | 45 million | 4 | 1.6 s | 0.2 s | 0.7 GB |
+| 902,961 | 515 million | 4 | 22 s | 1.4 s | 7.2 GB |
+
+## Why the bits repeat
+
+Floats only meet `+`, `-`, `*`, `/` and `sqrt`, and none are fused. The ordering uses integers and
+fixed seeds. A parent adds its children's updates in the tree's order, and each entry of a front has
+its products subtracted from left to right, whatever the blocking, the vectors or the threads.
+
+## What's proved, and what's tested
+
+Proved:
+- `MatrixBuilder.add` accepts exactly the finite values that are in the lower triangle, and changes
+  nothing when it refuses one.
+- `Factor.solve` refuses loads that aren't finite or are of the wrong number. An answer that it gives
+  has one finite value for each load, because that's checked on every call.
+- The test for a pivot passes only positive numbers that are above the floor it's given. That every
+  pivot goes through it, with the right floor, is only tested.
+
+Everything else is only tested, and indexes and integer overflow are checked at run time.
+- **The same bits:** the full-size vault against recorded figures, on 1 to 4 cores and with and
+  without AVX-512. A small vault's fingerprint also held in JavaScript and Wasm, when tried by hand.
+  No processor but x86-64 has been tried.
+- **The answers:** generated systems against dense elimination, and their residuals. A blocked front
+  has exactly the bits of the textbook's Cholesky factorisation.
+- **Bad pivots:** negative, vanishing and noisy ones are refused and named, the same under racing
+  threads.
+- **Fill and memory:** the fronts against plain symbolic elimination, a grid's fill against straight
+  cuts, and the freeing of updates under a memory limit. The times above were measured by hand.
+- **Stresses:** a pier, a cantilever and a fixed arch against their formulas, and the balance of the
+  reactions.
+
+The solver is in sparse/, and the model of the stone in stone/.
