@@ -2,8 +2,7 @@
 
 pub module
 
-import codec
-import sha256 { Sha256 }
+import ./sparse/hashing { Fingerprint }
 import ./sparse/matrix
 import ./sparse/multifrontal
 
@@ -22,7 +21,7 @@ pub type BadLoads = multifrontal.BadLoads
 // Lets two people compare their figures by reading out one line. It's the SHA-256 of the values'
 // bits, eight bytes each with the lowest first, in hexadecimal.
 pub fn fingerprint(values: [F64]) -> Text {
-  var hash = Sha256()
-  for value in values { hash.add(value.bits().le_bytes()) }
-  codec.hex(hash.digest())
+  var hash = Fingerprint.new()
+  hash.add(values, value => [value])
+  hash.text()
 }

@@ -52,20 +52,55 @@ const sweep_count = 8
 pub fn Stress.principal(self) -> [F64; 3] {
   // shear[k] is between the two axes other than k.
   var normal = [@xx, @yy, @zz], shear = [@yz, @zx, @xy]
-  for turn in 0..3 * sweep_count {
-    (axis, p, q) = (turn % 3, (turn + 1) % 3, (turn + 2) % 3)
-    if shear[axis] == 0.0 { continue }
-    ratio = (0.5 * normal[q] - 0.5 * normal[p]) / shear[axis]
-    tangent = (if ratio < 0.0 { -1.0 } else { 1.0 }) / (ratio.abs() + (ratio * ratio + 1.0).sqrt())
-    cosine = 1.0 / (tangent * tangent + 1.0).sqrt()
-    sine = tangent * cosine
-    normal[p] -= tangent * shear[axis]
-    normal[q] += tangent * shear[axis]
-    shear[axis] = 0.0
-    (shear[q], shear[p]) =
-      (cosine * shear[q] - sine * shear[p], sine * shear[q] + cosine * shear[p])
+  for axis in 0..3 { rotate(edit normal, edit shear, axis) }
+  for axis in 0..3 { rotate(edit normal, edit shear, axis) }
+  for _ in 2..sweep_count {
+    if has_settled(normal, shear) { break }
+    rotate(edit normal, edit shear, 0)
+    if has_settled(normal, shear) { break }
+    rotate(edit normal, edit shear, 1)
+    if has_settled(normal, shear) { break }
+    rotate(edit normal, edit shear, 2)
   }
 
-  normal.sort_with((a, b) => a < b)
-  normal
+  (a, b) = in_order(normal[0], normal[1])
+  (c, high) = in_order(b, normal[2])
+  (low, middle) = in_order(a, c)
+  [low, middle, high]
+}
+
+inline fn in_order(a: F64, b: F64) -> (F64, F64) {
+  (if b < a { b } else { a }, if b < a { a } else { b })
+}
+
+// Turns about an axis until there's no shear between the other two.
+inline fn rotate(edit normal: [F64; 3], edit shear: [F64; 3], axis: Int) {
+  (p, q) = ((axis + 1) % 3, (axis + 2) % 3)
+  if shear[axis] == 0.0 { return }
+  ratio = (0.5 * normal[q] - 0.5 * normal[p]) / shear[axis]
+  tangent = (if ratio < 0.0 { -1.0 } else { 1.0 }) / (ratio.abs() + (ratio * ratio + 1.0).sqrt())
+  cosine = 1.0 / (tangent * tangent + 1.0).sqrt()
+  sine = tangent * cosine
+  normal[p] -= tangent * shear[axis]
+  normal[q] += tangent * shear[axis]
+  shear[axis] = 0.0
+  (shear[q], shear[p]) = (cosine * shear[q] - sine * shear[p], sine * shear[q] + cosine * shear[p])
+}
+
+// Whether no further rotation can change a bit of the normal stresses. One moves two of them by at
+// most its shear squared over the gap between them, and the sum of the shears' squares never grows.
+// A move of less than a quarter of epsilon is rounded away, and this allows half of that. The
+// limits keep its own arithmetic clear of underflow and overflow.
+inline fn has_settled(normal: [F64; 3], shear: [F64; 3]) -> Bool {
+  [x, y, z] = normal
+  least = lesser(lesser(x.abs(), y.abs()), z.abs())
+  gap = lesser(lesser((x - y).abs(), (y - z).abs()), (z - x).abs())
+  squares = shear[0] * shear[0] + shear[1] * shear[1] + shear[2] * shear[2]
+  squares < F64.epsilon() / 8.0 * least * gap
+    and lesser(least, gap) > 1e-100
+    and x.abs() + y.abs() + z.abs() < 1e100
+}
+
+inline fn lesser(a: F64, b: F64) -> F64 {
+  if a < b { a } else { b }
 }

@@ -1,3 +1,60 @@
+// Makes every sweep, whether or not it changes anything.
+fn Stress.plain_principal(self) -> [F64; 3] {
+  // shear[k] is between the two axes other than k.
+  var normal = [@xx, @yy, @zz], shear = [@yz, @zx, @xy]
+  for turn in 0..3 * sweep_count {
+    (axis, p, q) = (turn % 3, (turn + 1) % 3, (turn + 2) % 3)
+    if shear[axis] == 0.0 { continue }
+    ratio = (0.5 * normal[q] - 0.5 * normal[p]) / shear[axis]
+    tangent = (if ratio < 0.0 { -1.0 } else { 1.0 }) / (ratio.abs() + (ratio * ratio + 1.0).sqrt())
+    cosine = 1.0 / (tangent * tangent + 1.0).sqrt()
+    sine = tangent * cosine
+    normal[p] -= tangent * shear[axis]
+    normal[q] += tangent * shear[axis]
+    shear[axis] = 0.0
+    (shear[q], shear[p]) =
+      (cosine * shear[q] - sine * shear[p], sine * shear[q] + cosine * shear[p])
+  }
+
+  normal.sort_with((a, b) => a < b)
+  normal
+}
+
+fn has_plain_bits(stress: Stress) -> Bool {
+  fast = stress.principal()
+  plain = stress.plain_principal()
+  [0, 1, 2].all(at => fast[at].bits() == plain[at].bits())
+}
+
+test "stopping early changes no bit of any principal stress" (stress: Stress) {
+  expect has_plain_bits(stress)
+}
+
+test "nor does it when the shears are slight" (parts: [i8; 6], scale: i16, slightness: u8) {
+  normal = 1.0.ldexp(scale % 1000)
+  shear = normal.ldexp(-Int(slightness % 64))
+  expect has_plain_bits(Stress {
+    xx: F64(parts[0]) * normal,
+    yy: F64(parts[1]) * normal,
+    zz: F64(parts[2]) * normal,
+    xy: F64(parts[3]) * shear,
+    yz: F64(parts[4]) * shear,
+    zx: F64(parts[5]) * shear,
+  })
+}
+
+test "nor when a component isn't finite" {
+  odd = [1.0, -2.0, F64.nan(), F64.infinity()]
+  shear = each(0.0, 1e-30, 1.0)
+  expect has_plain_bits(Stress {
+    ..Stress.zero(),
+    xx: odd[each(0..4)],
+    yy: odd[each(0..4)],
+    zz: odd[each(0..4)],
+    xy: shear,
+  })
+}
+
 test "principal stresses have the tensor's three invariants" (parts: [i8; 6]) {
   [xx, yy, zz, xy, yz, zx] = parts.map(part => F64(part)) else panic("there are six")
   [a, b, c] = Stress { xx, yy, zz, xy, yz, zx }.principal()

@@ -1,5 +1,6 @@
 // Turns a mesh into a stiffness matrix, and the solutions of that into stresses and reactions.
 import parallel
+import ../sparse/hashing { Fingerprint }
 import ../vault { Factor, Matrix, MatrixBuilder }
 import ./brick { Brick, point_count }
 import ./mesh { Axis, Freedom, Mesh }
@@ -44,11 +45,11 @@ pub data Response {
 
 // Returns a SHA-256 of the displacements, stresses and reactions, for a checker to compare.
 pub fn Response.fingerprint(self) -> Text {
-  vault.fingerprint(
-    flattened(@displacements)
-      + @stresses.flat_map(stress => stress.components())
-      + flattened(@reactions)
-  )
+  var hash = Fingerprint.new()
+  hash.add(@displacements, each => [each.x, each.y, each.z])
+  hash.add(@stresses, stress => stress.components())
+  hash.add(@reactions, each => [each.x, each.y, each.z])
+  hash.text()
 }
 
 // A mesh whose stiffness has been factored, so that each further load is quick.
