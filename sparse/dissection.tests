@@ -4,7 +4,7 @@ import ./tree { Tree }
 
 test "every vertex is ordered once" (size: u8, link_count: u8) {
   links = samples.random_links(size, 2 * Int(link_count), size)
-  (graph, _) = graphs.of_matrix(samples.springs(size, links))
+  (graph, _) = graphs.of_pattern(samples.springs(size, links).layout())
   expect order(graph).sorted() == List.filled_by(graph.size(), vertex => vertex)
 }
 
@@ -25,12 +25,14 @@ fn by_straight_cuts(width: Int, left: Int, right: Int, top: Int, bottom: Int) ->
 }
 
 test "a grid has less fill than straight cuts would give it" {
-  (graph, members) = graphs.of_matrix(samples.springs(63 * 63, samples.grid_links(63, 63)))
+  (graph, members) =
+    graphs.of_pattern(samples.springs(63 * 63, samples.grid_links(63, 63)).layout())
   expect Tree(graph, members, order(graph)).entry_count()
     < Tree(graph, members, by_straight_cuts(63, 0, 63, 0, 63)).entry_count()
 }
 
 test "a star's hub goes last" {
-  (graph, _) = graphs.of_matrix(samples.springs(300, List.filled_by(300, leaf => (leaf, 0))))
+  (graph, _) =
+    graphs.of_pattern(samples.springs(300, List.filled_by(300, leaf => (leaf, 0))).layout())
   expect order(graph).last() == 0
 }

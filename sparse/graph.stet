@@ -1,53 +1,85 @@
 // The graph of a matrix, which is all that the ordering looks at. It holds no floats.
-import ./matrix { Matrix }
+import parallel
+import ./lists { Lists }
+import ./pattern { Pattern }
 
 // The weight counts the edges of a finer graph that this one stands for.
 pub data Edge { to: u32, weight: u32 }
 
 // An undirected graph, which lists each edge at both of its ends. A vertex's weight is the number
 // of unknowns that it stands for.
-pub type Graph {
-  starts: List<Int> = [0],
-  edges: List<Edge> = [],
-  pub readonly weights: List<Int> = [],
-}
+pub type Graph { pub readonly edges: Lists<Edge>, pub readonly weights: List<Int> }
 
-pub fn Graph.new() -> Graph { Graph {} }
+pub fn Graph.new() -> Graph { Graph { edges: Lists.new(), weights: [] } }
 
 pub fn Graph.size(self) -> Size { @weights.size }
 
-pub fn Graph.edges_of(self, vertex: Int) -> [Edge] { @edges[@starts[vertex]..@starts[vertex + 1]] }
+pub inline fn Graph.edges_of(self, vertex: Int) -> [Edge] { @edges.at(vertex) }
 
 pub fn Graph.add_vertex(edit self, weight: Int, edges: [Edge]) {
-  @edges.extend(edges)
-  @starts.push(@edges.size)
+  @edges.push(edges)
   @weights.push(weight)
 }
 
 // Returns a matrix's graph, and the unknowns of each vertex. Unknowns whose columns have the same
 // rows share a vertex, as the three displacements of a point do, since no ordering gains by parting
 // them.
-pub fn of_matrix(matrix: Matrix) -> (Graph, List<List<Int>>) {
-  var vertex_with_rows = Map<[u32], Int>(), members = List<List<Int>>(), vertex_of = List<u32>()
-  for unknown in 0..matrix.size() {
-    vertex = vertex_with_rows.get_or_insert(matrix.column(unknown).rows[..], members.size)
-    if vertex == members.size { members.push([]) }
-    members[vertex].push(unknown)
-    vertex_of.push(u32(vertex))
+pub fn of_pattern(pattern: Pattern) -> (Graph, Lists<u32>) {
+  twins = first_twins(pattern)
+  var vertex_of = List.filled(twins.size, u32(0)), leaders = List<u32>()
+  for group, twin in twins {
+    vertex_of[group] = if twin == group { u32(leaders.size) } else { vertex_of[twin] }
+    if twin == group { leaders.push(twin) }
   }
 
-  var graph = Graph(), edges = List<Edge>()
-  for vertex, unknowns in members {
-    edges.clear()
-    for row in matrix.column(unknowns[0]).rows {
-      to = vertex_of[row]
-      if to != vertex and members[to][0] == row { edges.push(Edge { to, weight: 1 }) }
+  members = lists.dealt(leaders.size, u32(0), deal => {
+    for group, vertex in vertex_of {
+      for unknown in pattern.firsts[group]..pattern.firsts[group + 1] { deal(vertex, u32(unknown)) }
+    }
+  })
+
+  edges = lists.in_batches<Edge>(leaders.size, (from, to, edit batch) => {
+    var found = List<Edge>()
+    for leader in leaders[from..to] {
+      neighbours = pattern.neighbours.at(leader)
+      found.grow_to(neighbours.size, Edge { to: 0, weight: 0 })
+      var count = 0
+      for other in neighbours {
+        found[count] = Edge { to: vertex_of[other], weight: 1 }
+        count += Int((twins[other] == other) & (other != leader))
+      }
+
+      batch.push(found[..count])
+    }
+  })
+
+  (
+    Graph { edges, weights: List.filled_by(leaders.size, vertex => members.at(vertex).size) },
+    members,
+  )
+}
+
+// Returns the first group that has the same neighbours as each, which is one of those neighbours.
+fn first_twins(pattern: Pattern) -> List<u32> {
+  sums = parallel.filled_by(pattern.group_count(), group => {
+    var sum: u32 = 0
+    for other in pattern.neighbours.at(group) {
+      mixed = other *% 0x9e37_79b1
+      sum +%= mixed *% (mixed >> 15)
     }
 
-    graph.add_vertex(unknowns.size, edges)
-  }
+    sum
+  })
 
-  (graph, members)
+  parallel.filled_by(pattern.group_count(), group => {
+    neighbours = pattern.neighbours.at(group)
+    for other in neighbours {
+      if other == group { break }
+      if sums[other] == sums[group] and pattern.neighbours.at(other) == neighbours { return other }
+    }
+
+    u32(group)
+  })
 }
 
 // Returns the number of each vertex's connected component, and how many there are.

@@ -1,14 +1,18 @@
 // Sparse symmetric matrices, and how they're built from entries.
 import parallel
+import ./lists
+import ./pattern { Pattern, max_width }
+import ./product { Band }
 
 // A row's number is stored in 32 bits.
 pub type UnknownCount = Int where 0 <= it <= 1 << 32
 
-// The entries of one column, from both triangles, in rising order of their rows. The diagonal's is
-// always among them.
-pub data Column { rows: List<u32>, values: List<F64> }
-
-pub type Matrix { columns: List<Column> }
+pub type Matrix {
+  pattern: Pattern,
+  values: List<F64>,
+  bands: List<Band>,
+  norm: F64,  // the largest sum of a row's magnitudes
+}
 
 pub data Position { row: Int, column: Int }
 pub type BadEntry = outside(Position) | above_diagonal(Position) | not_finite(Position)
@@ -50,18 +54,74 @@ pub fn MatrixBuilder.finish(take self) -> Matrix fails BadEntry {
   var lower = take @columns
   lower.parallel_each((column, edit terms) => { terms = summed(column, edit terms) })
 
-  var sizes = lower.map(terms => terms.size)
+  pattern = pattern_of(lower)
+  var values = List.filled(pattern.value_count(), 0.0)
+  for group in 0..pattern.group_count() {
+    width = pattern.width(group)
+    edit blocks = values[pattern.value_starts[group]..pattern.value_starts[group + 1]]
+    for column in 0..width {
+      for below, term in lower[pattern.firsts[group] + column] {
+        row = column + below
+        blocks[row * width + column] = term.value
+        if row < width { blocks[column * width + row] = term.value }
+      }
+    }
+  }
+
+  of(pattern, values)
+}
+
+fn pattern_of(lower: [List<Term>]) -> Pattern {
+  firsts = group_firsts(lower)
+  var group_of = List.filled(lower.size, u32(0))
+  for group in 0..firsts.size - 1 { group_of[firsts[group]..firsts[group + 1]].fill(u32(group)) }
+  neighbours = lists.dealt(firsts.size - 1, u32(0), deal => {
+    for group in 0..firsts.size - 1 {
+      for term in lower[firsts[group]] {
+        other = group_of[term.row]
+        if firsts[other] != term.row { continue }
+        deal(group, other)
+        if other != group { deal(other, u32(group)) }
+      }
+    }
+  })
+
+  Pattern(firsts, neighbours)
+}
+
+// Groups consecutive unknowns that have the same rows in both triangles. Returns the first unknown
+// of each group, and then the number of unknowns.
+fn group_firsts(lower: [List<Term>]) -> List<Int> {
+  // An unknown can't join the one before it if some column has just one of the two.
+  var is_parted = List.filled(lower.size + 1, false)
   for terms in lower {
-    for term in terms[1..] { sizes[term.row] += 1 }
+    for at, term in terms {
+      after = Int(term.row) + 1
+      if at + 1 < terms.size and terms[at + 1].row == after { continue }
+      is_parted[after] = true
+      if at + 1 < terms.size { is_parted[terms[at + 1].row] = true }
+    }
   }
 
-  var columns = sizes.map(size => Column.with_room(size))
-  for index, terms in take lower {
-    for term in terms { columns[index].push(term.row, term.value) }
-    for term in terms[1..] { columns[term.row].push(u32(index), term.value) }
+  var firsts: List<Int> = [0]
+  for unknown in 1..=lower.size {
+    if is_parted[unknown]
+        or unknown - firsts[firsts.size - 1] == max_width
+        or not have_same_rows(lower[unknown - 1][1..], lower[unknown]) {
+      firsts.push(unknown)
+    }
   }
 
-  Matrix { columns }
+  firsts
+}
+
+fn have_same_rows(a: [Term], b: [Term]) -> Bool {
+  if a.size != b.size { return false }
+  for at, term in a {
+    if term.row != b[at].row { return false }
+  }
+
+  true
 }
 
 // Returns one term for each row that the column has, starting with the diagonal.
@@ -78,44 +138,56 @@ fn summed(column: Int, edit terms: [Term]) -> List<Term> fails BadEntry {
   sums
 }
 
-fn Column.with_room(size: Int) -> Column {
-  var column = Column { rows: [], values: [] }
-  column.rows.reserve_exact(size)
-  column.values.reserve_exact(size)
-  column
-}
+// The values have to be finite and laid out as the pattern says, with symmetric diagonal blocks.
+pub fn of(take pattern: Pattern, take values: List<F64>) -> Matrix {
+  require values.size == pattern.value_count()
 
-fn Column.push(edit self, row: u32, value: F64) {
-  @rows.push(row)
-  @values.push(value)
+  bands = product.bands_of(pattern)
+  ones = List.filled(pattern.size(), 1.0)
+  norms = parallel.map(bands, band => {
+    largest(band.times(pattern, values, ones, value => value.abs()))
+  })
+
+  Matrix { pattern, values, bands, norm: largest(norms) }
 }
 
 // The number of unknowns.
-pub fn Matrix.size(self) -> Size { @columns.size }
+pub fn Matrix.size(self) -> Size { @pattern.size() }
 
 // The number of entries that are stored on or below the diagonal.
-pub fn Matrix.entry_count(self) -> Int { (@columns.sum(column => column.rows.size) + @size()) / 2 }
+pub fn Matrix.entry_count(self) -> Int {
+  var count = @values.size
+  for group in 0..@pattern.group_count() {
+    count -= @pattern.width(group) * (@pattern.width(group) - 1) / 2
+  }
 
-internal fn Matrix.column(self, index: Int) -> read Column { @columns[index] }
+  count
+}
+
+internal fn Matrix.layout(self) -> read Pattern { @pattern }
+
+internal fn Matrix.blocks(self) -> [F64] { @values }
 
 // Returns an entry of either triangle.
 pub fn Matrix.at(self, row: Int, column: Int) -> F64 {
   require 0 <= row < @size(), 0 <= column < @size()
 
-  Column { rows, values } = @columns[column]
-  at = rows.partition_point(other => other < row)
-  if at < rows.size and rows[at] == row { values[at] } else { 0.0 }
+  (below, left) = (max(row, column), min(row, column))
+  (row_group, column_group) = (@pattern.group_of(below), @pattern.group_of(left))
+  start = @pattern.find_block(row_group, column_group) else return 0.0
+  rows_above = below - @pattern.firsts[row_group]
+  @values[start + rows_above * @pattern.width(column_group) + left - @pattern.firsts[column_group]]
 }
 
 // Multiplies the matrix by a vector.
 pub fn Matrix.times(self, vector: [F64]) -> List<F64> {
   require vector.size == @size()
 
-  parallel.map(@columns, column => {
-    var sum = 0.0
-    for at, row in column.rows { sum += column.values[at] * vector[row] }
-    sum
-  })
+  parallel.map(@bands, band => @band_times(band, vector)).flatten()
+}
+
+fn Matrix.band_times(self, band: Band, vector: [F64]) -> List<F64> {
+  band.times(@pattern, @values, vector, value => value)
 }
 
 // Measures how nearly `solution` solves the system, as |b - A x| / (|A| |x| + |b|) in the maximum
@@ -123,21 +195,23 @@ pub fn Matrix.times(self, vector: [F64]) -> List<F64> {
 pub fn Matrix.relative_residual(self, solution: [F64], loads: [F64]) -> F64? {
   require solution.size == @size(), loads.size == @size()
 
-  product = @times(solution)
-  residual = try largest(List.filled_by(@size(), row => loads[row] - product[row]))
-  norm = try largest(@columns.map(column => column.values.sum(value => value.abs())))
-  scale = norm * (try largest(solution)) + (try largest(loads))
-  if not scale.is_finite() { return none }
+  in_bands = parallel.map(@bands, band => {
+    (from, to) = (@pattern.firsts[band.from], @pattern.firsts[band.to])
+    var errors = @band_times(band, solution)
+    for row, load in loads[from..to] { errors[row] = load - errors[row] }
+    (largest(errors), largest(solution[from..to]), largest(loads[from..to]))
+  })
+
+  residual = largest(in_bands.map(each => each.0))
+  scale = @norm * largest(in_bands.map(each => each.1)) + largest(in_bands.map(each => each.2))
+  if not (residual.is_finite() and scale.is_finite()) { return none }
   if residual == 0.0 { 0.0 } else { residual / scale }
 }
 
-// Returns the largest magnitude, or none if a value isn't finite.
-fn largest(values: [F64]) -> F64? {
-  var most = 0.0
-  for value in values {
-    if not value.is_finite() { return none }
-    most = max(most, value.abs())
-  }
-
-  most
+// Returns the largest magnitude, which isn't finite if a value isn't. Magnitudes have the order of
+// their bits, in which a NaN comes last.
+simd fn largest(values: [F64]) -> F64 {
+  var most: u64 = 0
+  for value in values { most = max(most, value.abs().bits()) }
+  F64.from_bits(most)
 }

@@ -1,3 +1,6 @@
+import random
+import ./samples
+
 type Index = Int where 0 <= it < 5
 
 test "a matrix agrees with a dense table of the same entries" (entries: List<(Index, Index, i8)>) {
@@ -21,6 +24,52 @@ test "a matrix agrees with a dense table of the same entries" (entries: List<(In
     expect product[row] == sum
   }
 }
+
+// Sums each row's products from left to right, over the entries that aren't 0.
+fn plain_times(rows: [Map<Int, F64>], vector: [F64]) -> List<F64> {
+  rows.map(row => {
+    var sum = 0.0
+    for column in row.keys().sorted() { sum += (row.get(column) else 0.0) * vector[column] }
+    sum
+  })
+}
+
+// Links points that have from one to four unknowns each, and compares the matrix with a plain one.
+fn matches_plain_rows(point_count: Int, link_count: Int, seed: Int) -> Bool {
+  var rng = random.new(seed), starts: List<Int> = [0]
+  for point in 0..point_count { starts.push(starts[point] + 1 + rng.below(1 + seed % 4)) }
+  size = starts[point_count]
+  var builder = MatrixBuilder.new(size), rows = List.filled(size, Map<Int, F64>())
+  links = List.filled_by(point_count, point => (point, point))
+    + samples.random_links(point_count, link_count, seed)
+  for (p, q) in links {
+    for a in starts[p]..starts[p + 1] {
+      for b in starts[q]..starts[q + 1] {
+        value = rng.float() - 0.5
+        builder.add(max(a, b), min(a, b), value)
+        rows[a].get_or_insert(b, 0.0) += value
+        if a != b { rows[b].get_or_insert(a, 0.0) += value }
+      }
+    }
+  }
+
+  matrix = builder.finish()
+  vector = List.filled_by(size, _ => rng.float() - 0.5)
+  magnitudes = rows.map(row => Map.of(row.entry_list(), entry => (entry.key, entry.value.abs())))
+  for index, row in rows {
+    if row.any((column, value) => matrix.at(index, column) != value) { return false }
+  }
+
+  matrix.entry_count() == (rows.sum(row => row.size) + size) / 2
+    and matrix.times(vector) == plain_times(rows, vector)
+    and matrix.norm == (plain_times(magnitudes, List.filled(size, 1.0)).max() else 0.0)
+}
+
+test "groups change no bit of a product" (points: u8, link_count: u8, seed: u8) {
+  expect matches_plain_rows(points % 40, link_count, seed)
+}
+
+test "nor do bands" { expect matches_plain_rows(1500, 7000, 3) }
 
 test "an entry's values are summed in the order in which they came" {
   var builder = MatrixBuilder.new(3)

@@ -4,7 +4,7 @@ import ./samples
 test "each vertex has the least degree when its turn comes" (points: u8, link_count: u8) {
   size = Int(points % 100)
   links = samples.random_links(size, link_count, points)
-  (graph, _) = graphs.of_matrix(samples.springs(size, links))
+  (graph, _) = graphs.of_pattern(samples.springs(size, links).layout())
   var linked = List.filled_by(graph.size(), vertex => {
     Set.of(graph.edges_of(vertex).map(edge => Int(edge.to)))
   })

@@ -42,7 +42,7 @@ pub fn Factor.new(
   matrix: Matrix,
   pivot_tolerance: PivotTolerance = default_pivot_tolerance,
 ) -> Factor fails BadPivot {
-  (graph, members) = graphs.of_matrix(matrix)
+  (graph, members) = graphs.of_pattern(matrix.layout())
   tree = Tree(graph, members, dissection.order(graph))
   job = Job { matrix, tree, pivot_tolerance, grain: least_shared_work }
   panels = job.factor_forest(tree.roots, 0).panels
@@ -154,14 +154,25 @@ fn Job.unknowns_of(self, node: Node) -> [Int] {
 // Returns a front that has the matrix's own entries.
 fn Job.assemble(self, node: Node) -> Front {
   var front = Front(node.pivot_count, node.border.size)
-  for pivot, unknown in @unknowns_of(node) {
-    column = @matrix.column(unknown)
-    for at, row in column.rows {
-      place = @tree.place_of[row]
-      if place >= node.first_pivot + pivot {
-        front.add(node.row_of(place), pivot, column.values[at])
+  pattern = @matrix.layout()
+  values = @matrix.blocks()
+  var pivot = 0
+  while pivot < node.pivot_count {
+    // A group's unknowns are eliminated one after another.
+    group = pattern.group_of(@tree.unknown_at[node.first_pivot + pivot])
+    width = pattern.width(group)
+    for index, other in pattern.neighbours.at(group) {
+      place = @tree.place_of[pattern.firsts[other]]
+      if place < node.first_pivot + pivot { continue }
+      (top, block) = (node.row_of(place), pattern.block_for(group, index))
+      for row in 0..pattern.width(other) {
+        for column in 0..min(width, top + row - pivot + 1) {
+          front.add(top + row, pivot + column, values[block.at(row, column)])
+        }
       }
     }
+
+    pivot += width
   }
 
   front

@@ -3,7 +3,7 @@ import ./matrix { MatrixBuilder }
 import ./samples
 
 fn tree_of(matrix: Matrix) -> Tree {
-  (graph, members) = graphs.of_matrix(matrix)
+  (graph, members) = graphs.of_pattern(matrix.layout())
   Tree(graph, members, dissection.order(graph))
 }
 
@@ -41,7 +41,7 @@ test "of many bad pivots, the first in the order of elimination is named" {
 
 test "a tree that's taller than the forks go is factored" {
   matrix = samples.springs(1000, samples.grid_links(1000, 1))
-  (graph, members) = graphs.of_matrix(matrix)
+  (graph, members) = graphs.of_pattern(matrix.layout())
   tree = Tree(graph, members, List.filled_by(1000, vertex => vertex))
   expect tree.nodes.size > max_fork_depth
   loads = List.filled(1000, 1.0)

@@ -3,7 +3,7 @@ import ./graph as graphs
 import ./samples
 
 fn cut_of(size: Int, links: [(Int, Int)], seed: Int = 0) -> (Graph, Cut) {
-  (graph, _) = graphs.of_matrix(samples.springs(size, links))
+  (graph, _) = graphs.of_pattern(samples.springs(size, links).layout())
   var rng = random.new(seed)
   cut = find(graph, edit rng)
   (graph, cut)

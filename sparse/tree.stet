@@ -1,5 +1,6 @@
 // Builds the elimination tree for an ordering, and merges its vertices into fronts.
 import ./graph { Graph }
+import ./lists { Lists }
 
 // A front that has no more pivots than this is always worth making, since it fills just one strip.
 const small_front = 8
@@ -25,8 +26,8 @@ pub data Tree { nodes: List<Node>, roots: List<Int>, unknown_at: List<Int>, plac
 
 // `members` has each vertex's unknowns, and `order` lists the vertices as they're to be eliminated.
 // The tree may eliminate them in another order that has the same fill.
-pub fn Tree.new(graph: Graph, members: [List<Int>], order: [Int]) -> Tree {
-  require members.size == graph.size(), order.size == graph.size()
+pub fn Tree.new(graph: Graph, members: Lists<u32>, order: [Int]) -> Tree {
+  require members.size() == graph.size(), order.size == graph.size()
 
   var clusters = elimination_tree(graph, order)
   amalgamate(edit clusters, order)
@@ -46,7 +47,7 @@ pub fn Tree.new(graph: Graph, members: [List<Int>], order: [Int]) -> Tree {
     if clusters[top].parent is none { tree.roots.push(index) }
     for vertex in clusters[top].vertices {
       first_place[vertex] = tree.unknown_at.size
-      tree.unknown_at.extend(members[vertex])
+      for unknown in members.at(vertex) { tree.unknown_at.push(unknown) }
     }
   }
 

@@ -31,14 +31,14 @@ test "the fronts hold all the fill of any order" (points: u8, link_count: u8, is
     samples.springs(size, links)
   }
 
-  (graph, members) = graphs.of_matrix(matrix)
+  (graph, members) = graphs.of_pattern(matrix.layout())
   var order = List.filled_by(graph.size(), vertex => vertex), rng = random.new(points)
   rng.shuffle(edit order)
   tree = Tree(graph, members, order)
   expect tree.unknown_at.sorted() == List.filled_by(matrix.size(), unknown => unknown)
 
   filled = plain_fill(matrix, tree.unknown_at)
-  as_asked = plain_fill(matrix, order.flat_map(vertex => members[vertex]))
+  as_asked = plain_fill(matrix, order.flat_map(vertex => members.at(vertex).map(each => Int(each))))
   expect count_below_diagonal(filled) == count_below_diagonal(as_asked)
 
   var next_pivot = 0, unabsorbed = List<Int>()
@@ -62,7 +62,7 @@ test "the fronts hold all the fill of any order" (points: u8, link_count: u8, is
 }
 
 test "a chain is merged into fronts of one strip" {
-  (graph, members) = graphs.of_matrix(samples.springs(24, samples.grid_links(24, 1)))
+  (graph, members) = graphs.of_pattern(samples.springs(24, samples.grid_links(24, 1)).layout())
   tree = Tree(graph, members, List.filled_by(24, vertex => vertex))
   expect tree.nodes.map(node => node.pivot_count) == [8, 8, 8]
   expect tree.nodes.map(node => node.border) == [[8], [16], []]

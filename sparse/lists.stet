@@ -1,0 +1,60 @@
+// Many short lists, stored end to end.
+import parallel
+
+// Building this many lists is enough work for a thread.
+const batch_size = 1024
+
+pub type Lists<T: Plain> {
+  pub readonly starts: List<Int> = [0],  // of each list, and then the end of the last
+  pub readonly items: List<T> = [],
+}
+
+pub fn Lists.new() -> Lists<T> { Lists {} }
+
+pub fn Lists.size(self) -> Size { @starts.size - 1 }
+
+pub inline fn Lists.at(self, index: Int) -> [T] { @items[@starts[index]..@starts[index + 1]] }
+
+pub inline fn Lists.push(edit self, list: [T]) {
+  @items.extend(list)
+  @starts.push(@items.size)
+}
+
+// Builds lists on several threads. `build(from, to, lists)` has to push those from `from` up to
+// `to`.
+pub fn in_batches<T: Plain>(count: Int, build: pure fn(Int, Int, edit Lists<T>)) -> Lists<T> {
+  joined(parallel.filled_by(count.ceil_div(batch_size), batch => {
+    var lists = Lists<T>.new()
+    build(batch * batch_size, min((batch + 1) * batch_size, count), edit lists)
+    lists
+  }))
+}
+
+fn joined<T: Plain>(take batches: List<Lists<T>>) -> Lists<T> {
+  if batches.size == 1 { return batches.remove(0) }
+  var lists = Lists<T>.new()
+  lists.starts.reserve_exact(batches.sum(batch => batch.size()))
+  lists.items.reserve_exact(batches.sum(batch => batch.items.size))
+  for batch in take batches {
+    for start in batch.starts[1..] { lists.starts.push(lists.items.size + start) }
+    lists.items.extend(batch.items)
+  }
+
+  lists
+}
+
+// Sorts items into `count` lists, and keeps their order in each. `visit` is called twice, and both
+// times has to give each item and its list's number to its argument.
+pub inline fn dealt<T: Plain>(count: Int, blank: T, visit: fn(fn(Int, T))) -> Lists<T> {
+  var starts = List.filled(count + 2, 0)
+  visit((list, _) => { starts[list + 2] += 1 })
+  for list in 0..count { starts[list + 2] += starts[list + 1] }
+  var items = List.filled(starts[count + 1], blank)
+  visit((list, item) => {
+    items[starts[list + 1]] = item
+    starts[list + 1] += 1
+  })
+
+  starts.pop()
+  Lists { starts, items }
+}
