@@ -45,16 +45,71 @@ fn gauss_weight(place: Int) -> F64 {
   gauss_weights[place % 3] * gauss_weights[place / 3 % 3] * gauss_weights[place / 9]
 }
 
+// A figure for each of 27 places or points, in whole vectors.
+const row_size = 32
+type Row = [F64; row_size]
+
+// The samples' slopes along each axis, with a row for each point and a lane for each place.
+const gauss_slopes_by_point = slope_rows((row, lane) => at_gauss_points[lane].slopes[row])
+const own_slopes_by_point = slope_rows((row, lane) => at_own_points[lane].slopes[row])
+
+// The same, with a row for each place and a lane for each point.
+const gauss_slopes_by_place = slope_rows((row, lane) => at_gauss_points[row].slopes[lane])
+
+fn slope_rows(slope_at: fn(Int, Int) -> Vector) -> [[Row; 3]; point_count] {
+  var rows = [[[0.0; row_size]; 3]; point_count]
+  for row in 0..point_count {
+    for lane in 0..point_count {
+      for axis in 0..3 { rows[row][axis][lane] = slope_at(row, lane).component(axis) }
+    }
+  }
+
+  rows
+}
+
+// How fast each coordinate changes along each of the brick's axes, at each place.
+type Tangents { rates: [[Row; 3]; 3] }
+
+simd fn Tangents.new(points: [Vector; point_count], slopes: [[Row; 3]; point_count]) -> Tangents {
+  var rates = [[[0.0; row_size]; 3]; 3]
+  for axis in 0..3 {
+    var sums = [[0.0; row_size]; 3]
+    for index, point in points {
+      for coordinate, value in [point.x, point.y, point.z] {
+        for place in 0..row_size {
+          sums[coordinate][place] += value * slopes[index][axis][place]
+        }
+      }
+    }
+
+    rates[axis] = sums
+  }
+
+  Tangents { rates }
+}
+
+inline fn Tangents.along(self, axis: Int, place: Int) -> Vector {
+  Vector { x: @rates[axis][0][place], y: @rates[axis][1][place], z: @rates[axis][2][place] }
+}
+
+// The volume in space for each unit of the cube's.
+inline fn Tangents.volume(self, place: Int) -> F64 {
+  @along(0, place).dot(@along(1, place).cross(@along(2, place)))
+}
+
 // Returns none if the brick is flat or inside out at any place where it's sampled.
 pub fn Brick.of(points: [Vector; point_count]) -> Brick? {
-  is_sound = at_gauss_points.all(sample => has_volume(points, sample))
-    and at_own_points.all(sample => has_volume(points, sample))
+  is_sound = has_volume(Tangents(points, gauss_slopes_by_point))
+    and has_volume(Tangents(points, own_slopes_by_point))
   if is_sound { Brick { points } } else { none }
 }
 
-fn has_volume(points: [Vector; point_count], sample: Sample) -> Bool {
-  (u, v, w) = rates(points, sample.slopes)
-  0.0 < u.dot(v.cross(w)) < F64.infinity()
+fn has_volume(tangents: Tangents) -> Bool {
+  for place in 0..point_count {
+    if not 0.0 < tangents.volume(place) < F64.infinity() { return false }
+  }
+
+  true
 }
 
 // How fast a field changes along each axis, given its value at each point.
@@ -78,51 +133,80 @@ fn Brick.gradients(self, sample: Sample) -> (List<Vector>, F64) {
 }
 
 // The share of the brick's volume whose weight each point carries.
-pub fn Brick.volumes(self) -> [F64; point_count] {
+pub simd fn Brick.volumes(self) -> [F64; point_count] {
+  tangents = Tangents(@points, gauss_slopes_by_point)
   var volumes = [0.0; point_count]
   for place, sample in at_gauss_points {
-    (_, volume) = @gradients(sample)
-    for point, shape in sample.shapes { volumes[point] += shape * volume * gauss_weight(place) }
+    (volume, weight) = (tangents.volume(place), gauss_weight(place))
+    for point, shape in sample.shapes[..point_count] { volumes[point] += shape * volume * weight }
   }
 
   volumes
 }
 
-const freedom_count = 3 * point_count
+// The shape functions' slopes in space at each Gauss point, along each axis. `weighted` has them
+// times the volume that the Gauss point stands for.
+pub type Gradients { plain: [[Row; 3]; point_count], weighted: [[Row; 3]; point_count] }
 
-// The rows of the stiffness matrix. Row and column 3 p + a belong to point p's movement on axis a.
-pub simd fn Brick.stiffness(self, stone: Stone) -> List<[F64; freedom_count]> {
-  // The integral over the brick of the product of any two components of gradients.
-  var products = List.filled(freedom_count, [0.0; freedom_count])
-  for place, sample in at_gauss_points {
-    (gradients, volume) = @gradients(sample)
-    var flat = [0.0; freedom_count]
-    for point, gradient in gradients {
-      flat.chunk(point, 3).copy_from([gradient.x, gradient.y, gradient.z])
-    }
-
-    for row, edit sums in products {
-      weighted = flat[row] * volume * gauss_weight(place)
-      for column in 0..freedom_count { sums[column] += weighted * flat[column] }
-    }
-  }
-
-  (lambda, shear) = stone.lame()
-  var rows = List.filled(freedom_count, [0.0; freedom_count])
-  for a in 0..freedom_count by 3 {
-    for b in 0..freedom_count by 3 {
-      dot = products[a][b] + products[a + 1][b + 1] + products[a + 2][b + 2]
-      for i in 0..3 {
-        for j in 0..3 {
-          rows[a + i][b + j] = lambda * products[a + i][b + j] + shear * products[a + j][b + i]
-        }
-
-        rows[a + i][b + i] += shear * dot
+pub simd fn Gradients.new(brick: Brick) -> Gradients {
+  tangents = Tangents(brick.points, gauss_slopes_by_point)
+  var plain = gauss_slopes_by_place, weighted = gauss_slopes_by_place
+  for place, slopes in gauss_slopes_by_place {
+    (u, v, w) = (tangents.along(0, place), tangents.along(1, place), tangents.along(2, place))
+    (volume, weight) = (tangents.volume(place), gauss_weight(place))
+    (by_u, by_v, by_w) = (v.cross(w) / volume, w.cross(u) / volume, u.cross(v) / volume)
+    for axis in 0..3 {
+      (a, b, c) = (by_u.component(axis), by_v.component(axis), by_w.component(axis))
+      for point in 0..row_size {
+        slope = a * slopes[0][point] + b * slopes[1][point] + c * slopes[2][point]
+        plain[place][axis][point] = slope
+        weighted[place][axis][point] = slope * volume * weight
       }
     }
   }
 
-  rows
+  Gradients { plain, weighted }
+}
+
+// Stiffnesses are found for this many of a brick's points at a time.
+pub const lane_count = 8
+
+// Item [i][j][lane] is the force along axis i on a lane's point, when another moves along axis j.
+pub type Stiffnesses = [[[F64; lane_count]; 3]; 3]
+
+// The stiffnesses between the points from `lane_count * batch` on, and the one that has `moved`.
+pub simd fn Gradients.stiffnesses(self, stone: Stone, batch: Int, moved: Int) -> Stiffnesses {
+  require 0 <= batch < row_size / lane_count, 0 <= moved < point_count
+
+  // The integral over the brick of the product of any two components of gradients.
+  var products = [[[0.0; lane_count]; 3]; 3]
+  for place in 0..point_count {
+    for i in 0..3 {
+      for j in 0..3 {
+        slope = @plain[place][j][moved]
+        for lane in 0..lane_count {
+          products[i][j][lane] += @weighted[place][i][lane_count * batch + lane] * slope
+        }
+      }
+    }
+  }
+
+  (lambda, shear) = stone.lame()
+  var forces = products
+  for i in 0..3 {
+    for j in 0..3 {
+      for lane in 0..lane_count {
+        forces[i][j][lane] = lambda * products[i][j][lane] + shear * products[j][i][lane]
+      }
+    }
+
+    for lane in 0..lane_count {
+      dot = products[0][0][lane] + products[1][1][lane] + products[2][2][lane]
+      forces[i][i][lane] += shear * dot
+    }
+  }
+
+  forces
 }
 
 // The stress at each of the brick's points, when those have been displaced.

@@ -1,4 +1,24 @@
+import random
+import ./plain { freedom_count }
 import ./stress { limestone }
+
+// The rows of the stiffness matrix. Row and column 3 p + a belong to point p's movement on axis a.
+fn Brick.stiffness(self, stone: Stone) -> List<[F64; freedom_count]> {
+  gradients = Gradients(self)
+  var rows = List.filled(freedom_count, [0.0; freedom_count])
+  for b in 0..point_count {
+    for batch in 0..point_count.ceil_div(lane_count) {
+      forces = gradients.stiffnesses(stone, batch, b)
+      for a in lane_count * batch..min(lane_count * (batch + 1), point_count) {
+        for k in 0..9 {
+          rows[3 * a + k / 3][3 * b + k % 3] = forces[k / 3][k % 3][a % lane_count]
+        }
+      }
+    }
+  }
+
+  rows
+}
 
 fn mapped_cube(place: fn(F64, F64, F64) -> Vector) -> [Vector; point_count] {
   var points = [Vector.zero(); point_count]
@@ -30,6 +50,19 @@ fn forces(brick: Brick, displacements: [Vector; point_count]) -> List<F64> {
 }
 
 expect curved_brick().volumes().sum().is_near(8.0, 1e-13)
+
+fn dented_brick(seed: Int) -> Brick {
+  var rng = random.new(seed)
+  Brick.of(displaced(curved_brick(), point => {
+    point + Vector { x: rng.float(), y: rng.float(), z: rng.float() } * 0.02
+  })) else panic("the dents are slight")
+}
+
+test "vectors change no bit of a brick's stiffness or volumes" (seed: u8) {
+  brick = dented_brick(seed)
+  expect brick.stiffness(limestone) == plain.stiffness(brick.points, limestone)
+  expect brick.volumes() == plain.volumes_of(brick.points)
+}
 
 test "a brick that's flat, inside out or nowhere is refused" {
   height = each(0.0, -1.0, F64.nan())

@@ -1,15 +1,14 @@
 // Turns a mesh into a stiffness matrix, and the solutions of that into stresses and reactions.
 import parallel
 import ../sparse/hashing { Fingerprint }
-import ../vault { Factor, Matrix, MatrixBuilder }
+import ../sparse/matrix
+import ../vault { Factor, Matrix }
+import ./assembly { Numbering, Play, Support }
 import ./brick { Brick, point_count }
 import ./mesh { Axis, Freedom, Mesh }
 import ./stress { Stone, Stress, Vector }
 
 const gravity = 9.80665
-
-// This many bricks' stiffnesses are worked out side by side, and then added in order.
-const batch_size = 256
 
 pub type Problem =
   | impossible_stone
@@ -55,25 +54,22 @@ pub fn Response.fingerprint(self) -> Text {
 // A mesh whose stiffness has been factored, so that each further load is quick.
 pub type Structure { model: Model, pub readonly factor: Factor }
 
-// Lists of freedoms have point p's movement on axis a at 3 p + a.
 type Model {
   mesh: Mesh,
   stone: Stone,
   bricks: List<Brick>,
   masses: List<F64>,
-  unknown_of: List<Int?>,  // none if the freedom is held
+  plays: List<Play>,
   stiffness: Matrix,
-  anchors: List<Anchor>,
+  supports: List<Support>,
 }
-
-// The stiffness between a freedom that's held and an unknown.
-data Anchor { freedom: Int, unknown: Int, stiffness: F64 }
 
 pub fn Structure.new(take mesh: Mesh, stone: Stone) -> Structure fails Problem {
   model = Model(mesh, stone)
   factor = Factor(model.stiffness) catch e {
-    freedom = model.unknown_of.find(e.unknown) else panic("each unknown is a freedom's")
-    fail :unstable(Freedom { point: freedom / 3, axis: Axis.all[freedom % 3] })
+    point = model.plays.partition_point(play => play.first <= e.unknown) - 1
+    play = model.plays[point]
+    fail :unstable(Freedom { point, axis: Axis.all[play.axes[e.unknown - play.first]] })
   }
 
   Structure { model, factor }
@@ -107,69 +103,32 @@ fn Model.new(take mesh: Mesh, stone: Stone) -> Model fails Problem {
     for at, point in mesh.bricks[index] { masses[point] += stone.density * volumes[at] }
   }
 
-  unknown_of = number_unknowns(mesh)
-  (stiffness, anchors) = assemble(mesh, stone, bricks, unknown_of) catch e {
-    :not_finite(_) = e else panic("only entries of the lower triangle are added")
-    fail :not_finite
-  }
-
-  Model { mesh, stone, bricks, masses, unknown_of, stiffness, anchors }
+  numbering = Numbering(mesh, held_freedoms(mesh))
+  pattern = numbering.pattern(mesh)
+  values = numbering.stiffness(mesh, bricks, stone, pattern) else fail :not_finite
+  supports = numbering.supports(mesh, bricks, stone)
+  stiffness = matrix.of(pattern, values)
+  Model { mesh, stone, bricks, masses, plays: numbering.plays, stiffness, supports }
 }
 
-fn number_unknowns(mesh: Mesh) -> List<Int?> fails Problem {
+// Says whether point p is held on axis a, at 3 p + a.
+fn held_freedoms(mesh: Mesh) -> List<Bool> fails Problem {
   var is_held = List.filled(3 * mesh.points.size, false)
   for freedom in mesh.held {
     check_point(mesh, freedom.point)
     is_held[3 * freedom.point + Int(freedom.axis)] = true
   }
 
-  var unknown_of = List<Int?>.filled(is_held.size, none), count = 0
-  for freedom in 0..is_held.size {
-    if is_held[freedom] { continue }
-    unknown_of[freedom] = count
-    count += 1
-  }
-
-  unknown_of
-}
-
-fn assemble(
-  mesh: Mesh,
-  stone: Stone,
-  bricks: [Brick],
-  unknown_of: [Int?],
-) -> (Matrix, List<Anchor>) {
-  var builder = MatrixBuilder(unknown_of.count(unknown => unknown is not none))
-  var anchors = List<Anchor>()
-  for start in 0..bricks.size by batch_size {
-    batch = bricks[start..min(start + batch_size, bricks.size)]
-    for index, rows in parallel.map(batch, brick => brick.stiffness(stone)) {
-      points = mesh.bricks[start + index]
-      freedoms = List.filled_by(3 * point_count, at => 3 * points[at / 3] + at % 3)
-      for b, other in freedoms {
-        unknown = unknown_of[other] else continue
-        for a, freedom in freedoms {
-          match unknown_of[freedom] {
-            none => anchors.push(Anchor { freedom, unknown, stiffness: rows[a][b] })
-            some(row) => if row >= unknown { builder.add(row, unknown, rows[a][b]) }
-          }
-        }
-      }
-    }
-  }
-
-  (builder.finish(), anchors)
+  is_held
 }
 
 // Finds how the structure responds to some loads that act together.
 pub fn Structure.respond(self, loads: [Load]) -> Response fails Problem {
   forces = @model.forces(loads)
-  var on_unknowns = List<F64>(), reactions = List.filled(forces.size, 0.0)
-  for freedom, force in forces {
-    if @model.unknown_of[freedom] is none {
-      reactions[freedom] -= force
-    } else {
-      on_unknowns.push(force)
+  var on_unknowns = List.filled(@factor.size(), 0.0)
+  for point, play in @model.plays {
+    for offset, axis in play.axes[..play.count] {
+      on_unknowns[play.first + offset] = forces[point].component(axis)
     }
   }
 
@@ -178,32 +137,35 @@ pub fn Structure.respond(self, loads: [Load]) -> Response fails Problem {
     fail :not_finite
   }
 
-  for anchor in @model.anchors {
-    reactions[anchor.freedom] += anchor.stiffness * solution[anchor.unknown]
-  }
-
-  displacements =
-    as_vectors(@model.unknown_of.map(unknown => unknown.map(at => solution[at]) else 0.0))
+  displacements = @model.plays.map(play => play.spread(solution[play.first..], Vector.zero()))
   stresses = @model.stresses(displacements)
-  if not (are_finite(reactions) and stresses.all(stress => are_finite(stress.components()))) {
-    fail :not_finite
-  }
-
+  if not stresses.all(stress => are_finite(stress.components())) { fail :not_finite }
+  reactions = @model.reactions(forces, solution)
   relative_residual =
     @model.stiffness.relative_residual(solution, on_unknowns) else fail :not_finite
-  Response { displacements, stresses, reactions: as_vectors(reactions), relative_residual }
+  Response { displacements, stresses, reactions, relative_residual }
 }
 
 fn are_finite(values: [F64]) -> Bool { values.all(value => value.is_finite()) }
 
-fn flattened(vectors: [Vector]) -> List<F64> { vectors.flat_map(each => [each.x, each.y, each.z]) }
+fn Model.reactions(self, forces: [Vector], solution: [F64]) -> List<Vector> fails Problem {
+  at_supports = parallel.map(@supports, support => {
+    var sum = Vector.zero() - forces[support.point]
+    for at, unknown in support.unknowns { sum += support.anchors[at] * solution[unknown] }
+    @plays[support.point].spread([0.0; 3], sum)
+  })
 
-fn as_vectors(values: [F64]) -> List<Vector> {
-  values.chunks(3).map(parts => Vector { x: parts[0], y: parts[1], z: parts[2] })
+  var reactions = List.filled(forces.size, Vector.zero())
+  for index, reaction in at_supports {
+    if not reaction.is_finite() { fail :not_finite }
+    reactions[@supports[index].point] = reaction
+  }
+
+  reactions
 }
 
-// Returns the force on each freedom.
-fn Model.forces(self, loads: [Load]) -> List<F64> fails Problem {
+// Returns the force on each point.
+fn Model.forces(self, loads: [Load]) -> List<Vector> fails Problem {
   var forces = List.filled(@masses.size, Vector.zero())
   for load in loads {
     match load {
@@ -216,7 +178,7 @@ fn Model.forces(self, loads: [Load]) -> List<F64> fails Problem {
     }
   }
 
-  flattened(forces)
+  forces
 }
 
 fn Model.stresses(self, displacements: [Vector]) -> List<Stress> {

@@ -1,3 +1,6 @@
+import random
+import ../vault { MatrixBuilder }
+import ./plain
 import ./stress { limestone }
 
 // A pier of 0.4 by 0.4 metres, whose base is held on the given axes. Each course is one brick.
@@ -105,4 +108,90 @@ test "a bad load is refused, even on a support" {
     :force(each(0, 26), Vector { x: F64.nan(), y: 0.0, z: 0.0 }),
   ]) fails :not_finite
   expect structure.respond([:force(26, Vector { x: 1e307, y: 0.0, z: 0.0 })]) fails :not_finite
+}
+
+// The stiffness between a freedom that's held and an unknown.
+data Anchor { freedom: Int, unknown: Int, stiffness: F64 }
+
+// Adds the bricks' stiffnesses an entry at a time. Freedom 3 p + a is point p's on axis a.
+fn plain_assembly(mesh: Mesh, stone: Stone) -> (Matrix, List<Anchor>, List<Int?>) {
+  var unknown_of = List<Int?>(), count = 0
+  for is_held in held_freedoms(mesh) {
+    unknown_of.push(if is_held { none } else { count })
+    count += Int(not is_held)
+  }
+
+  var builder = MatrixBuilder(count), anchors = List<Anchor>()
+  for points in mesh.bricks {
+    rows = plain.stiffness(gather(mesh.points, points), stone)
+    freedoms = List.filled_by(3 * point_count, at => 3 * points[at / 3] + at % 3)
+    for b, other in freedoms {
+      unknown = unknown_of[other] else continue
+      for a, freedom in freedoms {
+        match unknown_of[freedom] {
+          none => anchors.push(Anchor { freedom, unknown, stiffness: rows[a][b] })
+          some(row) => if row >= unknown { builder.add(row, unknown, rows[a][b]) }
+        }
+      }
+    }
+  }
+
+  (builder.finish(), anchors, unknown_of)
+}
+
+// A pier whose points are moved a little, renumbered, and held here and there on single axes.
+fn odd_pier(seed: Int) -> Mesh {
+  var mesh = pier(2, Axis.all), rng = random.new(seed)
+  var numbers = List.filled_by(mesh.points.size, point => point)
+  rng.shuffle(edit numbers)
+  for point, place in copy mesh.points {
+    mesh.points[numbers[point]] =
+      place + Vector { x: rng.float(), y: rng.float(), z: rng.float() } * 0.01
+  }
+
+  for edit brick in mesh.bricks {
+    for edit point in brick { point = numbers[point] }
+  }
+
+  for edit freedom in mesh.held { freedom.point = numbers[freedom.point] }
+  for _ in 0..seed % 40 {
+    mesh.held.push(Freedom { point: rng.below(numbers.size), axis: Axis.all[rng.below(3)] })
+  }
+
+  mesh
+}
+
+test "the stiffness and the reactions have the bits of a plain assembly's" (seed: u8) {
+  mesh = odd_pier(seed)
+  structure = Structure(mesh, limestone)
+  (expected, anchors, unknown_of) = plain_assembly(mesh, limestone)
+  expect structure.stiffness().entry_count() == expected.entry_count()
+  for row in 0..expected.size() {
+    for column in 0..=row {
+      expect structure.stiffness().at(row, column) == expected.at(row, column)
+    }
+  }
+
+  forces = structure.model.forces([:own_weight]).flat_map(each => [each.x, each.y, each.z])
+  var on_unknowns = List<F64>(), reactions = List.filled(forces.size, 0.0)
+  for freedom, force in forces {
+    if unknown_of[freedom] is none { reactions[freedom] -= force } else { on_unknowns.push(force) }
+  }
+
+  solution = Factor(expected).solve(on_unknowns)
+  for anchor in anchors {
+    reactions[anchor.freedom] += anchor.stiffness * solution[anchor.unknown]
+  }
+
+  response = structure.respond([:own_weight])
+  expect response.reactions.flat_map(each => [each.x, each.y, each.z]) == reactions
+}
+
+test "a mesh that's held everywhere, or has no points, has nothing to solve" {
+  var mesh = pier(1, [])
+  mesh.held = Axis.all.flat_map(axis => List.filled_by(27, point => Freedom { point, axis }))
+  reactions = Structure(mesh, limestone).respond([:own_weight]).reactions
+  expect reactions.sum(reaction => reaction.z).is_near(0.16 * unit_weight, 1e-9)
+  empty = Structure(Mesh { points: [], bricks: [], held: [] }, limestone)
+  expect empty.respond([:own_weight]).stresses.is_empty()
 }
