@@ -112,26 +112,6 @@ fn has_volume(tangents: Tangents) -> Bool {
   true
 }
 
-// How fast a field changes along each axis, given its value at each point.
-fn rates(field: [Vector; point_count], slopes: [Vector]) -> (Vector, Vector, Vector) {
-  var x = Vector.zero(), y = Vector.zero(), z = Vector.zero()
-  for point, value in field {
-    x += value * slopes[point].x
-    y += value * slopes[point].y
-    z += value * slopes[point].z
-  }
-
-  (x, y, z)
-}
-
-// Returns the shape functions' slopes in space, and the volume there for each unit of the cube's.
-fn Brick.gradients(self, sample: Sample) -> (List<Vector>, F64) {
-  (u, v, w) = rates(@points, sample.slopes)
-  volume = u.dot(v.cross(w))
-  (by_u, by_v, by_w) = (v.cross(w) / volume, w.cross(u) / volume, u.cross(v) / volume)
-  (sample.slopes.map(slope => by_u * slope.x + by_v * slope.y + by_w * slope.z), volume)
-}
-
 // The share of the brick's volume whose weight each point carries.
 pub simd fn Brick.volumes(self) -> [F64; point_count] {
   tangents = Tangents(@points, gauss_slopes_by_point)
@@ -209,10 +189,143 @@ pub simd fn Gradients.stiffnesses(self, stone: Stone, batch: Int, moved: Int) ->
   forces
 }
 
-// The stress at each of the brick's points, when those have been displaced.
-pub fn Brick.stresses(self, stone: Stone, displacements: [Vector; point_count]) -> List<Stress> {
-  at_own_points.map(sample => {
-    (by_x, by_y, by_z) = rates(displacements, @gradients(sample).0)
-    stone.stress(by_x, by_y, by_z)
-  })
+// At one of the brick's own points, only the shape functions of the points that are in line with it
+// have a slope. A sum that starts at 0 has the same bits without the others.
+const cross_size = 7
+
+data Cross {
+  points: [u8; cross_size],  // in rising order
+  slopes: [Vector; cross_size],
+  lines: [[u8; 3]; 3],  // the three points along each axis
+  line_slopes: [[F64; 3]; 3],
+}
+
+const crosses = List.filled_by(point_count, cross_at)
+
+fn cross_at(centre: Int) -> Cross {
+  slopes = at_own_points[centre].slopes
+  var cross = Cross {
+    points: [0; cross_size],
+    slopes: [Vector.zero(); cross_size],
+    lines: [[0; 3]; 3],
+    line_slopes: [[0.0; 3]; 3],
+  }
+
+  var points = Set<u8>()
+  for axis, stride in [1, 3, 9] {
+    for step in 0..3 {
+      point = centre + (step - centre / stride % 3) * stride
+      cross.lines[axis][step] = u8(point)
+      cross.line_slopes[axis][step] = slopes[point].component(axis)
+      points.add(u8(point))
+    }
+  }
+
+  for index, point in points.keys().sorted() {
+    (cross.points[index], cross.slopes[index]) = (point, slopes[point])
+  }
+
+  cross
+}
+
+// Stresses are found for several bricks side by side, one in each lane.
+type Lanes = [F64; lane_count]
+
+// A vector at each point of the bricks.
+type Field = [[Lanes; 3]; point_count]
+
+// The six components of the stress at each point of the bricks.
+pub type Stresses { components: [[Lanes; 6]; point_count] }
+
+inline fn lane_of(vectors: [Lanes; 3], lane: Int) -> Vector {
+  Vector { x: vectors[0][lane], y: vectors[1][lane], z: vectors[2][lane] }
+}
+
+// Any spare lanes repeat the last brick.
+inline fn field_of(vectors: [Vector], bricks: [[Int; point_count]]) -> Field {
+  var field = [[[0.0; lane_count]; 3]; point_count]
+  for lane in 0..lane_count {
+    for at, point in bricks[min(lane, bricks.size - 1)] {
+      Vector { x, y, z } = vectors[point]
+      (field[at][0][lane], field[at][1][lane], field[at][2][lane]) = (x, y, z)
+    }
+  }
+
+  field
+}
+
+// Each brick lists its points by their indexes in `places` and `displacements`.
+pub simd fn Stresses.new(
+  bricks: [[Int; point_count]],
+  places: [Vector],
+  displacements: [Vector],
+  stone: Stone,
+) -> Stresses {
+  require 1 <= bricks.size <= lane_count
+
+  (at_rest, moved) = (field_of(places, bricks), field_of(displacements, bricks))
+  var components = [[[0.0; lane_count]; 6]; point_count]
+  for at, cross in crosses {
+    var tangents = [[[0.0; lane_count]; 3]; 3]
+    for axis in 0..3 {
+      for step in 0..3 {
+        (place, slope) = (at_rest[cross.lines[axis][step]], cross.line_slopes[axis][step])
+        for k in 0..3 {
+          for lane in 0..lane_count { tangents[axis][k][lane] += place[k][lane] * slope }
+        }
+      }
+    }
+
+    // How fast each of the brick's own coordinates changes in space.
+    var duals = [[[0.0; lane_count]; 3]; 3]
+    for lane in 0..lane_count {
+      (u, v, w) =
+        (lane_of(tangents[0], lane), lane_of(tangents[1], lane), lane_of(tangents[2], lane))
+      volume = u.dot(v.cross(w))
+      set_lane(edit duals[0], lane, v.cross(w) / volume)
+      set_lane(edit duals[1], lane, w.cross(u) / volume)
+      set_lane(edit duals[2], lane, u.cross(v) / volume)
+    }
+
+    var rates = [[[0.0; lane_count]; 3]; 3]
+    for index, slope in cross.slopes {
+      displacement = moved[cross.points[index]]
+      for axis in 0..3 {
+        for lane in 0..lane_count {
+          gradient = duals[0][axis][lane] * slope.x
+            + duals[1][axis][lane] * slope.y
+            + duals[2][axis][lane] * slope.z
+          for k in 0..3 { rates[axis][k][lane] += displacement[k][lane] * gradient }
+        }
+      }
+    }
+
+    var found = [[0.0; lane_count]; 6]
+    for lane in 0..lane_count {
+      stress =
+        stone.stress(lane_of(rates[0], lane), lane_of(rates[1], lane), lane_of(rates[2], lane))
+      (found[0][lane], found[1][lane], found[2][lane]) = (stress.xx, stress.yy, stress.zz)
+      (found[3][lane], found[4][lane], found[5][lane]) = (stress.xy, stress.yz, stress.zx)
+    }
+
+    components[at] = found
+  }
+
+  Stresses { components }
+}
+
+inline fn set_lane(edit vectors: [Lanes; 3], lane: Int, vector: Vector) {
+  (vectors[0][lane], vectors[1][lane], vectors[2][lane]) = (vector.x, vector.y, vector.z)
+}
+
+pub inline fn Stresses.at(self, lane: Int, point: Int) -> Stress {
+  parts = @components[point]
+  Stress {
+    xx: parts[0][lane],
+    yy: parts[1][lane],
+    zz: parts[2][lane],
+    xy: parts[3][lane],
+    yz: parts[4][lane],
+    zx: parts[5][lane],
+  }
 }

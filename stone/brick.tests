@@ -20,6 +20,13 @@ fn Brick.stiffness(self, stone: Stone) -> List<[F64; freedom_count]> {
   rows
 }
 
+fn Brick.stresses(self, stone: Stone, displacements: [Vector; point_count]) -> List<Stress> {
+  var points = [0; point_count]
+  for at in 0..point_count { points[at] = at }
+  stresses = Stresses([points], @points, displacements, stone)
+  List.filled_by(point_count, at => stresses.at(0, at))
+}
+
 fn mapped_cube(place: fn(F64, F64, F64) -> Vector) -> [Vector; point_count] {
   var points = [Vector.zero(); point_count]
   for index, edit point in points {
@@ -62,6 +69,20 @@ test "vectors change no bit of a brick's stiffness or volumes" (seed: u8) {
   brick = dented_brick(seed)
   expect brick.stiffness(limestone) == plain.stiffness(brick.points, limestone)
   expect brick.volumes() == plain.volumes_of(brick.points)
+}
+
+test "leaving out the slopes that are 0 changes no bit of a stress" (seed: u8) {
+  brick = dented_brick(seed)
+  var rng = random.new(seed)
+  displacements = displaced(brick, _ => {
+    Vector { x: rng.float() - 0.5, y: -0.0, z: F64(rng.below(2)) } * F64(seed % 4)
+  })
+
+  bits = [
+    brick.stresses(limestone, displacements),
+    plain.stresses(brick.points, limestone, displacements),
+  ].map(stresses => stresses.flat_map(stress => stress.components().map(part => part.bits())))
+  expect bits[0] == bits[1]
 }
 
 test "a brick that's flat, inside out or nowhere is refused" {

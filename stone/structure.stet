@@ -1,10 +1,11 @@
 // Turns a mesh into a stiffness matrix, and the solutions of that into stresses and reactions.
 import parallel
 import ../sparse/hashing { Fingerprint }
+import ../sparse/lists { Lists }
 import ../sparse/matrix
 import ../vault { Factor, Matrix }
-import ./assembly { Numbering, Play, Support }
-import ./brick { Brick, point_count }
+import ./assembly { Numbering, Play, Support, Use }
+import ./brick { Brick, Stresses, lane_count, point_count }
 import ./mesh { Axis, Freedom, Mesh }
 import ./stress { Stone, Stress, Vector }
 
@@ -57,7 +58,7 @@ pub type Structure { model: Model, pub readonly factor: Factor }
 type Model {
   mesh: Mesh,
   stone: Stone,
-  bricks: List<Brick>,
+  uses: Lists<Use>,
   masses: List<F64>,
   plays: List<Play>,
   stiffness: Matrix,
@@ -99,7 +100,7 @@ fn Model.new(take mesh: Mesh, stone: Stone) -> Model fails Problem {
   })
 
   var masses = List.filled(mesh.points.size, 0.0)
-  for index, volumes in parallel.map(bricks, brick => brick.volumes()) {
+  for index, volumes in parallel.map(bricks, each => each.volumes()) {
     for at, point in mesh.bricks[index] { masses[point] += stone.density * volumes[at] }
   }
 
@@ -108,7 +109,7 @@ fn Model.new(take mesh: Mesh, stone: Stone) -> Model fails Problem {
   values = numbering.stiffness(mesh, bricks, stone, pattern) else fail :not_finite
   supports = numbering.supports(mesh, bricks, stone)
   stiffness = matrix.of(pattern, values)
-  Model { mesh, stone, bricks, masses, plays: numbering.plays, stiffness, supports }
+  Model { mesh, stone, uses: numbering.uses, masses, plays: numbering.plays, stiffness, supports }
 }
 
 // Says whether point p is held on axis a, at 3 p + a.
@@ -139,14 +140,11 @@ pub fn Structure.respond(self, loads: [Load]) -> Response fails Problem {
 
   displacements = @model.plays.map(play => play.spread(solution[play.first..], Vector.zero()))
   stresses = @model.stresses(displacements)
-  if not stresses.all(stress => are_finite(stress.components())) { fail :not_finite }
   reactions = @model.reactions(forces, solution)
   relative_residual =
     @model.stiffness.relative_residual(solution, on_unknowns) else fail :not_finite
   Response { displacements, stresses, reactions, relative_residual }
 }
-
-fn are_finite(values: [F64]) -> Bool { values.all(value => value.is_finite()) }
 
 fn Model.reactions(self, forces: [Vector], solution: [F64]) -> List<Vector> fails Problem {
   at_supports = parallel.map(@supports, support => {
@@ -181,20 +179,21 @@ fn Model.forces(self, loads: [Load]) -> List<Vector> fails Problem {
   forces
 }
 
-fn Model.stresses(self, displacements: [Vector]) -> List<Stress> {
-  in_bricks = parallel.filled_by(@bricks.size, index => {
-    @bricks[index].stresses(@stone, gather(displacements, @mesh.bricks[index]))
+fn Model.stresses(self, displacements: [Vector]) -> List<Stress> fails Problem {
+  in_bricks = parallel.filled_by(@mesh.bricks.size.ceil_div(lane_count), batch => {
+    Stresses(@mesh.bricks.chunk_up_to(batch, lane_count), @mesh.points, displacements, @stone)
   })
 
-  var sharers = List.filled(displacements.size, 0)
   var means = List.filled(displacements.size, Stress.zero())
-  for points in @mesh.bricks {
-    for point in points { sharers[point] += 1 }
-  }
+  means.parallel_each((point, edit mean) => {
+    uses = @uses.at(point)
+    for use in uses {
+      mean += in_bricks[use.brick() / lane_count].at(use.brick() % lane_count, use.at())
+        / F64(uses.size)
+    }
 
-  for index, points in @mesh.bricks {
-    for at, point in points { means[point] += in_bricks[index][at] / F64(sharers[point]) }
-  }
+    if not mean.components().all(value => value.is_finite()) { fail Problem.not_finite }
+  })
 
   means
 }
