@@ -103,7 +103,7 @@ type Factored { panels: List<Panel> = [], updates: List<Update> = [] }
 
 // Factors sibling subtrees on separate threads. parallel.map gives their results in the order of
 // the list, whichever finishes first, and if several fail, it gives the first one's failure.
-fn Job.factor_forest(self, roots: [Int], depth: Int) -> Factored fails BadPivot {
+fn Job.factor_forest(self, roots: [u32], depth: Int) -> Factored fails BadPivot {
   var forest = Factored {}
 
   // allow(may-not-terminate): it goes no deeper than max_fork_depth.
@@ -120,11 +120,11 @@ fn Job.factor_subtree(self, root: Int, depth: Int) -> Factored fails BadPivot {
   if top.subtree_work < @grain or depth >= max_fork_depth { return @factor_in_order(root) }
 
   // The front isn't made until it's needed, since it would only take up memory.
-  first_batch = top.children.first_items(batch_size)
+  first_batch = @tree.children.at(root).first_items(batch_size)
   var factored = @factor_forest(first_batch, depth + 1)
   var front = @assemble(top)
   @absorb(edit front, top, first_batch, factored.updates.take())
-  for batch in top.children[first_batch.size..].chunks(batch_size) {
+  for batch in @tree.children.at(root)[first_batch.size..].chunks(batch_size) {
     Factored { panels, updates } = take @factor_forest(batch, depth + 1)
     factored.panels.append(panels)
     @absorb(edit front, top, batch, updates)
@@ -137,23 +137,24 @@ fn Job.factor_subtree(self, root: Int, depth: Int) -> Factored fails BadPivot {
 // Factors a subtree a node at a time. Each node's children's updates are the last that are waiting.
 fn Job.factor_in_order(self, root: Int) -> Factored fails BadPivot {
   var factored = Factored {}
-  for node in @tree.nodes[@tree.nodes[root].subtree_start..root + 1] {
+  for index in @tree.nodes[root].subtree_start..=root {
+    (node, children) = (@tree.nodes[index], @tree.children.at(index))
     var front = @assemble(node)
-    updates = factored.updates.split_off(factored.updates.size - node.children.size)
-    @absorb(edit front, node, node.children, updates)
+    updates = factored.updates.split_off(factored.updates.size - children.size)
+    @absorb(edit front, node, children, updates)
     @eliminate(front, node, edit factored)
   }
 
   factored
 }
 
-fn Job.unknowns_of(self, node: Node) -> [Int] {
+fn Job.unknowns_of(self, node: Node) -> [u32] {
   @tree.unknown_at[node.first_pivot..node.first_pivot + node.pivot_count]
 }
 
 // Returns a front that has the matrix's own entries.
 fn Job.assemble(self, node: Node) -> Front {
-  var front = Front(node.pivot_count, node.border.size)
+  var front = Front(node.pivot_count, node.border_size)
   pattern = @matrix.layout()
   values = @matrix.blocks()
   var pivot = 0
@@ -164,7 +165,7 @@ fn Job.assemble(self, node: Node) -> Front {
     for index, other in pattern.neighbours.at(group) {
       place = @tree.place_of[pattern.firsts[other]]
       if place < node.first_pivot + pivot { continue }
-      (top, block) = (node.row_of(place), pattern.block_for(group, index))
+      (top, block) = (@tree.row_of(node, place), pattern.block_for(group, index))
       for row in 0..pattern.width(other) {
         for column in 0..min(width, top + row - pivot + 1) {
           front.add(top + row, pivot + column, values[block.at(row, column)])
@@ -179,11 +180,14 @@ fn Job.assemble(self, node: Node) -> Front {
 }
 
 // Adds some children's updates in the order in which they're listed, and frees each as it goes.
-fn Job.absorb(self, edit front: Front, node: Node, children: [Int], take updates: List<Update>) {
+fn Job.absorb(self, edit front: Front, node: Node, children: [u32], take updates: List<Update>) {
   require children.size == updates.size
 
   for index, update in take updates {
-    front.absorb(update, @tree.nodes[children[index]].border.map(place => node.row_of(place)))
+    front.absorb(
+      update,
+      @tree.border(@tree.nodes[children[index]]).map(place => @tree.row_of(node, place)),
+    )
   }
 }
 
@@ -227,17 +231,17 @@ pub fn Factor.solve(self, loads: [F64]) -> List<F64> fails BadLoads {
 // Solves L y = b in place, in the order of elimination.
 fn Factor.solve_forward(self, edit values: [F64]) {
   for index, node in @tree.nodes {
-    var border = node.border.map(place => values[place])
+    var border = @tree.border(node).map(place => values[place])
     end = node.first_pivot + node.pivot_count
     @panels[index].solve_forward(edit values[node.first_pivot..end], edit border)
-    for row, place in node.border { values[place] = border[row] }
+    for row, place in @tree.border(node) { values[place] = border[row] }
   }
 }
 
 // Solves Lᵀ x = y in place, in the order of elimination.
 fn Factor.solve_backward(self, edit values: [F64]) {
   for index, node in reverse @tree.nodes {
-    border = node.border.map(place => values[place])
+    border = @tree.border(node).map(place => values[place])
     end = node.first_pivot + node.pivot_count
     @panels[index].solve_backward(edit values[node.first_pivot..end], border)
   }

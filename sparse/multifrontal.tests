@@ -60,7 +60,7 @@ fn hubs_and_leaves(hubs: Int, leaves: Int) -> Matrix {
 test "children that come in batches are added in the same order" {
   matrix = hubs_and_leaves(5, 100)
   tree = tree_of(matrix)
-  expect tree.nodes.any(node => node.children.size > 2 * batch_size)
+  expect tree.children.at(tree.nodes.size - 1).size > 2 * batch_size
   expect factor_with(matrix, tree, 0.0).panels == factor_with(matrix, tree, F64.infinity()).panels
 }
 
@@ -68,7 +68,7 @@ test "updates are freed as they're absorbed" {
   matrix = hubs_and_leaves(64, 1200)
   tree = tree_of(matrix)
   limit = 12 << 20
-  expect tree.nodes.sum(node => 4 * node.border.size * node.border.size) > limit
+  expect tree.nodes.sum(node => 4 * node.border_size * node.border_size) > limit
   expect tasks.isolated(limits: tasks.Limits { memory: limit }, () => {
     factor_with(matrix, tree, least_shared_work).panels.size
   }) == tree.nodes.size

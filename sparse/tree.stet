@@ -1,4 +1,5 @@
 // Builds the elimination tree for an ordering, and merges its vertices into fronts.
+import ./elimination
 import ./graph { Graph }
 import ./lists { Lists }
 
@@ -15,146 +16,193 @@ const assembly_cost = 30.0
 pub data Node {
   first_pivot: Size,
   pivot_count: Size,
-  border: List<Int>,    // in rising order
-  children: List<Int>,  // in rising order, which is the order in which their updates are added
-  subtree_start: Int = 0,
-  subtree_work: F64 = 0.0,  // roughly, in arithmetic operations
+  border_start: Size,  // in the tree's `borders`
+  border_size: Size,
+  subtree_start: Size,
+  subtree_work: F64,  // roughly, in arithmetic operations
 }
 
+pub inline fn Node.end(self) -> Int { @first_pivot + @pivot_count }
+
 // The nodes are in postorder, so each subtree is a run of them that ends with its root.
-pub data Tree { nodes: List<Node>, roots: List<Int>, unknown_at: List<Int>, place_of: List<Int> }
+pub data Tree {
+  nodes: List<Node>,
+  roots: List<u32>,
+  children: Lists<u32>,  // in rising order, which is the order in which their updates are added
+  borders: List<u32>,    // each in rising order
+  unknown_at: List<u32>,
+  place_of: List<u32>,
+}
 
 // `members` has each vertex's unknowns, and `order` lists the vertices as they're to be eliminated.
 // The tree may eliminate them in another order that has the same fill.
 pub fn Tree.new(graph: Graph, members: Lists<u32>, order: [Int]) -> Tree {
   require members.size() == graph.size(), order.size == graph.size()
 
-  var clusters = elimination_tree(graph, order)
-  amalgamate(edit clusters, order)
+  parents = elimination.parents(graph, order)
+  forest = amalgamate(graph, order, parents, elimination.border_sizes(graph, order, parents))
+  var tree = Tree {
+    nodes: [],
+    roots: [],
+    children: Lists.new(),
+    borders: [],
+    unknown_at: [],
+    place_of: [],
+  }
 
-  var tree = Tree { nodes: [], roots: [], unknown_at: [], place_of: [] }
-  tops = postorder(clusters, order)
-  var node_of = List.filled(graph.size(), 0), first_place = List.filled(graph.size(), 0)
-  for index, top in tops {
-    node_of[top] = index
+  var node_of = List.filled(graph.size(), u32(0)), vertices = List<u32>(), children = List<u32>()
+  var border_start = 0
+  tree.unknown_at.reserve_exact(members.items.size)
+  for index, top in forest.postorder(order.filter(vertex => parents[vertex] < 0)) {
+    Cluster { pivot_count, border_size, .. } = forest.clusters[top]
+    children.clear()
+    forest.each_child(top, child => children.push(node_of[child]))
+    size = F64(pivot_count + border_size)
     tree.nodes.push(Node {
       first_pivot: tree.unknown_at.size,
-      pivot_count: clusters[top].pivot_count,
-      border: [],
-      children: clusters[top].children.map(child => node_of[child]).sorted(),
+      pivot_count,
+      border_start,
+      border_size,
+      subtree_start: if children.first() is some(first) {
+        tree.nodes[first].subtree_start
+      } else {
+        index
+      },
+      subtree_work: children.sum(child => tree.nodes[child].subtree_work)
+        + (F64(pivot_count) + assembly_cost) * size * size,
     })
 
-    if clusters[top].parent is none { tree.roots.push(index) }
-    for vertex in clusters[top].vertices {
-      first_place[vertex] = tree.unknown_at.size
-      for unknown in members.at(vertex) { tree.unknown_at.push(unknown) }
-    }
+    border_start += border_size
+    tree.children.push(children)
+    if parents[top] < 0 { tree.roots.push(u32(index)) }
+    forest.each_vertex(top, vertex => {
+      node_of[vertex] = u32(index)
+      vertices.push(u32(vertex))
+      tree.unknown_at.extend(members.at(vertex))
+    })
   }
 
-  tree.place_of = List.filled(tree.unknown_at.size, 0)
-  for place, unknown in tree.unknown_at { tree.place_of[unknown] = place }
-
-  // A node's border is what its own columns and its children's borders have below its pivots.
-  var seen_by = List.filled(tree.unknown_at.size, -1)
-  for index, top in tops {
-    end = tree.nodes[index].first_pivot + tree.nodes[index].pivot_count
-    var border = List<Int>()
-    for child in tree.nodes[index].children {
-      for place in tree.nodes[child].border {
-        if place >= end and replace(edit seen_by[place], index) != index { border.push(place) }
-      }
-    }
-
-    for vertex in clusters[top].vertices {
-      for edge in graph.edges_of(vertex) {
-        first = first_place[edge.to]
-        if first < end or seen_by[first] == index { continue }
-        for place in first..first + graph.weights[edge.to] {
-          seen_by[place] = index
-          border.push(place)
-        }
-      }
-    }
-
-    border.sort_by_int(place => place)
-    tree.nodes[index].border = border
-  }
-
-  measure_subtrees(edit tree.nodes)
+  tree.nodes.shrink_to_fit()
+  tree.place_of = List.filled(tree.unknown_at.size, u32(0))
+  for place, unknown in tree.unknown_at { tree.place_of[unknown] = u32(place) }
+  tree.borders = List.filled(border_start, u32(0))
+  tree.fill_borders(graph, vertices, node_of)
   tree
 }
 
-fn measure_subtrees(edit nodes: [Node]) {
-  for index in 0..nodes.size {
-    children = copy nodes[index].children
-    start = if children.first() is some(first) { nodes[first].subtree_start } else { index }
-    work = children.sum(child => nodes[child].subtree_work)
-    edit node = nodes[index]
-    size = F64(node.pivot_count + node.border.size)
-    node.subtree_start = start
-    node.subtree_work = work + (F64(node.pivot_count) + assembly_cost) * size * size
+// A vertex is in the border of each node on the paths that lead up to its own from its earlier
+// neighbours'. `vertices` is in the order of elimination, so the borders come out in order.
+fn Tree.fill_borders(edit self, graph: Graph, vertices: [u32], node_of: [u32]) {
+  var parents = List.filled(@nodes.size, u32(0)), reached_by = List.filled(@nodes.size, -1)
+  for node in 0..@nodes.size {
+    for child in @children.at(node) { parents[child] = u32(node) }
+  }
+
+  var ends = @nodes.map(node => Int(node.border_start)), place = 0
+  for vertex in vertices {
+    (own, weight) = (node_of[vertex], graph.weights[vertex])
+    for edge in graph.edges_of(vertex) {
+      var node = node_of[edge.to]
+      while (node < own) & (reached_by[node] != vertex) {
+        reached_by[node] = vertex
+        for offset, edit row in @borders[ends[node]..ends[node] + weight] {
+          row = u32(place + offset)
+        }
+
+        ends[node] += weight
+        node = parents[node]
+      }
+    }
+
+    place += weight
   }
 }
 
 // Vertices that will share a front. A cluster is kept at the index of its top vertex, which is the
-// last to be eliminated, and is emptied when it's merged into its parent.
+// last to be eliminated. Its vertices and its children are linked lists, which end in -1.
 data Cluster {
-  vertices: List<Int>,
   pivot_count: Int,
   border_size: Int,
   zero_count: Int = 0,
-  parent: Int?,
-  children: List<Int> = [],
+  first_vertex: Int,
+  first_child: Int = -1,
+  last_child: Int = -1,
 }
 
-// Returns a cluster for each vertex. A vertex's row of the factor has an entry in each column on
-// the paths that lead up to it from its earlier neighbours.
-fn elimination_tree(graph: Graph, order: [Int]) -> List<Cluster> {
-  var parents = List.filled(graph.size(), -1), border_sizes = List.filled(graph.size(), 0)
-  var reached_by = List.filled(graph.size(), -1)
-  for vertex in order {
-    reached_by[vertex] = vertex
-    for edge in graph.edges_of(vertex) {
-      var column = Int(edge.to)
-      if reached_by[column] < 0 { continue }  // It's eliminated later.
-      while reached_by[column] != vertex {
-        reached_by[column] = vertex
-        border_sizes[column] += graph.weights[vertex]
-        if parents[column] < 0 { parents[column] = vertex }
-        column = parents[column]
-      }
-    }
+type Forest { clusters: List<Cluster>, next_vertex: List<Int>, next_sibling: List<Int> }
+
+inline fn Forest.each_vertex(self, top: Int, visit: fn(Int)) {
+  each_linked(@clusters[top].first_vertex, @next_vertex, visit)
+}
+
+inline fn Forest.each_child(self, top: Int, visit: fn(Int)) {
+  each_linked(@clusters[top].first_child, @next_sibling, visit)
+}
+
+inline fn each_linked(first: Int, next: [Int], visit: fn(Int)) {
+  var at = first
+  while at >= 0 {
+    visit(at)
+    at = next[at]
+  }
+}
+
+// Starts with a cluster for each vertex, and merges each into its parent where that stores few
+// zeros.
+fn amalgamate(graph: Graph, order: [Int], parents: [Int], border_sizes: [Int]) -> Forest {
+  var forest = Forest {
+    clusters: List.filled_by(graph.size(), vertex => Cluster {
+      pivot_count: graph.weights[vertex],
+      border_size: border_sizes[vertex],
+      first_vertex: vertex,
+    }),
+    next_vertex: List.filled(graph.size(), -1),
+    next_sibling: List.filled(graph.size(), -1),
   }
 
-  List.filled_by(graph.size(), vertex => Cluster {
-    vertices: [vertex],
-    pivot_count: graph.weights[vertex],
-    border_size: border_sizes[vertex],
-    parent: if parents[vertex] < 0 { none } else { parents[vertex] },
+  children = lists.dealt(graph.size(), u32(0), deal => {
+    for vertex in order {
+      if parents[vertex] >= 0 { deal(parents[vertex], u32(vertex)) }
+    }
   })
-}
 
-// Merges each cluster into its parent where that stores few zeros, and fills in their children.
-fn amalgamate(edit clusters: [Cluster], order: [Int]) {
+  var candidates = List<u32>()
   for top in order {
-    var candidates = clusters[top].children.take()
-    candidates.sort_by(child => -clusters[child].border_size)
+    candidates.clear()
+    candidates.extend(children.at(top))
+    if candidates.size > 1 { candidates.sort_by(child => -border_sizes[child]) }
     for child in candidates {
-      if zeros_if_merged(clusters[top], clusters[child]) is some(zero_count) {
-        clusters.edit_two(top, child, (cluster, absorbed) => {
-          absorbed.vertices.append(cluster.vertices.take())
-          cluster.vertices = absorbed.vertices.take()
-          cluster.children.append(absorbed.children.take())
-          cluster.pivot_count += absorbed.pivot_count
-          cluster.zero_count = zero_count
-        })
+      if zeros_if_merged(forest.clusters[top], forest.clusters[child]) is some(zero_count) {
+        forest.merge(top, child, zero_count)
       } else {
-        clusters[top].children.push(child)
+        forest.adopt(top, child, child)
       }
     }
-
-    if clusters[top].parent is some(parent) { clusters[parent].children.push(top) }
   }
+
+  forest
+}
+
+// Puts a child's vertices before its parent's, and its children after its parent's.
+fn Forest.merge(edit self, top: Int, child: Int, zero_count: Int) {
+  absorbed = @clusters[child]
+  edit cluster = @clusters[top]
+  @next_vertex[child] = replace(edit cluster.first_vertex, absorbed.first_vertex)
+  cluster.pivot_count += absorbed.pivot_count
+  cluster.zero_count = zero_count
+  if absorbed.first_child >= 0 { @adopt(top, absorbed.first_child, absorbed.last_child) }
+}
+
+// Appends a linked run of children.
+fn Forest.adopt(edit self, top: Int, first: Int, last: Int) {
+  edit cluster = @clusters[top]
+  if cluster.last_child < 0 {
+    cluster.first_child = first
+  } else {
+    @next_sibling[cluster.last_child] = first
+  }
+
+  cluster.last_child = last
 }
 
 // Returns how many zeros the two would store as one front, or none if that's too many.
@@ -167,11 +215,11 @@ fn zeros_if_merged(parent: Cluster, child: Cluster) -> Int? {
 }
 
 // Lists the clusters' top vertices, with each subtree together and its root last.
-fn postorder(clusters: [Cluster], order: [Int]) -> List<Int> {
-  var waiting = order.filter(vertex => clusters[vertex].parent is none), tops = List<Int>()
+fn Forest.postorder(self, take roots: List<Int>) -> List<Int> {
+  var waiting = roots, tops = List<Int>()
   while waiting.pop() is some(top) {
     tops.push(top)
-    waiting.extend(clusters[top].children)
+    @each_child(top, child => waiting.push(child))
   }
 
   tops.reverse()
@@ -184,11 +232,15 @@ fn panel_entries(pivot_count: Int, border_size: Int) -> Int {
 
 // The number of entries in the factor, including the zeros that merged fronts store.
 pub fn Tree.entry_count(self) -> Int {
-  @nodes.sum(node => panel_entries(node.pivot_count, node.border.size))
+  @nodes.sum(node => panel_entries(node.pivot_count, node.border_size))
 }
 
-// Returns the row of this node's front that has the given place in the order.
-pub fn Node.row_of(self, place: Int) -> Int {
-  if place < @first_pivot + @pivot_count { return place - @first_pivot }
-  @pivot_count + @border.partition_point(other => other < place)
+pub inline fn Tree.border(self, node: Node) -> [u32] {
+  @borders[node.border_start..node.border_start + node.border_size]
+}
+
+// Returns the row of a node's front that has the given place in the order.
+pub inline fn Tree.row_of(self, node: Node, place: Int) -> Int {
+  if place < node.end() { return place - node.first_pivot }
+  node.pivot_count + @border(node).partition_point(other => other < place)
 }

@@ -1,10 +1,12 @@
 import random
+import ./dissection
 import ./graph as graphs
 import ./matrix { Matrix }
+import ./plain_tree
 import ./samples
 
 // Which entries of the factor can be other than zero, found by eliminating on a dense table.
-fn plain_fill(matrix: Matrix, unknown_at: [Int]) -> List<List<Bool>> {
+fn plain_fill(matrix: Matrix, unknown_at: [u32]) -> List<List<Bool>> {
   var filled = unknown_at.map(row => unknown_at.map(column => matrix.at(row, column) != 0.0))
   for k in 0..filled.size {
     for row in k + 1..filled.size {
@@ -35,36 +37,65 @@ test "the fronts hold all the fill of any order" (points: u8, link_count: u8, is
   var order = List.filled_by(graph.size(), vertex => vertex), rng = random.new(points)
   rng.shuffle(edit order)
   tree = Tree(graph, members, order)
-  expect tree.unknown_at.sorted() == List.filled_by(matrix.size(), unknown => unknown)
+  expect tree.unknown_at.sorted() == List.filled_by(matrix.size(), unknown => u32(unknown))
 
   filled = plain_fill(matrix, tree.unknown_at)
-  as_asked = plain_fill(matrix, order.flat_map(vertex => members.at(vertex).map(each => Int(each))))
+  as_asked = plain_fill(matrix, order.flat_map(vertex => members.at(vertex).list()))
   expect count_below_diagonal(filled) == count_below_diagonal(as_asked)
 
-  var next_pivot = 0, unabsorbed = List<Int>()
+  var next_pivot = 0, unabsorbed = List<u32>()
   for index, node in tree.nodes {
     expect node.first_pivot == next_pivot
     next_pivot += node.pivot_count
-    later = List.filled_by(matrix.size() - next_pivot, offset => next_pivot + offset)
-    expect node.border == later.filter(row => filled[row][node.first_pivot..next_pivot].has(true))
+    later = List.filled_by(matrix.size() - next_pivot, offset => u32(next_pivot + offset))
+    expect tree.border(node)
+      == later.filter(row => filled[row][node.first_pivot..next_pivot].has(true))
 
-    expect unabsorbed.split_off(unabsorbed.size - node.children.size) == node.children
-    unabsorbed.push(index)
-    for child in node.children {
-      expect tree.nodes[child].border.all(row => {
-        node.first_pivot <= row < next_pivot or node.border.has(row)
+    expect unabsorbed.split_off(unabsorbed.size - tree.children.at(index).size)
+      == tree.children.at(index)
+    unabsorbed.push(u32(index))
+    for child in tree.children.at(index) {
+      expect tree.border(tree.nodes[child]).all(row => {
+        node.first_pivot <= row < next_pivot or tree.border(node).has(row)
       })
     }
   }
 
   expect next_pivot == matrix.size() and unabsorbed == tree.roots
-  expect tree.roots.all(root => tree.nodes[root].border.is_empty())
+  expect tree.roots.all(root => tree.border(tree.nodes[root]).is_empty())
 }
 
 test "a chain is merged into fronts of one strip" {
   (graph, members) = graphs.of_pattern(samples.springs(24, samples.grid_links(24, 1)).layout())
   tree = Tree(graph, members, List.filled_by(24, vertex => vertex))
   expect tree.nodes.map(node => node.pivot_count) == [8, 8, 8]
-  expect tree.nodes.map(node => node.border) == [[8], [16], []]
+  expect tree.nodes.map(node => tree.border(node).list()) == [[8], [16], []]
   expect tree.entry_count() == 3 * 36 + 2 * 8
 }
+
+test "the tree is the one that the plain builder makes" (points: u8, link_count: u8, seed: u8) {
+  size = Int(points)
+  links = samples.random_links(size, 2 * Int(link_count), seed)
+  matrix = if seed % 2 == 0 {
+    samples.springs(3 * size, samples.in_threes(size, links))
+  } else {
+    samples.springs(size, links)
+  }
+
+  (graph, members) = graphs.of_pattern(matrix.layout())
+  var order = List.filled_by(graph.size(), vertex => vertex), rng = random.new(seed)
+  if seed % 3 == 0 { order = dissection.order(graph) } else { rng.shuffle(edit order) }
+  (tree, plain) = (Tree(graph, members, order), plain_tree.Tree(graph, members, order))
+  expect widened(tree.unknown_at) == plain.unknown_at and widened(tree.place_of) == plain.place_of
+  expect widened(tree.roots) == plain.roots and tree.nodes.size == plain.nodes.size
+  for index, node in tree.nodes {
+    expect plain.nodes[index] == plain_tree.Node {
+      first_pivot: node.first_pivot,
+      pivot_count: node.pivot_count,
+      border: widened(tree.border(node)),
+      children: widened(tree.children.at(index)),
+    }
+  }
+}
+
+fn widened(numbers: [u32]) -> List<Int> { numbers.map(number => Int(number)) }
