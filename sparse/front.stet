@@ -4,202 +4,317 @@
 //
 //     pivots | head
 //     border | tail  update
-import ./strips { FailedPivot, Strip, height }
+//
+// The head and the tail are its panel, which is its share of the factor. A panel has the head's
+// strips, and then the tail's from the last to the first. So solving reads the factor from end to
+// end and then straight back.
+import parallel
+import ./strips { FailedPivot, Lanes, Layout, Slab, Span, height, triangle }
 
 // A band of this many strips stays in the cache while other strips are read past it.
 const band_size = 8
 
-// Products are taken over this many columns at a time, so that their operands fit the fastest
-// cache.
+// Products are taken over this many columns at a time, so that an operand fits the fastest cache.
 const slab_width = 192
 
-// A part with fewer strips than this is too little work to share between threads.
-const least_shared_strips = 32
+// A part that takes fewer operations than this is too little work to share between threads.
+const least_shared_work = 2e6
 
-pub type Front { panel: Panel, update: Update }
+pub data Shape { pivot_count: Size, border_size: Size }
 
-// A front's columns of the factor.
-pub type Panel { pivot_count: Size, head: List<Strip>, tail: List<Strip> }
+pub inline fn Shape.head_strips(self) -> Int { @pivot_count.ceil_div(height) }
 
-// What a front leaves for its parent. It can't be copied, so absorbing it frees it.
-pub unique type Update { size: Size, strips: List<Strip> }
+pub inline fn Shape.tail_strips(self) -> Int { @border_size.ceil_div(height) }
 
-// Calls `work` on each band of a part, with the index of its first strip. A band's strips are only
-// written by its own call, so it doesn't matter which thread makes that, or when.
-inline fn each_band(edit part: [Strip], work: pure fn(Int, edit [Strip])) {
-  if part.size >= least_shared_strips {
-    part.parallel_chunks(band_size, (start, edit band) => work(start, edit band))
+// The last strip of the head stops at the last pivot.
+pub inline fn Shape.head_size(self) -> Int { triangle.start(@head_strips() - 1) + @pivot_count }
+
+pub inline fn Shape.panel_size(self) -> Int { @head_size() + @tail_strips() * @pivot_count }
+
+// The layout of the tail's strips, counted from the end of the head.
+pub inline fn Shape.tail_layout(self) -> Layout {
+  Layout { origin: (@tail_strips() - 1) * @pivot_count, step: -@pivot_count }
+}
+
+// Where a panel has the column that holds an entry, and the entry's lane.
+pub inline fn Shape.locate(self, row: Int, column: Int) -> (Int, Int) {
+  if row < @pivot_count { return (triangle.start(row / height) + column, row % height) }
+  below = row - @pivot_count
+  (@head_size() + @tail_layout().start(below / height) + column, below % height)
+}
+
+// What a front leaves for its parent. It can't be copied, so absorbing it frees it. Each band is a
+// piece of a triangle, and is empty until it's first needed.
+pub unique type Update { size: Size, bands: List<List<Lanes>> }
+
+pub fn Update.new(size: Size) -> Update {
+  Update { size, bands: List.filled(size.ceil_div(band_size * height), List<Lanes>()) }
+}
+
+// A child's update, with the place of each of its rows among its parent's pivots, and then from
+// `split` on among its parent's border.
+pub type Child { update: Update, places: List<u32>, split: Int }
+
+// `rows` has the parent's row for each of the update's, in rising order.
+pub fn Child.new(take update: Update, take rows: List<u32>, parent: Shape) -> Child {
+  require rows.size == update.size
+
+  split = rows.partition_point(row => row < parent.pivot_count)
+  for edit row in rows[split..] { row -= u32(parent.pivot_count) }
+  Child { update, places: rows, split }
+}
+
+inline fn Child.pivots(self) -> Span { Span { start: 0, end: @split } }
+
+inline fn Child.border(self) -> Span { Span { start: @split, end: @places.size } }
+
+// Adds a block of the update to some strips of one part of its parent. Adding 0 to the other rows
+// changes no bit, since a sum that starts at 0 is never -0.
+simd fn Child.add_to(
+  self,
+  edit lanes: [Lanes],
+  layout: Layout,
+  band: Span,
+  rows: Span,
+  columns: Span,
+) {
+  if columns.start == columns.end { return }
+  places = @places[..rows.end]
+  var row = rows.start + places[rows.start..].partition_point(place => place < band.start * height)
+  while row < rows.end and places[row] < band.end * height {
+    // These rows are in one strip of the child, and in one of its parent.
+    (from, to) = (row / height, places[row] / height)
+    var chosen: u64 = 0
+    while row < min(rows.end, (from + 1) * height) and places[row] / height == to {
+      chosen |= u64(row % height + 1) << (8 * (places[row] % height))
+      row += 1
+    }
+
+    var sources = [0; height]
+    for lane in 0..height { sources[lane] = Int((chosen >> (8 * lane)) & 0xff) - 1 }
+    start = triangle.start(from) - triangle.start(from / band_size * band_size)
+    end = min(columns.end, row)
+    strips.add_columns(
+      edit lanes[layout.start(to)..],
+      @update.bands[from / band_size][start + columns.start..start + end],
+      @places[columns.start..end],
+      sources,
+    )
+  }
+}
+
+// Each of these three calls `work` on the bands of one part, with each one's layout and strips. A
+// band is only written by its own call, so it doesn't matter which thread makes that, or when.
+inline fn each_head_band(
+  edit rest: [Lanes],  // from strip `first` on
+  shape: Shape,
+  first: Int,
+  work: pure fn(edit [Lanes], Layout, Span),
+) {
+  (count, layout) = (shape.head_strips(), triangle.moved(-triangle.start(first)))
+  if count - first <= band_size {
+    return work(edit rest, layout, Span { start: first, end: count })
+  }
+
+  bounds = List.filled_by((count - first).ceil_div(band_size) + 1, band => {
+    min(layout.start(first + band * band_size), rest.size)
+  })
+
+  parallel.parts(edit rest, bounds, (band, edit lanes) => {
+    start = first + band * band_size
+    work(edit lanes, layout.moved(-bounds[band]), Span {
+      start,
+      end: min(start + band_size, count),
+    })
+  })
+}
+
+inline fn each_tail_band(
+  edit tail: [Lanes],
+  shape: Shape,
+  work: pure fn(edit [Lanes], Layout, Span),
+) {
+  size = band_size * shape.pivot_count
+  if F64(tail.size * height) * F64(shape.pivot_count) >= least_shared_work {
+    tail.parallel_chunks(size, (start, edit lanes) => {
+      work(edit lanes, shape.tail_layout().moved(-start), shape.tail_band(start))
+    })
   } else {
-    for start in 0..part.size by band_size {
-      work(start, edit part[start..min(start + band_size, part.size)])
+    for start in 0..tail.size by size {
+      work(edit tail, shape.tail_layout(), shape.tail_band(start))
     }
   }
 }
 
-fn zeros(row_count: Int, width_of: pure fn(Int) -> Int) -> List<Strip> {
-  var part = List.filled(row_count.ceil_div(height), Strip())
-  each_band(edit part, (start, edit band) => {
-    for index, edit strip in band { strip = strips.zeros(width_of(start + index)) }
+inline fn Shape.tail_band(self, start: Int) -> Span {
+  end = @tail_strips() - start / @pivot_count
+  Span { start: max(end - band_size, 0), end }
+}
+
+inline fn Update.each_band(edit self, shape: Shape, work: pure fn(edit [Lanes], Layout, Span)) {
+  if F64(@size) * F64(@size) * F64(shape.pivot_count + 16) >= least_shared_work {
+    @bands.parallel_each((band, edit lanes) => {
+      (layout, span) = open_band(edit lanes, band, shape)
+      work(edit lanes, layout, span)
+    })
+  } else {
+    for band, edit lanes in @bands {
+      (layout, span) = open_band(edit lanes, band, shape)
+      work(edit lanes, layout, span)
+    }
+  }
+}
+
+// Fills one of an update's bands with zeros if it's empty, and returns its layout and strips.
+fn open_band(edit lanes: List<Lanes>, band: Int, shape: Shape) -> (Layout, Span) {
+  span = Span { start: band * band_size, end: min((band + 1) * band_size, shape.tail_strips()) }
+  layout = triangle.moved(-triangle.start(span.start))
+  if lanes.is_empty() { lanes = List.filled(layout.start(span.end), [0.0; height]) }
+  (layout, span)
+}
+
+// Adds some children's updates to a front, in the order in which they're listed.
+pub fn absorb(edit panel: [Lanes], edit update: Update, shape: Shape, take children: List<Child>) {
+  absorb_in_head(edit panel[..shape.head_size()], shape, children)
+  each_tail_band(edit panel[shape.head_size()..], shape, (edit lanes, layout, band) => {
+    for child in children {
+      child.add_to(edit lanes, layout, band, child.border(), child.pivots())
+    }
   })
 
-  part
+  update.each_band(shape, (edit lanes, layout, band) => {
+    for child in children {
+      child.add_to(edit lanes, layout, band, child.border(), child.border())
+    }
+  })
 }
 
-// Returns a front of zeros.
-pub fn Front.new(pivot_count: Size, border_size: Size) -> Front {
-  head = zeros(pivot_count, index => min((index + 1) * height, pivot_count))
-  tail = zeros(border_size, _ => pivot_count)
-  update = zeros(border_size, index => (index + 1) * height)
-  Front {
-    panel: Panel { pivot_count, head, tail },
-    update: Update { size: border_size, strips: update },
+fn absorb_in_head(edit head: [Lanes], shape: Shape, children: [Child]) {
+  each_head_band(edit head, shape, 0, (edit lanes, layout, band) => {
+    for child in children {
+      child.add_to(edit lanes, layout, band, child.pivots(), child.pivots())
+    }
+  })
+}
+
+// Absorbs a front's last children and eliminates its pivots, which are done together so that each
+// band is only fetched once. Each pivot has to be above its floor, and the first that isn't is
+// reported.
+pub fn eliminate(
+  edit panel: [Lanes],
+  edit update: Update,
+  shape: Shape,
+  take children: List<Child>,
+  floors: [F64],
+) fails FailedPivot {
+  require panel.size == shape.panel_size(), floors.size == shape.pivot_count
+
+  split = shape.head_size()
+  absorb_in_head(edit panel[..split], shape, children)
+  factor_head(edit panel[..split], shape, floors)
+  finish_tail(edit panel[split..], panel[..split], shape, children)
+  update.each_band(shape, (edit lanes, layout, band) => {
+    for child in children {
+      child.add_to(edit lanes, layout, band, child.border(), child.border())
+    }
+
+    columns = Span { start: 0, end: band.end * height }
+    for start in 0..shape.pivot_count by slab_width {
+      width = min(slab_width, shape.pivot_count - start)
+      slab = Slab { lanes: panel[split..], layout: shape.tail_layout().moved(start), width }
+      strips.subtract_slab(edit lanes, layout, band, columns, slab, slab)
+    }
+  })
+}
+
+// Each slab is finished, and its product subtracted from the columns to its right.
+fn factor_head(edit head: [Lanes], shape: Shape, floors: [F64]) fails FailedPivot {
+  var copied = List<Lanes>()
+  for start in 0..shape.pivot_count by slab_width {
+    end = min(start + slab_width, shape.pivot_count)
+    factor_diagonal(edit head, Span { start, end }, floors)
+    if end == shape.pivot_count { break }
+
+    below = Span { start: end / height, end: shape.head_strips() }
+    split = triangle.start(below.start)
+    finish_head(edit head[split..], head[..split], shape, Span { start, end })
+    copied.grow_to((below.end - below.start) * slab_width, [0.0; height])
+    slab = copy_slab(edit copied, head, triangle.moved(start), below)
+    each_head_band(edit head[split..], shape, below.start, (edit lanes, layout, band) => {
+      columns = Span { start: end, end: min(band.end * height, shape.pivot_count) }
+      copy_of_slab = Slab { lanes: copied, layout: slab, width: slab_width }
+      strips.subtract_slab(edit lanes, layout, band, columns, copy_of_slab, copy_of_slab)
+    })
   }
 }
 
-// Adds a value to an entry in a pivot's column.
-pub fn Front.add(edit self, row: Int, column: Int, value: F64) {
-  require 0 <= column <= row, column < @panel.pivot_count
-
-  if row < @panel.pivot_count {
-    @panel.head[row / height][column][row % height] += value
-  } else {
-    border_row = row - @panel.pivot_count
-    @panel.tail[border_row / height][column][border_row % height] += value
+// Finishes the triangle that a slab has on the diagonal.
+fn factor_diagonal(edit head: [Lanes], slab: Span, floors: [F64]) fails FailedPivot {
+  for first in slab.start..slab.end by height {
+    strip = first / height
+    (from, to) = (triangle.start(strip) + slab.start, min(triangle.start(strip + 1), head.size))
+    strips.finish_diagonal(edit head[from..to], first, floors)
+    below = Span { start: strip + 1, end: slab.end.ceil_div(height) }
+    strips.finish_below(edit head[to..], triangle.moved(slab.start - to), below, head[from..to])
   }
 }
 
-// Adds a child's update. `rows` has this front's row for each of the update's, in rising order.
-pub fn Front.absorb(edit self, take update: Update, rows: [Int]) {
-  require rows.size == update.size
-
-  pivot_count = @panel.pivot_count
-  split = rows.partition_point(row => row < pivot_count)
-  places = rows.map(row => if row < pivot_count { row } else { row - pivot_count })
-  pivots = Span { start: 0, end: split }
-  border = Span { start: split, end: rows.size }
-  scatter(edit @panel.head, update, places, pivots, pivots)
-  scatter(edit @panel.tail, update, places, border, pivots)
-  scatter(edit @update.strips, update, places, border, border)
+fn finish_head(edit below: [Lanes], above: [Lanes], shape: Shape, slab: Span) {
+  each_head_band(edit below, shape, slab.end / height, (edit lanes, layout, band) => {
+    finish_band(edit lanes, layout, band, above, slab)
+  })
 }
 
-data Span { start: Int, end: Int }
+fn finish_tail(edit tail: [Lanes], head: [Lanes], shape: Shape, children: [Child]) {
+  each_tail_band(edit tail, shape, (edit lanes, layout, band) => {
+    for child in children {
+      child.add_to(edit lanes, layout, band, child.border(), child.pivots())
+    }
 
-// Adds a block of an update to one part of a front, where `places` has each row's and column's
-// number.
-fn scatter(edit part: [Strip], update: Update, places: [Int], rows: Span, columns: Span) {
-  if rows.start == rows.end { return }
-  row_places = places[rows.start..rows.end]
-  first = places[rows.start] / height
-  each_band(edit part[first..places[rows.end - 1] / height + 1], (start, edit band) => {
-    top = (first + start) * height
-    from = rows.start + row_places.partition_point(place => place < top)
-    to = rows.start + row_places.partition_point(place => place < top + band.size * height)
-    for row in from..to {
-      end = min(columns.end, row + 1)
-      add_row(
-        edit band[(places[row] - top) / height],
-        places[row] % height,
-        update.strips[row / height][columns.start..end],
-        row % height,
-        places[columns.start..end],
+    var copied = List<Lanes>()
+    for start in 0..shape.pivot_count by slab_width {
+      end = min(start + slab_width, shape.pivot_count)
+      finish_band(edit lanes, layout, band, head, Span { start, end })
+      if end == shape.pivot_count { break }
+
+      copied.grow_to(band_size * slab_width, [0.0; height])
+      slab = copy_slab(edit copied, lanes, layout.moved(start), band)
+      strips.subtract_slab(
+        edit lanes,
+        layout,
+        band,
+        Span { start: end, end: shape.pivot_count },
+        Slab { lanes: copied, layout: slab, width: slab_width },
+        Slab { lanes: head, layout: triangle.moved(start), width: slab_width },
       )
     }
   })
 }
 
-fn add_row(edit to: [strips.Lanes], to_lane: Int, from: [strips.Lanes], lane: Int, places: [Int]) {
-  require 0 <= to_lane < height, 0 <= lane < height, from.size == places.size
-
-  for column, place in places { to[place][to_lane] += from[column][lane] }
-}
-
-// Eliminates the pivots. Each has to be above its floor, and the first that isn't is reported.
-pub fn Front.eliminate(take self, floors: [F64]) -> (Panel, Update) fails FailedPivot {
-  require floors.size == @panel.pivot_count
-
-  var panel = take @panel, update = take @update
-  factor_head(edit panel.head, floors)
-  finish_below(edit panel.tail, panel.head)
-  subtract_tail(edit update.strips, panel.tail, panel.pivot_count)
-  (panel, update)
-}
-
-fn factor_head(edit head: [Strip], floors: [F64]) fails FailedPivot {
-  for start in 0..head.size by band_size {
-    end = min(start + band_size, head.size)
-    for index in start..end {
-      finish_below(edit head[index..index + 1], head[start..index])
-      strips.finish_diagonal(edit head[index], floors)
-    }
-
-    finish_below(edit head[end..], head[start..end])
+// Finishes a slab's columns in a band that's below its pivots.
+fn finish_band(edit lanes: [Lanes], layout: Layout, band: Span, head: [Lanes], slab: Span) {
+  for first in slab.start..slab.end by height {
+    top = triangle.start(first / height)
+    above = head[top + slab.start..top + min(first + height, slab.end)]
+    strips.finish_below(edit lanes, layout.moved(slab.start), band, above)
   }
 }
 
-// Finishes the columns of `below` that are under the pivots of `finished`.
-fn finish_below(edit below: [Strip], finished: [Strip]) {
-  each_band(edit below, (_, edit band) => {
-    for above in finished {
-      for edit strip in band { strips.finish_below(edit strip, above) }
+// Copies a slab of some strips, so that it can be read while they're written. Returns its layout.
+fn copy_slab(edit copied: [Lanes], lanes: [Lanes], layout: Layout, span: Span) -> Layout {
+  edit room = copied[..(span.end - span.start) * slab_width]
+  room.parallel_chunks(band_size * slab_width, (at, edit band) => {
+    for index in 0..band.size / slab_width {
+      from = layout.start(span.start + at / slab_width + index)
+      band.chunk(index, slab_width).copy_from(lanes[from..from + slab_width])
     }
   })
-}
 
-// Subtracts the product of the finished tail and its transpose.
-fn subtract_tail(edit update: [Strip], tail: [Strip], pivot_count: Size) {
-  each_band(edit update, (start, edit band) => {
-    for slab in 0..pivot_count.ceil_div(slab_width) {
-      for block in 0..start + band.size {
-        right = tail[block].chunk_up_to(slab, slab_width)
-        for index in max(block - start, 0)..band.size {
-          left = tail[start + index].chunk_up_to(slab, slab_width)
-          strips.subtract_block(edit band[index].chunk(block, height), left, right)
-        }
-      }
-    }
-  })
+  Layout { origin: -span.start * slab_width, step: slab_width }
 }
 
 // One of the pivots that were eliminated, to within rounding.
-pub fn Panel.pivot(self, column: Int) -> F64 {
-  root = @head[column / height][column][column % height]
+pub fn pivot(panel: [Lanes], column: Int) -> F64 {
+  root = panel[triangle.start(column / height) + column][column % height]
   root * root
-}
-
-// Takes this panel's step of solving L y = b. It solves for the pivots' values, and subtracts their
-// effect from the border's.
-pub fn Panel.solve_forward(self, edit pivots: [F64], edit border: [F64]) {
-  require pivots.size == @pivot_count
-
-  for index, strip in @head {
-    first = index * height
-    strips.subtract_times(edit pivots[first..strip.size], strip[..first], pivots[..first])
-    for at in first..strip.size {
-      pivots[at] /= strip[at][at - first]
-      for row in at + 1..strip.size { pivots[row] -= strip[at][row - first] * pivots[at] }
-    }
-  }
-
-  for index, strip in @tail {
-    strips.subtract_times(edit border.chunk_up_to(index, height), strip, pivots)
-  }
-}
-
-// Takes this panel's step of solving Lᵀ x = y, once the border's values are known.
-pub fn Panel.solve_backward(self, edit pivots: [F64], border: [F64]) {
-  require pivots.size == @pivot_count
-
-  for index, strip in @tail {
-    strips.subtract_transpose_times(edit pivots, strip, border.chunk_up_to(index, height))
-  }
-
-  for index, strip in reverse @head {
-    first = index * height
-    for at in reverse first..strip.size {
-      for row in at + 1..strip.size { pivots[at] -= strip[at][row - first] * pivots[row] }
-      pivots[at] /= strip[at][at - first]
-    }
-
-    strips.subtract_transpose_times(edit pivots[..first], strip[..first], pivots[first..strip.size])
-  }
 }

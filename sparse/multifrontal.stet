@@ -2,9 +2,12 @@
 import parallel
 import random
 import ./dissection
-import ./front { Front, Panel, Update }
+import ./front { Child, Shape, Update }
 import ./graph as graphs
 import ./matrix { Matrix }
+import ./pattern { Pattern }
+import ./strips { Lanes }
+import ./substitution { Plan, Triangle, max_fork_depth, shape_of }
 import ./tree { Node, Tree }
 
 // A pivot has vanished if it's no more than this fraction of its unknown's diagonal entry.
@@ -34,20 +37,46 @@ BadLoads is Shown {
   }
 }
 
-// A factored matrix, which can solve for any number of loads. It has a panel for each node.
-pub type Factor { tree: Tree, panels: List<Panel> }
+// A factored matrix, which can solve for any number of loads.
+pub type Factor { triangle: Triangle, plan: Plan }
 
 // Orders and factors a matrix.
 pub fn Factor.new(
   matrix: Matrix,
   pivot_tolerance: PivotTolerance = default_pivot_tolerance,
 ) -> Factor fails BadPivot {
-  (graph, members) = graphs.of_pattern(matrix.layout())
-  tree = Tree(graph, members, dissection.order(graph))
-  job = Job { matrix, tree, pivot_tolerance, grain: least_shared_work }
-  panels = job.factor_forest(tree.roots, 0).panels
-  factor = Factor { tree, panels }
-  factor.check_for_noise(matrix)
+  factor_by(tree_for(matrix.layout()), matrix, pivot_tolerance)
+}
+
+// Orders a matrix, which doesn't need its values.
+pub fn tree_for(pattern: Pattern) -> Tree {
+  (graph, members) = graphs.of_pattern(pattern)
+  Tree(graph, members, dissection.order(graph))
+}
+
+// Factors a matrix by the tree that was made for its pattern.
+pub fn factor_by(
+  take tree: Tree,
+  matrix: Matrix,
+  pivot_tolerance: PivotTolerance = default_pivot_tolerance,
+  grain: F64 = least_shared_work,
+) -> Factor fails BadPivot {
+  var triangle = Triangle(tree)
+  diagonal = matrix.diagonal()
+  diagonals = triangle.tree.unknown_at.map(unknown => diagonal[unknown])
+  job = Job {
+    matrix,
+    tree: triangle.tree,
+    starts: triangle.starts,
+    diagonals,
+    pivot_tolerance,
+    grain,
+  }
+
+  _ = job.factor_forest(edit triangle.lanes, 0, triangle.tree.roots, 0)
+  plan = Plan(triangle)
+  factor = Factor { triangle, plan }
+  factor.check_for_noise(diagonals)
   factor
 }
 
@@ -64,99 +93,119 @@ const max_noise = 1e-3
 //
 // If D is the matrix's diagonal, a pivot's relative error is up to about epsilon times the squared
 // length of its row of L⁻¹ √D. Multiplying that by random vectors measures all its rows at once.
-fn Factor.check_for_noise(self, matrix: Matrix) fails BadPivot {
-  diagonals = @tree.unknown_at.map(unknown => matrix.at(unknown, unknown))
-  probes = parallel.filled_by(probe_count, seed => {
+fn Factor.check_for_noise(self, diagonals: [F64]) fails BadPivot {
+  draws = parallel.filled_by(probe_count, seed => {
     var rng = random.new(seed)
-    var values = diagonals.map(diagonal => diagonal.sqrt() * (rng.float() - 0.5))
-    @solve_forward(edit values)
-    values
+    diagonals.map(diagonal => diagonal.sqrt() * (rng.float() - 0.5))
   })
 
+  var probes = List.filled(diagonals.size, [0.0; probe_count])
+  for place, edit values in probes {
+    for probe in 0..probe_count { values[probe] = draws[probe][place] }
+  }
+
+  @triangle.solve_forward(@plan, edit probes)
+  Triangle { tree, starts, lanes } = @triangle
   variance = 1.0 / 12.0  // of rng.float()
-  for index, node in @tree.nodes {
-    for column in 0..node.pivot_count {
-      place = node.first_pivot + column
-      squared_length =
-        probes.sum(probe => probe[place] * probe[place]) / (F64(probe_count) * variance)
-      if F64.epsilon() * squared_length < max_noise { continue }
-      pivot = @panels[index].pivot(column)
-      fail BadPivot { unknown: @tree.unknown_at[place], pivot, diagonal: diagonals[place] }
-    }
+  for place, values in probes {
+    squared_length = values.sum(value => value * value) / (F64(probe_count) * variance)
+    if F64.epsilon() * squared_length < max_noise { continue }
+    index = tree.nodes.partition_point(node => node.end() <= place)
+    pivot = front.pivot(lanes[starts[index]..], place - tree.nodes[index].first_pivot)
+    fail BadPivot { unknown: tree.unknown_at[place], pivot, diagonal: diagonals[place] }
   }
 }
 
 // A subtree with less work than this, which takes about a millisecond, stays on one thread.
 const least_shared_work = 1e7
 
-// Subtrees this far down stay on one thread, so that a tall tree can't overflow the stack.
-const max_fork_depth = 64
-
 // A node absorbs this many children before any more are started, so that one with thousands never
 // holds all of their updates at once.
 const batch_size = 32
 
-type Job { matrix: read Matrix, tree: read Tree, pivot_tolerance: F64, grain: F64 }
-
-// A run of nodes that have been factored, with the updates that wait for later nodes.
-type Factored { panels: List<Panel> = [], updates: List<Update> = [] }
-
-// Factors sibling subtrees on separate threads. parallel.map gives their results in the order of
-// the list, whichever finishes first, and if several fail, it gives the first one's failure.
-fn Job.factor_forest(self, roots: [u32], depth: Int) -> Factored fails BadPivot {
-  var forest = Factored {}
-
-  // allow(may-not-terminate): it goes no deeper than max_fork_depth.
-  for subtree in take parallel.map(roots, root => @factor_subtree(root, depth)) {
-    forest.panels.append(take subtree.panels)
-    forest.updates.append(take subtree.updates)
-  }
-
-  forest
+// `starts` has each node's place in the factor, and `diagonals` is in the order of elimination.
+type Job {
+  matrix: read Matrix,
+  tree: read Tree,
+  starts: [Int],
+  diagonals: [F64],
+  pivot_tolerance: F64,
+  grain: F64,
 }
 
-fn Job.factor_subtree(self, root: Int, depth: Int) -> Factored fails BadPivot {
-  top = @tree.nodes[root]
-  if top.subtree_work < @grain or depth >= max_fork_depth { return @factor_in_order(root) }
+// Factors sibling subtrees on separate threads, in the part of the factor that begins at `origin`.
+// Their updates come in the order of the list, whichever finishes first, and if several fail, the
+// first one's failure is given.
+fn Job.factor_forest(
+  self,
+  edit lanes: [Lanes],
+  origin: Int,
+  roots: [u32],
+  depth: Int,
+) -> List<Update> fails BadPivot {
+  if roots.is_empty() { return [] }
+  var bounds: List<Int> = [@starts[@tree.nodes[roots[0]].subtree_start] - origin]
+  for root in roots { bounds.push(@starts[Int(root) + 1] - origin) }
 
-  // The front isn't made until it's needed, since it would only take up memory.
-  first_batch = @tree.children.at(root).first_items(batch_size)
-  var factored = @factor_forest(first_batch, depth + 1)
-  var front = @assemble(top)
-  @absorb(edit front, top, first_batch, factored.updates.take())
-  for batch in @tree.children.at(root)[first_batch.size..].chunks(batch_size) {
-    Factored { panels, updates } = take @factor_forest(batch, depth + 1)
-    factored.panels.append(panels)
-    @absorb(edit front, top, batch, updates)
+  // allow(may-not-terminate): it goes no deeper than max_fork_depth.
+  parallel.map_parts(
+    edit lanes,
+    bounds,
+    (at, edit part) => @factor_subtree(edit part, roots[at], depth),
+  )
+}
+
+fn Job.factor_subtree(self, edit lanes: [Lanes], root: Int, depth: Int) -> Update fails BadPivot {
+  top = @tree.nodes[root]
+  if top.subtree_work < @grain or depth >= max_fork_depth {
+    return @factor_in_order(edit lanes, root)
   }
 
-  @eliminate(front, top, edit factored)
-  factored
+  origin = @starts[top.subtree_start]
+  split = @starts[root] - origin
+  children = @tree.children.at(root)
+  var update = Update(top.border_size), last_batch = List<Child>()
+  for start in 0..max(children.size, 1) by batch_size {
+    if start > 0 {
+      front.absorb(edit lanes[split..], edit update, shape_of(top), last_batch.take())
+    }
+
+    batch = children[start..].first_items(batch_size)
+    last_batch = @placed(top, batch, @factor_forest(edit lanes[..split], origin, batch, depth + 1))
+
+    // The panel isn't touched until it's needed, since it would only take up memory.
+    if start == 0 { @assemble(edit lanes[split..], top) }
+  }
+
+  @eliminate(edit lanes[split..], edit update, top, last_batch)
+  update
 }
 
 // Factors a subtree a node at a time. Each node's children's updates are the last that are waiting.
-fn Job.factor_in_order(self, root: Int) -> Factored fails BadPivot {
-  var factored = Factored {}
-  for index in @tree.nodes[root].subtree_start..=root {
+fn Job.factor_in_order(self, edit lanes: [Lanes], root: Int) -> Update fails BadPivot {
+  first = @tree.nodes[root].subtree_start
+  var waiting = List<Update>()
+  for index in first..=root {
     (node, children) = (@tree.nodes[index], @tree.children.at(index))
-    var front = @assemble(node)
-    updates = factored.updates.split_off(factored.updates.size - children.size)
-    @absorb(edit front, node, children, updates)
-    @eliminate(front, node, edit factored)
+    edit panel = lanes[@starts[index] - @starts[first]..@starts[index + 1] - @starts[first]]
+    @assemble(edit panel, node)
+    var update = Update(node.border_size)
+    @eliminate(
+      edit panel,
+      edit update,
+      node,
+      @placed(node, children, waiting.split_off(waiting.size - children.size)),
+    )
+    waiting.push(update)
   }
 
-  factored
+  waiting.remove(0)
 }
 
-fn Job.unknowns_of(self, node: Node) -> [u32] {
-  @tree.unknown_at[node.first_pivot..node.first_pivot + node.pivot_count]
-}
-
-// Returns a front that has the matrix's own entries.
-fn Job.assemble(self, node: Node) -> Front {
-  var front = Front(node.pivot_count, node.border_size)
-  pattern = @matrix.layout()
-  values = @matrix.blocks()
+// Puts the matrix's own entries in a panel of zeros.
+fn Job.assemble(self, edit panel: [Lanes], node: Node) {
+  touch(edit panel)
+  (pattern, values, shape) = (@matrix.layout(), @matrix.blocks(), shape_of(node))
   var pivot = 0
   while pivot < node.pivot_count {
     // A group's unknowns are eliminated one after another.
@@ -167,47 +216,61 @@ fn Job.assemble(self, node: Node) -> Front {
       if place < node.first_pivot + pivot { continue }
       (top, block) = (@tree.row_of(node, place), pattern.block_for(group, index))
       for row in 0..pattern.width(other) {
+        (at, lane) = shape.locate(top + row, pivot)
         for column in 0..min(width, top + row - pivot + 1) {
-          front.add(top + row, pivot + column, values[block.at(row, column)])
+          panel[at + column][lane] = values[block.at(row, column)]
         }
       }
     }
 
     pivot += width
   }
-
-  front
 }
 
-// Adds some children's updates in the order in which they're listed, and frees each as it goes.
-fn Job.absorb(self, edit front: Front, node: Node, children: [u32], take updates: List<Update>) {
+// A page of memory has at least this many columns, and a huge one has this many.
+const page_size = 64
+const huge_page_size = 1 << 15
+
+// Writes to each page of a panel of zeros. If one were read first, the system would map it twice.
+fn touch(edit panel: [Lanes]) {
+  panel.parallel_chunks(huge_page_size, (_, edit pages) => {
+    for at in 0..pages.size by page_size { pages[at][0] = 0.0 }
+    pages[pages.size - 1][0] = 0.0
+  })
+}
+
+// Finds where each child's rows are in its parent's front.
+fn Job.placed(self, parent: Node, children: [u32], take updates: List<Update>) -> List<Child> {
   require children.size == updates.size
 
+  var placed = List<Child>()
   for index, update in take updates {
-    front.absorb(
-      update,
-      @tree.border(@tree.nodes[children[index]]).map(place => @tree.row_of(node, place)),
-    )
+    rows = @tree.rows_of(parent, @tree.border(@tree.nodes[children[index]]))
+    placed.push(Child(update, rows, shape_of(parent)))
   }
+
+  placed
 }
 
-fn Job.eliminate(self, take front: Front, node: Node, edit factored: Factored) fails BadPivot {
-  unknowns = @unknowns_of(node)
-  diagonals = unknowns.map(unknown => @matrix.at(unknown, unknown))
-  floors = diagonals.map(diagonal => @pivot_tolerance * diagonal)
-  (panel, update) = front.eliminate(floors) catch e {
-    fail BadPivot { unknown: unknowns[e.column], pivot: e.pivot, diagonal: diagonals[e.column] }
+fn Job.eliminate(
+  self,
+  edit panel: [Lanes],
+  edit update: Update,
+  node: Node,
+  take children: List<Child>,
+) fails BadPivot {
+  floors = @diagonals[node.first_pivot..node.end()].map(diagonal => @pivot_tolerance * diagonal)
+  front.eliminate(edit panel, edit update, shape_of(node), children, floors) catch e {
+    place = node.first_pivot + e.column
+    fail BadPivot { unknown: @tree.unknown_at[place], pivot: e.pivot, diagonal: @diagonals[place] }
   }
-
-  factored.panels.push(panel)
-  factored.updates.push(update)
 }
 
 // The number of unknowns.
-pub fn Factor.size(self) -> Size { @tree.place_of.size }
+pub fn Factor.size(self) -> Size { @triangle.tree.place_of.size }
 
 // The number of entries in the triangular factor, including any zeros that its fronts store.
-pub fn Factor.entry_count(self) -> Int { @tree.entry_count() }
+pub fn Factor.entry_count(self) -> Int { @triangle.tree.entry_count() }
 
 // Returns the vector that the matrix turns into `loads`.
 pub fn Factor.solve(self, loads: [F64]) -> List<F64> fails BadLoads {
@@ -220,29 +283,10 @@ pub fn Factor.solve(self, loads: [F64]) -> List<F64> fails BadLoads {
   if loads.size != @size() { fail :wrong_count(@size()) }
   if loads.find_where(load => not load.is_finite()) is some(at) { fail :not_finite(at) }
 
-  var values = @tree.unknown_at.map(unknown => loads[unknown])
-  @solve_forward(edit values)
-  @solve_backward(edit values)
-  solution = @tree.place_of.map(place => values[place])
+  var values = @triangle.tree.unknown_at.map(unknown => [loads[unknown]])
+  @triangle.solve_forward(@plan, edit values)
+  @triangle.solve_backward(@plan, edit values)
+  solution = @triangle.tree.place_of.map(place => values[place][0])
   if solution.find_where(value => not value.is_finite()) is some(at) { fail :overflow(at) }
   solution
-}
-
-// Solves L y = b in place, in the order of elimination.
-fn Factor.solve_forward(self, edit values: [F64]) {
-  for index, node in @tree.nodes {
-    var border = @tree.border(node).map(place => values[place])
-    end = node.first_pivot + node.pivot_count
-    @panels[index].solve_forward(edit values[node.first_pivot..end], edit border)
-    for row, place in @tree.border(node) { values[place] = border[row] }
-  }
-}
-
-// Solves Lᵀ x = y in place, in the order of elimination.
-fn Factor.solve_backward(self, edit values: [F64]) {
-  for index, node in reverse @tree.nodes {
-    border = @tree.border(node).map(place => values[place])
-    end = node.first_pivot + node.pivot_count
-    @panels[index].solve_backward(edit values[node.first_pivot..end], border)
-  }
 }

@@ -244,3 +244,18 @@ pub inline fn Tree.row_of(self, node: Node, place: Int) -> Int {
   if place < node.end() { return place - node.first_pivot }
   node.pivot_count + @border(node).partition_point(other => other < place)
 }
+
+// The same for places in rising order, each of which is usually in the row after the last.
+pub fn Tree.rows_of(self, node: Node, places: [u32]) -> List<u32> {
+  border = @border(node)
+  var next = 0
+  places.map(place => {
+    if place < node.end() { return u32(place - node.first_pivot) }
+    if border[next] != place {
+      next += border[next..].partition_point(other => other < place)
+    }
+
+    next += 1
+    u32(node.pivot_count + next - 1)
+  })
+}
