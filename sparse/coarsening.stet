@@ -1,63 +1,100 @@
 // Shrinks a graph by merging pairs of neighbours, so that a separator is easier to find.
 import random { Rng }
 import ./graph { Edge, Graph }
+import ./lists { Lists }
 
 // Returns the smaller graph, and its vertex for each of the original's. No pair is merged that
-// would weigh more than `max_weight`.
-pub fn coarsen(graph: Graph, max_weight: Int, edit rng: Rng) -> (Graph, List<Int>) {
-  mates = match_heavy_edges(graph, max_weight, edit rng)
-  var merged_into = List.filled(graph.size(), 0), count = 0
+// would weigh more than `max_weight`. No edge may be heavier than `heaviest`.
+pub fn coarsen(graph: Graph, max_weight: Int, heaviest: u32, edit rng: Rng) -> (Graph, List<u32>) {
+  mates = match_heavy_edges(graph, max_weight, heaviest, edit rng)
+  var merged_into = List.filled(graph.size(), u32(0))
+  var firsts = List.filled(graph.size(), u32(0))
+  var count = 0
   for vertex, mate in mates {
-    if mate < vertex { continue }
-    merged_into[vertex] = count
-    merged_into[mate] = count
-    count += 1
+    merged_into[vertex] = if mate < vertex { merged_into[mate] } else { u32(count) }
+    firsts[count] = u32(vertex)
+    count += Int(mate >= vertex)
   }
 
-  var coarse = Graph(), edges = List<Edge>(), position = List.filled(count, -1)
-  for vertex, mate in mates {
-    if mate < vertex { continue }
-    pair = [vertex, mate]
-    var weight = 0
-    for member in pair[..if mate == vertex { 1 } else { 2 }] {
-      weight += graph.weights[member]
-      for edge in graph.edges_of(member) {
+  weights = firsts[..count].map(vertex => {
+    graph.weights[vertex] + graph.weights[mates[vertex]] * Int(mates[vertex] != vertex)
+  })
+
+  edges = lists.in_batches<Edge>(count, (from, to, edit batch) => {
+    merge_edges(edit batch, graph, firsts[from..to], mates, merged_into, count)
+  })
+
+  (Graph(edges, weights), merged_into)
+}
+
+// Pushes the edges of some pairs, each of which is named by its first vertex. They're in the order
+// in which they're first met, and those that lead to the same pair are summed.
+fn merge_edges(
+  edit batch: Lists<Edge>,
+  graph: Graph,
+  firsts: [u32],
+  mates: [u32],
+  merged_into: [u32],
+  count: Int,
+) {
+  // Edges are numbered across all the pairs, so the numbers of earlier pairs needn't be cleared.
+  var number_of = List.filled(count, 0), found = List<Edge>(), first_number = 1
+  batch.reserve(firsts.size, graph.edges.items.size * firsts.size / count * 2 / 3)
+  for vertex in firsts {
+    own = graph.edges_of(vertex)
+    others = if mates[vertex] == vertex { own[..0] } else { graph.edges_of(mates[vertex]) }
+    if found.size < own.size + others.size + 1 {
+      found.grow_to(2 * (own.size + others.size + 1), Edge { to: 0, weight: 0 })
+    }
+
+    // The first that's found is the edge between the two, which is dropped.
+    number_of[merged_into[vertex]] = first_number
+    var size = 1
+    for edges in [own, others] {
+      for edge in edges {
         to = merged_into[edge.to]
-        if to == merged_into[vertex] { continue }
-        if position[to] < 0 {
-          position[to] = edges.size
-          edges.push(Edge { to: u32(to), weight: edge.weight })
-        } else {
-          edges[position[to]].weight += edge.weight
-        }
+        known = number_of[to] - first_number
+        at = if known < 0 { size } else { known }
+        size += Int(known < 0)
+        number_of[to] = first_number + at
+        found[at] = Edge { to, weight: found[at].weight + edge.weight }
       }
     }
 
-    coarse.add_vertex(weight, edges)
-    for edge in edges { position[edge.to] = -1 }
-    edges.clear()
+    batch.push(found[1..size])
+    found[..size].fill(Edge { to: 0, weight: 0 })
+    first_number += size
   }
-
-  (coarse, merged_into)
 }
 
 // Returns each vertex's mate, which is the vertex itself if it has none. Heavy edges are preferred,
 // since a good separator seldom crosses one.
-fn match_heavy_edges(graph: Graph, max_weight: Int, edit rng: Rng) -> List<Int> {
-  var mates = List.filled(graph.size(), -1), turns = List.filled_by(graph.size(), vertex => vertex)
+fn match_heavy_edges(graph: Graph, max_weight: Int, heaviest: u32, edit rng: Rng) -> List<u32> {
+  var mates = List.filled_by(graph.size(), vertex => u32(vertex))
+  var turns = copy mates
   rng.shuffle(edit turns)
-  for vertex in turns {
-    if mates[vertex] >= 0 { continue }
-    room = max_weight - graph.weights[vertex]
-    var best = Edge { to: u32(vertex), weight: 0 }
-    for edge in graph.edges_of(vertex) {
-      if edge.weight > best.weight and mates[edge.to] < 0 and graph.weights[edge.to] <= room {
-        best = edge
-      }
+
+  // A vertex that has had its turn or has a mate counts as too heavy for any other.
+  var weights = copy graph.weights
+  for turn, vertex in turns {
+    if turn + 8 < turns.size {
+      graph.edges.items.prefetch(graph.edges.starts[turns[turn + 8]])
     }
 
-    mates[vertex] = best.to
-    mates[best.to] = vertex
+    if weights[vertex] > max_weight { continue }
+    room = max_weight - weights[vertex]
+    var mate = vertex, best: u32 = 0
+    for edge in graph.edges_of(vertex) {
+      weight = edge.weight * u32(Int(weights[edge.to] <= room))
+      mate = if weight > best { edge.to } else { mate }
+      best = max(best, weight)
+      if best == heaviest { break }
+    }
+
+    mates[vertex] = mate
+    mates[mate] = vertex
+    weights[vertex] = max_weight + 1
+    weights[mate] = max_weight + 1
   }
 
   mates

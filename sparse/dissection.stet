@@ -3,56 +3,94 @@
 import parallel
 import random
 import ./graph { Edge, Graph }
+import ./lists { Lists }
 import ./minimum_degree
 import ./separator { Side }
 
 // A part with no more vertices than this is ordered by minimum degree instead.
 const leaf_size = 128
 
-// Some of a graph's vertices, with the edges between them. `vertices` has their original numbers.
-type Part { graph: Graph, vertices: List<Int> }
-
 // Lists the vertices in the order in which to eliminate them.
 pub fn order(graph: Graph) -> List<Int> {
-  dissect(graph, Part { graph, vertices: List.filled_by(graph.size(), vertex => vertex) })
+  vertices = List.filled_by(graph.size(), vertex => vertex)
+  if vertices.size <= leaf_size {
+    minimum_degree.order(graph, vertices)
+  } else {
+    dissect(graph, graph, vertices)
+  }
 }
 
-fn dissect(whole: Graph, part: Part) -> List<Int> {
-  if part.vertices.size <= leaf_size { return minimum_degree.order(whole, part.vertices) }
-
-  (component_of, count) = part.graph.components()
-
-  // allow(may-not-terminate): a side has at most three fifths of its part's weight.
-  if count > 1 { return dissect_each(whole, part.split(component_of, count)) }
-
+// `part` has some of the whole graph's vertices, with the edges between them. `vertices` has their
+// original numbers.
+fn dissect(whole: Graph, part: Graph, vertices: [Int]) -> List<Int> {
   // Each part has its own generator, so its cut doesn't depend on when the others are made.
-  var rng = random.new(part.vertices[0])
-  sides = separator.find(part.graph, edit rng).sides
-  pieces = part.split(sides.map(side => Int(side)), Side.all.size)
-  dissect_each(whole, pieces[..Int(Side.separator)]) + pieces[Int(Side.separator)].vertices
-}
+  var rng = random.new(vertices[0])
+  cut = separator.find(part, edit rng) else {
+    (component_of, count) = part.components()
 
-fn dissect_each(whole: Graph, parts: [Part]) -> List<Int> {
-  parallel.map(parts, part => dissect(whole, part)).flatten()
-}
-
-// Deals the vertices into `count` pieces, and drops the edges that run between pieces.
-fn Part.split(self, piece_of: [Int], count: Int) -> List<Part> {
-  var pieces = List.filled(count, Part { graph: Graph(), vertices: [] }), renumbered = List<u32>()
-  for vertex, piece in piece_of {
-    renumbered.push(u32(pieces[piece].vertices.size))
-    pieces[piece].vertices.push(@vertices[vertex])
+    // allow(may-not-terminate): a side has at most three fifths of its part's weight.
+    return order_pieces(whole, part, vertices, component_of, count, count)
   }
 
-  var edges = List<Edge>()
-  for vertex, piece in piece_of {
-    edges.clear()
-    for edge in @graph.edges_of(vertex) {
-      if piece_of[edge.to] == piece { edges.push(Edge { ..edge, to: renumbered[edge.to] }) }
+  order_pieces(
+    whole,
+    part,
+    vertices,
+    cut.sides.map(side => Int(side)),
+    Side.all.size,
+    Int(Side.separator),
+  )
+}
+
+// Deals a part's vertices into `count` pieces, orders the first `ordered_count` of those, and lists
+// the rest after them as they are.
+fn order_pieces(
+  whole: Graph,
+  part: Graph,
+  vertices: [Int],
+  piece_of: [Int],
+  count: Int,
+  ordered_count: Int,
+) -> List<Int> {
+  pieces = lists.dealt(count, u32(0), deal => {
+    for vertex, piece in piece_of { deal(piece, u32(vertex)) }
+  })
+
+  var position_of = List.filled(vertices.size, u32(0))
+  for position, vertex in pieces.items { position_of[vertex] = u32(position) }
+  var ordered = pieces.items.map(vertex => vertices[vertex])
+  parallel.parts(edit ordered, pieces.starts[..ordered_count + 1], (index, edit piece) => {
+    piece.copy_from(
+      if piece.size <= leaf_size {
+        minimum_degree.order(whole, piece)
+      } else {
+        dissect(whole, cut_out(part, pieces.at(index), position_of, pieces.starts[index]), piece)
+      }
+    )
+  })
+
+  ordered
+}
+
+// Returns the graph of some vertices, whose positions are those from `first` on.
+fn cut_out(part: Graph, members: [u32], position_of: [u32], first: Int) -> Graph {
+  edges = lists.in_batches<Edge>(members.size, (from, to, edit batch) => {
+    var found = List<Edge>()
+    batch.reserve(to - from, members[from..to].sum(vertex => part.edges_of(vertex).size))
+    for vertex in members[from..to] {
+      all = part.edges_of(vertex)
+      if found.size < all.size { found.grow_to(2 * all.size, Edge { to: 0, weight: 0 }) }
+      var count = 0
+      for edge in all {
+        // The vertices before the piece wrap around, and come after it.
+        number = position_of[edge.to] -% u32(first)
+        found[count] = Edge { to: number, weight: 1 }
+        count += Int(number < members.size)
+      }
+
+      batch.push(found[..count])
     }
+  })
 
-    pieces[piece].graph.add_vertex(@graph.weights[vertex], edges)
-  }
-
-  pieces
+  Graph(edges, members.map(vertex => part.weights[vertex]))
 }

@@ -1,4 +1,5 @@
 import ./graph as graphs
+import ./plain_dissection
 import ./samples
 import ./tree { Tree }
 
@@ -35,4 +36,24 @@ test "a star's hub goes last" {
   (graph, _) =
     graphs.of_pattern(samples.springs(300, List.filled_by(300, leaf => (leaf, 0))).layout())
   expect order(graph).last() == 0
+}
+
+fn has_plain_order(size: Int, links: [(Int, Int)]) -> Bool {
+  (graph, _) = graphs.of_pattern(samples.springs(size, links).layout())
+  order(graph) == plain_dissection.order(graph)
+}
+
+test "the order is the plain method's" (width: u8, depth: u8, extra: u8, is_tripled: Bool) {
+  (across, along) = (1 + Int(width % 24), 1 + Int(depth % 24))
+  size = across * along + extra % 4 * 50
+  links = samples.grid_links(across, along) + samples.random_links(size, extra, width)
+  expect if is_tripled {
+    has_plain_order(3 * size, samples.in_threes(size, links))
+  } else {
+    has_plain_order(size, links)
+  }
+}
+
+test "so is that of a block that's large enough for batches" {
+  expect has_plain_order(17 * 17 * 17, samples.grid_links(17, 17, 17))
 }

@@ -10,16 +10,15 @@ pub data Edge { to: u32, weight: u32 }
 // of unknowns that it stands for.
 pub type Graph { pub readonly edges: Lists<Edge>, pub readonly weights: List<Int> }
 
-pub fn Graph.new() -> Graph { Graph { edges: Lists.new(), weights: [] } }
+pub fn Graph.new(take edges: Lists<Edge>, take weights: List<Int>) -> Graph {
+  require edges.size() == weights.size
+
+  Graph { edges, weights }
+}
 
 pub fn Graph.size(self) -> Size { @weights.size }
 
 pub inline fn Graph.edges_of(self, vertex: Int) -> [Edge] { @edges.at(vertex) }
-
-pub fn Graph.add_vertex(edit self, weight: Int, edges: [Edge]) {
-  @edges.push(edges)
-  @weights.push(weight)
-}
 
 // Returns a matrix's graph, and the unknowns of each vertex. Unknowns whose columns have the same
 // rows share a vertex, as the three displacements of a point do, since no ordering gains by parting

@@ -2,7 +2,10 @@
 import parallel
 
 // Building this many lists is enough work for a thread.
-const batch_size = 1024
+const least_batch_size = 2048
+
+// A batch may need scratch space as large as all of the lists, so there are few.
+const max_batch_count = 16
 
 pub type Lists<T: Plain> {
   pub readonly starts: List<Int> = [0],  // of each list, and then the end of the last
@@ -20,9 +23,16 @@ pub inline fn Lists.push(edit self, list: [T]) {
   @starts.push(@items.size)
 }
 
+// Makes room for more lists, which have some items in all.
+pub fn Lists.reserve(edit self, list_count: Int, item_count: Int) {
+  @starts.reserve_exact(list_count)
+  @items.reserve_exact(item_count)
+}
+
 // Builds lists on several threads. `build(from, to, lists)` has to push those from `from` up to
 // `to`.
 pub fn in_batches<T: Plain>(count: Int, build: pure fn(Int, Int, edit Lists<T>)) -> Lists<T> {
+  batch_size = max(least_batch_size, count.ceil_div(max_batch_count))
   joined(parallel.filled_by(count.ceil_div(batch_size), batch => {
     var lists = Lists<T>.new()
     build(batch * batch_size, min((batch + 1) * batch_size, count), edit lists)
@@ -33,8 +43,7 @@ pub fn in_batches<T: Plain>(count: Int, build: pure fn(Int, Int, edit Lists<T>))
 fn joined<T: Plain>(take batches: List<Lists<T>>) -> Lists<T> {
   if batches.size == 1 { return batches.remove(0) }
   var lists = Lists<T>.new()
-  lists.starts.reserve_exact(batches.sum(batch => batch.size()))
-  lists.items.reserve_exact(batches.sum(batch => batch.items.size))
+  lists.reserve(batches.sum(batch => batch.size()), batches.sum(batch => batch.items.size))
   for batch in take batches {
     for start in batch.starts[1..] { lists.starts.push(lists.items.size + start) }
     lists.items.extend(batch.items)

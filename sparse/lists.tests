@@ -1,5 +1,5 @@
 test "lists that are built in batches come in order" {
-  count = each(0, 1, batch_size, 2 * batch_size + 5)
+  count = each(0, 1, least_batch_size, 2 * least_batch_size + 5)
   lists = in_batches<Int>(count, (from, to, edit lists) => {
     for index in from..to { lists.push(List.filled(index % 3, index)) }
   })

@@ -2,7 +2,8 @@
 // grows a separator in the smallest version, and improves it in each finer one.
 import random { Rng }
 import ./coarsening
-import ./graph { Edge, Graph }
+import ./graph { Graph }
+import ./moves { Moves }
 
 // A graph of this many vertices isn't coarsened any further.
 const coarsest_size = 80
@@ -19,26 +20,35 @@ pub type Side = left | right | separator
 // No edge joins the left to the right, and neither weighs more than `max_side`.
 pub type Cut { pub readonly sides: List<Side>, weights: [Int; 3], max_side: Int }
 
-pub fn find(graph: Graph, edit rng: Rng) -> Cut {
+// Returns none if the graph isn't connected. Its edges all have to weigh 1.
+pub fn find(graph: Graph, edit rng: Rng) -> Cut? {
   require graph.size() > 0
 
   total = graph.weights.sum()
+  var moves = Moves(total)
+  find_in(graph, total, 1, edit moves, edit rng)
+}
+
+// No edge is heavier than `heaviest`.
+fn find_in(graph: Graph, total: Int, heaviest: u32, edit moves: Moves, edit rng: Rng) -> Cut? {
   if graph.size() > coarsest_size {
-    (coarse, merged_into) = coarsening.coarsen(graph, 2 * total / coarsest_size, edit rng)
+    (coarse, merged_into) = coarsening.coarsen(graph, 2 * total / coarsest_size, heaviest, edit rng)
 
     // Some graphs, such as a star, have few pairs to merge.
     if coarse.size() <= graph.size() * 9 / 10 {
       // allow(may-not-terminate): each graph is smaller than the last by a tenth or more.
-      coarse_cut = find(coarse, edit rng)
+      coarse_cut = try find_in(coarse, total, u32.max_value(), edit moves, edit rng)
       var cut = Cut { ..coarse_cut, sides: merged_into.map(vertex => coarse_cut.sides[vertex]) }
-      cut.refine(graph)
+      cut.refine(graph, edit moves)
       return cut
     }
   }
 
+  // Merging neighbours neither joins components nor parts them, and this graph is the smallest.
+  if graph.components().1 > 1 { return none }
   best_of(seed_count, () => {
     var cut = grow(graph, total, rng.below(graph.size()))
-    cut.refine(graph)
+    cut.refine(graph, edit moves)
     cut
   })
 }
@@ -60,7 +70,7 @@ fn Cut.cost(self) -> (Int, Int) {
   (@weight(:separator), (@weight(:left) - @weight(:right)).abs())
 }
 
-fn Cut.put(edit self, graph: Graph, vertex: Int, side: Side) {
+inline fn Cut.put(edit self, graph: Graph, vertex: Int, side: Side) {
   @weights[Int(@sides[vertex])] -= graph.weights[vertex]
   @weights[Int(side)] += graph.weights[vertex]
   @sides[vertex] = side
@@ -93,12 +103,12 @@ fn grow(graph: Graph, total: Int, seed: Int) -> Cut {
 }
 
 // Pushes the separator toward each side in turn, until neither helps.
-fn Cut.refine(edit self, graph: Graph) {
+fn Cut.refine(edit self, graph: Graph, edit moves: Moves) {
   var to = if @weight(:left) < @weight(:right) { Side.left } else { Side.right }
-  var gains = List.filled(graph.size(), 0), idle_passes = 0
+  var idle_passes = 0
   while idle_passes < 2 {
     before = @cost()
-    @shift(graph, to, edit gains)
+    @shift(graph, to, edit moves)
     idle_passes = if @cost() < before { 0 } else { idle_passes + 1 }
     to = opposite(to)
   }
@@ -108,46 +118,27 @@ fn opposite(side: Side) -> Side {
   if side == :left { :right } else { :left }
 }
 
-// Moving `vertex` out of the separator would make that lighter by `gain`.
-data Move { gain: Int, turn: Int, vertex: Int }
-
-// The latest of equal moves goes first, which keeps a pass working at one place.
-fn is_better(a: Move, b: Move) -> Bool { a.gain > b.gain or (a.gain == b.gain and a.turn > b.turn) }
-
 // One pass of Fiduccia and Mattheyses's method. It moves vertices from the separator to one side,
 // best first, and each pulls its neighbours on the other side into the separator. It goes on
 // through moves that make the cut worse, and then undoes those that came after the best.
-fn Cut.shift(edit self, graph: Graph, to: Side, edit gains: [Int]) {
+fn Cut.shift(edit self, graph: Graph, to: Side, edit moves: Moves) {
   from = opposite(to)
-  var moves = Heap<Move>(), turn = 0
+  moves.start(graph.size())
   for vertex, side in @sides {
-    if side != :separator { continue }
-    gains[vertex] = @gain(graph, vertex, from)
-    moves.push(Move { gain: gains[vertex], turn, vertex }, is_better)
-    turn += 1
+    if side == :separator { moves.set(vertex, gain(graph, @sides, vertex, from)) }
   }
 
-  patience = min(3 * moves.size, max_patience)
-  var undo = List<(Int, Side)>(), best = @cost(), idle_moves = 0
-  while idle_moves < patience and moves.pop(is_better) is some(Move { vertex, .. }) {
-    // A gain only rises, so a vertex's older moves come up after it has gone.
-    if @sides[vertex] != :separator or not @has_room(to, graph.weights[vertex]) { continue }
+  patience = min(3 * moves.count(), max_patience)
+  var undo = List<(u32, Side)>(), best = @cost(), idle_moves = 0, found = List<u32>()
+  while idle_moves < patience and moves.pop(each => @sides[each] == :separator) is some(vertex) {
+    if not @has_room(to, graph.weights[vertex]) { continue }
     @put(graph, vertex, to)
     undo.push((vertex, :separator))
     for edge in graph.edges_of(vertex) {
-      pulled = Int(edge.to)
-      if @sides[pulled] != from { continue }
-      @put(graph, pulled, :separator)
-      undo.push((pulled, from))
-      gains[pulled] = @gain(graph, pulled, from)
-      moves.push(Move { gain: gains[pulled], turn, vertex: pulled }, is_better)
-      turn += 1
-      for Edge { to: neighbour, .. } in graph.edges_of(pulled) {
-        if @sides[neighbour] != :separator { continue }
-        gains[neighbour] += graph.weights[pulled]
-        moves.push(Move { gain: gains[neighbour], turn, vertex: neighbour }, is_better)
-        turn += 1
-      }
+      if @sides[edge.to] != from { continue }
+      @put(graph, edge.to, :separator)
+      undo.push((edge.to, from))
+      pull(graph, @sides, edge.to, from, edit moves, edit found)
     }
 
     idle_moves += 1
@@ -160,7 +151,39 @@ fn Cut.shift(edit self, graph: Graph, to: Side, edit gains: [Int]) {
   for (vertex, side) in reverse undo { @put(graph, vertex, side) }
 }
 
-fn Cut.gain(self, graph: Graph, vertex: Int, from: Side) -> Int {
-  graph.weights[vertex] - graph.edges_of(vertex)
-    .sum(edge => if @sides[edge.to] == from { graph.weights[edge.to] } else { 0 })
+// How much lighter the separator would be if a vertex left it, and pulled in its neighbours.
+inline fn gain(graph: Graph, sides: [Side], vertex: Int, from: Side) -> Int {
+  var pulled = 0
+  for edge in graph.edges_of(vertex) {
+    pulled += graph.weights[edge.to] * Int(sides[edge.to] == from)
+  }
+
+  graph.weights[vertex] - pulled
+}
+
+// Adds the move of a vertex that has joined the separator, and raises its neighbours' there. Sides
+// are hard to predict, so those neighbours are listed in `found` without branching.
+fn pull(
+  graph: Graph,
+  sides: [Side],
+  vertex: Int,
+  from: Side,
+  edit moves: Moves,
+  edit found: List<u32>,
+) {
+  require sides.size == graph.weights.size
+
+  edges = graph.edges_of(vertex)
+  if found.size < edges.size { found.grow_to(2 * edges.size, 0) }
+  var pulled = 0, count = 0
+  for edge in edges {
+    side = sides[edge.to]
+    pulled += graph.weights[edge.to] * Int(side == from)
+    found[count] = edge.to
+    count += Int(side == :separator)
+  }
+
+  weight = graph.weights[vertex]
+  moves.set(vertex, weight - pulled)
+  moves.raise(found[..count], weight)
 }

@@ -5,7 +5,7 @@ import ./samples
 fn cut_of(size: Int, links: [(Int, Int)], seed: Int = 0) -> (Graph, Cut) {
   (graph, _) = graphs.of_pattern(samples.springs(size, links).layout())
   var rng = random.new(seed)
-  cut = find(graph, edit rng)
+  cut = find(graph, edit rng) else panic("it's connected")
   (graph, cut)
 }
 
