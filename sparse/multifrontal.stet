@@ -5,7 +5,7 @@ import ./dissection
 import ./front { Child, Shape, Update }
 import ./graph as graphs
 import ./matrix { Matrix }
-import ./pattern { Pattern }
+import ./pattern { Pattern, max_width }
 import ./strips { Lanes }
 import ./substitution { Plan, Triangle, max_fork_depth, shape_of }
 import ./tree { Node, Tree }
@@ -211,14 +211,21 @@ fn Job.assemble(self, edit panel: [Lanes], node: Node) {
     // A group's unknowns are eliminated one after another.
     group = pattern.group_of(@tree.unknown_at[node.first_pivot + pivot])
     width = pattern.width(group)
+    var guess = 0
     for index, other in pattern.neighbours.at(group) {
       place = @tree.place_of[pattern.firsts[other]]
       if place < node.first_pivot + pivot { continue }
-      (top, block) = (@tree.row_of(node, place), pattern.block_for(group, index))
-      for row in 0..pattern.width(other) {
-        (at, lane) = shape.locate(top + row, pivot)
-        for column in 0..min(width, top + row - pivot + 1) {
-          panel[at + column][lane] = values[block.at(row, column)]
+      (top, block) = (@tree.row_of(node, place, guess), pattern.block_for(group, index))
+      guess = top + pattern.width(other)
+      for row in top..guess {
+        (at, lane) = shape.locate(row, pivot)
+        if width == max_width and top > pivot {
+          edit columns = panel[at..at + max_width]
+          for column in 0..max_width { columns[column][lane] = values[block.at(row - top, column)] }
+        } else {
+          for column in 0..min(width, row - pivot + 1) {
+            panel[at + column][lane] = values[block.at(row - top, column)]
+          }
         }
       }
     }
@@ -245,7 +252,12 @@ fn Job.placed(self, parent: Node, children: [u32], take updates: List<Update>) -
 
   var placed = List<Child>()
   for index, update in take updates {
-    rows = @tree.rows_of(parent, @tree.border(@tree.nodes[children[index]]))
+    var row = -1
+    rows = @tree.border(@tree.nodes[children[index]]).map(place => {
+      row = @tree.row_of(parent, place, row + 1)
+      u32(row)
+    })
+
     placed.push(Child(update, rows, shape_of(parent)))
   }
 

@@ -4,7 +4,7 @@ import ./front { Shape }
 import ./strips { Lanes, Span, height, triangle }
 
 // A panel with fewer columns of strips than this is too little work to share between threads.
-const least_shared_size = 1 << 15
+const least_shared_size = 1 << 17
 
 // Threads share this many of a head's strips at a time, and one of them solves their triangle.
 const block_size = 16
@@ -23,10 +23,12 @@ inline fn Panel.tail_start(self, strip: Int) -> Int {
 
 inline fn Panel.is_shared(self) -> Bool { @shape.panel_size() >= least_shared_size }
 
-// A page of memory holds 64 columns, and a core fetches four pages side by side faster than one
-// after another. So this asks for the columns of each four pages in turns.
+// Asks for eight columns of the factor. Calls that are at most eight apart leave none out. A page
+// of memory holds 64 columns, and a core fetches four pages side by side faster than one after
+// another, so each call takes two columns from each of four pages.
 inline fn prefetch(factor: [Lanes], at: Int) {
-  factor.prefetch((at & ~255) | ((at & 3) << 6) | ((at >> 2) & 63))
+  first = (at & ~255) | ((at >> 2) & 62)
+  for turn in 0..8 { strips.prefetch(factor, first + turn % 4 * 64 + turn / 4) }
 }
 
 const prefetch_distance = 256
@@ -37,12 +39,20 @@ pub type Sums<n> = [Lanes; n]
 // Adds some columns of a strip, which start at `start`, times their unknowns' values.
 inline fn add_products<n>(edit sums: Sums<n>, factor: [Lanes], start: Int, values: [[F64; n]]) {
   columns = factor[start..start + values.size]
-  for k in 0..values.size {
+  whole = values.size / height * height
+  for k in 0..whole by height {
     prefetch(factor, start + k + prefetch_distance)
-    for load in 0..n {
-      value = values[k][load]
-      for row in 0..height { sums[load][row] += columns[k][row] * value }
-    }
+    (tile, along) = (columns[k..k + height], values[k..k + height])
+    for column in 0..height { add_product(edit sums, tile[column], along[column]) }
+  }
+
+  if whole < values.size { prefetch(factor, start + whole + prefetch_distance) }
+  for k in whole..values.size { add_product(edit sums, columns[k], values[k]) }
+}
+
+inline fn add_product<n>(edit sums: Sums<n>, column: Lanes, values: [F64; n]) {
+  for load in 0..n {
+    for row in 0..height { sums[load][row] += column[row] * values[load] }
   }
 }
 
@@ -72,15 +82,15 @@ pub fn Panel.solve_forward<n>(self, edit pivots: [[F64; n]], edit effects: [Sums
 }
 
 // Solves for some strips' pivots. `earlier` has their products with the values before them, if any.
-simd fn Panel.forward_triangle<n>(self, edit pivots: [[F64; n]], strips: Span, earlier: [Sums<n>]) {
-  left = strips.start * height
-  for strip in strips.start..strips.end {
+simd fn Panel.forward_triangle<n>(self, edit pivots: [[F64; n]], span: Span, earlier: [Sums<n>]) {
+  left = span.start * height
+  for strip in span.start..span.end {
     (start, first) = (@head_start(strip), strip * height)
-    var sums = if left > 0 { earlier[strip - strips.start] } else { [[0.0; height]; n] }
+    var sums = if left > 0 { earlier[strip - span.start] } else { [[0.0; height]; n] }
     add_products(edit sums, @factor, start + left, pivots[left..first])
     edit own = pivots[first..min(first + height, pivots.size)]
     diagonal = @factor[start + first..start + first + own.size]
-    for k in 0..own.size { prefetch(@factor, start + first + k + prefetch_distance) }
+    prefetch(@factor, start + first + prefetch_distance)
     for load in 0..n {
       for row in 0..own.size {
         var value = own[row][load] - sums[load][row]
@@ -107,26 +117,69 @@ simd fn Panel.tail_times<n>(self, edit products: [Sums<n>], first: Int, values: 
   }
 }
 
-// Subtracts the transpose of some columns of a strip, times its rows' values, from `out`. Each item
-// of that is for eight columns, so up to seven past the strip's end are read, to no effect.
+// Subtracts the transpose of a square of a strip, times its rows' values.
+inline fn subtract_square(edit out: Lanes, square: [Lanes], values: Lanes) {
+  require square.size == height
+
+  var tile = [[0.0; height]; height], turned = [[0.0; height]; height], sums = [0.0; height]
+  for column in 0..height { tile[column] = square[column] }
+  for row in 0..height {
+    for column in 0..height { turned[row][column] = tile[column][row] }
+  }
+
+  for row in 0..height {
+    for column in 0..height { sums[column] += turned[row][column] * values[row] }
+  }
+
+  for column in 0..height { out[column] -= sums[column] }
+}
+
+// The same for the squares of a strip from `start` on. Up to seven columns past the strip's end are
+// read, which only change the padding of `out`.
 inline fn subtract_transposed(edit out: [Lanes], factor: [Lanes], start: Int, values: Lanes) {
   columns = factor[start..start + out.size * height]
-  for block in reverse 0..out.size {
-    var tile = [[0.0; height]; height], turned = [[0.0; height]; height], sums = [0.0; height]
-    for column in 0..height {
-      prefetch(factor, start + block * height + column - prefetch_distance)
-      tile[column] = columns[block * height + column]
+  for square in reverse 0..out.size {
+    prefetch(factor, start + square * height - prefetch_distance)
+    subtract_square(edit out[square], columns.chunk(square, height), values)
+  }
+}
+
+// The same for several strips in turn, each of which starts at `start_of` its number. One thread's
+// parts of those aren't next to each other, so it reads four side by side, and asks for the next
+// four.
+inline fn subtract_parts(
+  edit out: [Lanes],
+  factor: [Lanes],
+  count: Int,
+  start_of: fn(Int) -> Int,
+  values_of: fn(Int) -> Lanes,
+) {
+  whole = count / 4 * 4
+  for first in 0..whole by 4 {
+    var starts = [0; 4], next = [0; 4], values = [[0.0; height]; 4]
+    for k in 0..4 {
+      (starts[k], next[k], values[k]) =
+        (start_of(first + k), start_of(first + k + 4), values_of(first + k))
     }
 
-    for row in 0..height {
-      for column in 0..height { turned[row][column] = tile[column][row] }
+    for square in 0..out.size {
+      left = square * height
+      for k in 0..4 {
+        for column in 0..height { strips.prefetch(factor, next[k] + left + column) }
+        subtract_square(
+          edit out[square],
+          factor[starts[k] + left..starts[k] + left + height],
+          values[k],
+        )
+      }
     }
+  }
 
-    for row in 0..height {
-      for column in 0..height { sums[column] += turned[row][column] * values[row] }
+  for number in whole..count {
+    (start, values) = (start_of(number), values_of(number))
+    for square in 0..out.size {
+      subtract_square(edit out[square], factor[start..].chunk(square, height), values)
     }
-
-    for column in 0..height { out[block][column] -= sums[column] }
   }
 }
 
@@ -136,13 +189,13 @@ pub fn Panel.solve_backward(self, edit pivots: [Lanes], border: [Lanes]) {
   require pivots.size == @shape.head_strips(), border.size == @shape.tail_strips()
 
   if not @is_shared() {
-    @subtract_tail(edit pivots, 0, border)
+    @subtract_tail(edit pivots, border)
     return @backward_triangle(edit pivots, 0)
   }
 
   pivots.parallel_chunks(
     pivots.size.ceil_div(4),
-    (at, edit part) => @subtract_tail(edit part, at, border),
+    (at, edit part) => @subtract_tail_part(edit part, at, border),
   )
   for block in reverse 0..pivots.size.ceil_div(block_size) {
     (start, end) = (block * block_size, min((block + 1) * block_size, pivots.size))
@@ -155,7 +208,7 @@ fn Panel.subtract_block(self, edit left: [Lanes], solved: [Lanes]) {
   first = left.size
   left.parallel_chunks(
     left.size.ceil_div(4),
-    (at, edit part) => @subtract_head(edit part, at, first, solved),
+    (at, edit part) => @subtract_head_part(edit part, at, first, solved),
   )
 }
 
@@ -165,7 +218,7 @@ simd fn Panel.backward_triangle(self, edit pivots: [Lanes], first: Int) {
     (start, left) = (@head_start(first + index), (first + index) * height)
     count = min(@shape.pivot_count - left, height)
     diagonal = @factor[start + left..start + left + count]
-    for k in 0..count { prefetch(@factor, start + left + k - prefetch_distance) }
+    prefetch(@factor, start + left - prefetch_distance)
     edit own = pivots[index]
     own[count..].fill(0.0)
     for at in reverse 0..count {
@@ -179,15 +232,30 @@ simd fn Panel.backward_triangle(self, edit pivots: [Lanes], first: Int) {
   }
 }
 
-// `out` has the pivots' values from strip `at` on.
-simd fn Panel.subtract_head(self, edit out: [Lanes], at: Int, first: Int, solved: [Lanes]) {
-  for index, values in reverse solved {
-    subtract_transposed(edit out, @factor, @head_start(first + index) + at * height, values)
+simd fn Panel.subtract_tail(self, edit pivots: [Lanes], border: [Lanes]) {
+  for strip, values in border {
+    subtract_transposed(edit pivots, @factor, @tail_start(strip), values)
   }
 }
 
-simd fn Panel.subtract_tail(self, edit out: [Lanes], at: Int, border: [Lanes]) {
-  for strip, values in border {
-    subtract_transposed(edit out, @factor, @tail_start(strip) + at * height, values)
-  }
+// In these two, `part` has the pivots' values from strip `at` on.
+simd fn Panel.subtract_tail_part(self, edit part: [Lanes], at: Int, border: [Lanes]) {
+  subtract_parts(
+    edit part,
+    @factor,
+    border.size,
+    strip => @tail_start(strip) + at * height,
+    strip => border[strip],
+  )
+}
+
+simd fn Panel.subtract_head_part(self, edit part: [Lanes], at: Int, first: Int, solved: [Lanes]) {
+  last = solved.size - 1
+  subtract_parts(
+    edit part,
+    @factor,
+    solved.size,
+    turn => @head_start(first + last - turn) + at * height,
+    turn => solved[last - turn],
+  )
 }

@@ -43,8 +43,11 @@ pub fn bands_of(pattern: Pattern) -> List<Band> {
   bands
 }
 
+// The matrix is asked for this many values ahead.
+const prefetch_distance = 512
+
 // Returns the band's rows of the product. Each value goes through `entry` first.
-pub inline fn Band.times(
+pub simd fn Band.times(
   self,
   pattern: Pattern,
   values: [F64],
@@ -59,20 +62,42 @@ pub inline fn Band.times(
     var at = pattern.block_start(group, from)
     for other in pattern.later(group)[from..to] {
       edit sums = product[firsts[other] - top..firsts[Int(other) + 1] - top]
-      add_block(edit sums, values[at..at + sums.size * along.size], along, entry)
+      if sums.size == max_width and along.size == max_width {
+        add_block(
+          edit sums[..max_width],
+          values[at..at + max_width * max_width],
+          along[..max_width],
+          entry,
+        )
+      } else {
+        add_block(edit sums, values[at..at + sums.size * along.size], along, entry)
+      }
+
       at += sums.size * along.size
     }
   }
 
   for group in @from..@to {
-    first = firsts[group]
-    column = values[pattern.value_starts[group]..pattern.value_starts[group + 1]]
     later = pattern.later(group)
-    match pattern.width(group) {
-      1 => add_column<1>(edit product[first - top..], firsts, later, column, vector, entry)
-      2 => add_column<2>(edit product[first - top..], firsts, later, column, vector, entry)
-      else =>
-        add_column<max_width>(edit product[first - top..], firsts, later, column, vector, entry)
+    column = Column {
+      firsts,
+      later,
+      inside: if later[later.size - 1] < @to {
+        later.size
+      } else {
+        later.partition_point(other => other < @to)
+      },
+      values: values[pattern.value_starts[group]..pattern.value_starts[group + 1]],
+    }
+
+    edit rest = product[firsts[group] - top..]
+    width = pattern.width(group)
+    if width == max_width and column.values.size == later.size * max_width * max_width {
+      column.add_squares<max_width>(edit rest, vector, entry)
+    } else if column.values.size == later.size {
+      column.add_squares<1>(edit rest, vector, entry)
+    } else {
+      column.add_rows(edit rest, width, vector, entry)
     }
   }
 
@@ -80,54 +105,60 @@ pub inline fn Band.times(
 }
 
 inline fn add_block(edit sums: [F64], block: [F64], along: [F64], entry: fn(F64) -> F64) {
-  for row, edit sum in sums {
-    for column, factor in along { sum += entry(block[row * along.size + column]) * factor }
+  for row in 0..sums.size {
+    var sum = sums[row]
+    for k in 0..along.size { sum += entry(block[row * along.size + k]) * along[k] }
+    sums[row] = sum
   }
 }
 
-// Adds a group's column and its mirror image to `product`, which has the band's rows from the
-// group's first.
-inline fn add_column<width>(
+// A group's column. The first `inside` of its blocks are in the band's rows.
+type Column { firsts: [Int], later: [u32], inside: Int, values: [F64] }
+
+// Adds the column and its mirror image to `product`, which has the band's rows from the group's
+// first.
+inline fn Column.add_rows(
+  self,
   edit product: [F64],
-  firsts: [Int],
-  later: [u32],
-  column: [F64],
+  width: Int,
   vector: [F64],
   entry: fn(F64) -> F64,
 ) {
-  top = firsts[later[0]]
-  var sums = [0.0; width], along = [0.0; width], at = 0
-  for k in 0..width { (sums[k], along[k]) = (product[k], vector[top + k]) }
-  for other in later {
-    (first, end) = (firsts[other], firsts[Int(other) + 1])
-    column.prefetch(at + 256)
-    if end - first == width and end - top <= product.size {
-      block = column[at..at + width * width]
-      across = vector[first..first + width]
-      edit below = product[first - top..first - top + width]
-      for row in 0..width {
-        var sum = below[row]
-        for k in 0..width {
-          value = entry(block[row * width + k])
-          sums[k] += value * across[row]
-          sum += value * along[k]
-        }
-
-        below[row] = sum
-      }
-
-      at += width * width
-      continue
-    }
-
-    for row in first..end {
-      for k in 0..width {
-        value = entry(column[at + k])
-        sums[k] += value * vector[row]
-        if row - top < product.size { product[row - top] += value * along[k] }
+  top = @firsts[@later[0]]
+  var at = 0
+  for index, other in @later {
+    for row in @firsts[other]..@firsts[Int(other) + 1] {
+      entries = @values[at..at + width]
+      for k, value in entries { product[k] += entry(value) * vector[row] }
+      if 0 < index < @inside {
+        add_block(edit product[row - top..row - top + 1], entries, vector[top..top + width], entry)
       }
 
       at += width
+    }
+  }
+}
+
+// The same for a column whose blocks are all square.
+inline fn Column.add_squares<width>(
+  self,
+  edit product: [F64],
+  vector: [F64],
+  entry: fn(F64) -> F64,
+) {
+  top = @firsts[@later[0]]
+  var sums = [0.0; width], along = [0.0; width]
+  for k in 0..width { (sums[k], along[k]) = (product[k], vector[top + k]) }
+  for index, other in @later {
+    first = @firsts[other]
+    @values.prefetch(index * width * width + prefetch_distance)
+    (block, across) = (@values.chunk(index, width * width), vector[first..first + width])
+    for row in 0..width {
+      for k in 0..width { sums[k] += entry(block[row * width + k]) * across[row] }
+    }
+
+    if index < @inside {
+      add_block(edit product[first - top..first - top + width], block, along, entry)
     }
   }
 

@@ -37,6 +37,10 @@ inline fn Slab.strip(self, strip: Int) -> [Lanes] {
   @lanes[start..start + @width]
 }
 
+// Asks for a column ahead of its use. `lanes.prefetch(at)` would ask for both of its ends, which
+// are in the same line. `at` may be out of range.
+pub inline fn prefetch(lanes: [Lanes], at: Int) { lanes[0].prefetch(at * height) }
+
 // A tile may have fewer columns than it has room for.
 inline fn load(columns: [Lanes]) -> Tile {
   var tile = [[0.0; height]; height]
@@ -57,11 +61,50 @@ inline fn store(edit columns: [Lanes], tile: Tile) {
 inline fn subtract_product(edit tile: Tile, left: [Lanes], right: [Lanes]) {
   require left.size == right.size
 
-  for k in 0..left.size {
-    for column in 0..height {
-      multiplier = right[k][column]
-      for row in 0..height { tile[column][row] -= left[k][row] * multiplier }
-    }
+  for k in 0..left.size { subtract_outer(edit tile, left[k], right[k]) }
+}
+
+inline fn subtract_outer(edit tile: Tile, left: Lanes, right: Lanes) {
+  for column in 0..height {
+    for row in 0..height { tile[column][row] -= left[row] * right[column] }
+  }
+}
+
+// The same for two tiles, which have their own left operands.
+inline fn subtract_in_turn(
+  edit upper: Tile,
+  edit lower: Tile,
+  first: [Lanes],
+  second: [Lanes],
+  right: [Lanes],
+) {
+  require first.size == right.size, second.size == right.size
+
+  subtract_product(edit upper, first, right)
+  subtract_product(edit lower, second, right)
+}
+
+// Only AVX-512 has the registers for two tiles, which then share each multiplier.
+inline fn subtract_together(
+  edit upper: Tile,
+  edit lower: Tile,
+  first: [Lanes],
+  second: [Lanes],
+  right: [Lanes],
+) {
+  require first.size == right.size, second.size == right.size
+  claim same as subtract_in_turn
+
+  if not has_avx512() {
+    return subtract_in_turn(edit upper, edit lower, first, second, right)
+  }
+
+  for k in 0..right.size {
+    invariant identical(upper, subtract_product.given(old upper, first, right).after(k).tile)
+    invariant identical(lower, subtract_product.given(old lower, second, right).after(k).tile)
+
+    subtract_outer(edit upper, first[k], right[k])
+    subtract_outer(edit lower, second[k], right[k])
   }
 }
 
@@ -78,61 +121,73 @@ pub simd fn subtract_slab(
   require left.width == right.width
 
   for column in columns.start..columns.end by height {
-    block = column / height
     width = min(columns.end - column, height)
-    multipliers = right.strip(block)
-    var ahead = right.layout.start(block + 1)
-    for strip in (if layout.is_triangle {
-      max(block, strips.start)
-    } else {
-      strips.start
-    })..strips.end {
+    multipliers = right.strip(column / height)
+    from = if layout.is_triangle { max(column / height, strips.start) } else { strips.start }
+    unpaired = if width == height { max(strips.end - from, 0) % 2 } else { strips.end - from }
+    for strip in from..from + unpaired {
       at = layout.start(strip) + column
-      if right.width >= 32 {
-        for k in 0..height { lanes.prefetch(at + height + k) }
-        for k in 0..right.width / 8 { right.lanes.prefetch(ahead + k) }
-        ahead += right.width / 8
-      }
+      var tile = load(lanes[at..at + width])
+      subtract_product(edit tile, left.strip(strip), multipliers)
+      store(edit lanes[at..at + width], tile)
+    }
 
-      if width == height {
-        subtract_from(edit lanes[at..at + height], left.strip(strip), multipliers)
-      } else {
-        subtract_from(edit lanes[at..at + width], left.strip(strip), multipliers)
-      }
+    for strip in from + unpaired..strips.end by 2 {
+      (a, b) = (layout.start(strip) + column, layout.start(strip + 1) + column)
+      var upper = load(lanes[a..a + height]), lower = load(lanes[b..b + height])
+      subtract_together(
+        edit upper,
+        edit lower,
+        left.strip(strip),
+        left.strip(strip + 1),
+        multipliers,
+      )
+      store(edit lanes[a..a + height], upper)
+      store(edit lanes[b..b + height], lower)
     }
   }
-}
-
-inline fn subtract_from(edit columns: [Lanes], left: [Lanes], right: [Lanes]) {
-  var tile = load(columns)
-  subtract_product(edit tile, left, right)
-  store(edit columns, tile)
 }
 
 // Finishes the columns of some strips that lie below the pivots of `above`, which is a finished
 // strip that ends at the diagonal. The columns to their left have to be finished.
 pub simd fn finish_below(edit lanes: [Lanes], layout: Layout, strips: Span, above: [Lanes]) {
   first = (above.size - 1) / height * height
-  pivots = above[first..]
-  for strip in strips.start..strips.end {
-    start = layout.start(strip)
-    edit columns = lanes[start..start + above.size]
-    var tile = load(columns[first..])
-    subtract_product(edit tile, columns[..first], above[..first])
+  (left, pivots) = (above[..first], above[first..])
+  unpaired = if pivots.size == height {
+    (strips.end - strips.start) % 2
+  } else {
+    strips.end - strips.start
+  }
+
+  for strip in strips.start..strips.start + unpaired {
+    at = layout.start(strip) + first
+    var tile = load(lanes[at..at + pivots.size])
+    subtract_product(edit tile, lanes[at - first..at], left)
     for column in 0..height {
-      if column < pivots.size {
-        root = pivots[column][column]
-        for row in 0..height { tile[column][row] /= root }
-        subtract_column(edit tile, column, pivots[column])
-      }
+      if column < pivots.size { finish_column(edit tile, column, pivots[column]) }
     }
 
-    store(edit columns[first..], tile)
+    store(edit lanes[at..at + pivots.size], tile)
+  }
+
+  for strip in strips.start + unpaired..strips.end by 2 {
+    (a, b) = (layout.start(strip) + first, layout.start(strip + 1) + first)
+    var upper = load(lanes[a..a + height]), lower = load(lanes[b..b + height])
+    subtract_together(edit upper, edit lower, lanes[a - first..a], lanes[b - first..b], left)
+    square = pivots[..height]
+    for column in 0..height {
+      finish_column(edit upper, column, square[column])
+      finish_column(edit lower, column, square[column])
+    }
+
+    store(edit lanes[a..a + height], upper)
+    store(edit lanes[b..b + height], lower)
   }
 }
 
-// Subtracts multiples of a finished column from those to its right.
-inline fn subtract_column(edit tile: Tile, column: Int, multipliers: Lanes) {
+// Divides a column by its pivot's root, and subtracts multiples of it from those to its right.
+inline fn finish_column(edit tile: Tile, column: Int, multipliers: Lanes) {
+  for row in 0..height { tile[column][row] /= multipliers[column] }
   for other in 0..height {
     if other > column {
       for row in 0..height { tile[other][row] -= tile[column][row] * multipliers[other] }

@@ -239,23 +239,10 @@ pub inline fn Tree.border(self, node: Node) -> [u32] {
   @borders[node.border_start..node.border_start + node.border_size]
 }
 
-// Returns the row of a node's front that has the given place in the order.
-pub inline fn Tree.row_of(self, node: Node, place: Int) -> Int {
+// Returns the row of a node's front that has the given place in the order. It tries `guess` first.
+pub inline fn Tree.row_of(self, node: Node, place: Int, guess: Int) -> Int {
   if place < node.end() { return place - node.first_pivot }
-  node.pivot_count + @border(node).partition_point(other => other < place)
-}
-
-// The same for places in rising order, each of which is usually in the row after the last.
-pub fn Tree.rows_of(self, node: Node, places: [u32]) -> List<u32> {
   border = @border(node)
-  var next = 0
-  places.map(place => {
-    if place < node.end() { return u32(place - node.first_pivot) }
-    if border[next] != place {
-      next += border[next..].partition_point(other => other < place)
-    }
-
-    next += 1
-    u32(node.pivot_count + next - 1)
-  })
+  if border.get(guess - node.pivot_count) is some(there) and there == place { return guess }
+  node.pivot_count + border.partition_point(other => other < place)
 }
