@@ -46,6 +46,9 @@ pub fn bands_of(pattern: Pattern) -> List<Band> {
 // The matrix is asked for this many values ahead.
 const prefetch_distance = 512
 
+// A group's sums, in one vector.
+type Quad = [F64; 4]
+
 // Returns the band's rows of the product. Each value goes through `entry` first.
 pub simd fn Band.times(
   self,
@@ -55,113 +58,138 @@ pub simd fn Band.times(
   entry: fn(F64) -> F64,
 ) -> List<F64> {
   firsts = pattern.firsts[..]
-  top = firsts[@from]
-  var product = List.filled(firsts[@to] - top, 0.0)
+  var sums = List.filled(@to - @from, [0.0; 4])
   for Crossing { group, from, to } in @crossings {
     along = vector[firsts[group]..firsts[Int(group) + 1]]
     var at = pattern.block_start(group, from)
     for other in pattern.later(group)[from..to] {
-      edit sums = product[firsts[other] - top..firsts[Int(other) + 1] - top]
-      if sums.size == max_width and along.size == max_width {
-        add_block(
-          edit sums[..max_width],
-          values[at..at + max_width * max_width],
-          along[..max_width],
-          entry,
-        )
+      size = pattern.width(other) * along.size
+      if size == full_size and at + size < values.size {
+        add_full_block(edit sums[other - @from], full_block(values, at, entry), padded(along))
       } else {
-        add_block(edit sums, values[at..at + sums.size * along.size], along, entry)
+        add_block(edit sums[other - @from], values[at..at + size], along, entry)
       }
 
-      at += sums.size * along.size
+      at += size
     }
   }
 
   for group in @from..@to {
     later = pattern.later(group)
-    column = Column {
-      firsts,
-      later,
-      inside: if later[later.size - 1] < @to {
-        later.size
-      } else {
-        later.partition_point(other => other < @to)
-      },
-      values: values[pattern.value_starts[group]..pattern.value_starts[group + 1]],
-    }
-
-    edit rest = product[firsts[group] - top..]
-    width = pattern.width(group)
-    if width == max_width and column.values.size == later.size * max_width * max_width {
-      column.add_squares<max_width>(edit rest, vector, entry)
-    } else if column.values.size == later.size {
-      column.add_squares<1>(edit rest, vector, entry)
+    (start, end) = (pattern.value_starts[group], pattern.value_starts[group + 1])
+    column = Column { firsts, later, values: values[start..] }
+    if end - start == later.size * full_size and end < values.size {
+      column.add_full(edit sums[group - @from..], vector, entry)
+    } else if end - start == later.size {
+      column.add_single(edit sums[group - @from..], vector, entry)
     } else {
-      column.add_rows(edit rest, width, vector, entry)
+      column.add(edit sums[group - @from..], vector, entry)
+    }
+  }
+
+  var product = List.filled(firsts[@to] - firsts[@from], 0.0)
+  for index, quad in sums {
+    edit rows = product[firsts[@from + index] - firsts[@from]..]
+    for k in 0..max_width {
+      if k < pattern.width(@from + index) { rows[k] = quad[k] }
     }
   }
 
   product
 }
 
-inline fn add_block(edit sums: [F64], block: [F64], along: [F64], entry: fn(F64) -> F64) {
-  for row in 0..sums.size {
-    var sum = sums[row]
-    for k in 0..along.size { sum += entry(block[row * along.size + k]) * along[k] }
-    sums[row] = sum
+inline fn add_block(edit sums: Quad, block: [F64], along: [F64], entry: fn(F64) -> F64) {
+  for row, entries in block.chunks(along.size) {
+    for k, value in entries { sums[row] += entry(value) * along[k] }
   }
 }
 
-// A group's column. The first `inside` of its blocks are in the band's rows.
-type Column { firsts: [Int], later: [u32], inside: Int, values: [F64] }
+// A block between two of the widest groups is read a row to a vector. Each has one lane to spare,
+// which is filled with the next value and then ignored.
+const full_size = max_width * max_width
 
-// Adds the column and its mirror image to `product`, which has the band's rows from the group's
-// first.
-inline fn Column.add_rows(
-  self,
-  edit product: [F64],
-  width: Int,
-  vector: [F64],
-  entry: fn(F64) -> F64,
-) {
-  top = @firsts[@later[0]]
+inline fn full_block(values: [F64], at: Int, entry: fn(F64) -> F64) -> [Quad; max_width] {
+  block = values[at..at + full_size + 1]
+  var rows = [[0.0; 4]; max_width]
+  for row in 0..max_width {
+    for k in 0..4 { rows[row][k] = entry(block[row * max_width + k]) }
+  }
+
+  rows
+}
+
+inline fn padded(values: [F64]) -> Quad { [values[0], values[1], values[2], 0.0] }
+
+inline fn add_full_block(edit sums: Quad, rows: [Quad; max_width], along: Quad) {
+  var products = [[0.0; 4]; 4], turned = [[0.0; 4]; max_width], total = sums
+  for row in 0..max_width {
+    for k in 0..4 { products[row][k] = rows[row][k] * along[k] }
+  }
+
+  for k in 0..max_width {
+    for row in 0..4 { turned[k][row] = products[row][k] }
+  }
+
+  for k in 0..max_width {
+    for row in 0..4 { total[row] += turned[k][row] }
+  }
+
+  sums = total
+}
+
+// A group's column, whose values are the first of `values`.
+type Column { firsts: [Int], later: [u32], values: [F64] }
+
+// Adds the column and its mirror image to `sums`, which has the band's groups from this one on.
+inline fn Column.add(self, edit sums: [Quad], vector: [F64], entry: fn(F64) -> F64) {
+  group = Int(@later[0])
+  along = vector[@firsts[group]..@firsts[group + 1]]
   var at = 0
-  for index, other in @later {
-    for row in @firsts[other]..@firsts[Int(other) + 1] {
-      entries = @values[at..at + width]
-      for k, value in entries { product[k] += entry(value) * vector[row] }
-      if 0 < index < @inside {
-        add_block(edit product[row - top..row - top + 1], entries, vector[top..top + width], entry)
+  for other in @later {
+    for row, across in vector[@firsts[other]..@firsts[Int(other) + 1]] {
+      for k in 0..max_width {
+        if k >= along.size { break }
+        value = entry(@values[at + k])
+        sums[0][k] += value * across
+        if 0 < other - group < sums.size { sums[other - group][row] += value * along[k] }
       }
 
-      at += width
+      at += along.size
     }
   }
 }
 
-// The same for a column whose blocks are all square.
-inline fn Column.add_squares<width>(
-  self,
-  edit product: [F64],
-  vector: [F64],
-  entry: fn(F64) -> F64,
-) {
-  top = @firsts[@later[0]]
-  var sums = [0.0; width], along = [0.0; width]
-  for k in 0..width { (sums[k], along[k]) = (product[k], vector[top + k]) }
-  for index, other in @later {
-    first = @firsts[other]
-    @values.prefetch(index * width * width + prefetch_distance)
-    (block, across) = (@values.chunk(index, width * width), vector[first..first + width])
-    for row in 0..width {
-      for k in 0..width { sums[k] += entry(block[row * width + k]) * across[row] }
+// The same for a column whose blocks each have one value.
+inline fn Column.add_single(self, edit sums: [Quad], vector: [F64], entry: fn(F64) -> F64) {
+  group = Int(@later[0])
+  along = vector[@firsts[group]]
+  var own = sums[0][0]
+  for at, other in @later {
+    value = entry(@values[at])
+    own += value * vector[@firsts[other]]
+    if 0 <= other - group < sums.size { sums[other - group][0] += value * along }
+  }
+
+  sums[0][0] = own
+}
+
+// The same for a column whose blocks are all full.
+inline fn Column.add_full(self, edit sums: [Quad], vector: [F64], entry: fn(F64) -> F64) {
+  group = Int(@later[0])
+  along = padded(vector[@firsts[group]..])
+  var own = sums[0], at: Size = 0
+  for other in @later {
+    @values.prefetch(at + prefetch_distance)
+    rows = full_block(@values, at, entry)
+    across = vector[@firsts[other]..][..max_width]
+    for row in 0..max_width {
+      for k in 0..4 { own[k] += rows[row][k] * across[row] }
     }
 
-    if index < @inside {
-      add_block(edit product[first - top..first - top + width], block, along, entry)
-    }
+    if 0 <= other - group < sums.size { add_full_block(edit sums[other - group], rows, along) }
+    at += full_size
   }
 
   // This replaces what the diagonal block left there.
-  for k in 0..width { product[k] = sums[k] }
+  sums[0] = own
 }

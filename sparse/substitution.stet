@@ -10,7 +10,7 @@ import ./tree { Node, Tree }
 const least_shared_size = 1 << 13
 
 // So does one that has less than one part in this many of the factor.
-const share_count = 128
+const share_count = 64
 
 // Subtrees this far down stay on one thread, so that a tall tree can't overflow the stack.
 pub const max_fork_depth = 64
@@ -125,16 +125,16 @@ fn Triangle.forward<n>(self, task: Task, edit values: [[F64; n]]) -> List<Debt<n
     for some_debts in take owed {
       for unpaid in take some_debts {
         var debt = unpaid
-        places = @tree.borders[debt.start..debt.start + debt.amounts.size]
-        while debt.next < places.size and places[debt.next] < end {
-          for load in 0..n {
-            values[places[debt.next] - first][load] -= debt.amounts[debt.next][load]
-          }
-
-          debt.next += 1
+        (places, amounts) =
+          (@tree.borders[debt.start..debt.start + debt.amounts.size], debt.amounts[..])
+        var next = debt.next
+        while next < places.size and places[next] < end {
+          for load in 0..n { values[places[next] - first][load] -= amounts[next][load] }
+          next += 1
         }
 
-        if debt.next < places.size { debts.push(debt) }
+        debt.next = next
+        if next < places.size { debts.push(debt) }
       }
     }
   }
