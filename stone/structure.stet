@@ -3,6 +3,8 @@ import parallel
 import ../sparse/hashing { Fingerprint }
 import ../sparse/lists { Lists }
 import ../sparse/matrix
+import ../sparse/multifrontal
+import ../sparse/tree { Tree }
 import ../vault { Factor, Matrix }
 import ./assembly { Numbering, Play, Support, Use }
 import ./brick { Brick, Stresses, lane_count, point_count }
@@ -66,8 +68,8 @@ type Model {
 }
 
 pub fn Structure.new(take mesh: Mesh, stone: Stone) -> Structure fails Problem {
-  model = Model(mesh, stone)
-  factor = Factor(model.stiffness) catch e {
+  (model, tree) = take prepare(mesh, stone)
+  factor = multifrontal.factor_by(tree, model.stiffness) catch e {
     point = model.plays.partition_point(play => play.first <= e.unknown) - 1
     play = model.plays[point]
     fail :unstable(Freedom { point, axis: Axis.all[play.axes[e.unknown - play.first]] })
@@ -92,24 +94,49 @@ fn gather(field: [Vector], points: [Int; point_count]) -> [Vector; point_count] 
   values
 }
 
-fn Model.new(take mesh: Mesh, stone: Stone) -> Model fails Problem {
+// Returns the model, and the tree to factor its stiffness by.
+fn prepare(take mesh: Mesh, stone: Stone) -> (Model, Tree) fails Problem {
   if not stone.is_possible() { fail :impossible_stone }
   bricks = parallel.filled_by(mesh.bricks.size, index => {
     for point in mesh.bricks[index] { check_point(mesh, point) }
     Brick.of(gather(mesh.points, mesh.bricks[index])) else fail Problem.distorted_brick(index)
   })
 
+  numbering = Numbering(mesh, held_freedoms(mesh))
+  pattern = numbering.pattern(mesh)
+
+  // Ordering only needs the pattern, and leaves cores idle at its start and its end.
+  (tree, (values, supports, masses)) = take parallel.both_complete(
+    () => multifrontal.tree_for(pattern),
+    () => (
+      numbering.stiffness(mesh, bricks, stone, pattern),
+      numbering.supports(mesh, bricks, stone),
+      masses_of(mesh, bricks, stone),
+    ),
+  )
+
+  stiffness = matrix.of(pattern, take values else fail :not_finite)
+  (
+    Model {
+      mesh,
+      stone,
+      uses: numbering.uses,
+      masses,
+      plays: numbering.plays,
+      stiffness,
+      supports,
+    },
+    tree,
+  )
+}
+
+fn masses_of(mesh: Mesh, bricks: [Brick], stone: Stone) -> List<F64> {
   var masses = List.filled(mesh.points.size, 0.0)
   for index, volumes in parallel.map(bricks, each => each.volumes()) {
     for at, point in mesh.bricks[index] { masses[point] += stone.density * volumes[at] }
   }
 
-  numbering = Numbering(mesh, held_freedoms(mesh))
-  pattern = numbering.pattern(mesh)
-  values = numbering.stiffness(mesh, bricks, stone, pattern) else fail :not_finite
-  supports = numbering.supports(mesh, bricks, stone)
-  stiffness = matrix.of(pattern, values)
-  Model { mesh, stone, uses: numbering.uses, masses, plays: numbering.plays, stiffness, supports }
+  masses
 }
 
 // Says whether point p is held on axis a, at 3 p + a.
