@@ -1,7 +1,7 @@
 // Sparse symmetric matrices, and how they're built from entries.
 import parallel
 import ./lists
-import ./pattern { Pattern, max_width }
+import ./pattern { Pattern, groups_of_unknowns, max_width }
 import ./product { Band }
 
 // A row's number is stored in 32 bits.
@@ -73,8 +73,7 @@ pub fn MatrixBuilder.finish(take self) -> Matrix fails BadEntry {
 
 fn pattern_of(lower: [List<Term>]) -> Pattern {
   firsts = group_firsts(lower)
-  var group_of = List.filled(lower.size, u32(0))
-  for group in 0..firsts.size - 1 { group_of[firsts[group]..firsts[group + 1]].fill(u32(group)) }
+  group_of = groups_of_unknowns(firsts)
   neighbours = lists.dealt(firsts.size - 1, u32(0), deal => {
     for group in 0..firsts.size - 1 {
       for term in lower[firsts[group]] {

@@ -13,6 +13,7 @@ pub type Pattern {
   pub readonly firsts: List<Int>,  // each group's first unknown, and then the number of unknowns
   pub readonly neighbours: Lists<u32>,  // in rising order, and with the group itself
   pub readonly value_starts: List<Int>,  // of each group's column, and then the end of the last
+  groups: List<u32>,  // of each unknown
   earlier_counts: List<u32>,  // how many of a group's neighbours come before it
   // For each neighbour, the rows that are above its block in the group's column. It's empty if the
   // groups all have one width.
@@ -27,7 +28,16 @@ pub fn Pattern.new(take firsts: List<Int>, take neighbours: Lists<u32>) -> Patte
     u32(neighbours.at(group).partition_point(other => other < group))
   })
 
-  var pattern = Pattern { firsts, neighbours, value_starts: [0], earlier_counts, rows_above: [] }
+  groups = groups_of_unknowns(firsts)
+  var pattern = Pattern {
+    firsts,
+    neighbours,
+    value_starts: [0],
+    groups,
+    earlier_counts,
+    rows_above: [],
+  }
+
   is_even = every_width_is_equal(pattern.firsts)
   if not is_even {
     pattern.rows_above = List.filled(pattern.neighbours.items.size, u32(0))
@@ -41,6 +51,12 @@ pub fn Pattern.new(take firsts: List<Int>, take neighbours: Lists<u32>) -> Patte
   }
 
   pattern
+}
+
+pub fn groups_of_unknowns(firsts: [Int]) -> List<u32> {
+  var groups = List.filled(firsts[firsts.size - 1], u32(0))
+  for group in 0..firsts.size - 1 { groups[firsts[group]..firsts[group + 1]].fill(u32(group)) }
+  groups
 }
 
 fn every_width_is_equal(firsts: [Int]) -> Bool {
@@ -71,9 +87,7 @@ pub fn Pattern.value_count(self) -> Size { @value_starts[@value_starts.size - 1]
 
 pub inline fn Pattern.width(self, group: Int) -> Int { @firsts[group + 1] - @firsts[group] }
 
-pub fn Pattern.group_of(self, unknown: Int) -> Int {
-  @firsts.partition_point(first => first <= unknown) - 1
-}
+pub inline fn Pattern.group_of(self, unknown: Int) -> Int { @groups[unknown] }
 
 // The groups that have blocks in this one's column, starting with itself.
 pub inline fn Pattern.later(self, group: Int) -> [u32] {

@@ -49,7 +49,8 @@ type Task { first: Int, own: Int, end: Int, below: List<Task>, bounds: List<Int>
 pub fn Plan.new(triangle: Triangle, grain: Int? = none) -> Plan {
   least = grain else max(triangle.lanes.size / share_count, least_shared_size)
   var slot_of = List.filled(triangle.tree.place_of.size, u32(0))
-  below = tasks_for(triangle, triangle.tree.roots, least, 0, 0, edit slot_of)
+  var below = tasks_for(triangle, triangle.tree.roots, least, 0, 0, edit slot_of)
+  if below.size == 1 { return Plan { top: below.remove(0), slot_of } }
   count = triangle.tree.nodes.size
   Plan { top: Task.of(below, count, count, slot_of.size), slot_of }
 }
