@@ -23,48 +23,24 @@ pub fn order(graph: Graph) -> List<Int> {
 // `part` has some of the whole graph's vertices, with the edges between them. `vertices` has their
 // original numbers.
 fn dissect(whole: Graph, part: Graph, vertices: [Int]) -> List<Int> {
-  // Each part has its own generator, so its cut doesn't depend on when the others are made.
-  var rng = random.new(vertices[0])
-  cut = separator.find(part, edit rng) else {
-    (component_of, count) = part.components()
-
-    // allow(may-not-terminate): a side has at most three fifths of its part's weight.
-    return order_pieces(whole, part, vertices, component_of, count, count)
-  }
-
-  order_pieces(
-    whole,
-    part,
-    vertices,
-    cut.sides.map(side => Int(side)),
-    Side.all.size,
-    Int(Side.separator),
-  )
-}
-
-// Deals a part's vertices into `count` pieces, orders the first `ordered_count` of those, and lists
-// the rest after them as they are.
-fn order_pieces(
-  whole: Graph,
-  part: Graph,
-  vertices: [Int],
-  piece_of: [Int],
-  count: Int,
-  ordered_count: Int,
-) -> List<Int> {
+  (piece_of, count, ordered_count) = divide(part, vertices[0])
   pieces = lists.dealt(count, u32(0), deal => {
     for vertex, piece in piece_of { deal(piece, u32(vertex)) }
   })
 
-  var position_of = List.filled(vertices.size, u32(0))
-  for position, vertex in pieces.items { position_of[vertex] = u32(position) }
+  var renumbered = List.filled(vertices.size, u32(0))
+  for index in 0..ordered_count {
+    for number, vertex in pieces.at(index) { renumbered[vertex] = u32(number) }
+  }
+
   var ordered = pieces.items.map(vertex => vertices[vertex])
   parallel.parts(edit ordered, pieces.starts[..ordered_count + 1], (index, edit piece) => {
     piece.copy_from(
       if piece.size <= leaf_size {
         minimum_degree.order(whole, piece)
       } else {
-        dissect(whole, cut_out(part, pieces.at(index), position_of, pieces.starts[index]), piece)
+        // allow(may-not-terminate): a side has at most three fifths of its part's weight.
+        dissect(whole, cut_out(part, pieces.at(index), piece_of, renumbered), piece)
       }
     )
   })
@@ -72,8 +48,22 @@ fn order_pieces(
   ordered
 }
 
-// Returns the graph of some vertices, whose positions are those from `first` on.
-fn cut_out(part: Graph, members: [u32], position_of: [u32], first: Int) -> Graph {
+// Divides a part into its components, or else into two sides and their separator. Returns each
+// vertex's piece, the number of pieces, and how many of those are to be ordered.
+fn divide(part: Graph, seed: Int) -> (List<Int>, Int, Int) {
+  // Each part has its own generator, so its cut doesn't depend on when the others are made.
+  var rng = random.new(seed)
+  if separator.find(part, edit rng) is some(cut) {
+    return (cut.sides.map(side => Int(side)), Side.all.size, Int(Side.separator))
+  }
+
+  (component_of, count) = take part.components()
+  (component_of, count, count)
+}
+
+// Returns the graph of one piece, without the edges that run to others.
+fn cut_out(part: Graph, members: [u32], piece_of: [Int], renumbered: [u32]) -> Graph {
+  piece = piece_of[members[0]]
   edges = lists.in_batches<Edge>(members.size, (from, to, edit batch) => {
     var found = List<Edge>()
     batch.reserve(to - from, members[from..to].sum(vertex => part.edges_of(vertex).size))
@@ -82,10 +72,8 @@ fn cut_out(part: Graph, members: [u32], position_of: [u32], first: Int) -> Graph
       if found.size < all.size { found.grow_to(2 * all.size, Edge { to: 0, weight: 0 }) }
       var count = 0
       for edge in all {
-        // The vertices before the piece wrap around, and come after it.
-        number = position_of[edge.to] -% u32(first)
-        found[count] = Edge { to: number, weight: 1 }
-        count += Int(number < members.size)
+        found[count] = Edge { to: renumbered[edge.to], weight: 1 }
+        count += Int(piece_of[edge.to] == piece)
       }
 
       batch.push(found[..count])

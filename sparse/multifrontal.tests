@@ -1,5 +1,6 @@
 import tasks
 import ./matrix { MatrixBuilder }
+import ./panel { least_shared_size }
 import ./samples
 
 fn tree_of(matrix: Matrix) -> Tree { tree_for(matrix.layout()) }
@@ -191,11 +192,16 @@ test "a solution has the plain method's bits, however it's shared out" (
 test "so does one whose panel is shared between threads" {
   set_time_limit(120s)
 
-  // Two cliques overlap, so the first is a front of 600 pivots and a border.
+  // Two cliques overlap, so the larger is a front of 600 pivots and a border.
   var links = List<(Int, Int)>()
-  for row in 0..950 {
-    for column in (if row < 750 { 0 } else { 600 })..row { links.push((row, column)) }
+  for row in 0..790 {
+    for column in (if row < 190 { 0 } else { 40 })..row { links.push((row, column)) }
   }
 
-  expect has_plain_bits(samples.springs(950, links), 1)
+  matrix = samples.springs(790, links)
+  expect tree_of(matrix).nodes.any(node => {
+    node.border_size > 0 and shape_of(node).panel_size() >= least_shared_size
+  })
+
+  expect has_plain_bits(matrix, 1)
 }

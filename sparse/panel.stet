@@ -4,13 +4,16 @@ import ./front { Shape }
 import ./strips { Lanes, Span, height, triangle }
 
 // A panel with fewer columns of strips than this is too little work to share between threads.
-const least_shared_size = 1 << 17
+pub const least_shared_size = 1 << 15
 
 // Threads share this many of a head's strips at a time, and one of them solves their triangle.
 const block_size = 16
 
 // A thread takes about this many columns of strips at a time.
 const share_size = 1 << 13
+
+// Going backward, threads share the pivots in this many parts. Narrower parts are read more slowly.
+const part_count = 4
 
 // A panel, in the list that has the whole factor.
 pub data Panel { factor: [Lanes], start: Size, shape: Shape }
@@ -31,6 +34,7 @@ inline fn prefetch(factor: [Lanes], at: Int) {
   for turn in 0..8 { strips.prefetch(factor, first + turn % 4 * 64 + turn / 4) }
 }
 
+// The factor is asked for this many columns ahead, which is four pages.
 const prefetch_distance = 256
 
 // Each of `n` loads has a sum for each row of a strip.
@@ -194,7 +198,7 @@ pub fn Panel.solve_backward(self, edit pivots: [Lanes], border: [Lanes]) {
   }
 
   pivots.parallel_chunks(
-    pivots.size.ceil_div(4),
+    pivots.size.ceil_div(part_count),
     (at, edit part) => @subtract_tail_part(edit part, at, border),
   )
   for block in reverse 0..pivots.size.ceil_div(block_size) {
@@ -207,7 +211,7 @@ pub fn Panel.solve_backward(self, edit pivots: [Lanes], border: [Lanes]) {
 fn Panel.subtract_block(self, edit left: [Lanes], solved: [Lanes]) {
   first = left.size
   left.parallel_chunks(
-    left.size.ceil_div(4),
+    left.size.ceil_div(part_count),
     (at, edit part) => @subtract_head_part(edit part, at, first, solved),
   )
 }
