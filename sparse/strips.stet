@@ -70,21 +70,11 @@ inline fn subtract_outer(edit tile: Tile, left: Lanes, right: Lanes) {
   }
 }
 
-// The same for two tiles, which have their own left operands.
-inline fn subtract_in_turn(
-  edit upper: Tile,
-  edit lower: Tile,
-  first: [Lanes],
-  second: [Lanes],
-  right: [Lanes],
-) {
-  require first.size == right.size, second.size == right.size
+// Without AVX-512, two tiles don't fit in the registers, so each of their columns takes this many
+// products before it goes back to memory.
+const stride = 4
 
-  subtract_product(edit upper, first, right)
-  subtract_product(edit lower, second, right)
-}
-
-// Only AVX-512 has the registers for two tiles, which then share each multiplier.
+// The same for two tiles, which have their own left operands and share each multiplier.
 inline fn subtract_together(
   edit upper: Tile,
   edit lower: Tile,
@@ -93,16 +83,24 @@ inline fn subtract_together(
   right: [Lanes],
 ) {
   require first.size == right.size, second.size == right.size
-  claim same as subtract_in_turn
 
-  if not has_avx512() {
-    return subtract_in_turn(edit upper, edit lower, first, second, right)
+  whole = right.size / stride * stride
+  for k in 0..whole by stride {
+    (top, bottom, multipliers) = (first[k..k + stride], second[k..k + stride], right[k..k + stride])
+    for column in 0..height {
+      var above = upper[column], below = lower[column]
+      for step in 0..stride {
+        multiplier = multipliers[step][column]
+        for row in 0..height { above[row] -= top[step][row] * multiplier }
+        for row in 0..height { below[row] -= bottom[step][row] * multiplier }
+      }
+
+      upper[column] = above
+      lower[column] = below
+    }
   }
 
-  for k in 0..right.size {
-    invariant identical(upper, subtract_product.given(old upper, first, right).after(k).tile)
-    invariant identical(lower, subtract_product.given(old lower, second, right).after(k).tile)
-
+  for k in whole..right.size {
     subtract_outer(edit upper, first[k], right[k])
     subtract_outer(edit lower, second[k], right[k])
   }
