@@ -29,8 +29,9 @@
 - An entry above the diagonal is refused, and not mirrored.
 - The same input means the same entries in the same order. An entry's values are summed as they
   came, and an explicit zero counts as an entry, so either can change the last bits.
-- Figures repeat within one version of the package. A change to the ordering or to the merging of
-  fronts changes the last bits, and the recorded figures in the tests with them.
+- Figures repeat within one version of the package. A change to the ordering, to the merging of
+  fronts or to the height of a strip changes the last bits, and the recorded figures in the tests
+  with them.
 - A matrix has at most 2^32 unknowns.
 - A solution that overflows is refused.
 - A point's stress is the mean over the bricks that share it.

@@ -60,15 +60,20 @@ The demo analyses a nave of six bays under three loads, and `--help` lists its o
 
 | Unknowns | Entries in the factor | Cores | Assemble, order and factor | Each load | Peak memory |
 |-|-|-|-|-|-|
-| 113,049 | 45 million | 1 | 3.3 s | 0.2 s | 0.7 GB |
-| 113,049 | 45 million | 4 | 1.6 s | 0.2 s | 0.7 GB |
-| 902,961 | 515 million | 4 | 22 s | 1.4 s | 7.2 GB |
+| 113,049 | 45 million | 1 | 1.7 s | 0.07 s | 0.5 GB |
+| 113,049 | 45 million | 4 | 0.6 s | 0.03 s | 0.5 GB |
+| 902,961 | 515 million | 4 | 13 s | 0.3 s | 5.6 GB |
+
+src/study is the load that the package is tuned on: vaults of 3, 6 and 12 bays and a block of 97,336
+springs, each under 20 loads. It takes about 6 s and 1.2 GB on 4 cores with AVX-512, and 7 s without.
+Factoring is limited by the arithmetic, and each load by how fast the memory delivers the factor.
 
 ## Why the bits repeat
 
 Floats only meet `+`, `-`, `*`, `/` and `sqrt`, and none are fused. The ordering uses integers and
 fixed seeds. A parent adds its children's updates in the tree's order, and each entry of a front has
-its products subtracted from left to right, whatever the blocking, the vectors or the threads.
+its products subtracted from left to right, whatever the blocking, the vectors or the threads. In
+solving, what a subtree owes to the unknowns above it waits, and is subtracted in the tree's order.
 
 ## What's proved, and what's tested
 
@@ -84,6 +89,10 @@ Everything else is only tested, and indexes and integer overflow are checked at 
 - **The same bits:** the full-size vault against recorded figures, on 1 to 4 cores and with and
   without AVX-512. A small vault's fingerprint also held in JavaScript and Wasm, when tried by hand.
   No processor but x86-64 has been tried.
+- **The fast code against plain versions,** bit for bit, on generated inputs: the ordering, the tree,
+  the solution, the matrix's product, a mesh's stiffness and reactions, a brick's stresses and the
+  principal stresses. The study and test/answers.stet also give the figures that were recorded before
+  the tuning.
 - **The answers:** generated systems against dense elimination, and their residuals. A blocked front
   has exactly the bits of the textbook's Cholesky factorisation.
 - **Bad pivots:** negative, vanishing and noisy ones are refused and named, the same under racing
