@@ -145,6 +145,21 @@ test "a pivot that's lost in rounding has vanished, whatever the tolerance" {
     and pivot == F64.epsilon()
 }
 
+// A pair of unknowns that are all but tied together hides in a grid, which the ordering shuffles.
+// Either of them may come second, and so be the one that's named.
+test "a pivot that's lost in rounding is named in the caller's numbering" (at: u8, gap: u8) {
+  (first, second) = (Int(at % 73), 73 + Int(gap % 73))
+  others = List.filled_by(146, unknown => unknown).filter(each => each != first and each != second)
+  entries = others.map(unknown => (unknown, unknown, 5.0))
+    + samples.grid_links(12, 12).map(((a, b)) => (others[a], others[b], -1.0))
+    + [(first, first, 1.0), (second, first, 2.0), (second, second, 4.0 + 4.0 * F64.epsilon())]
+  matrix = from_entries(146, entries)
+  expect Factor(matrix, pivot_tolerance: 0.0) fails BadPivot { unknown, pivot, diagonal }
+    and (unknown == first or unknown == second)
+    and diagonal == matrix.at(unknown, unknown)
+    and pivot.is_near(F64.epsilon() * diagonal, 1e-30)
+}
+
 test "the units of the unknowns don't decide whether a pivot has vanished" {
   matrix = samples.springs(36, samples.grid_links(6, 6))
   units = List.filled_by(36, unknown => 1.0.ldexp(unknown % 5 * 100 - 200))

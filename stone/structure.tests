@@ -84,6 +84,31 @@ test "a point that belongs to no brick is named" {
   expect Structure(mesh, limestone) fails :unstable(Freedom { point: 27, .. })
 }
 
+test "a point that's held on some axes is blamed on the first that's free" (is_held: [Bool; 3]) {
+  var mesh = pier(1, Axis.all)
+  mesh.points.push(Vector.zero())
+  for axis in Axis.all {
+    if is_held[Int(axis)] { mesh.held.push(Freedom { point: 27, axis }) }
+  }
+
+  if Axis.all.first_where(axis => not is_held[Int(axis)]) is some(free) {
+    expect Structure(mesh, limestone) fails :unstable(named)
+      and named == Freedom { point: 27, axis: free }
+  } else {
+    expect Structure(mesh, limestone) succeeds
+  }
+}
+
+test "a pier on rails is blamed on the axis that they leave free" {
+  var mesh = pier(1, [])
+  free = each(Axis.all)
+  mesh.held = Axis.all
+    .filter(axis => axis != free)
+    .flat_map(axis => { List.filled_by(27, point => Freedom { point, axis }) })
+
+  expect Structure(mesh, limestone) fails :unstable(named) and named.axis == free
+}
+
 test "a bad mesh or stone is refused" {
   var missing = pier(2, Axis.all), folded = pier(2, Axis.all), unheld = pier(2, Axis.all)
   missing.bricks[1][4] = 45
@@ -108,6 +133,18 @@ test "a bad load is refused, even on a support" {
     :force(each(0, 26), Vector { x: F64.nan(), y: 0.0, z: 0.0 }),
   ]) fails :not_finite
   expect structure.respond([:force(26, Vector { x: 1e307, y: 0.0, z: 0.0 })]) fails :not_finite
+}
+
+// It's so small that its stresses overflow long before its displacements or reactions do.
+fn speck() -> Structure {
+  var mesh = pier(1, Axis.all)
+  for edit point in mesh.points { point = point * 1e-6 }
+  Structure(mesh, limestone)
+}
+
+test "a stress that overflows is refused, though the other figures are finite" {
+  expect speck().respond([:force(26, Vector { x: 1e290, y: 0.0, z: 0.0 })]) succeeds
+  expect speck().respond([:force(26, Vector { x: 1e297, y: 0.0, z: 0.0 })]) fails :not_finite
 }
 
 // The stiffness between a freedom that's held and an unknown.
