@@ -33,6 +33,7 @@
   fronts or to the height of a strip changes the last bits, and the recorded figures in the tests
   with them.
 - A matrix has at most 2^32 unknowns.
-- A solution that overflows is refused.
+- A solution that overflows is refused. So is one that underflows, which is when there are loads,
+  but all of them or all of the solution's values are under about 1e-292.
 - A point's stress is the mean over the bricks that share it.
 - A barrel's rise is at least half its span, and it's one rib's width longer than its bays.

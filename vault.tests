@@ -176,6 +176,31 @@ test "bad loads and an answer that overflows are refused" {
   expect factor.solve([1.0, 1e200]) fails :overflow(1)
 }
 
+test "an answer that has underflowed is refused, since it wouldn't solve the system" {
+  (stiffness, load) = each((1e300, 1e-300), (3e300, 1e-20), (3e-300, 1e-320))
+  factor = Factor(from_entries(2, [(0, 0, stiffness), (1, 1, stiffness)]))
+  expect factor.solve([load, 0.0]) fails :underflow
+  expect factor.solve([load, 1.0 / 256.0 * stiffness.sqrt()]) succeeds
+  expect factor.solve([0.0, -0.0]) == [0.0, 0.0]
+}
+
+test "at any scale, an answer that's given has a tiny residual" (seed: u8) {
+  plain = samples.springs(12, samples.random_links(12, 20, seed))
+  for stiffness in [-1010, -1000, -500, -40, 0, 40, 500, 1000] {
+    matrix = changed(plain, (_, _, value) => value.ldexp(stiffness))
+    factor = Factor(matrix)
+    for size in -1074..1000 by 17 {
+      loads = random_loads(12, seed).map(load => load.ldexp(size))
+      solution = factor.solve(loads) catch _ {
+        expect size < -950 or not -950 < size - stiffness < 1000
+        continue
+      }
+
+      expect is_solved(matrix, solution, loads)
+    }
+  }
+}
+
 // Python's hashlib gave this.
 expect fingerprint([1.5, -0.0])
   == "c6193a9253a7e29bc407738e870f69afcda25c56bddd1c4f23d299cac8bc498c"

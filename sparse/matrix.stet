@@ -220,7 +220,7 @@ pub fn Matrix.relative_residual(self, solution: [F64], loads: [F64]) -> F64? {
 
 // Returns the largest magnitude, which isn't finite if a value isn't. Magnitudes have the order of
 // their bits, in which a NaN comes last.
-simd fn largest(values: [F64]) -> F64 {
+pub simd fn largest(values: [F64]) -> F64 {
   var most: u64 = 0
   for value in values { most = max(most, value.abs().bits()) }
   F64.from_bits(most)

@@ -4,7 +4,7 @@ import random
 import ./dissection
 import ./front { Child, Shape, Update }
 import ./graph as graphs
-import ./matrix { Matrix }
+import ./matrix { Matrix, largest }
 import ./pattern { Pattern, max_width }
 import ./strips { Lanes }
 import ./substitution { Plan, Triangle, max_fork_depth, shape_of }
@@ -25,7 +25,7 @@ BadPivot is Shown {
   }
 }
 
-pub type BadLoads = wrong_count(Int) | not_finite(Int) | overflow(Int)
+pub type BadLoads = wrong_count(Int) | not_finite(Int) | overflow(Int) | underflow
 
 BadLoads is Shown {
   fn text(self) -> Text {
@@ -33,6 +33,7 @@ BadLoads is Shown {
       :wrong_count(needed) => "there have to be {needed} loads, one for each unknown"
       :not_finite(unknown) => "the load on unknown {unknown} isn't finite"
       :overflow(unknown) => "the solution overflows at unknown {unknown}"
+      :underflow => "the loads or the solution are too small to compute with"
     }
   }
 }
@@ -300,5 +301,14 @@ pub fn Factor.solve(self, loads: [F64]) -> List<F64> fails BadLoads {
   @triangle.solve_backward(@plan, edit values)
   solution = @triangle.tree.place_of.map(place => values[place][0])
   if solution.find_where(value => not value.is_finite()) is some(at) { fail :overflow(at) }
+  if has_underflowed(largest(loads), largest(solution)) { fail :underflow }
   solution
+}
+
+// Below this, a figure's own rounding error is subnormal, so the residual may be far from tiny.
+const least_scale = F64.smallest_normal() / F64.epsilon()
+
+// Only the largest load and value count, since the residual is measured against those.
+fn has_underflowed(largest_load: F64, largest_value: F64) -> Bool {
+  largest_load > 0.0 and (largest_load < least_scale or largest_value < least_scale)
 }

@@ -19,6 +19,7 @@ pub type Problem =
   | distorted_brick(Int)
   | unstable(Freedom)  // Its pivot was negative or had vanished.
   | not_finite         // A load, a stiffness or a result is infinite or NaN.
+  | underflow          // The loads or the displacements are so small that they've lost digits.
 
 Problem is Shown {
   fn text(self) -> Text {
@@ -28,6 +29,7 @@ Problem is Shown {
       :distorted_brick(brick) => "brick {brick} is flat or inside out"
       :unstable(at) => "nothing stops point {at.point} from moving along {at.axis.name}"
       :not_finite => "a load, a stiffness or a result isn't finite"
+      :underflow => "the loads or the displacements are too small to compute with"
     }
   }
 }
@@ -161,8 +163,11 @@ pub fn Structure.respond(self, loads: [Load]) -> Response fails Problem {
   }
 
   solution = @factor.solve(on_unknowns) catch e {
-    if e is :wrong_count(_) { panic("there's a force for each unknown") }
-    fail :not_finite
+    match e {
+      :wrong_count(_) => panic("there's a force for each unknown")
+      :not_finite(_) | :overflow(_) => fail :not_finite
+      :underflow => fail :underflow
+    }
   }
 
   displacements = @model.plays.map(play => play.spread(solution[play.first..], Vector.zero()))

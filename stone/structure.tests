@@ -135,6 +135,11 @@ test "a bad load is refused, even on a support" {
   expect structure.respond([:force(26, Vector { x: 1e307, y: 0.0, z: 0.0 })]) fails :not_finite
 }
 
+test "a force that moves nothing measurably is refused, since no support would carry it" {
+  structure = Structure(pier(1, Axis.all), Stone { ..limestone, youngs_modulus: 1e300 })
+  expect structure.respond([:force(26, Vector { x: 1e-30, y: 0.0, z: 0.0 })]) fails :underflow
+}
+
 // It's so small that its stresses overflow long before its displacements or reactions do.
 fn speck() -> Structure {
   var mesh = pier(1, Axis.all)
