@@ -35,5 +35,6 @@
 - A matrix has at most 2^32 unknowns.
 - A solution that overflows is refused. So is one that underflows, which is when there are loads,
   but all of them or all of the solution's values are under about 1e-292.
+- A stress above about 4e307 counts as an overflow, since its principal stresses might be infinite.
 - A point's stress is the mean over the bricks that share it.
 - A barrel's rise is at least half its span, and it's one rib's width longer than its bays.

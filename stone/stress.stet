@@ -44,6 +44,16 @@ pub fn Stress.zero() -> Stress {
 
 pub fn Stress.components(self) -> [F64; 6] { [@xx, @yy, @zz, @xy, @yz, @zx] }
 
+// A principal stress can be three times the largest component.
+const max_component = F64.max_value() / 4.0
+
+// Whether it's finite, with enough room to spare that its principal stresses are too.
+internal fn Stress.is_in_range(self) -> Bool {
+  claim if result { @components().all(value => value.is_finite()) }
+
+  @components().all(value => value.abs() <= max_component)
+}
+
 // Jacobi's method converges quadratically, and a 3 by 3 matrix needs about four sweeps.
 const sweep_count = 8
 

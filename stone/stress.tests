@@ -68,6 +68,13 @@ test "principal stresses have the tensor's three invariants" (parts: [i8; 6]) {
   expect (a * b * c).is_near(determinant, 1e-7)
 }
 
+test "the largest stresses that are in range have finite principal stresses" (parts: [i8; 6]) {
+  [xx, yy, zz, xy, yz, zx] =
+    parts.map(part => F64(part % 3) / 2.0 * max_component) else panic("there are six")
+  stress = Stress { xx, yy, zz, xy, yz, zx }
+  expect stress.is_in_range() and stress.principal().all(value => value.is_finite())
+}
+
 expect Stress { ..Stress.zero(), xy: 5.0 }.principal() == [-5.0, 0.0, 5.0]
 
 test "stone that's stretched and free to narrow has only the stress along its length" {

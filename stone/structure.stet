@@ -18,7 +18,7 @@ pub type Problem =
   | no_such_point(Int)
   | distorted_brick(Int)
   | unstable(Freedom)  // Its pivot was negative or had vanished.
-  | not_finite         // A load, a stiffness or a result is infinite or NaN.
+  | not_finite         // A point, a load, a stiffness or a result is infinite or NaN.
   | underflow          // The loads or the displacements are so small that they've lost digits.
 
 Problem is Shown {
@@ -28,7 +28,7 @@ Problem is Shown {
       :no_such_point(point) => "the mesh has no point {point}"
       :distorted_brick(brick) => "brick {brick} is flat or inside out"
       :unstable(at) => "nothing stops point {at.point} from moving along {at.axis.name}"
-      :not_finite => "a load, a stiffness or a result isn't finite"
+      :not_finite => "a point, a load, a stiffness or a result isn't finite"
       :underflow => "the loads or the displacements are too small to compute with"
     }
   }
@@ -104,6 +104,8 @@ fn prepare(take mesh: Mesh, stone: Stone) -> (Model, Tree) fails Problem {
     Brick.of(gather(mesh.points, mesh.bricks[index])) else fail Problem.distorted_brick(index)
   })
 
+  // A point that's in no brick hasn't been looked at yet.
+  if mesh.points.any(point => not point.is_finite()) { fail :not_finite }
   numbering = Numbering(mesh, held_freedoms(mesh))
   pattern = numbering.pattern(mesh)
 
@@ -200,9 +202,13 @@ fn Model.forces(self, loads: [Load]) -> List<Vector> fails Problem {
   for load in loads {
     match load {
       :own_weight => for point, mass in @masses { forces[point].z -= mass * gravity }
-      :push(fraction) => for point, mass in @masses { forces[point] += fraction * (mass * gravity) }
+      :push(fraction) => {
+        if not fraction.is_finite() { fail :not_finite }
+        for point, mass in @masses { forces[point] += fraction * (mass * gravity) }
+      }
       :force(point, newtons) => {
         check_point(@mesh, point)
+        if not newtons.is_finite() { fail :not_finite }
         forces[point] += newtons
       }
     }
@@ -224,7 +230,7 @@ fn Model.stresses(self, displacements: [Vector]) -> List<Stress> fails Problem {
         / F64(uses.size)
     }
 
-    if not mean.components().all(value => value.is_finite()) { fail Problem.not_finite }
+    if not mean.is_in_range() { fail Problem.not_finite }
   })
 
   means

@@ -152,6 +152,31 @@ test "a stress that overflows is refused, though the other figures are finite" {
   expect speck().respond([:force(26, Vector { x: 1e297, y: 0.0, z: 0.0 })]) fails :not_finite
 }
 
+test "the principal stresses of an answer are finite too" {
+  structure = speck()
+  var answered = 0
+  for step in 1..=50 {
+    size = 3e292 * F64(step)
+    response = structure.respond([:force(26, Vector { x: size, y: size, z: size })]) catch e {
+      expect e is :not_finite
+      continue
+    }
+
+    expect response.stresses.all(stress => stress.principal().all(value => value.is_finite()))
+    answered += 1
+  }
+
+  expect 0 < answered < 50
+}
+
+test "a point or a push that isn't finite is refused, even where it would touch no stone" {
+  nowhere = Vector { x: 0.0, y: each(F64.nan(), F64.infinity()), z: 0.0 }
+  held = Axis.all.map(axis => Freedom { point: 0, axis })
+  expect Structure(Mesh { points: [nowhere], bricks: [], held }, limestone) fails :not_finite
+  empty = Structure(Mesh { points: [], bricks: [], held: [] }, limestone)
+  expect empty.respond([:push(nowhere)]) fails :not_finite
+}
+
 // The stiffness between a freedom that's held and an unknown.
 data Anchor { freedom: Int, unknown: Int, stiffness: F64 }
 
