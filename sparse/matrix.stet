@@ -204,6 +204,7 @@ fn Matrix.band_times(self, band: Band, vector: [F64]) -> List<F64> {
 // norm. Rounding alone leaves about 1e-16. It's none if any part of that isn't finite.
 pub fn Matrix.relative_residual(self, solution: [F64], loads: [F64]) -> F64? {
   require solution.size == @size(), loads.size == @size()
+  claim if result is some(ratio) { ratio.is_finite() }
 
   in_bands = parallel.map(@bands, band => {
     (from, to) = (@pattern.firsts[band.from], @pattern.firsts[band.to])
@@ -214,8 +215,8 @@ pub fn Matrix.relative_residual(self, solution: [F64], loads: [F64]) -> F64? {
 
   residual = largest(in_bands.map(each => each.0))
   scale = @norm * largest(in_bands.map(each => each.1)) + largest(in_bands.map(each => each.2))
-  if not (residual.is_finite() and scale.is_finite()) { return none }
-  if residual == 0.0 { 0.0 } else { residual / scale }
+  ratio = if residual == 0.0 { 0.0 } else { residual / scale }
+  if scale.is_finite() and ratio.is_finite() { ratio } else { none }
 }
 
 // Returns the largest magnitude, which isn't finite if a value isn't. Magnitudes have the order of

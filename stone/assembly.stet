@@ -29,6 +29,13 @@ pub inline fn Play.spread(self, free: [F64], held: Vector) -> Vector {
   Vector { x: parts[0], y: parts[1], z: parts[2] }
 }
 
+// Whether it lists only axes that aren't held.
+pub spec fn Play.is_right(self, is_held: [Bool], point: Int) -> Bool {
+  @count <= 3 and every offset in 0..@count {
+    @axes[offset] < 3 and is_held.get(3 * point + @axes[offset]) == false
+  }
+}
+
 // How a mesh's points are tied to its bricks, and to the unknowns and their groups.
 pub data Numbering {
   uses: Lists<Use>,  // of each point, in the order of the bricks
@@ -40,6 +47,9 @@ pub data Numbering {
 
 // `is_held` has point p's movement on axis a at 3 p + a.
 pub fn Numbering.new(mesh: Mesh, is_held: [Bool]) -> Numbering {
+  claim result.plays.size == mesh.points.size
+  claim every point, play in result.plays { play.is_right(is_held, point) }
+
   uses = lists.dealt(mesh.points.size, Use { number: 0 }, deal => {
     for index, points in mesh.bricks {
       for at, point in points { deal(point, Use { number: index * point_count + at }) }

@@ -29,6 +29,22 @@ BadBarrel is Shown {
 }
 
 pub fn Barrel.mesh(self, fineness: Fineness = Fineness {}) -> Mesh fails BadBarrel {
+  claim if succeeds {
+    every point in result.points { point.is_finite() }
+  }
+
+  claim if succeeds {
+    every length in [@span, @rise, @thickness, @bay_length, @rib_width] {
+      length > 0.0 and length.is_finite()
+    }
+  }
+
+  claim if succeeds { @rise >= @span / 2.0 and @rib_width < @bay_length }
+  claim if succeeds { 0.0 <= @rib_depth < @span / 2.0 }
+  claim if succeeds {
+    @bay_count > 0 and fineness.up > 0 and fineness.along > 0 and fineness.through > 0
+  }
+
   if @flaw(fineness) is some(reason) { fail BadBarrel { reason } }
 
   var mesh = Mesh { points: [], bricks: [], held: [] }, point_at = Map<Station, Int>()

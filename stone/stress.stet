@@ -9,6 +9,12 @@ pub data Stone { youngs_modulus: F64, poissons_ratio: F64, density: F64 }
 pub const limestone = Stone { youngs_modulus: 20e9, poissons_ratio: 0.2, density: 2200.0 }
 
 pub fn Stone.is_possible(self) -> Bool {
+  claim result
+    == ([@youngs_modulus, @poissons_ratio, @density].all(value => value.is_finite())
+      and @youngs_modulus > 0.0
+      and @density >= 0.0
+      and -1.0 < @poissons_ratio < 0.5)
+
   0.0 < @youngs_modulus < F64.infinity()
     and -1.0 < @poissons_ratio < 0.5
     and 0.0 <= @density < F64.infinity()
@@ -50,6 +56,7 @@ const max_component = F64.max_value() / 4.0
 // Whether it's finite, with enough room to spare that its principal stresses are too.
 internal fn Stress.is_in_range(self) -> Bool {
   claim if result { @components().all(value => value.is_finite()) }
+  claim if @components().all(value => value.abs() <= 4e307) { result }
 
   @components().all(value => value.abs() <= max_component)
 }

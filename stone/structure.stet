@@ -68,13 +68,37 @@ type Model {
   stiffness: Matrix,
   supports: List<Support>,
 }
+  claim @plays.size == @mesh.points.size and @masses.size == @mesh.points.size
+
+spec fn has_point(mesh: Mesh, point: Int) -> Bool { 0 <= point < mesh.points.size }
+
+// Its points are finite, and it only names points that it has.
+spec fn is_whole(mesh: Mesh) -> Bool {
+  (every point in mesh.points { point.is_finite() })
+    and (every points in mesh.bricks {
+      every point in points { has_point(mesh, point) }
+    })
+    and (every freedom in mesh.held { has_point(mesh, freedom.point) })
+}
+
+spec fn is_free(mesh: Mesh, point: Int, axis: Int) -> Bool {
+  every freedom in mesh.held { freedom.point != point or Int(freedom.axis) != axis }
+}
 
 pub fn Structure.new(take mesh: Mesh, stone: Stone) -> Structure fails Problem {
+  claim if succeeds { is_whole(mesh) and identical(result.mesh(), mesh) }
+  claim (fails :impossible_stone) == not stone.is_possible()
+  claim if fails :no_such_point(point) { not has_point(mesh, point) }
+
+  // A movement that the supports prevent is never blamed.
+  claim if fails :unstable(at) { has_point(mesh, at.point) and not mesh.held.has(at) }
+
   (model, tree) = take prepare(mesh, stone)
   factor = multifrontal.factor_by(tree, model.stiffness) catch e {
     point = model.plays.partition_point(play => play.first <= e.unknown) - 1
     play = model.plays[point]
-    fail :unstable(Freedom { point, axis: Axis.all[play.axes[e.unknown - play.first]] })
+    free_axes = play.axes[..play.count]
+    fail :unstable(Freedom { point, axis: Axis.all[free_axes[e.unknown - play.first]] })
   }
 
   Structure { model, factor }
@@ -89,6 +113,20 @@ fn check_point(mesh: Mesh, point: Int) fails Problem {
   if not 0 <= point < mesh.points.size { fail :no_such_point(point) }
 }
 
+fn check_bricks(mesh: Mesh) fails Problem {
+  claim succeeds == every points in mesh.bricks {
+    every point in points { has_point(mesh, point) }
+  }
+
+  claim if fails problem {
+    problem is :no_such_point(point) and not has_point(mesh, point)
+  }
+
+  for points in mesh.bricks {
+    for point in points { check_point(mesh, point) }
+  }
+}
+
 // Returns a field's values at a brick's points.
 fn gather(field: [Vector], points: [Int; point_count]) -> [Vector; point_count] {
   var values = [Vector.zero(); point_count]
@@ -98,9 +136,20 @@ fn gather(field: [Vector], points: [Int; point_count]) -> [Vector; point_count] 
 
 // Returns the model, and the tree to factor its stiffness by.
 fn prepare(take mesh: Mesh, stone: Stone) -> (Model, Tree) fails Problem {
+  claim if succeeds { is_whole(mesh) and identical(result.0.mesh, mesh) }
+  claim if succeeds {
+    every point, play in result.0.plays {
+      every offset in 0..min(play.count, 3) { is_free(mesh, point, play.axes[offset]) }
+    }
+  }
+
+  claim (fails :impossible_stone) == not stone.is_possible()
+  claim if fails :no_such_point(point) { not has_point(mesh, point) }
+  claim never fails :unstable(_)
+
   if not stone.is_possible() { fail :impossible_stone }
+  check_bricks(mesh)
   bricks = parallel.filled_by(mesh.bricks.size, index => {
-    for point in mesh.bricks[index] { check_point(mesh, point) }
     Brick.of(gather(mesh.points, mesh.bricks[index])) else fail Problem.distorted_brick(index)
   })
 
@@ -135,6 +184,8 @@ fn prepare(take mesh: Mesh, stone: Stone) -> (Model, Tree) fails Problem {
 }
 
 fn masses_of(mesh: Mesh, bricks: [Brick], stone: Stone) -> List<F64> {
+  claim result.size == mesh.points.size
+
   var masses = List.filled(mesh.points.size, 0.0)
   for index, volumes in parallel.map(bricks, each => each.volumes()) {
     for at, point in mesh.bricks[index] { masses[point] += stone.density * volumes[at] }
@@ -145,6 +196,17 @@ fn masses_of(mesh: Mesh, bricks: [Brick], stone: Stone) -> List<F64> {
 
 // Says whether point p is held on axis a, at 3 p + a.
 fn held_freedoms(mesh: Mesh) -> List<Bool> fails Problem {
+  claim if succeeds { result.size == 3 * mesh.points.size }
+  claim if succeeds {
+    every freedom in mesh.held {
+      has_point(mesh, freedom.point) and result[3 * freedom.point + Int(freedom.axis)]
+    }
+  }
+
+  claim if fails problem {
+    problem is :no_such_point(point) and not has_point(mesh, point)
+  }
+
   var is_held = List.filled(3 * mesh.points.size, false)
   for freedom in mesh.held {
     check_point(mesh, freedom.point)
@@ -154,8 +216,45 @@ fn held_freedoms(mesh: Mesh) -> List<Bool> fails Problem {
   is_held
 }
 
+spec fn makes_sense(load: Load, mesh: Mesh) -> Bool {
+  match load {
+    :own_weight => true
+    :push(fraction) => fraction.is_finite()
+    :force(point, newtons) => has_point(mesh, point) and newtons.is_finite()
+  }
+}
+
+spec fn are_finite(vectors: [Vector]) -> Bool {
+  every each in vectors {
+    each.x.is_finite() and each.y.is_finite() and each.z.is_finite()
+  }
+}
+
 // Finds how the structure responds to some loads that act together.
 pub fn Structure.respond(self, loads: [Load]) -> Response fails Problem {
+  spec count = @mesh().points.size
+
+  claim if succeeds {
+    every load in loads { makes_sense(load, @mesh()) }
+  }
+
+  claim if fails :no_such_point(point) { not has_point(@mesh(), point) }
+  claim if succeeds {
+    result.displacements.size == count
+      and result.stresses.size == count
+      and result.reactions.size == count
+  }
+
+  claim if succeeds {
+    are_finite(result.displacements) and are_finite(result.reactions)
+  }
+
+  claim if succeeds {
+    every stress in result.stresses { stress.is_in_range() }
+  }
+
+  claim if succeeds { result.relative_residual.is_finite() }
+
   forces = @model.forces(loads)
   var on_unknowns = List.filled(@factor.size(), 0.0)
   for point, play in @model.plays {
@@ -181,6 +280,9 @@ pub fn Structure.respond(self, loads: [Load]) -> Response fails Problem {
 }
 
 fn Model.reactions(self, forces: [Vector], solution: [F64]) -> List<Vector> fails Problem {
+  claim if succeeds { result.size == forces.size and are_finite(result) }
+  claim if fails { fails :not_finite }
+
   at_supports = parallel.map(@supports, support => {
     var sum = Vector.zero() - forces[support.point]
     for at, unknown in support.unknowns { sum += support.anchors[at] * solution[unknown] }
@@ -198,6 +300,10 @@ fn Model.reactions(self, forces: [Vector], solution: [F64]) -> List<Vector> fail
 
 // Returns the force on each point.
 fn Model.forces(self, loads: [Load]) -> List<Vector> fails Problem {
+  claim succeeds == every load in loads { makes_sense(load, @mesh) }
+  claim if succeeds { result.size == @mesh.points.size }
+  claim if fails :no_such_point(point) { not has_point(@mesh, point) }
+
   var forces = List.filled(@masses.size, Vector.zero())
   for load in loads {
     match load {
@@ -218,6 +324,13 @@ fn Model.forces(self, loads: [Load]) -> List<Vector> fails Problem {
 }
 
 fn Model.stresses(self, displacements: [Vector]) -> List<Stress> fails Problem {
+  claim if succeeds { result.size == displacements.size }
+  claim if succeeds {
+    every stress in result { stress.is_in_range() }
+  }
+
+  claim if fails { fails :not_finite }
+
   in_bricks = parallel.filled_by(@mesh.bricks.size.ceil_div(lane_count), batch => {
     Stresses(@mesh.bricks.chunk_up_to(batch, lane_count), @mesh.points, displacements, @stone)
   })
@@ -229,9 +342,8 @@ fn Model.stresses(self, displacements: [Vector]) -> List<Stress> fails Problem {
       mean += in_bricks[use.brick() / lane_count].at(use.brick() % lane_count, use.at())
         / F64(uses.size)
     }
-
-    if not mean.is_in_range() { fail Problem.not_finite }
   })
 
+  if means.any(mean => not mean.is_in_range()) { fail :not_finite }
   means
 }
