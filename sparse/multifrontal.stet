@@ -62,6 +62,8 @@ pub fn factor_by(
   pivot_tolerance: PivotTolerance = default_pivot_tolerance,
   grain: F64 = least_shared_work,
 ) -> Factor fails BadPivot {
+  require tree.unknown_at.size == matrix.size()
+
   var triangle = Triangle(tree)
   diagonal = matrix.diagonal()
   diagonals = triangle.tree.unknown_at.map(unknown => diagonal[unknown])

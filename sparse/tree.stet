@@ -25,14 +25,21 @@ pub data Node {
 pub inline fn Node.end(self) -> Int { @first_pivot + @pivot_count }
 
 // The nodes are in postorder, so each subtree is a run of them that ends with its root.
-pub data Tree {
-  nodes: List<Node>,
-  roots: List<u32>,
-  children: Lists<u32>,  // in rising order, which is the order in which their updates are added
-  borders: List<u32>,    // each in rising order
-  unknown_at: List<u32>,
-  place_of: List<u32>,
+//
+// How a tree is found isn't proved. Its shape is checked once as it's made, which takes about a
+// step for each unknown, and the proofs about factoring rest on that.
+pub type Tree {
+  pub readonly nodes: List<Node>,
+  pub readonly roots: List<u32>,
+  pub readonly children: Lists<u32>,  // in the order in which their updates are added
+  pub readonly borders: List<u32>,
+  pub readonly unknown_at: List<u32>,
+  pub readonly place_of: List<u32>,
 }
+  claim are_inverses(@unknown_at, @place_of)
+  claim share_out(@nodes, @unknown_at.size)
+  claim is_postorder(@nodes, @children) and is_forest(@nodes, @roots, 0, @nodes.size)
+  claim borders_lead_up(@nodes, @roots, @borders, @unknown_at.size)
 
 // `members` has each vertex's unknowns, and `order` lists the vertices as they're to be eliminated.
 // The tree may eliminate them in another order that has the same fill.
@@ -41,71 +48,136 @@ pub fn Tree.new(graph: Graph, members: Lists<u32>, order: [Int]) -> Tree {
 
   parents = elimination.parents(graph, order)
   forest = amalgamate(graph, order, parents, elimination.border_sizes(graph, order, parents))
-  var tree = Tree {
-    nodes: [],
-    roots: [],
-    children: Lists.new(),
-    borders: [],
-    unknown_at: [],
-    place_of: [],
-  }
-
-  var node_of = List.filled(graph.size(), u32(0)), vertices = List<u32>(), children = List<u32>()
-  var border_start = 0
-  tree.unknown_at.reserve_exact(members.items.size)
+  var nodes = List<Node>(), roots = List<u32>(), children = Lists<u32>.new()
+  var node_of = List.filled(graph.size(), u32(0)), vertices = List<u32>(), below = List<u32>()
+  var unknown_at = List<u32>(), border_start = 0
+  unknown_at.reserve_exact(members.items.size)
   for index, top in forest.postorder(order.filter(vertex => parents[vertex] < 0)) {
     Cluster { pivot_count, border_size, .. } = forest.clusters[top]
-    children.clear()
-    forest.each_child(top, child => children.push(node_of[child]))
+    below.clear()
+    forest.each_child(top, child => below.push(node_of[child]))
     size = F64(pivot_count + border_size)
-    tree.nodes.push(Node {
-      first_pivot: tree.unknown_at.size,
+    nodes.push(Node {
+      first_pivot: unknown_at.size,
       pivot_count,
       border_start,
       border_size,
-      subtree_start: if children.first() is some(first) {
-        tree.nodes[first].subtree_start
-      } else {
-        index
-      },
-      subtree_work: children.sum(child => tree.nodes[child].subtree_work)
+      subtree_start: if below.first() is some(first) { nodes[first].subtree_start } else { index },
+      subtree_work: below.sum(child => nodes[child].subtree_work)
         + (F64(pivot_count) + assembly_cost) * size * size,
     })
 
     border_start += border_size
-    tree.children.push(children)
-    if parents[top] < 0 { tree.roots.push(u32(index)) }
+    children.push(below)
+    if parents[top] < 0 { roots.push(u32(index)) }
     forest.each_vertex(top, vertex => {
       node_of[vertex] = u32(index)
       vertices.push(u32(vertex))
-      tree.unknown_at.extend(members.at(vertex))
+      unknown_at.extend(members.at(vertex))
     })
   }
 
-  tree.nodes.shrink_to_fit()
-  tree.place_of = List.filled(tree.unknown_at.size, u32(0))
-  for place, unknown in tree.unknown_at { tree.place_of[unknown] = u32(place) }
-  tree.borders = List.filled(border_start, u32(0))
-  tree.fill_borders(graph, vertices, node_of)
-  tree
+  nodes.shrink_to_fit()
+  var place_of = List.filled(unknown_at.size, u32(0))
+  for place, unknown in unknown_at { place_of[unknown] = u32(place) }
+  var borders = List.filled(border_start, u32(0))
+  fill_borders(edit borders, nodes, children, graph, vertices, node_of)
+
+  is_sound = are_inverses(unknown_at, place_of)
+    and share_out(nodes, unknown_at.size)
+    and is_postorder(nodes, children)
+    and is_forest(nodes, roots, 0, nodes.size)
+    and borders_lead_up(nodes, roots, borders, unknown_at.size)
+  if not is_sound { panic("the tree of fronts is malformed") }
+  Tree { nodes, roots, children, borders, unknown_at, place_of }
+}
+
+// Whether each unknown has one place, and each place has one unknown.
+fn are_inverses(unknown_at: [u32], place_of: [u32]) -> Bool {
+  size = unknown_at.size
+  place_of.size == size
+    and (every place in 0..size {
+      unknown_at[place] < size and place_of[unknown_at[place]] == place
+    })
+    and every unknown in 0..size {
+      place_of[unknown] < size and unknown_at[place_of[unknown]] == unknown
+    }
+}
+
+// Whether each place is a pivot of one node, in order, and every node has a pivot.
+fn share_out(nodes: [Node], place_count: Int) -> Bool {
+  if nodes.is_empty() { return place_count == 0 }
+  nodes[0].first_pivot == 0
+    and nodes[nodes.size - 1].end() == place_count
+    and (every index in 1..nodes.size { nodes[index].first_pivot == nodes[index - 1].end() })
+    and every index in 0..nodes.size {
+      nodes[index].first_pivot < nodes[index].end() <= place_count
+    }
+}
+
+// Whether each node comes straight after its children's subtrees.
+fn is_postorder(nodes: [Node], children: Lists<u32>) -> Bool {
+  children.size() == nodes.size and every index in 0..nodes.size {
+    is_forest(nodes, children.at(index), nodes[index].subtree_start, index)
+  }
+}
+
+// Whether the subtrees of `roots`, one after another, are just the nodes from `from` up to `to`.
+pub fn is_forest(nodes: [Node], roots: [u32], from: Int, to: Int) -> Bool {
+  if roots.is_empty() { return from == to }
+  to <= nodes.size
+    and (every at in 0..roots.size {
+      roots[at] < to and from <= nodes[roots[at]].subtree_start <= roots[at]
+    })
+    and nodes[roots[0]].subtree_start == from
+    and Int(roots[roots.size - 1]) + 1 == to
+    and every at in 1..roots.size { nodes[roots[at]].subtree_start == Int(roots[at - 1]) + 1 }
+}
+
+// Whether each border has only later places, in rising order. A root has none, since nothing would
+// absorb its update.
+fn borders_lead_up(nodes: [Node], roots: [u32], borders: [u32], place_count: Int) -> Bool {
+  (every at in 0..roots.size { roots[at] < nodes.size and nodes[roots[at]].border_size == 0 })
+    and every index in 0..nodes.size {
+      nodes[index].border_start + nodes[index].border_size <= borders.size
+        and rises(
+          borders[nodes[index].border_start..nodes[index].border_start + nodes[index].border_size],
+          nodes[index].end(),
+          place_count,
+        )
+    }
+}
+
+fn rises(places: [u32], from: Int, to: Int) -> Bool {
+  places.is_empty()
+    or (from <= places[0]
+      and places[places.size - 1] < to
+      and every at in 1..places.size { places[at - 1] < places[at] })
 }
 
 // A vertex is in the border of each node on the paths that lead up to its own from its earlier
 // neighbours'. `vertices` is in the order of elimination, so the borders come out in order.
-fn Tree.fill_borders(edit self, graph: Graph, vertices: [u32], node_of: [u32]) {
-  var parents = List.filled(@nodes.size, u32(0)), reached_by = List.filled(@nodes.size, -1)
-  for node in 0..@nodes.size {
-    for child in @children.at(node) { parents[child] = u32(node) }
+fn fill_borders(
+  edit borders: [u32],
+  nodes: [Node],
+  children: Lists<u32>,
+  graph: Graph,
+  vertices: [u32],
+  node_of: [u32],
+) {
+  var parents = List.filled(nodes.size, u32(0)), reached_by = List.filled(nodes.size, -1)
+  for node in 0..nodes.size {
+    for child in children.at(node) { parents[child] = u32(node) }
   }
 
-  var ends = @nodes.map(node => Int(node.border_start)), place = 0
+  var ends = nodes.map(node => Int(node.border_start)), place = 0
   for vertex in vertices {
     (own, weight) = (node_of[vertex], graph.weights[vertex])
     for edge in graph.edges_of(vertex) {
       var node = node_of[edge.to]
       while (node < own) & (reached_by[node] != vertex) {
         reached_by[node] = vertex
-        for offset, edit row in @borders[ends[node]..ends[node] + weight] {
+        for offset, edit row in borders[ends[node]..ends[node] + weight] {
           row = u32(place + offset)
         }
 
@@ -241,8 +313,37 @@ pub inline fn Tree.border(self, node: Node) -> [u32] {
 
 // Returns the row of a node's front that has the given place in the order. It tries `guess` first.
 pub inline fn Tree.row_of(self, node: Node, place: Int, guess: Int) -> Int {
+  require place >= node.first_pivot
+  claim result >= 0
+  claim if result < node.pivot_count {
+    place == node.first_pivot + result
+  } else {
+    @borders.get(node.border_start + result - node.pivot_count) is some(there) and there == place
+  }
+
+  claim result < node.pivot_count + node.border_size
+
   if place < node.end() { return place - node.first_pivot }
   border = @border(node)
   if border.get(guess - node.pivot_count) is some(there) and there == place { return guess }
-  node.pivot_count + border.partition_point(other => other < place)
+  at = border.partition_point(other => other < place)
+  if at == border.size or border[at] != place {
+    panic("a front has a row for all that's added to it")
+  }
+
+  node.pivot_count + at
+}
+
+// What the tree's claims come to.
+pub proof fn eliminates_each_unknown_once(tree: Tree, unknown: Int) {
+  require 0 <= unknown < tree.unknown_at.size
+  claim any place in 0..tree.unknown_at.size { tree.unknown_at[place] == unknown }
+  claim every a in 0..tree.unknown_at.size {
+    every b in 0..a { tree.unknown_at[a] != tree.unknown_at[b] }
+  }
+}
+
+pub proof fn has_each_child_before_its_parent(tree: Tree, parent: Int) {
+  require 0 <= parent < tree.nodes.size
+  claim every child in tree.children.at(parent) { child < parent }
 }

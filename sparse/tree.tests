@@ -99,3 +99,36 @@ test "the tree is the one that the plain builder makes" (points: u8, link_count:
 }
 
 fn widened(numbers: [u32]) -> List<Int> { numbers.map(number => Int(number)) }
+
+// Nodes 0 and 1 are the children of node 2. Each has one pivot, and the children's borders have
+// 2's.
+const fork: List<Node> = List.filled_by(3, index => Node {
+  first_pivot: index,
+  pivot_count: 1,
+  border_start: index,
+  border_size: Int(index < 2),
+  subtree_start: index % 2,
+  subtree_work: 0.0,
+})
+
+test "the check on a tree refuses an order that repeats or drops an unknown" (
+  unknown_at: [u8; 3],
+  place_of: [u8; 3],
+) {
+  (unknowns, places) = (unknown_at.map(each => u32(each % 4)), place_of.map(each => u32(each % 3)))
+  if are_inverses(unknowns, places) { expect unknowns.sorted() == [0, 1, 2] }
+  expect are_inverses([2, 0, 1], [1, 2, 0]) and not are_inverses([2, 0, 1], [2, 0, 1])
+}
+
+test "it refuses nodes that are missing, repeated or out of order" {
+  expect share_out(fork, 3) and not share_out(fork, 4) and not share_out([fork[0], fork[2]], 3)
+  expect is_forest(fork, [0, 1], 0, 2) and is_forest(fork, [2], 0, 3)
+  children: List<u32> = each([], [0], [1], [1, 0], [0, 0, 1], [0, 1, 2])
+  expect not is_forest(fork, children, 0, 2)
+}
+
+test "it refuses a border that leads back, or that nothing would absorb" {
+  expect borders_lead_up(fork, [2], [2, 2], 3)
+  expect not borders_lead_up(fork, [2], [2, each(0, 1, 3)], 3)
+  expect not borders_lead_up(fork, [1], [2, 2], 3)
+}
