@@ -9,7 +9,7 @@
 // strips, and then the tail's from the last to the first. So solving reads the factor from end to
 // end and then straight back.
 import parallel
-import ./strips { FailedPivot, Lanes, Layout, Slab, Span, height, triangle }
+import ./strips { FailedPivot, Lanes, Layout, Slab, Span, has_passed, height, triangle }
 
 // A band of this many strips stays in the cache while other strips are read past it.
 const band_size = 8
@@ -41,6 +41,26 @@ pub inline fn Shape.locate(self, row: Int, column: Int) -> (Int, Int) {
   if row < @pivot_count { return (triangle.start(row / height) + column, row % height) }
   below = row - @pivot_count
   (@head_size() + @tail_layout().start(below / height) + column, below % height)
+}
+
+// Where a panel has the column that holds a pivot's root.
+pub spec fn root_at(column: Int) -> Int {
+  height / 2 * (column / height) * (column / height + 1) + column
+}
+
+// Whether each of a panel's first `count` pivots passed the test with its own floor.
+pub spec fn have_passed(panel: [Lanes], floors: [F64], count: Int) -> Bool {
+  every column in 0..count {
+    column < floors.size
+      and 0 <= root_at(column) < panel.size
+      and has_passed(panel[root_at(column)][column % height], floors[column])
+  }
+}
+
+// The roots of earlier strips' pivots lie before a strip.
+proof fn roots_lie_before(strip: Int, column: Int) {
+  require 0 <= column < strip * height
+  claim 0 <= root_at(column) < height / 2 * strip * (strip + 1)
 }
 
 // What a front leaves for its parent. It can't be copied, so absorbing it frees it. Each band is a
@@ -208,6 +228,8 @@ pub fn eliminate(
   floors: [F64],
 ) fails FailedPivot {
   require panel.size == shape.panel_size(), floors.size == shape.pivot_count
+  claim if succeeds { have_passed(panel, floors, floors.size) }
+  claim if fails failed { failed.is_fair(floors) }
 
   split = shape.head_size()
   absorb_in_head(edit panel[..split], shape, children)
@@ -229,14 +251,24 @@ pub fn eliminate(
 
 // Each slab is finished, and its product subtracted from the columns to its right.
 fn factor_head(edit head: [Lanes], shape: Shape, floors: [F64]) fails FailedPivot {
+  proved require head.size == shape.head_size()
+  claim if succeeds { have_passed(head, floors, shape.pivot_count) }
+  claim if fails failed { failed.is_fair(floors) }
+
   var copied = List<Lanes>()
   for start in 0..shape.pivot_count by slab_width {
+    invariant have_passed(head, floors, start)
+
     end = min(start + slab_width, shape.pivot_count)
     factor_diagonal(edit head, Span { start, end }, floors)
     if end == shape.pivot_count { break }
 
     below = Span { start: end / height, end: shape.head_strips() }
     split = triangle.start(below.start)
+    prove every column in 0..end { root_at(column) < split } by {
+      roots_lie_before(below.start, column)
+    }
+
     finish_head(edit head[split..], head[..split], shape, Span { start, end })
     copied.grow_to((below.end - below.start) * slab_width, [0.0; height])
     slab = copy_slab(edit copied, head, triangle.moved(start), below)
@@ -250,8 +282,20 @@ fn factor_head(edit head: [Lanes], shape: Shape, floors: [F64]) fails FailedPivo
 
 // Finishes the triangle that a slab has on the diagonal.
 fn factor_diagonal(edit head: [Lanes], slab: Span, floors: [F64]) fails FailedPivot {
+  proved require 0 <= slab.start < slab.end and slab.start % height == 0
+  proved require root_at(slab.end - 1) < head.size
+  proved require have_passed(head, floors, slab.start)
+  claim if succeeds { have_passed(head, floors, slab.end) }
+  claim if fails failed { failed.is_fair(floors) }
+
   for first in slab.start..slab.end by height {
+    invariant have_passed(head, floors, min(first, slab.end))
+
     strip = first / height
+    prove every column in 0..first { root_at(column) < triangle.start(strip) } by {
+      roots_lie_before(strip, column)
+    }
+
     (from, to) = (triangle.start(strip) + slab.start, min(triangle.start(strip + 1), head.size))
     strips.finish_diagonal(edit head[from..to], first, floors)
     below = Span { start: strip + 1, end: slab.end.ceil_div(height) }

@@ -194,29 +194,63 @@ inline fn finish_column(edit tile: Tile, column: Int, multipliers: Lanes) {
 }
 
 // A NaN isn't usable, and nor is a subnormal number, which has lost some of its digits.
-fn is_usable(pivot: F64, floor: F64) -> Bool {
+pub fn is_usable(pivot: F64, floor: F64) -> Bool {
   claim if result { pivot > 0.0 and pivot > floor }
   claim if pivot > floor and pivot >= 1e-300 { result }
 
   pivot > floor and pivot >= F64.smallest_normal()
 }
 
+// Whether an entry on the factor's diagonal is the root of a pivot that passed the test.
+pub spec fn has_passed(root: F64, floor: F64) -> Bool {
+  opaque
+  any pivot: F64 { is_usable(pivot, floor) and identical(root, pivot.sqrt()) }
+}
+
+proof fn root_has_passed(pivot: F64, floor: F64) {
+  require is_usable(pivot, floor)
+  claim has_passed(pivot.sqrt(), floor)
+}
+
+// Whether the pivot did fail the test, with its own floor.
+pub spec fn FailedPivot.is_fair(self, floors: [F64]) -> Bool {
+  0 <= @column < floors.size and not is_usable(@pivot, floors[@column])
+}
+
 // Finishes the last columns of a strip, which cross the diagonal. The first of them is the front's
 // column `first_pivot`, and each pivot has to be above its column's floor.
 pub simd fn finish_diagonal(edit strip: [Lanes], first_pivot: Int, floors: [F64])
     fails FailedPivot {
+  spec left = (old strip.size - 1) / height * height
+
+  require strip.size > 0, first_pivot >= 0
+  claim if succeeds {
+    every column in 0..strip.size - left {
+      first_pivot + column < floors.size
+        and has_passed(strip[left + column][column], floors[first_pivot + column])
+    }
+  }
+
+  claim if fails failed { failed.is_fair(floors) }
+
   first = (strip.size - 1) / height * height
   var tile = load(strip[first..])
   subtract_product(edit tile, strip[..first], strip[..first])
   edit columns = strip[first..]
   store(edit columns, tile)
   for column in 0..columns.size {
+    invariant every done in 0..column {
+      first_pivot + done < floors.size
+        and has_passed(columns[done][done], floors[first_pivot + done])
+    }
+
     pivot = columns[column][column]
     if not is_usable(pivot, floors[first_pivot + column]) {
       fail FailedPivot { column: first_pivot + column, pivot }
     }
 
     root = pivot.sqrt()
+    proof root_has_passed(pivot, floors[first_pivot + column])
     var finished = columns[column]
     for row in 0..height {
       finished[row] = if row > column {
@@ -229,7 +263,11 @@ pub simd fn finish_diagonal(edit strip: [Lanes], first_pivot: Int, floors: [F64]
     }
 
     columns[column] = finished
+    prove identical(finished[column], root)
+    spec so_far = columns
     for other in column + 1..columns.size {
+      invariant every done in 0..column + 1 { identical(columns[done], so_far[done]) }
+
       multiplier = columns[column][other]
       for row in 0..height { columns[other][row] -= finished[row] * multiplier }
     }
