@@ -24,8 +24,8 @@
 ## Other rules
 - The unknown that's named is the first to fail in the order of elimination. If a whole part is
   loose, that's one of the unknowns that move with it, and it may be far from the missing support.
-- Subtrees that are already under way beside a bad pivot run to their end before the failure is
-  reported.
+- The subtrees beside a bad pivot may run to their end before the failure is reported, even on one
+  thread. So a refusal can take nearly as long as a factor.
 - An entry above the diagonal is refused, and not mirrored.
 - The same input means the same entries in the same order. An entry's values are summed as they
   came, and an explicit zero counts as an entry, so either can change the last bits.

@@ -167,17 +167,6 @@ internal fn Matrix.layout(self) -> read Pattern { @pattern }
 
 internal fn Matrix.blocks(self) -> [F64] { @values }
 
-internal fn Matrix.diagonal(self) -> List<F64> {
-  var diagonal = List<F64>()
-  diagonal.reserve_exact(@size())
-  for group in 0..@pattern.group_count() {
-    (start, width) = (@pattern.value_starts[group], @pattern.width(group))
-    for row in 0..width { diagonal.push(@values[start + row * (width + 1)]) }
-  }
-
-  diagonal
-}
-
 // Returns an entry of either triangle.
 pub fn Matrix.at(self, row: Int, column: Int) -> F64 {
   require 0 <= row < @size(), 0 <= column < @size()

@@ -2,12 +2,12 @@
 import parallel
 import random
 import ./dissection
-import ./front { Child, Shape, Update }
+import ./front { Child, Shape, Update, root_at }
 import ./graph as graphs
 import ./matrix { Matrix, largest }
 import ./pattern { Pattern, max_width }
-import ./strips { Lanes }
-import ./substitution { Plan, Triangle, max_fork_depth, shape_of }
+import ./strips { Lanes, has_passed, height, is_usable }
+import ./substitution { Plan, Triangle, are_starts, max_fork_depth, shape_of }
 import ./tree { Node, Tree }
 
 // A pivot has vanished if it's no more than this fraction of its unknown's diagonal entry.
@@ -41,11 +41,36 @@ BadLoads is Shown {
 // A factored matrix, which can solve for any number of loads.
 pub type Factor { triangle: Triangle, plan: Plan }
 
+// Whether every pivot passed the test, with the floor that its own unknown's diagonal entry sets.
+// The nodes' pivots are all of the places, and those are all of the unknowns (see Tree's claims).
+pub spec fn Factor.has_sound_pivots(self, matrix: Matrix, tolerance: F64) -> Bool {
+  Triangle { tree, starts, lanes } = @triangle
+  tree.unknown_at.size == matrix.size()
+    and are_starts(starts, tree)
+    and every index, node in tree.nodes {
+      every column in 0..node.pivot_count {
+        unknown = tree.unknown_at[node.first_pivot + column]
+        at = starts[index] + root_at(column)
+        0 <= at < lanes.size
+          and has_passed(lanes[at][column % height], tolerance * matrix.at(unknown, unknown))
+      }
+    }
+}
+
+// Whether it names one of the matrix's unknowns, and gives that one's diagonal entry.
+pub spec fn BadPivot.is_about(self, matrix: Matrix) -> Bool {
+  0 <= @unknown < matrix.size() and identical(@diagonal, matrix.at(@unknown, @unknown))
+}
+
 // Orders and factors a matrix.
 pub fn Factor.new(
   matrix: Matrix,
   pivot_tolerance: PivotTolerance = default_pivot_tolerance,
 ) -> Factor fails BadPivot {
+  claim if succeeds { result.size() == matrix.size() }
+  claim if succeeds { result.has_sound_pivots(matrix, pivot_tolerance) }
+  claim if fails bad { bad.is_about(matrix) }
+
   factor_by(tree_for(matrix.layout()), matrix, pivot_tolerance)
 }
 
@@ -63,10 +88,13 @@ pub fn factor_by(
   grain: F64 = least_shared_work,
 ) -> Factor fails BadPivot {
   require tree.unknown_at.size == matrix.size()
+  claim if succeeds { result.size() == matrix.size() }
+  claim if succeeds { result.has_sound_pivots(matrix, pivot_tolerance) }
+  claim if succeeds { Factor.check_for_noise returned _ }
+  claim if fails bad { bad.is_about(matrix) }
 
   var triangle = Triangle(tree)
-  diagonal = matrix.diagonal()
-  diagonals = triangle.tree.unknown_at.map(unknown => diagonal[unknown])
+  diagonals = parallel.map(triangle.tree.unknown_at, unknown => matrix.at(unknown, unknown))
   job = Job {
     matrix,
     tree: triangle.tree,
@@ -77,6 +105,7 @@ pub fn factor_by(
   }
 
   _ = job.factor_forest(edit triangle.lanes, 0, triangle.tree.roots, 0)
+  prove job.have_passed(triangle.lanes, 0, 0, triangle.tree.nodes.size)
   plan = Plan(triangle)
   factor = Factor { triangle, plan }
   factor.check_for_noise(diagonals)
@@ -97,6 +126,12 @@ const max_noise = 1e-3
 // If D is the matrix's diagonal, a pivot's relative error is up to about epsilon times the squared
 // length of its row of L⁻¹ √D. Multiplying that by random vectors measures all its rows at once.
 fn Factor.check_for_noise(self, diagonals: [F64]) fails BadPivot {
+  require diagonals.size == @size()
+  claim if fails bad {
+    0 <= bad.unknown < @size()
+      and identical(bad.diagonal, diagonals[@triangle.tree.place_of[bad.unknown]])
+  }
+
   draws = parallel.filled_by(probe_count, seed => {
     var rng = random.new(seed)
     diagonals.map(diagonal => diagonal.sqrt() * (rng.float() - 0.5))
@@ -135,6 +170,34 @@ type Job {
   pivot_tolerance: F64,
   grain: F64,
 }
+  claim are_starts(@starts, @tree) and @diagonals.size == @tree.unknown_at.size
+
+// Whether the pivots of the nodes from `from` up to `to` each passed the test with their own floor.
+// `lanes` is the part of the factor that begins at `origin`.
+spec fn Job.have_passed(self, lanes: [Lanes], origin: Int, from: Int, to: Int) -> Bool {
+  0 <= from and to <= @tree.nodes.size and every index in from..to {
+    every column in 0..@tree.nodes[index].pivot_count { @has_passed(lanes, origin, index, column) }
+  }
+}
+
+spec fn Job.has_passed(self, lanes: [Lanes], origin: Int, index: Int, column: Int) -> Bool {
+  require 0 <= index < @tree.nodes.size, 0 <= column < @tree.nodes[index].pivot_count
+
+  at = @starts[index] + root_at(column)
+  @starts[index] <= at < @starts[index + 1]
+    and 0 <= at - origin < lanes.size
+    and has_passed(
+      lanes[at - origin][column % height],
+      @pivot_tolerance * @diagonals[@tree.nodes[index].first_pivot + column],
+    )
+}
+
+// Whether a failure gives an unknown's own diagonal, and a pivot that fails the test against that.
+spec fn Job.is_fair(self, bad: BadPivot) -> Bool {
+  0 <= bad.unknown < @tree.place_of.size
+    and identical(bad.diagonal, @diagonals[@tree.place_of[bad.unknown]])
+    and not is_usable(bad.pivot, @pivot_tolerance * bad.diagonal)
+}
 
 // Factors sibling subtrees on separate threads, in the part of the factor that begins at `origin`.
 // Their updates come in the order of the list, whichever finishes first, and if several fail, the
@@ -146,19 +209,102 @@ fn Job.factor_forest(
   roots: [u32],
   depth: Int,
 ) -> List<Update> fails BadPivot {
+  proved require @tree.are_siblings(roots)
+  claim if succeeds and not roots.is_empty() {
+    @have_passed(lanes, origin, @tree.nodes[roots[0]].subtree_start, roots[roots.size - 1] + 1)
+  }
+
+  // What's before the first subtree is left alone.
+  claim every at in 0..lanes.size {
+    if roots.is_empty() or at + origin < @starts[@tree.nodes[roots[0]].subtree_start] {
+      identical(lanes[at], (old lanes)[at])
+    }
+  }
+
+  claim if fails bad { @is_fair(bad) }
+
   if roots.is_empty() { return [] }
   var bounds: List<Int> = [@starts[@tree.nodes[roots[0]].subtree_start] - origin]
   for root in roots { bounds.push(@starts[Int(root) + 1] - origin) }
+  prove bounds.size == roots.size + 1
+  prove every at in 0..roots.size {
+    bounds[at] == @starts[@tree.nodes[roots[at]].subtree_start] - origin
+      and bounds[at + 1] == @starts[roots[at] + 1] - origin
+  }
+
+  outcomes = @attempt_each(edit lanes, origin, bounds, roots, depth)
+  var updates = List<Update>()
+  for at, outcome in take outcomes {
+    invariant at == 0
+      or @have_passed(lanes, origin, @tree.nodes[roots[0]].subtree_start, roots[at - 1] + 1)
+
+    match take outcome {
+      :done(update) => updates.push(update)
+      :failed(bad) => fail bad
+    }
+  }
+
+  updates
+}
+
+// A subtree's failure is passed back as a value, since a proof can't follow a parallel pass that
+// fails.
+type Outcome = done(Update) | failed(BadPivot)
+
+fn Job.attempt(self, edit lanes: [Lanes], root: Int, depth: Int) -> Outcome {
+  spec first = @tree.nodes[root].subtree_start
+
+  require 0 <= root < @tree.nodes.size
+  claim if result is :failed(bad) {
+    @is_fair(bad)
+  } else {
+    @have_passed(lanes, @starts[first], first, root + 1)
+  }
+
+  update = @factor_subtree(edit lanes, root, depth) catch e { return :failed(e) }
+  :done(update)
+}
+
+// Subtree `at` has the part of `lanes` from `bounds[at]` up to the next bound.
+fn Job.attempt_each(
+  self,
+  edit lanes: [Lanes],
+  origin: Int,
+  bounds: [Int],
+  roots: [u32],
+  depth: Int,
+) -> List<Outcome> {
+  proved require bounds.size == roots.size + 1
+  proved require every at in 0..roots.size {
+    roots[at] < @tree.nodes.size
+      and bounds[at] == @starts[@tree.nodes[roots[at]].subtree_start] - origin
+      and bounds[at + 1] == @starts[roots[at] + 1] - origin
+  }
+
+  claim result.size == roots.size
+  claim every at in 0..lanes.size {
+    if at < bounds[0] { identical(lanes[at], (old lanes)[at]) }
+  }
+
+  claim every at in 0..roots.size {
+    if result[at] is :failed(bad) {
+      @is_fair(bad)
+    } else {
+      @have_passed(lanes, origin, @tree.nodes[roots[at]].subtree_start, roots[at] + 1)
+    }
+  }
 
   // allow(may-not-terminate): it goes no deeper than max_fork_depth.
-  parallel.map_parts(
-    edit lanes,
-    bounds,
-    (at, edit part) => @factor_subtree(edit part, roots[at], depth),
-  )
+  parallel.map_parts(edit lanes, bounds, (at, edit part) => @attempt(edit part, roots[at], depth))
 }
 
 fn Job.factor_subtree(self, edit lanes: [Lanes], root: Int, depth: Int) -> Update fails BadPivot {
+  spec first = @tree.nodes[root].subtree_start
+
+  require 0 <= root < @tree.nodes.size
+  claim if succeeds { @have_passed(lanes, @starts[first], first, root + 1) }
+  claim if fails bad { @is_fair(bad) }
+
   top = @tree.nodes[root]
   if top.subtree_work < @grain or depth >= max_fork_depth {
     return @factor_in_order(edit lanes, root)
@@ -168,27 +314,58 @@ fn Job.factor_subtree(self, edit lanes: [Lanes], root: Int, depth: Int) -> Updat
   split = @starts[root] - origin
   children = @tree.children.at(root)
   var update = Update(top.border_size), last_batch = List<Child>()
-  for start in 0..max(children.size, 1) by batch_size {
+  prove @tree.are_siblings(children)
+  prove every child in children { child < root }
+  prove first <= root
+    and if children.is_empty() {
+      first == root
+    } else {
+      first == @tree.nodes[children[0]].subtree_start and children[children.size - 1] + 1 == root
+    }
+
+  spec var done = first
+  for turn in 0..max(children.size.ceil_div(batch_size), 1) {
+    invariant done
+      == if turn == 0 or children.is_empty() {
+        first
+      } else {
+        children[min(turn * batch_size, children.size) - 1] + 1
+      }
+
+    invariant done <= root and @have_passed(lanes, origin, first, done)
+
+    start = turn * batch_size
     if start > 0 {
       front.absorb(edit lanes[split..], edit update, shape_of(top), last_batch.take())
     }
 
     batch = children[start..].first_items(batch_size)
     last_batch = @placed(top, batch, @factor_forest(edit lanes[..split], origin, batch, depth + 1))
+    spec done = if batch.is_empty() { done } else { batch[batch.size - 1] + 1 }
+    prove @have_passed(lanes, origin, first, done)
 
     // The panel isn't touched until it's needed, since it would only take up memory.
     if start == 0 { @assemble(edit lanes[split..], top) }
   }
 
-  @eliminate(edit lanes[split..], edit update, top, last_batch)
+  prove @have_passed(lanes, origin, first, root)
+  @eliminate(edit lanes[split..@starts[root + 1] - origin], edit update, top, last_batch)
   update
 }
 
 // Factors a subtree a node at a time. Each node's children's updates are the last that are waiting.
 fn Job.factor_in_order(self, edit lanes: [Lanes], root: Int) -> Update fails BadPivot {
+  spec start = @tree.nodes[root].subtree_start
+
+  require 0 <= root < @tree.nodes.size
+  claim if succeeds { @have_passed(lanes, @starts[start], start, root + 1) }
+  claim if fails bad { @is_fair(bad) }
+
   first = @tree.nodes[root].subtree_start
   var waiting = List<Update>()
-  for index in first..=root {
+  for index in first..root + 1 {
+    invariant @have_passed(lanes, @starts[first], first, index)
+
     (node, children) = (@tree.nodes[index], @tree.children.at(index))
     edit panel = lanes[@starts[index] - @starts[first]..@starts[index + 1] - @starts[first]]
     @assemble(edit panel, node)
@@ -274,6 +451,19 @@ fn Job.eliminate(
   node: Node,
   take children: List<Child>,
 ) fails BadPivot {
+  require node.end() <= @diagonals.size
+  claim if succeeds {
+    every column in 0..node.pivot_count {
+      0 <= root_at(column) < panel.size
+        and has_passed(
+          panel[root_at(column)][column % height],
+          @pivot_tolerance * @diagonals[node.first_pivot + column],
+        )
+    }
+  }
+
+  claim if fails bad { @is_fair(bad) }
+
   floors = @diagonals[node.first_pivot..node.end()].map(diagonal => @pivot_tolerance * diagonal)
   front.eliminate(edit panel, edit update, shape_of(node), children, floors) catch e {
     place = node.first_pivot + e.column

@@ -18,8 +18,17 @@ pub const max_fork_depth = 64
 // The triangular factor. Its panels are in the order of the nodes, so each subtree's are together.
 pub data Triangle { tree: Tree, starts: List<Int>, lanes: List<Lanes> }
 
+// Whether there's a start for each node and one for the end, and no two panels overlap.
+pub spec fn are_starts(starts: [Int], tree: Tree) -> Bool {
+  starts.size == tree.nodes.size + 1 and starts[0] == 0 and every b in 0..starts.size {
+    every a in 0..b { starts[a] <= starts[b] }
+  }
+}
+
 // Returns a factor of zeros.
 pub fn Triangle.new(take tree: Tree) -> Triangle {
+  claim identical(result.tree, tree) and are_starts(result.starts, tree)
+
   var starts: List<Int> = [0]
   starts.reserve_exact(tree.nodes.size)
   for index, node in tree.nodes { starts.push(starts[index] + shape_of(node).panel_size()) }

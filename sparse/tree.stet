@@ -123,7 +123,7 @@ fn is_postorder(nodes: [Node], children: Lists<u32>) -> Bool {
 }
 
 // Whether the subtrees of `roots`, one after another, are just the nodes from `from` up to `to`.
-pub fn is_forest(nodes: [Node], roots: [u32], from: Int, to: Int) -> Bool {
+fn is_forest(nodes: [Node], roots: [u32], from: Int, to: Int) -> Bool {
   if roots.is_empty() { return from == to }
   to <= nodes.size
     and (every at in 0..roots.size {
@@ -332,6 +332,12 @@ pub inline fn Tree.row_of(self, node: Node, place: Int, guess: Int) -> Int {
   }
 
   node.pivot_count + at
+}
+
+// Whether each of these nodes' subtrees comes straight after the one before.
+pub spec fn Tree.are_siblings(self, roots: [u32]) -> Bool {
+  (every root in roots { root < @nodes.size and @nodes[root].subtree_start <= root })
+    and every at in 1..roots.size { @nodes[roots[at]].subtree_start == roots[at - 1] + 1 }
 }
 
 // What the tree's claims come to.
