@@ -50,7 +50,7 @@ pub fn MatrixBuilder.add(edit self, row: Int, column: Int, value: F64) fails Bad
 }
 
 // Sums the values of each entry, in the order in which they were added. Fails if a sum overflows.
-pub fn MatrixBuilder.finish(take self) -> Matrix fails BadEntry {
+pub fn MatrixBuilder.finish(take self) -> Matrix fails BadEntry uses nothing {
   var lower = take @columns
   lower.parallel_each((column, edit terms) => { terms = summed(column, edit terms) })
 
@@ -179,7 +179,7 @@ pub fn Matrix.at(self, row: Int, column: Int) -> F64 {
 }
 
 // Multiplies the matrix by a vector.
-pub fn Matrix.times(self, vector: [F64]) -> List<F64> {
+pub fn Matrix.times(self, vector: [F64]) -> List<F64> uses nothing {
   require vector.size == @size()
 
   parallel.map(@bands, band => @band_times(band, vector)).flatten()
@@ -191,7 +191,7 @@ fn Matrix.band_times(self, band: Band, vector: [F64]) -> List<F64> {
 
 // Measures how nearly `solution` solves the system, as |b - A x| / (|A| |x| + |b|) in the maximum
 // norm. Rounding alone leaves about 1e-16. It's none if any part of that isn't finite.
-pub fn Matrix.relative_residual(self, solution: [F64], loads: [F64]) -> F64? {
+pub fn Matrix.relative_residual(self, solution: [F64], loads: [F64]) -> F64? uses nothing {
   require solution.size == @size(), loads.size == @size()
   claim if result is some(ratio) { ratio.is_finite() }
 

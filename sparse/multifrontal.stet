@@ -66,7 +66,7 @@ pub spec fn BadPivot.is_about(self, matrix: Matrix) -> Bool {
 pub fn Factor.new(
   matrix: Matrix,
   pivot_tolerance: PivotTolerance = default_pivot_tolerance,
-) -> Factor fails BadPivot {
+) -> Factor fails BadPivot uses nothing {
   claim if succeeds { result.size() == matrix.size() }
   claim if succeeds { result.has_sound_pivots(matrix, pivot_tolerance) }
   claim if fails bad { bad.is_about(matrix) }
@@ -478,7 +478,7 @@ pub fn Factor.size(self) -> Size { @triangle.tree.place_of.size }
 pub fn Factor.entry_count(self) -> Int { @triangle.tree.entry_count() }
 
 // Returns the vector that the matrix turns into `loads`.
-pub fn Factor.solve(self, loads: [F64]) -> List<F64> fails BadLoads {
+pub fn Factor.solve(self, loads: [F64]) -> List<F64> fails BadLoads uses nothing {
   claim if succeeds {
     result.size == loads.size and result.all(value => value.is_finite())
   }

@@ -28,7 +28,7 @@ BadBarrel is Shown {
   fn text(self) -> Text { @reason }
 }
 
-pub fn Barrel.mesh(self, fineness: Fineness = Fineness {}) -> Mesh fails BadBarrel {
+pub fn Barrel.mesh(self, fineness: Fineness = Fineness {}) -> Mesh fails BadBarrel uses nothing {
   claim if succeeds {
     every point in result.points { point.is_finite() }
   }

@@ -85,7 +85,7 @@ spec fn is_free(mesh: Mesh, point: Int, axis: Int) -> Bool {
   every freedom in mesh.held { freedom.point != point or Int(freedom.axis) != axis }
 }
 
-pub fn Structure.new(take mesh: Mesh, stone: Stone) -> Structure fails Problem {
+pub fn Structure.new(take mesh: Mesh, stone: Stone) -> Structure fails Problem uses nothing {
   claim if succeeds { is_whole(mesh) and identical(result.mesh(), mesh) }
   claim (fails :impossible_stone) == not stone.is_possible()
   claim if fails :no_such_point(point) { not has_point(mesh, point) }
@@ -231,7 +231,7 @@ spec fn are_finite(vectors: [Vector]) -> Bool {
 }
 
 // Finds how the structure responds to some loads that act together.
-pub fn Structure.respond(self, loads: [Load]) -> Response fails Problem {
+pub fn Structure.respond(self, loads: [Load]) -> Response fails Problem uses nothing {
   spec count = @mesh().points.size
 
   claim if succeeds {
