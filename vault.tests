@@ -139,6 +139,24 @@ test "the caller can say when a pivot has vanished" {
   expect Factor(matrix, pivot_tolerance: 1e-13).solve([1.0, 1.0]) == [1.0, 0.0]
 }
 
+// Its second pivot is `ratio` times its diagonal entry, to within rounding.
+fn nearly_tied(ratio: F64) -> Matrix {
+  from_entries(2, [(0, 0, 1.0), (1, 0, 1.0), (1, 1, 1.0 + ratio)])
+}
+
+test "unless the caller says otherwise, a pivot vanishes at 1e-10 of its diagonal entry" {
+  expect Factor(nearly_tied(0.99e-10)) fails BadPivot { unknown: 1, .. }
+  expect Factor(nearly_tied(1.01e-10)) succeeds
+}
+
+// The second pivot's error is about 2 epsilon, which four random loads estimate to within a few
+// times.
+test "a pivot is lost in rounding when its error is about a thousandth of it" {
+  error = 2.0 * F64.epsilon()
+  expect Factor(nearly_tied(error / 4e-3), pivot_tolerance: 0.0) fails BadPivot { unknown: 1, .. }
+  expect Factor(nearly_tied(error / 2.5e-4), pivot_tolerance: 0.0) succeeds
+}
+
 test "a pivot that's lost in rounding has vanished, whatever the tolerance" {
   matrix = from_entries(3, [(0, 0, 1.0), (1, 0, 1.0), (1, 1, 1.0 + F64.epsilon()), (2, 2, 1.0)])
   expect Factor(matrix, pivot_tolerance: 0.0) fails BadPivot { unknown: 1, pivot, .. }

@@ -86,6 +86,7 @@ test "an entry's values are summed in the order in which they came" {
 test "a bad entry is refused by its position" {
   var builder = MatrixBuilder.new(2)
   expect builder.add(2, 0, 1.0) fails :outside(Position { row: 2, column: 0 })
+  expect builder.add(1, 2, 1.0) fails :outside(Position { row: 1, column: 2 })
   expect builder.add(1, -1, 1.0) fails :outside(Position { row: 1, column: -1 })
   expect builder.add(0, 1, 1.0) fails :above_diagonal(Position { row: 0, column: 1 })
   expect builder.add(1, 0, each(F64.nan(), F64.infinity())) fails :not_finite(Position {

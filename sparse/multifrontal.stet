@@ -7,7 +7,7 @@ import ./graph as graphs
 import ./matrix { Matrix, largest }
 import ./pattern { Pattern, max_width }
 import ./strips { Lanes, has_passed, height, is_usable }
-import ./substitution { Plan, Triangle, are_starts, max_fork_depth, shape_of }
+import ./substitution { ForkDepth, Plan, Triangle, are_starts, max_fork_depth, shape_of }
 import ./tree { Node, Tree }
 
 // A pivot has vanished if it's no more than this fraction of its unknown's diagonal entry.
@@ -207,7 +207,7 @@ fn Job.factor_forest(
   edit lanes: [Lanes],
   origin: Int,
   roots: [u32],
-  depth: Int,
+  depth: ForkDepth,
 ) -> List<Update> fails BadPivot {
   proved require @tree.are_siblings(roots)
   claim if succeeds and not roots.is_empty() {
@@ -251,7 +251,7 @@ fn Job.factor_forest(
 // fails.
 type Outcome = done(Update) | failed(BadPivot)
 
-fn Job.attempt(self, edit lanes: [Lanes], root: Int, depth: Int) -> Outcome {
+fn Job.attempt(self, edit lanes: [Lanes], root: Int, depth: ForkDepth) -> Outcome {
   spec first = @tree.nodes[root].subtree_start
 
   require 0 <= root < @tree.nodes.size
@@ -272,7 +272,7 @@ fn Job.attempt_each(
   origin: Int,
   bounds: [Int],
   roots: [u32],
-  depth: Int,
+  depth: ForkDepth,
 ) -> List<Outcome> {
   proved require bounds.size == roots.size + 1
   proved require every at in 0..roots.size {
@@ -298,7 +298,8 @@ fn Job.attempt_each(
   parallel.map_parts(edit lanes, bounds, (at, edit part) => @attempt(edit part, roots[at], depth))
 }
 
-fn Job.factor_subtree(self, edit lanes: [Lanes], root: Int, depth: Int) -> Update fails BadPivot {
+fn Job.factor_subtree(self, edit lanes: [Lanes], root: Int, depth: ForkDepth) -> Update
+    fails BadPivot {
   spec first = @tree.nodes[root].subtree_start
 
   require 0 <= root < @tree.nodes.size

@@ -15,6 +15,8 @@ const share_count = 64
 // Subtrees this far down stay on one thread, so that a tall tree can't overflow the stack.
 pub const max_fork_depth = 64
 
+pub type ForkDepth = Int where 0 <= it <= max_fork_depth
+
 // The triangular factor. Its panels are in the order of the nodes, so each subtree's are together.
 pub data Triangle { tree: Tree, starts: List<Int>, lanes: List<Lanes> }
 
@@ -77,7 +79,7 @@ fn tasks_for(
   triangle: Triangle,
   roots: [u32],
   grain: Int,
-  depth: Int,
+  depth: ForkDepth,
   slot_count: Int,
   edit slot_of: [u32],
 ) -> List<Task> {

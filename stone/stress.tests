@@ -88,10 +88,13 @@ test "stone that's stretched and free to narrow has only the stress along its le
 }
 
 test "an impossible stone is noticed" {
-  expect limestone.is_possible()
+  expect limestone.is_possible() and Stone { ..limestone, density: 0.0 }.is_possible()
   expect not each(
     Stone { ..limestone, youngs_modulus: 0.0 },
+    Stone { ..limestone, youngs_modulus: F64.infinity() },
     Stone { ..limestone, poissons_ratio: 0.5 },
+    Stone { ..limestone, poissons_ratio: -1.0 },
+    Stone { ..limestone, density: F64.infinity() },
     Stone { ..limestone, density: F64.nan() },
   ).is_possible()
 }

@@ -66,6 +66,38 @@ test "the supports balance any force, and its moment" (at: u8, x: i8, y: i8, z: 
   expect total.length() < 1e-7 and moment.length() < 1e-7
 }
 
+// This doesn't use the package's own stiffness, masses or gravity.
+test "on any supports, the reactions balance the loads, and act only where it's held" (seed: u8) {
+  var mesh = pier(2, Axis.all), rng = random.new(seed)
+  for _ in 0..seed % 60 {
+    mesh.held.push(Freedom { point: rng.below(45), axis: Axis.all[rng.below(3)] })
+  }
+
+  (at, force) = (rng.below(45), Vector { x: 700.0, y: -300.0, z: 200.0 })
+  push = Vector { x: rng.float(), y: -rng.float(), z: rng.float() }
+  response = Structure(mesh, limestone).respond([:own_weight, :push(push), :force(at, force)])
+
+  on_stone = (push - Vector { x: 0.0, y: 0.0, z: 1.0 }) * (0.32 * unit_weight)
+  var total = force + on_stone
+  var moment = mesh.points[at].cross(force) + Vector { x: 0.2, y: 0.2, z: 1.0 }.cross(on_stone)
+  for point, reaction in response.reactions {
+    for axis in Axis.all {
+      still = if mesh.held.has(Freedom { point, axis }) {
+        response.displacements[point]
+      } else {
+        reaction
+      }
+
+      expect still.component(Int(axis)) == 0.0
+    }
+
+    total += reaction
+    moment += mesh.points[point].cross(reaction)
+  }
+
+  expect total.length() < 1e-6 and moment.length() < 1e-6
+}
+
 test "loads that act together add up" {
   structure = Structure(pier(2, Axis.all), limestone)
   force = Load.force(40, Vector { x: 300.0, y: 0.0, z: 0.0 })
