@@ -40,21 +40,71 @@ const prefetch_distance = 256
 // Each of `n` loads has a sum for each row of a strip.
 pub type Sums<n> = [Lanes; n]
 
+// A plain sum of the first `count` products along one row, from left to right.
+spec fn row_sum<n>(
+  start: F64,
+  columns: [Lanes],
+  values: [[F64; n]],
+  load: Int,
+  row: Int,
+  count: Int,
+) -> F64 {
+  require 0 <= load < n, 0 <= row < height, count <= columns.size, count <= values.size
+
+  if count <= 0 { return start }
+  row_sum(start, columns, values, load, row, count - 1)
+    + columns[count - 1][row] * values[count - 1][load]
+}
+
+spec fn are_summed<n>(
+  sums: Sums<n>,
+  start: Sums<n>,
+  columns: [Lanes],
+  values: [[F64; n]],
+  count: Int,
+) -> Bool {
+  count <= columns.size and count <= values.size and every load in 0..n {
+    every row in 0..height {
+      identical(sums[load][row], row_sum(start[load][row], columns, values, load, row, count))
+    }
+  }
+}
+
 // Adds some columns of a strip, which start at `start`, times their unknowns' values.
 inline fn add_products<n>(edit sums: Sums<n>, factor: [Lanes], start: Int, values: [[F64; n]]) {
+  require 0 <= start <= factor.size - values.size
+  claim are_summed(sums, old sums, factor[start..start + values.size], values, values.size)
+
   columns = factor[start..start + values.size]
   whole = values.size / height * height
-  for k in 0..whole by height {
+  for turn in 0..whole / height {
+    invariant are_summed(sums, old sums, columns, values, turn * height)
+
+    k = turn * height
     prefetch(factor, start + k + prefetch_distance)
     (tile, along) = (columns[k..k + height], values[k..k + height])
-    for column in 0..height { add_product(edit sums, tile[column], along[column]) }
+    for column in 0..height {
+      invariant are_summed(sums, old sums, columns, values, k + column)
+
+      add_product(edit sums, tile[column], along[column])
+    }
   }
 
   if whole < values.size { prefetch(factor, start + whole + prefetch_distance) }
-  for k in whole..values.size { add_product(edit sums, columns[k], values[k]) }
+  for k in whole..values.size {
+    invariant are_summed(sums, old sums, columns, values, k)
+
+    add_product(edit sums, columns[k], values[k])
+  }
 }
 
 inline fn add_product<n>(edit sums: Sums<n>, column: Lanes, values: [F64; n]) {
+  claim every load in 0..n {
+    every row in 0..height {
+      identical(sums[load][row], (old sums)[load][row] + column[row] * values[load])
+    }
+  }
+
   for load in 0..n {
     for row in 0..height { sums[load][row] += column[row] * values[load] }
   }
@@ -121,9 +171,23 @@ simd fn Panel.tail_times<n>(self, edit products: [Sums<n>], first: Int, values: 
   }
 }
 
+// A plain sum of the first `count` products down one column, from the top.
+spec fn column_sum(column: Lanes, values: Lanes, count: Int) -> F64 {
+  require count <= height
+
+  if count <= 0 {
+    0.0
+  } else {
+    column_sum(column, values, count - 1) + column[count - 1] * values[count - 1]
+  }
+}
+
 // Subtracts the transpose of a square of a strip, times its rows' values.
 inline fn subtract_square(edit out: Lanes, square: [Lanes], values: Lanes) {
   require square.size == height
+  claim every column in 0..height {
+    identical(out[column], (old out)[column] - column_sum(square[column], values, height))
+  }
 
   var tile = [[0.0; height]; height], turned = [[0.0; height]; height], sums = [0.0; height]
   for column in 0..height { tile[column] = square[column] }
@@ -132,6 +196,10 @@ inline fn subtract_square(edit out: Lanes, square: [Lanes], values: Lanes) {
   }
 
   for row in 0..height {
+    invariant every column in 0..height {
+      identical(sums[column], column_sum(square[column], values, row))
+    }
+
     for column in 0..height { sums[column] += turned[row][column] * values[row] }
   }
 

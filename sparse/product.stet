@@ -121,6 +121,13 @@ inline fn full_block(values: [F64], at: Int, entry: fn(F64) -> F64) -> [Quad; ma
 inline fn padded(values: [F64]) -> Quad { [values[0], values[1], values[2], 0.0] }
 
 inline fn add_full_block(edit sums: Quad, rows: [Quad; max_width], along: Quad) {
+  claim every row in 0..max_width {
+    identical(
+      sums[row],
+      (old sums)[row] + rows[row][0] * along[0] + rows[row][1] * along[1] + rows[row][2] * along[2],
+    )
+  }
+
   var products = [[0.0; 4]; 4], turned = [[0.0; 4]; max_width], total = sums
   for row in 0..max_width {
     for k in 0..4 { products[row][k] = rows[row][k] * along[k] }

@@ -57,14 +57,49 @@ inline fn store(edit columns: [Lanes], tile: Tile) {
   }
 }
 
+// The textbook's entry once its first `count` products have been subtracted, from left to right.
+spec fn reduced(
+  start: Tile,
+  left: [Lanes],
+  right: [Lanes],
+  column: Int,
+  row: Int,
+  count: Int,
+) -> F64 {
+  require 0 <= column < height, 0 <= row < height, count <= left.size, count <= right.size
+
+  if count <= 0 { return start[column][row] }
+  reduced(start, left, right, column, row, count - 1)
+    - left[count - 1][row] * right[count - 1][column]
+}
+
+spec fn is_reduced(tile: Tile, start: Tile, left: [Lanes], right: [Lanes], count: Int) -> Bool {
+  count <= left.size and count <= right.size and every column in 0..height {
+    every row in 0..height {
+      identical(tile[column][row], reduced(start, left, right, column, row, count))
+    }
+  }
+}
+
 // Subtracts the product of `left` and the transpose of `right`.
 inline fn subtract_product(edit tile: Tile, left: [Lanes], right: [Lanes]) {
   require left.size == right.size
+  claim is_reduced(tile, old tile, left, right, right.size)
 
-  for k in 0..left.size { subtract_outer(edit tile, left[k], right[k]) }
+  for k in 0..left.size {
+    invariant is_reduced(tile, old tile, left, right, k)
+
+    subtract_outer(edit tile, left[k], right[k])
+  }
 }
 
 inline fn subtract_outer(edit tile: Tile, left: Lanes, right: Lanes) {
+  claim every column in 0..height {
+    every row in 0..height {
+      identical(tile[column][row], (old tile)[column][row] - left[row] * right[column])
+    }
+  }
+
   for column in 0..height {
     for row in 0..height { tile[column][row] -= left[row] * right[column] }
   }
@@ -83,13 +118,32 @@ inline fn subtract_together(
   right: [Lanes],
 ) {
   require first.size == right.size, second.size == right.size
+  claim is_reduced(upper, old upper, first, right, right.size)
+  claim is_reduced(lower, old lower, second, right, right.size)
 
   whole = right.size / stride * stride
-  for k in 0..whole by stride {
+  for turn in 0..whole / stride {
+    invariant is_reduced(upper, old upper, first, right, turn * stride)
+    invariant is_reduced(lower, old lower, second, right, turn * stride)
+
+    k = turn * stride
     (top, bottom, multipliers) = (first[k..k + stride], second[k..k + stride], right[k..k + stride])
     for column in 0..height {
+      invariant every c in 0..height {
+        every row in 0..height {
+          count = if c < column { k + stride } else { k }
+          identical(upper[c][row], reduced(old upper, first, right, c, row, count))
+            and identical(lower[c][row], reduced(old lower, second, right, c, row, count))
+        }
+      }
+
       var above = upper[column], below = lower[column]
       for step in 0..stride {
+        invariant every row in 0..height {
+          identical(above[row], reduced(old upper, first, right, column, row, k + step))
+            and identical(below[row], reduced(old lower, second, right, column, row, k + step))
+        }
+
         multiplier = multipliers[step][column]
         for row in 0..height { above[row] -= top[step][row] * multiplier }
         for row in 0..height { below[row] -= bottom[step][row] * multiplier }
@@ -101,6 +155,9 @@ inline fn subtract_together(
   }
 
   for k in whole..right.size {
+    invariant is_reduced(upper, old upper, first, right, k)
+    invariant is_reduced(lower, old lower, second, right, k)
+
     subtract_outer(edit upper, first[k], right[k])
     subtract_outer(edit lower, second[k], right[k])
   }
@@ -185,6 +242,23 @@ pub simd fn finish_below(edit lanes: [Lanes], layout: Layout, strips: Span, abov
 
 // Divides a column by its pivot's root, and subtracts multiples of it from those to its right.
 inline fn finish_column(edit tile: Tile, column: Int, multipliers: Lanes) {
+  require 0 <= column < height
+  claim every other in 0..height {
+    every row in 0..height {
+      (was, divided) = ((old tile)[other][row], (old tile)[column][row] / multipliers[column])
+      identical(
+        tile[other][row],
+        if other < column {
+          was
+        } else if other == column {
+          divided
+        } else {
+          was - divided * multipliers[other]
+        },
+      )
+    }
+  }
+
   for row in 0..height { tile[column][row] /= multipliers[column] }
   for other in 0..height {
     if other > column {
