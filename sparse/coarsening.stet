@@ -5,7 +5,7 @@ import ./lists { Lists }
 
 // Returns the smaller graph, and its vertex for each of the original's. No pair is merged that
 // would weigh more than `max_weight`. No edge may be heavier than `heaviest`.
-pub fn coarsen(graph: Graph, max_weight: Int, heaviest: u32, edit rng: Rng) -> (Graph, List<u32>) {
+pub fn coarsen(graph: Graph, max_weight: Size, heaviest: u32, edit rng: Rng) -> (Graph, List<u32>) {
   mates = match_heavy_edges(graph, max_weight, heaviest, edit rng)
   var merged_into = List.filled(graph.size(), u32(0))
   var firsts = List.filled(graph.size(), u32(0))
@@ -17,7 +17,7 @@ pub fn coarsen(graph: Graph, max_weight: Int, heaviest: u32, edit rng: Rng) -> (
   }
 
   weights = firsts[..count].map(vertex => {
-    graph.weights[vertex] + graph.weights[mates[vertex]] * Int(mates[vertex] != vertex)
+    Size(graph.weights[vertex] + graph.weights[mates[vertex]] * Int(mates[vertex] != vertex))
   })
 
   edges = lists.in_batches<Edge>(count, (from, to, edit batch) => {
@@ -35,7 +35,7 @@ fn merge_edges(
   firsts: [u32],
   mates: [u32],
   merged_into: [u32],
-  count: Int,
+  count: Size,
 ) {
   // Edges are numbered across all the pairs, so the numbers of earlier pairs needn't be cleared.
   var number_of = List.filled(count, 0), found = List<Edge>(), first_number = 1
@@ -69,13 +69,13 @@ fn merge_edges(
 
 // Returns each vertex's mate, which is the vertex itself if it has none. Heavy edges are preferred,
 // since a good separator seldom crosses one.
-fn match_heavy_edges(graph: Graph, max_weight: Int, heaviest: u32, edit rng: Rng) -> List<u32> {
+fn match_heavy_edges(graph: Graph, max_weight: Size, heaviest: u32, edit rng: Rng) -> List<u32> {
   var mates = List.filled_by(graph.size(), vertex => u32(vertex))
   var turns = copy mates
   rng.shuffle(edit turns)
 
   // A vertex that has had its turn or has a mate counts as too heavy for any other.
-  var weights = copy graph.weights
+  var weights = graph.weights.map(weight => Int(weight))
   for turn, vertex in turns {
     if turn + 8 < turns.size {
       graph.edges.items.prefetch(graph.edges.starts[turns[turn + 8]])

@@ -8,9 +8,10 @@ pub data Edge { to: u32, weight: u32 }
 
 // An undirected graph, which lists each edge at both of its ends. A vertex's weight is the number
 // of unknowns that it stands for.
-pub type Graph { pub readonly edges: Lists<Edge>, pub readonly weights: List<Int> }
+pub type Graph { pub readonly edges: Lists<Edge>, pub readonly weights: List<Size> }
+  where edges.starts.size == weights.size + 1
 
-pub fn Graph.new(take edges: Lists<Edge>, take weights: List<Int>) -> Graph {
+pub fn Graph.new(take edges: Lists<Edge>, take weights: List<Size>) -> Graph {
   require edges.size() == weights.size
 
   Graph { edges, weights }

@@ -8,9 +8,9 @@ const least_batch_size = 2048
 const max_batch_count = 16
 
 pub type Lists<T: Plain> {
-  pub readonly starts: List<Int> = [0],  // of each list, and then the end of the last
+  pub readonly starts: List<Size> = [0],  // of each list, and then the end of the last
   pub readonly items: List<T> = [],
-}
+} where starts.size > 0
 
 pub fn Lists.new() -> Lists<T> { Lists {} }
 
@@ -31,7 +31,7 @@ pub fn Lists.reserve(edit self, list_count: Int, item_count: Int) {
 
 // Builds lists on several threads. `build(from, to, lists)` has to push those from `from` up to
 // `to`.
-pub fn in_batches<T: Plain>(count: Int, build: pure fn(Int, Int, edit Lists<T>)) -> Lists<T> {
+pub fn in_batches<T: Plain>(count: Size, build: pure fn(Int, Int, edit Lists<T>)) -> Lists<T> {
   batch_size = max(least_batch_size, count.ceil_div(max_batch_count))
   joined(parallel.filled_by(count.ceil_div(batch_size), batch => {
     var lists = Lists<T>.new()
@@ -54,8 +54,8 @@ fn joined<T: Plain>(take batches: List<Lists<T>>) -> Lists<T> {
 
 // Sorts items into `count` lists, and keeps their order in each. `visit` is called twice, and both
 // times has to give each item and its list's number to its argument.
-pub inline fn dealt<T: Plain>(count: Int, blank: T, visit: fn(fn(Int, T))) -> Lists<T> {
-  var starts = List.filled(count + 2, 0)
+pub inline fn dealt<T: Plain>(count: Size, blank: T, visit: fn(fn(Size, T))) -> Lists<T> {
+  var starts = List.filled(count + 2, Size(0))
   visit((list, _) => { starts[list + 2] += 1 })
   for list in 0..count { starts[list + 2] += starts[list + 1] }
   var items = List.filled(starts[count + 1], blank)

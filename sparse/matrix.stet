@@ -30,7 +30,7 @@ BadEntry is Shown {
 data Term { row: u32, value: F64 }
 
 // Collects the lower triangle of a matrix, an entry at a time.
-pub type MatrixBuilder { columns: List<List<Term>> }
+pub type MatrixBuilder { columns: List<List<Term>> } where columns.size <= 1 << 32
 
 pub fn MatrixBuilder.new(size: UnknownCount) -> MatrixBuilder {
   MatrixBuilder { columns: List.filled(size, List<Term>()) }
@@ -90,7 +90,7 @@ fn pattern_of(lower: [List<Term>]) -> Pattern {
 
 // Groups consecutive unknowns that have the same rows in both triangles. Returns the first unknown
 // of each group, and then the number of unknowns.
-fn group_firsts(lower: [List<Term>]) -> List<Int> {
+fn group_firsts(lower: [List<Term>]) -> List<Size> {
   // An unknown can't join the one before it if some column has just one of the two.
   var is_parted = List.filled(lower.size + 1, false)
   for terms in lower {
@@ -102,7 +102,7 @@ fn group_firsts(lower: [List<Term>]) -> List<Int> {
     }
   }
 
-  var firsts: List<Int> = [0]
+  var firsts: List<Size> = [0]
   for unknown in 1..=lower.size {
     if is_parted[unknown]
         or unknown - firsts[firsts.size - 1] == max_width

@@ -5,23 +5,23 @@
 // stacks, and come up after it has gone.
 
 // `under` is the move below it in its stack. Moves are numbered from 1, and 0 is none.
-data Move { vertex: u32, under: Int }
+data Move { vertex: u32, under: Size }
 
 pub type Moves {
-  most_gain: Int,
-  tops: List<Int>,  // of the stacks, from that of a gain of -most_gain
-  lowest: Int,      // No stack below this has been used since the start.
-  highest: Int,     // Every stack above this is empty.
+  most_gain: Size,
+  tops: List<Size>,  // of the stacks, from that of a gain of -most_gain
+  lowest: Size,      // No stack below this has been used since the start.
+  highest: Size,     // Every stack above this is empty.
   stack_of: List<Int>,
   moves: List<Move>,
-  last: Int,
+  last: Size,
 }
 
 // No move may gain or lose more than `most_gain`.
-pub fn Moves.new(most_gain: Int) -> Moves {
+pub fn Moves.new(most_gain: Size) -> Moves {
   Moves {
     most_gain,
-    tops: List.filled(2 * most_gain + 1, 0),
+    tops: List.filled(2 * most_gain + 1, Size(0)),
     lowest: 2 * most_gain,
     highest: 0,
     stack_of: [],
@@ -38,9 +38,9 @@ pub fn Moves.start(edit self, size: Int) {
 }
 
 // How many moves have been added since the start.
-pub fn Moves.count(self) -> Int { @last }
+pub fn Moves.count(self) -> Size { @last }
 
-inline fn Moves.make_room(edit self, count: Int) {
+inline fn Moves.make_room(edit self, count: Size) {
   if @last + count >= @moves.size {
     @moves.grow_to(2 * (@last + count) + 64, Move { vertex: 0, under: 0 })
   }

@@ -94,7 +94,7 @@ pub fn factor_by(
   claim if fails bad { bad.is_about(matrix) }
 
   var triangle = Triangle(tree)
-  diagonals = parallel.map(triangle.tree.unknown_at, unknown => matrix.at(unknown, unknown))
+  diagonals = triangle.tree.unknown_at.map(unknown => matrix.at(unknown, unknown))
   job = Job {
     matrix,
     tree: triangle.tree,
@@ -165,12 +165,12 @@ const batch_size = 32
 type Job {
   matrix: read Matrix,
   tree: read Tree,
-  starts: [Int],
+  starts: [Size],
   diagonals: [F64],
   pivot_tolerance: F64,
   grain: F64,
-}
-  claim are_starts(@starts, @tree) and @diagonals.size == @tree.unknown_at.size
+} where starts.size == tree.nodes.size + 1, diagonals.size == tree.unknown_at.size
+  claim are_starts(@starts, @tree)
 
 // Whether the pivots of the nodes from `from` up to `to` each passed the test with their own floor.
 // `lanes` is the part of the factor that begins at `origin`.

@@ -10,18 +10,21 @@ import ./lists { Lists }
 pub const max_width = 3
 
 pub type Pattern {
-  pub readonly firsts: List<Int>,  // each group's first unknown, and then the number of unknowns
+  pub readonly firsts: List<Size>,  // each group's first unknown, and then the number of unknowns
   pub readonly neighbours: Lists<u32>,  // in rising order, and with the group itself
-  pub readonly value_starts: List<Int>,  // of each group's column, and then the end of the last
+  pub readonly value_starts: List<Size>,  // of each group's column, and then the end of the last
   groups: List<u32>,  // of each unknown
   earlier_counts: List<u32>,  // how many of a group's neighbours come before it
   // For each neighbour, the rows that are above its block in the group's column. It's empty if the
   // groups all have one width.
   rows_above: List<u32>,
 }
+  where firsts.size == neighbours.starts.size,
+    earlier_counts.size + 1 == firsts.size,
+    value_starts.size > 0
 
-pub fn Pattern.new(take firsts: List<Int>, take neighbours: Lists<u32>) -> Pattern {
-  require firsts.size == neighbours.size() + 1
+pub fn Pattern.new(take firsts: List<Size>, take neighbours: Lists<u32>) -> Pattern {
+  require firsts.size == neighbours.starts.size
 
   count = neighbours.size()
   earlier_counts = parallel.filled_by(count, group => {
@@ -53,13 +56,15 @@ pub fn Pattern.new(take firsts: List<Int>, take neighbours: Lists<u32>) -> Patte
   pattern
 }
 
-pub fn groups_of_unknowns(firsts: [Int]) -> List<u32> {
+pub fn groups_of_unknowns(firsts: [Size]) -> List<u32> {
+  require firsts.size > 0
+
   var groups = List.filled(firsts[firsts.size - 1], u32(0))
   for group in 0..firsts.size - 1 { groups[firsts[group]..firsts[group + 1]].fill(u32(group)) }
   groups
 }
 
-fn every_width_is_equal(firsts: [Int]) -> Bool {
+fn every_width_is_equal(firsts: [Size]) -> Bool {
   for group in 2..firsts.size {
     if firsts[group] - firsts[group - 1] != firsts[1] { return false }
   }
@@ -133,7 +138,7 @@ pub inline fn Pattern.block_for(self, group: Int, index: Int) -> Block {
 }
 
 // Cuts the groups into runs that have about as many values each, and returns the runs' bounds.
-pub fn Pattern.even_runs(self, count: Int) -> List<Int> {
+pub fn Pattern.even_runs(self, count: Size) -> List<Int> {
   List.filled_by(count + 1, run => {
     @value_starts.partition_point(start => start * count < @value_count() * run)
   })

@@ -12,7 +12,8 @@ const band_multiple = 8
 const max_band_count = 64
 
 // Some groups whose rows one thread multiplies.
-pub type Band { pub readonly from: Int, pub readonly to: Int, crossings: List<Crossing> }
+pub type Band { pub readonly from: Size, pub readonly to: Size, crossings: List<Crossing> }
+  where from <= to
 
 // The blocks from `from` up to `to` of an earlier group's column lie in the band's rows.
 data Crossing { group: u32, from: u32, to: u32 }
@@ -118,7 +119,11 @@ inline fn full_block(values: [F64], at: Int, entry: fn(F64) -> F64) -> [Quad; ma
   rows
 }
 
-inline fn padded(values: [F64]) -> Quad { [values[0], values[1], values[2], 0.0] }
+inline fn padded(values: [F64]) -> Quad {
+  require values.size >= max_width
+
+  [values[0], values[1], values[2], 0.0]
+}
 
 inline fn add_full_block(edit sums: Quad, rows: [Quad; max_width], along: Quad) {
   claim every row in 0..max_width {
@@ -145,7 +150,7 @@ inline fn add_full_block(edit sums: Quad, rows: [Quad; max_width], along: Quad) 
 }
 
 // A group's column, whose values are the first of `values`.
-type Column { firsts: [Int], later: [u32], values: [F64] }
+type Column { firsts: [Size], later: [u32], values: [F64] } where later.size > 0
 
 // Adds the column and its mirror image to `sums`, which has the band's groups from this one on.
 inline fn Column.add(self, edit sums: [Quad], vector: [F64], entry: fn(F64) -> F64) {

@@ -18,7 +18,7 @@ pub const max_fork_depth = 64
 pub type ForkDepth = Int where 0 <= it <= max_fork_depth
 
 // The triangular factor. Its panels are in the order of the nodes, so each subtree's are together.
-pub data Triangle { tree: Tree, starts: List<Int>, lanes: List<Lanes> }
+pub data Triangle { tree: Tree, starts: List<Size>, lanes: List<Lanes> }
 
 // Whether there's a start for each node and one for the end, and no two panels overlap.
 pub spec fn are_starts(starts: [Int], tree: Tree) -> Bool {
@@ -31,7 +31,7 @@ pub spec fn are_starts(starts: [Int], tree: Tree) -> Bool {
 pub fn Triangle.new(take tree: Tree) -> Triangle {
   claim identical(result.tree, tree) and are_starts(result.starts, tree)
 
-  var starts: List<Int> = [0]
+  var starts: List<Size> = [0]
   starts.reserve_exact(tree.nodes.size)
   for index, node in tree.nodes { starts.push(starts[index] + shape_of(node).panel_size()) }
 
@@ -55,7 +55,8 @@ pub type Plan { top: Task, slot_of: List<u32> }
 // Some whole subtrees. The tasks `below` run side by side, and leave the nodes from `own` up to
 // `end`. `bounds` has the first place of each of those tasks, then of its own nodes, counted from
 // `first`.
-type Task { first: Int, own: Int, end: Int, below: List<Task>, bounds: List<Int> }
+type Task { first: Size, own: Size, end: Size, below: List<Task>, bounds: List<Int> }
+  where bounds.size == below.size + 1
 
 pub fn Plan.new(triangle: Triangle, grain: Int? = none) -> Plan {
   least = grain else max(triangle.lanes.size / share_count, least_shared_size)
@@ -67,7 +68,7 @@ pub fn Plan.new(triangle: Triangle, grain: Int? = none) -> Plan {
 }
 
 // `own_place` is the first pivot of node `own`.
-fn Task.of(take below: List<Task>, own: Int, end: Int, own_place: Int) -> Task {
+fn Task.of(take below: List<Task>, own: Size, end: Size, own_place: Size) -> Task {
   first = below.first()?.first else own_place
   bounds = below.map(task => task.first - first) + [own_place - first]
   Task { first, own, end, below, bounds }
@@ -116,7 +117,7 @@ fn tasks_for(
 
 // What a node has still to subtract from the values of places in other tasks. `amounts[next]` is
 // for the place that the tree's borders have at `start + next`.
-type Debt<n> { start: Int, next: Int, amounts: List<[F64; n]> }
+type Debt<n> { start: Size, next: Size, amounts: List<[F64; n]> }
 
 // Solves L y = b in place, in the order of elimination, for `n` loads at once.
 pub fn Triangle.solve_forward<n>(self, plan: Plan, edit values: [[F64; n]]) {

@@ -35,7 +35,7 @@ pub type Tree {
   pub readonly borders: List<u32>,
   pub readonly unknown_at: List<u32>,
   pub readonly place_of: List<u32>,
-}
+} where place_of.size == unknown_at.size
   claim are_inverses(@unknown_at, @place_of)
   claim share_out(@nodes, @unknown_at.size)
   claim is_postorder(@nodes, @children) and is_forest(@nodes, @roots, 0, @nodes.size)

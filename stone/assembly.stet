@@ -18,11 +18,15 @@ pub inline fn Use.brick(self) -> Int { @number / point_count }
 pub inline fn Use.at(self) -> Int { @number % point_count }
 
 // The axes along which a point isn't held, and its first unknown, which the others follow.
-pub data Play { first: Int, count: u8, axes: [u8; 3] }
+pub data Play { first: Size, count: u8, axes: [AxisNumber; 3] } where count <= 3
+
+pub type AxisNumber = u8 where it < 3
 
 // Returns a vector that has the first of `free` along the point's free axes, and `held` on the
 // others.
 pub inline fn Play.spread(self, free: [F64], held: Vector) -> Vector {
+  require free.size >= @count
+
   if @count == 3 { return Vector { x: free[0], y: free[1], z: free[2] } }
   var parts = [held.x, held.y, held.z]
   for offset, axis in @axes[..@count] { parts[axis] = free[offset] }
@@ -31,9 +35,7 @@ pub inline fn Play.spread(self, free: [F64], held: Vector) -> Vector {
 
 // Whether it lists only axes that aren't held.
 pub spec fn Play.is_right(self, is_held: [Bool], point: Int) -> Bool {
-  @count <= 3 and every offset in 0..@count {
-    @axes[offset] < 3 and is_held.get(3 * point + @axes[offset]) == false
-  }
+  every offset in 0..@count { is_held.get(3 * point + @axes[offset]) == false }
 }
 
 // How a mesh's points are tied to its bricks, and to the unknowns and their groups.
@@ -42,7 +44,7 @@ pub data Numbering {
   plays: List<Play>,
   group_of: List<Int>,  // -1 if the point is wholly held
   point_of: List<Int>,
-  firsts: List<Int>,
+  firsts: List<Size>,
 }
 
 // `is_held` has point p's movement on axis a at 3 p + a.
@@ -157,7 +159,7 @@ pub fn Numbering.stiffness(
 }
 
 // The columns of the groups from `from` up to `to`.
-type Run { numbering: read Numbering, pattern: read Pattern, stone: Stone, from: Int, to: Int }
+type Run { numbering: read Numbering, pattern: read Pattern, stone: Stone, from: Size, to: Size }
 
 // The bricks that add to the run, in order.
 fn Run.bricks(self) -> List<Int> {
@@ -222,7 +224,7 @@ fn Run.mirror_diagonals(self, edit values: [F64]) {
 }
 
 // A point that's held on some axis. Each anchor is its stiffness against one unknown, in one brick.
-pub data Support { point: Int, unknowns: List<u32>, anchors: List<Vector> }
+pub data Support { point: Size, unknowns: List<u32>, anchors: List<Vector> }
 
 pub fn Numbering.supports(self, mesh: Mesh, bricks: [Brick], stone: Stone) -> List<Support> {
   var points = List<Int>()

@@ -4,6 +4,8 @@ import ./stress { Stone, Stress, Vector }
 
 pub const point_count = 27
 
+type PointNumber = Int where 0 <= it < point_count
+
 // The brick's point i + 3 j + 9 k is i steps along its first axis, j along its second and k along
 // its third. Those axes have to be right-handed.
 pub type Brick { points: [Vector; point_count] }
@@ -41,7 +43,7 @@ fn parabolas(t: F64) -> ([F64; 3], [F64; 3]) {
   ([0.5 * t * (t - 1.0), 1.0 - t * t, 0.5 * t * (t + 1.0)], [t - 0.5, -2.0 * t, t + 0.5])
 }
 
-fn gauss_weight(place: Int) -> F64 {
+fn gauss_weight(place: PointNumber) -> F64 {
   gauss_weights[place % 3] * gauss_weights[place / 3 % 3] * gauss_weights[place / 9]
 }
 
@@ -202,7 +204,7 @@ data Cross {
 
 const crosses = List.filled_by(point_count, cross_at)
 
-fn cross_at(centre: Int) -> Cross {
+fn cross_at(centre: PointNumber) -> Cross {
   slopes = at_own_points[centre].slopes
   var cross = Cross {
     points: [0; cross_size],

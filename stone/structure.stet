@@ -139,7 +139,7 @@ fn prepare(take mesh: Mesh, stone: Stone) -> (Model, Tree) fails Problem {
   claim if succeeds { is_whole(mesh) and identical(result.0.mesh, mesh) }
   claim if succeeds {
     every point, play in result.0.plays {
-      every offset in 0..min(play.count, 3) { is_free(mesh, point, play.axes[offset]) }
+      every offset in 0..play.count { is_free(mesh, point, play.axes[offset]) }
     }
   }
 
