@@ -222,3 +222,37 @@ test "at any scale, an answer that's given has a tiny residual" (seed: u8) {
 // Python's hashlib gave this.
 expect fingerprint([1.5, -0.0])
   == "c6193a9253a7e29bc407738e870f69afcda25c56bddd1c4f23d299cac8bc498c"
+
+type Unknown = Int where -1 <= it <= 12
+
+// The package's guards are only for its own bugs, so a panic here is one of those.
+test "any entries and loads are refused, or get a finite answer" (
+  entries: List<(Unknown, Unknown, F64)>,
+  diagonal: [F64; 12],
+  loads: [F64; 12],
+  size: Unknown,
+  pivot_tolerance: PivotTolerance,
+) {
+  count = max(size, 0)
+  var builder = MatrixBuilder.new(count)
+  for at, value in diagonal {
+    builder.add(at, at, 1.0 + value.abs()) catch _ {}
+  }
+
+  for (row, column, value) in entries {
+    builder.add(row, column, value) catch _ {}
+  }
+
+  matrix = builder.finish() catch _ { return }
+  factor = Factor(matrix, pivot_tolerance) catch e {
+    expect e.diagonal == matrix.at(e.unknown, e.unknown)
+    return
+  }
+
+  solution = factor.solve(loads[..count]) catch _ { return }
+
+  // It's none if measuring it overflows.
+  if matrix.relative_residual(solution, loads[..count]) is some(residual) {
+    expect residual < 1e-14
+  }
+}

@@ -21,3 +21,29 @@ test "a barrel is refused for its own fault, and not for one that follows from i
   expect Barrel { bay_count: 1 << 20 }.flaw(fineness)
     == "the mesh is too fine for a matrix of 2^32 unknowns"
 }
+
+test "a barrel with any one odd figure is refused, or has all its bricks" (
+  length: F64,
+  count: Int,
+) {
+  (plain, coarse) = (Barrel { bay_count: 1 }, Fineness { up: 1, along: 1, through: 1 })
+  for (barrel, fineness) in [
+    (Barrel { ..plain, span: length }, coarse),
+    (Barrel { ..plain, rise: length }, coarse),
+    (Barrel { ..plain, thickness: length }, coarse),
+    (Barrel { ..plain, bay_length: length }, coarse),
+    (Barrel { ..plain, rib_width: length }, coarse),
+    (Barrel { ..plain, rib_depth: length }, coarse),
+    (Barrel { ..plain, bay_count: count }, coarse),
+    (plain, Fineness { ..coarse, up: count }),
+    (plain, Fineness { ..coarse, along: count }),
+    (plain, Fineness { ..coarse, through: count }),
+  ] {
+    // A large one is only judged, since building it could take all the memory there is.
+    if barrel.flaw(fineness) is none and barrel.most_unknowns(fineness) > 1e4 { continue }
+    mesh = barrel.mesh(fineness) catch _ { continue }
+    in_web = (barrel.bay_count * (fineness.along + 1) + 1) * fineness.through
+    in_ribs = if barrel.rib_depth > 0.0 { barrel.bay_count + 1 } else { 0 }
+    expect mesh.bricks.size == 2 * fineness.up * (in_web + in_ribs)
+  }
+}

@@ -294,3 +294,50 @@ test "a mesh that's held everywhere, or has no points, has nothing to solve" {
   empty = Structure(Mesh { points: [], bricks: [], held: [] }, limestone)
   expect empty.respond([:own_weight]).stresses.is_empty()
 }
+
+// The pier that's damaged has 45 points.
+type Point = Int where -1 <= it <= 46
+
+type Damage =
+  | nudge(Point, i8)
+  | move(Point, Vector)
+  | rewire(u8, Point)
+  | add_point(Vector)
+  | hold(Point, Axis)
+  | release(u8)
+  | repeat_brick
+  | drop_brick
+  | scale(i8)
+
+fn damage(edit mesh: Mesh, how: Damage) {
+  match how {
+    :nudge(point, by) => if edit mesh.points.get(point) is some(place) { place.x += F64(by) / 1e3 }
+    :move(point, to) => if edit mesh.points.get(point) is some(place) { place = to }
+    :rewire(at, point) => if edit mesh.bricks.last() is some(points) { points[at % 27] = point }
+    :add_point(place) => mesh.points.push(place)
+    :hold(point, axis) => mesh.held.push(Freedom { point, axis })
+    :release(at) => if at < mesh.held.size { mesh.held.remove(at) }
+    :repeat_brick => if mesh.bricks.first() is some(points) { mesh.bricks.push(points) }
+    :drop_brick => mesh.bricks.pop()
+    :scale(power) => for edit place in mesh.points { place = place * 1.0.ldexp(3 * Int(power)) }
+  }
+}
+
+// The package's guards are only for its own bugs, so a panic here is one of those.
+test "a damaged mesh is refused, or its supports carry the load" (
+  damages: [Damage; 3],
+  count: u8,
+  odd_stone: Stone?,
+  odd_loads: List<Load>,
+) {
+  var mesh = pier(2, Axis.all)
+  for how in damages[..count % 4] { damage(edit mesh, how) }
+  structure = Structure(mesh, odd_stone else limestone) catch _ { return }
+  _ = structure.respond(odd_loads) catch _ { none }
+
+  force = Vector { x: 1.0, y: 2.0, z: 3.0 }
+  response = structure.respond([:force(22, force)]) catch _ { return }
+  var total = force
+  for reaction in response.reactions { total += reaction }
+  expect total.length() < 1e-3 and response.relative_residual < 1e-14
+}
