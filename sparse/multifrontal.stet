@@ -485,6 +485,8 @@ pub fn Factor.solve(self, loads: [F64]) -> List<F64> fails BadLoads uses nothing
   }
 
   claim if loads.size != @size() or loads.any(load => not load.is_finite()) { fails }
+  claim (fails :wrong_count(_)) == (loads.size != @size())
+  claim if fails :not_finite(at) { 0 <= at < loads.size and not loads[at].is_finite() }
 
   if loads.size != @size() { fail :wrong_count(@size()) }
   if loads.find_where(load => not load.is_finite()) is some(at) { fail :not_finite(at) }
