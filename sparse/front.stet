@@ -257,6 +257,7 @@ fn factor_head(edit head: [Lanes], shape: Shape, floors: [F64]) fails FailedPivo
 
   var copied = List<Lanes>()
   for start in 0..shape.pivot_count by slab_width {
+    // A slab only writes to its own strips and later ones, so the earlier pivots stay as they were.
     invariant have_passed(head, floors, start)
 
     end = min(start + slab_width, shape.pivot_count)
@@ -265,9 +266,7 @@ fn factor_head(edit head: [Lanes], shape: Shape, floors: [F64]) fails FailedPivo
 
     below = Span { start: end / height, end: shape.head_strips() }
     split = triangle.start(below.start)
-    prove every column in 0..end { root_at(column) < split } by {
-      roots_lie_before(below.start, column)
-    }
+    prove every column in 0..end { root_at(column) < split }
 
     finish_head(edit head[split..], head[..split], shape, Span { start, end })
     copied.grow_to((below.end - below.start) * slab_width, [0.0; height])

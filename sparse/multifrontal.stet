@@ -226,18 +226,10 @@ fn Job.factor_forest(
   if roots.is_empty() { return [] }
   var bounds: List<Int> = [@starts[@tree.nodes[roots[0]].subtree_start] - origin]
   for root in roots { bounds.push(@starts[Int(root) + 1] - origin) }
-  prove bounds.size == roots.size + 1
-  prove every at in 0..roots.size {
-    bounds[at] == @starts[@tree.nodes[roots[at]].subtree_start] - origin
-      and bounds[at + 1] == @starts[roots[at] + 1] - origin
-  }
 
   outcomes = @attempt_each(edit lanes, origin, bounds, roots, depth)
   var updates = List<Update>()
-  for at, outcome in take outcomes {
-    invariant at == 0
-      or @have_passed(lanes, origin, @tree.nodes[roots[0]].subtree_start, roots[at - 1] + 1)
-
+  for outcome in take outcomes {
     match take outcome {
       :done(update) => updates.push(update)
       :failed(bad) => fail bad

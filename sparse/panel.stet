@@ -78,8 +78,6 @@ inline fn add_products<n>(edit sums: Sums<n>, factor: [Lanes], start: Int, value
   columns = factor[start..start + values.size]
   whole = values.size / height * height
   for turn in 0..whole / height {
-    invariant are_summed(sums, old sums, columns, values, turn * height)
-
     k = turn * height
     prefetch(factor, start + k + prefetch_distance)
     (tile, along) = (columns[k..k + height], values[k..k + height])

@@ -86,11 +86,7 @@ inline fn subtract_product(edit tile: Tile, left: [Lanes], right: [Lanes]) {
   require left.size == right.size
   claim is_reduced(tile, old tile, left, right, right.size)
 
-  for k in 0..left.size {
-    invariant is_reduced(tile, old tile, left, right, k)
-
-    subtract_outer(edit tile, left[k], right[k])
-  }
+  for k in 0..left.size { subtract_outer(edit tile, left[k], right[k]) }
 }
 
 inline fn subtract_outer(edit tile: Tile, left: Lanes, right: Lanes) {
@@ -123,9 +119,6 @@ inline fn subtract_together(
 
   whole = right.size / stride * stride
   for turn in 0..whole / stride {
-    invariant is_reduced(upper, old upper, first, right, turn * stride)
-    invariant is_reduced(lower, old lower, second, right, turn * stride)
-
     k = turn * stride
     (top, bottom, multipliers) = (first[k..k + stride], second[k..k + stride], right[k..k + stride])
     for column in 0..height {
@@ -155,8 +148,9 @@ inline fn subtract_together(
   }
 
   for k in whole..right.size {
+    // Both tiles have had the same first `k` products.
     invariant is_reduced(upper, old upper, first, right, k)
-    invariant is_reduced(lower, old lower, second, right, k)
+      and is_reduced(lower, old lower, second, right, k)
 
     subtract_outer(edit upper, first[k], right[k])
     subtract_outer(edit lower, second[k], right[k])
@@ -281,11 +275,6 @@ pub spec fn has_passed(root: F64, floor: F64) -> Bool {
   any pivot: F64 { is_usable(pivot, floor) and identical(root, pivot.sqrt()) }
 }
 
-proof fn root_has_passed(pivot: F64, floor: F64) {
-  require is_usable(pivot, floor)
-  claim has_passed(pivot.sqrt(), floor)
-}
-
 // Whether the pivot did fail the test, with its own floor.
 pub spec fn FailedPivot.is_fair(self, floors: [F64]) -> Bool {
   0 <= @column < floors.size and not is_usable(@pivot, floors[@column])
@@ -324,7 +313,6 @@ pub simd fn finish_diagonal(edit strip: [Lanes], first_pivot: Int, floors: [F64]
     }
 
     root = pivot.sqrt()
-    proof root_has_passed(pivot, floors[first_pivot + column])
     var finished = columns[column]
     for row in 0..height {
       finished[row] = if row > column {
@@ -337,11 +325,7 @@ pub simd fn finish_diagonal(edit strip: [Lanes], first_pivot: Int, floors: [F64]
     }
 
     columns[column] = finished
-    prove identical(finished[column], root)
-    spec so_far = columns
     for other in column + 1..columns.size {
-      invariant every done in 0..column + 1 { identical(columns[done], so_far[done]) }
-
       multiplier = columns[column][other]
       for row in 0..height { columns[other][row] -= finished[row] * multiplier }
     }

@@ -26,8 +26,8 @@ pub inline fn Node.end(self) -> Int { @first_pivot + @pivot_count }
 
 // The nodes are in postorder, so each subtree is a run of them that ends with its root.
 //
-// How a tree is found isn't proved. Its shape is checked once as it's made, which takes about a
-// step for each unknown, and the proofs about factoring rest on that.
+// How a tree is found isn't proved. Its shape is checked once as it's made, which takes a step for
+// each unknown and each row of a border, and the proofs about factoring rest on that.
 pub type Tree {
   pub readonly nodes: List<Node>,
   pub readonly roots: List<u32>,
