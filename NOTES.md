@@ -6,6 +6,9 @@
   set the ratio. Whatever the ratio, a pivot has also vanished if it's subnormal, or if its
   estimated rounding error is a thousandth of it. That estimate is made once the last front is done.
 - **Is a fused multiply-add "basic" arithmetic?** It's taken not to be.
+- **Which figures are "answers" in rule 4?** A solution, a residual, a response and the principal
+  stresses of one. `Matrix.times`, and `principal` of a stress that the caller made up, are plain
+  arithmetic that can overflow. The `pivot` in a `BadPivot` is given as it was, even if it's a NaN.
 
 ## Rules that must always hold
 1. My checker gets the very same figures as I do, to the bit, on any machine and any number of

@@ -77,15 +77,52 @@ solving, what a subtree owes to the unknowns above it waits, and is subtracted i
 
 ## What's proved, and what's tested
 
-Proved:
+The proofs are about calls that return. None says that a sound matrix or mesh is accepted, or that
+an answer is accurate, so those are only tested.
+
+Proved of the solver:
+- **Every pivot passed its own test.** In any factor that you're given, each diagonal entry is the
+  root of a positive number that's above the tolerance times that unknown's diagonal entry in your
+  matrix, as `Matrix.at` reads it. The check for pivots that are lost in rounding has passed too.
+  What that check estimates is only tested.
+- **A `BadPivot` names one of your unknowns,** and has that one's diagonal entry. That it's the
+  first to fail is only tested.
 - `MatrixBuilder.add` accepts exactly the finite values that are in the lower triangle, and changes
   nothing when it refuses one.
-- `Factor.solve` refuses loads that aren't finite or are of the wrong number. An answer that it gives
-  has one finite value for each load, because that's checked on every call.
-- The test for a pivot passes only positive numbers that are above the floor it's given. That every
-  pivot goes through it, with the right floor, is only tested.
+- `Factor.solve` refuses loads that aren't finite or are of the wrong number, and only blames them
+  for those faults if they have them.
+- **The innermost loops round as plain sums do,** bit for bit: the products and divisions of a tile
+  that's below the diagonal in factoring, a strip's products in solving, and a full block's in the
+  matrix's product. That they're given the right tiles, in the right order, is only tested.
 
-Everything else is only tested, and indexes and integer overflow are checked at run time.
+Proved of the masonry:
+- `Structure.new` refuses an impossible stone, a point that isn't finite, and a brick or a support
+  that names a point which the mesh doesn't have. `respond` refuses a load that isn't finite or is
+  on such a point. A stone or a point is only called impossible or missing if it is. Refusing a
+  distorted brick is only tested.
+- An unstable structure is blamed on one of its own points, and never along an axis that's held.
+- A response has one displacement, one stress and one reaction for each point.
+- `Barrel.mesh` refuses lengths and counts that aren't positive, a length that isn't finite, too low
+  a rise, and ribs that are too wide or too deep. A rib's depth may be 0.
+
+Checked on every call, with a proof that no result gets past the check:
+- The order has each unknown once, each unknown is a pivot of one front, and each child comes before
+  its parent. Looking an unknown up in a front never gives another unknown's row. How the order and
+  the tree are found isn't proved, and a fault there would be a panic.
+- A solution has one finite value for each load. A barrel's points, a response's figures and a
+  residual are finite. That a response's principal stresses are finite too is only tested.
+
+The compiler checks that building, factoring, solving and responding use no port, so they can't read
+the clock or the number of cores.
+
+About 530 indexes, conversions and sums aren't proved safe, and are checked at run time. `stet add`
+reports those, and 12 loops that aren't proved to end. Generated matrices, meshes, stones and loads,
+with wild values among them, haven't made one fail.
+
+Everything else is only tested.
+- **The arithmetic:** test/arithmetic.sh lists the libraries and the functions on floats that are
+  allowed. It looks for others in the source, and in a built program, where it also sees a library's
+  calls unless they're inlined.
 - **The same bits:** the full-size vault against recorded figures, on 1 to 4 cores and with and
   without AVX-512. A small vault's fingerprint also held in JavaScript and Wasm, when tried by hand.
   No processor but x86-64 has been tried.
@@ -93,13 +130,14 @@ Everything else is only tested, and indexes and integer overflow are checked at 
   the solution, the matrix's product, a mesh's stiffness and reactions, a brick's stresses and the
   principal stresses. The study and test/answers.stet also give the figures that were recorded before
   the tuning.
-- **The answers:** generated systems against dense elimination, and their residuals. A blocked front
-  has exactly the bits of the textbook's Cholesky factorisation.
+- **The answers:** generated systems against dense elimination, and their residuals at scales from
+  underflow to overflow. A blocked front has exactly the bits of the textbook's Cholesky
+  factorisation.
 - **Bad pivots:** negative, vanishing and noisy ones are refused and named, the same under racing
   threads.
 - **Fill and memory:** the fronts against plain symbolic elimination, a grid's fill against straight
   cuts, and the freeing of updates under a memory limit. The times above were measured by hand.
 - **Stresses:** a pier, a cantilever and a fixed arch against their formulas, and the balance of the
-  reactions.
+  reactions on any supports.
 
 The solver is in sparse/, and the model of the stone in stone/.

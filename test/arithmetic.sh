@@ -23,7 +23,8 @@ refuse() {
 sources=$(find . -name '*.stet' | grep -vE '^\./(src|test|tmp|out|dist)/')
 echo "$sources" | grep -q sparse/strips.stet
 
-grep -nE '^import ' $sources | grep -vE ":import (\.\.?/|($libraries)( |\$))" > "$work/found" || true
+grep -nE '^import ' $sources \
+  | grep -vE ":import (\.\.?/|($libraries)( |\$))" > "$work/found" || true
 grep -nE '^import .*/(src|test|tmp|out|dist)/' $sources >> "$work/found" || true
 refuse "These imports aren't known to keep to basic arithmetic"
 
