@@ -108,7 +108,7 @@ Proved of the masonry:
 Checked on every call, with a proof that no result gets past the check:
 - The order has each unknown once, each unknown is a pivot of one front, and each child comes before
   its parent. Looking an unknown up in a front never gives another unknown's row. How the order and
-  the tree are found isn't proved, and a fault there would be a panic.
+  the tree are found isn't proved, and a fault that broke those rules would be a panic.
 - A solution has one finite value for each load. A barrel's points, a response's figures and a
   residual are finite. That a response's principal stresses are finite too is only tested.
 
