@@ -178,6 +178,28 @@ test "a pivot that's lost in rounding is named in the caller's numbering" (at: u
     and pivot.is_near(F64.epsilon() * diagonal, 1e-30)
 }
 
+// Unknown 0 joins two hubs, and is tied to the ground by a spring of stiffness `ground`. Each hub
+// has `count * ratio` levers, which follow it freely. Every entry is exact, so the matrix is
+// singular if `ground` is 0, but eliminating the levers rounds the same way again and again.
+fn hubs_with_levers(count: Int, ratio: Int, ground: F64) -> Matrix {
+  (size, link) = (3 + 2 * count * ratio, 1.0 / 1024.0)
+  var entries: List<(Int, Int, F64)> = [(0, 0, 2.0 * link + ground)]
+  for hub in 1..=2 {
+    entries.extend([(hub, hub, F64(count) + link), (hub, 0, -link)])
+  }
+
+  for at in 3..size {
+    entries.extend([(at, at, F64(ratio)), (at, 1 + at % 2, -1.0)])
+  }
+
+  from_entries(size, entries)
+}
+
+test "a loose system is refused, though its long sums leave a pivot above the tolerance" {
+  set_time_limit(120s)
+  expect Factor(hubs_with_levers(4200, 13, 0.0)) fails BadPivot { unknown: 0..=2, .. }
+}
+
 test "the units of the unknowns don't decide whether a pivot has vanished" {
   matrix = samples.springs(36, samples.grid_links(6, 6))
   units = List.filled_by(36, unknown => 1.0.ldexp(unknown % 5 * 100 - 200))
