@@ -200,6 +200,18 @@ test "a loose system is refused, though its long sums leave a pivot above the to
   expect Factor(hubs_with_levers(4200, 13, 0.0)) fails BadPivot { unknown: 0..=2, .. }
 }
 
+test "however long its rows are, a system is refused if it's loose and solved if it's held" {
+  set_time_limit(120s)
+  (length, ratio) = (each(390, 5000, 70_000), each(3, 7, 11, 13))
+  count = length / ratio
+  expect Factor(hubs_with_levers(count, ratio, 0.0), 0.0) fails BadPivot { .. }
+
+  // The ground's spring carries the whole load.
+  held = Factor(hubs_with_levers(count, ratio, 1.0))
+  solution = held.solve(List.filled_by(held.size(), at => F64(Int(at == 0))))
+  expect solution[..3].all(value => value.is_near(1.0, 1e-3))
+}
+
 test "the units of the unknowns don't decide whether a pivot has vanished" {
   matrix = samples.springs(36, samples.grid_links(6, 6))
   units = List.filled_by(36, unknown => 1.0.ldexp(unknown % 5 * 100 - 200))
