@@ -108,7 +108,7 @@ pub fn factor_by(
   prove job.have_passed(triangle.lanes, 0, 0, triangle.tree.nodes.size)
   plan = Plan(triangle)
   factor = Factor { triangle, plan }
-  factor.check_for_noise(diagonals)
+  factor.check_for_noise(matrix.layout(), diagonals)
   factor
 }
 
@@ -119,22 +119,35 @@ const probe_count = 4
 // the estimate was at most 1.3e-5 if they could stand, and at least 0.15 if they could swing.
 const max_noise = 1e-3
 
+// `max_noise` leaves room for the roundings of a row this long. Regular bricks give at most 375.
+const ordinary_row_size = 400
+
+// How many epsilons of its diagonal entry a row's sums may be out by. Like terms can all round the
+// same way, each by up to half an epsilon of a sum that's half done on average.
+fn roundings_in(row_size: Int) -> F64 { 1.0 + F64(max(row_size - ordinary_row_size, 0)) / 4.0 }
+
 // Fails at the first pivot that's lost in rounding. The pivot of a structure that can swing should
 // be 0, but it collects errors from everything that swings with it, and those can pass the
 // tolerance.
 //
-// If D is the matrix's diagonal, a pivot's relative error is up to about epsilon times the squared
-// length of its row of L⁻¹ √D. Multiplying that by random vectors measures all its rows at once.
-fn Factor.check_for_noise(self, diagonals: [F64]) fails BadPivot {
+// If D is the matrix's diagonal times each row's roundings, a pivot's relative error is up to about
+// epsilon times the squared length of its row of L⁻¹ √D. Multiplying that by random vectors
+// measures all its rows at once.
+fn Factor.check_for_noise(self, pattern: Pattern, diagonals: [F64]) fails BadPivot {
   require diagonals.size == @size()
   claim if fails bad {
     0 <= bad.unknown < @size()
       and identical(bad.diagonal, diagonals[@triangle.tree.place_of[bad.unknown]])
   }
 
+  Triangle { tree, starts, lanes } = @triangle
+  scales = parallel.filled_by(diagonals.size, place => {
+    diagonals[place].sqrt() * roundings_in(pattern.row_size(tree.unknown_at[place])).sqrt()
+  })
+
   draws = parallel.filled_by(probe_count, seed => {
     var rng = random.new(seed)
-    diagonals.map(diagonal => diagonal.sqrt() * (rng.float() - 0.5))
+    scales.map(scale => scale * (rng.float() - 0.5))
   })
 
   var probes = List.filled(diagonals.size, [0.0; probe_count])
@@ -143,7 +156,6 @@ fn Factor.check_for_noise(self, diagonals: [F64]) fails BadPivot {
   }
 
   @triangle.solve_forward(@plan, edit probes)
-  Triangle { tree, starts, lanes } = @triangle
   variance = 1.0 / 12.0  // of rng.float()
   for place, values in probes {
     squared_length = values.sum(value => value * value) / (F64(probe_count) * variance)

@@ -94,6 +94,11 @@ pub inline fn Pattern.width(self, group: Int) -> Int { @firsts[group + 1] - @fir
 
 pub inline fn Pattern.group_of(self, unknown: Int) -> Int { @groups[unknown] }
 
+// The number of entries in an unknown's row, in both triangles.
+pub fn Pattern.row_size(self, unknown: Int) -> Int {
+  @neighbours.at(@group_of(unknown)).sum(other => @width(other))
+}
+
 // The groups that have blocks in this one's column, starting with itself.
 pub inline fn Pattern.later(self, group: Int) -> [u32] {
   @neighbours.at(group)[@earlier_counts[group]..]
