@@ -38,6 +38,20 @@ test "a star's hub goes last" {
   expect order(graph).last() == 0
 }
 
+// Links each of the first unknowns to all the others.
+fn hub_links(hub_count: Int, size: Int) -> List<(Int, Int)> {
+  List.filled_by(hub_count * size, link => (link / hub_count, link % hub_count))
+}
+
+fn fill_of(size: Int, links: [(Int, Int)]) -> Int {
+  (graph, members) = graphs.of_pattern(samples.springs(size, links).layout())
+  Tree(graph, members, order(graph)).entry_count()
+}
+
+test "a star with hundreds of hubs has next to no fill" {
+  expect fill_of(4000, hub_links(310, 4000)) <= 311 * 4000
+}
+
 fn has_plain_order(size: Int, links: [(Int, Int)]) -> Bool {
   (graph, _) = graphs.of_pattern(samples.springs(size, links).layout())
   order(graph) == plain_dissection.order(graph)
