@@ -52,6 +52,16 @@ test "a star with hundreds of hubs has next to no fill" {
   expect fill_of(4000, hub_links(310, 4000)) <= 311 * 4000
 }
 
+// That's what they would cost if they were eliminated last.
+test "however many hubs are added to a system, each costs about one row of the factor" {
+  set_time_limit(120s)
+  count = each(1, 40, 290, 330)
+  own = each(List<(Int, Int)>(), samples.grid_links(2500, 1), samples.grid_links(50, 50))
+  size = count + 2500
+  links = hub_links(count, size) + own.map(((a, b)) => (count + a, count + b))
+  expect fill_of(size, links) <= (fill_of(2500, own) + count * size) * 5 / 4
+}
+
 fn has_plain_order(size: Int, links: [(Int, Int)]) -> Bool {
   (graph, _) = graphs.of_pattern(samples.springs(size, links).layout())
   order(graph) == plain_dissection.order(graph)
