@@ -39,7 +39,7 @@ fn dissect(whole: Graph, part: Graph, vertices: [Int]) -> List<Int> {
       if piece.size <= leaf_size {
         minimum_degree.order(whole, piece)
       } else {
-        // allow(may-not-terminate): a side has at most three fifths of its part's weight.
+        // allow(may-not-terminate): each piece is smaller than its part.
         dissect(whole, cut_out(part, pieces.at(index), piece_of, renumbered), piece)
       }
     )
@@ -48,12 +48,13 @@ fn dissect(whole: Graph, part: Graph, vertices: [Int]) -> List<Int> {
   ordered
 }
 
-// Divides a part into its components, or else into two sides and their separator. Returns each
-// vertex's piece, the number of pieces, and how many of those are to be ordered.
+// Divides a part into its components, or its hubs from the rest, or else into two sides and their
+// separator. Returns each vertex's piece, the number of pieces, and how many are to be ordered.
 fn divide(part: Graph, seed: Int) -> (List<Int>, Int, Int) {
   // Each part has its own generator, so its cut doesn't depend on when the others are made.
   var rng = random.new(seed)
   if separator.find(part, edit rng) is some(cut) {
+    if cut.lighter_hubs(part) is some(is_hub) { return (is_hub.map(each => Int(each)), 2, 1) }
     return (cut.sides.map(side => Int(side)), Side.all.size, Int(Side.separator))
   }
 

@@ -81,3 +81,7 @@ test "the order is the plain method's" (width: u8, depth: u8, extra: u8, is_trip
 test "so is that of a block that's large enough for batches" {
   expect has_plain_order(17 * 17 * 17, samples.grid_links(17, 17, 17))
 }
+
+test "and that of a grid with hubs" {
+  expect has_plain_order(1600, samples.grid_links(40, 40) + hub_links(310, 1600))
+}

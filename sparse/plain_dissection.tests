@@ -59,8 +59,16 @@ fn dissect(whole: graphs.Graph, part: Part) -> List<Int> {
 
   // Each part has its own generator, so its cut doesn't depend on when the others are made.
   var rng = random.new(part.vertices[0])
-  sides = find(part.graph, edit rng).sides
-  pieces = part.split(sides.map(side => Int(side)), Side.all.size)
+  cut = find(part.graph, edit rng)
+
+  // Hubs go last in the separator's place, if there are many and they're lighter.
+  most_edges = 10 * part.graph.size().isqrt()
+  parted = part.split(part.graph.edges.map(edges => Int(edges.size > most_edges)), 2)
+  if max_patience <= parted[1].graph.weights.sum() < cut.weight(:separator) {
+    return dissect(whole, parted[0]) + parted[1].vertices
+  }
+
+  pieces = part.split(cut.sides.map(side => Int(side)), Side.all.size)
   dissect_each(whole, pieces[..Int(Side.separator)]) + pieces[Int(Side.separator)].vertices
 }
 

@@ -29,6 +29,20 @@ pub fn find(graph: Graph, edit rng: Rng) -> Cut? {
   find_in(graph, total, 1, edit moves, edit rng)
 }
 
+// A hub has far more neighbours than a mesh would give it. If one is left on a side, its neighbours
+// make up the separator, and a pass gives up before moving many hubs has paid. Says which vertices
+// are hubs, if there are that many and they weigh less than the separator.
+pub fn Cut.lighter_hubs(self, graph: Graph) -> List<Bool>? {
+  most_edges = 10 * graph.size().isqrt()
+  is_hub = List.filled_by(graph.size(), vertex => graph.edges_of(vertex).size > most_edges)
+  var weight = 0
+  for vertex, own in graph.weights {
+    if is_hub[vertex] { weight += own }
+  }
+
+  if max_patience <= weight < @weight(:separator) { is_hub } else { none }
+}
+
 // No edge is heavier than `heaviest`.
 fn find_in(graph: Graph, total: Int, heaviest: u32, edit moves: Moves, edit rng: Rng) -> Cut? {
   if graph.size() > coarsest_size {
