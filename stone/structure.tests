@@ -158,6 +158,12 @@ test "a bad mesh or stone is refused" {
   }) fails :not_finite
 }
 
+test "a brick that's listed twice is refused, since it would halve its stress" {
+  var mesh = pier(2, Axis.all)
+  mesh.bricks.push(mesh.bricks[0])
+  expect Structure(mesh, limestone) fails
+}
+
 test "a bad load is refused, even on a support" {
   structure = Structure(pier(1, Axis.all), limestone)
   expect structure.respond([:force(27, Vector.zero())]) fails :no_such_point(27)
