@@ -81,12 +81,22 @@ spec fn is_whole(mesh: Mesh) -> Bool {
     and (every freedom in mesh.held { has_point(mesh, freedom.point) })
 }
 
+// A brick's middle point is inside it, so any other brick that has that point fills the same space.
+spec fn are_middles_unshared(mesh: Mesh) -> Bool {
+  every a in 0..mesh.bricks.size {
+    every b in 0..mesh.bricks.size {
+      every at in 0..point_count { a == b or mesh.bricks[a][at] != mesh.bricks[b][13] }
+    }
+  }
+}
+
 spec fn is_free(mesh: Mesh, point: Int, axis: Int) -> Bool {
   every freedom in mesh.held { freedom.point != point or Int(freedom.axis) != axis }
 }
 
 pub fn Structure.new(take mesh: Mesh, stone: Stone) -> Structure fails Problem uses nothing {
   claim if succeeds { is_whole(mesh) and identical(result.mesh(), mesh) }
+  claim if succeeds { are_middles_unshared(mesh) }
   claim (fails :impossible_stone) == not stone.is_possible()
   claim if fails :no_such_point(point) { not has_point(mesh, point) }
 
@@ -137,6 +147,7 @@ fn gather(field: [Vector], points: [Int; point_count]) -> [Vector; point_count] 
 // Returns the model, and the tree to factor its stiffness by.
 fn prepare(take mesh: Mesh, stone: Stone) -> (Model, Tree) fails Problem {
   claim if succeeds { is_whole(mesh) and identical(result.0.mesh, mesh) }
+  claim if succeeds { are_middles_unshared(mesh) }
   claim if succeeds {
     every point, play in result.0.plays {
       every offset in 0..play.count { is_free(mesh, point, play.axes[offset]) }
