@@ -3,6 +3,7 @@
 import ./stress { Stone, Stress, Vector }
 
 pub const point_count = 27
+pub const middle_point = 13
 
 type PointNumber = Int where 0 <= it < point_count
 

@@ -7,7 +7,7 @@ import ../sparse/multifrontal
 import ../sparse/tree { Tree }
 import ../vault { Factor, Matrix }
 import ./assembly { Numbering, Play, Support, Use }
-import ./brick { Brick, Stresses, lane_count, point_count }
+import ./brick { Brick, Stresses, lane_count, middle_point, point_count }
 import ./mesh { Axis, Freedom, Mesh }
 import ./stress { Stone, Stress, Vector }
 
@@ -18,8 +18,9 @@ pub type Problem =
   | no_such_point(Int)
   | distorted_brick(Int)
   | unstable(Freedom)  // Its pivot was negative or had vanished.
-  | not_finite         // A point, a load, a stiffness or a result is infinite or NaN.
-  | underflow          // The loads or the displacements are so small that they've lost digits.
+  | not_finite  // A point, a load, a stiffness or a result is infinite or NaN.
+  | underflow  // The loads or the displacements are so small that they've lost digits.
+  | overlapping_bricks(Int, Int)  // The first has the second's middle point.
 
 Problem is Shown {
   fn text(self) -> Text {
@@ -27,6 +28,7 @@ Problem is Shown {
       :impossible_stone => "no stone has that stiffness, Poisson's ratio and density"
       :no_such_point(point) => "the mesh has no point {point}"
       :distorted_brick(brick) => "brick {brick} is flat or inside out"
+      :overlapping_bricks(a, b) => "bricks {a} and {b} fill the same space"
       :unstable(at) => "nothing stops point {at.point} from moving along {at.axis.name}"
       :not_finite => "a point, a load, a stiffness or a result isn't finite"
       :underflow => "the loads or the displacements are too small to compute with"
@@ -137,6 +139,44 @@ fn check_bricks(mesh: Mesh) fails Problem {
   }
 }
 
+fn check_overlaps(mesh: Mesh) fails Problem {
+  claim if succeeds { are_middles_unshared(mesh) }
+  claim if fails problem {
+    problem is :overlapping_bricks(a, b)
+      and a != b
+      and 0 <= a < mesh.bricks.size
+      and 0 <= b < mesh.bricks.size
+      and mesh.bricks[a].has(mesh.bricks[b][13])
+  }
+
+  var brick_around = List<Int?>.filled(mesh.points.size, none)
+  for index, points in mesh.bricks {
+    invariant every b in 0..index {
+      has_point(mesh, mesh.bricks[b][13]) and brick_around[mesh.bricks[b][13]] is not none
+    }
+
+    invariant every point in 0..brick_around.size {
+      if brick_around[point] is some(b) { 0 <= b < index and mesh.bricks[b][13] == point }
+    }
+
+    brick_around[points[middle_point]] = index
+  }
+
+  for index, points in mesh.bricks {
+    invariant every a in 0..index {
+      every at in 0..point_count {
+        has_point(mesh, mesh.bricks[a][at]) and (brick_around[mesh.bricks[a][at]] else a) == a
+      }
+    }
+
+    for point in points {
+      if brick_around[point] is some(other) and other != index {
+        fail :overlapping_bricks(index, other)
+      }
+    }
+  }
+}
+
 // Returns a field's values at a brick's points.
 fn gather(field: [Vector], points: [Int; point_count]) -> [Vector; point_count] {
   var values = [Vector.zero(); point_count]
@@ -163,6 +203,8 @@ fn prepare(take mesh: Mesh, stone: Stone) -> (Model, Tree) fails Problem {
   bricks = parallel.filled_by(mesh.bricks.size, index => {
     Brick.of(gather(mesh.points, mesh.bricks[index])) else fail Problem.distorted_brick(index)
   })
+
+  check_overlaps(mesh)
 
   // A point that's in no brick hasn't been looked at yet.
   if mesh.points.any(point => not point.is_finite()) { fail :not_finite }

@@ -161,7 +161,7 @@ test "a bad mesh or stone is refused" {
 test "a brick that's listed twice is refused, since it would halve its stress" {
   var mesh = pier(2, Axis.all)
   mesh.bricks.push(mesh.bricks[0])
-  expect Structure(mesh, limestone) fails
+  expect Structure(mesh, limestone) fails :overlapping_bricks(0, 2)
 }
 
 test "a bad load is refused, even on a support" {
