@@ -112,3 +112,13 @@ test "the relative residual tells a solution from a wrong one" {
   expect matrix.relative_residual([1.0, 2.0], [0.0, 2.0]) == 3.0 / (4.0 * 2.0 + 2.0)
   expect matrix.relative_residual([each(F64.nan(), 6e307), 2.0], [0.0, 5.0]) is none
 }
+
+fn of_one(value: F64) -> Matrix {
+  var builder = MatrixBuilder.new(1)
+  builder.add(0, 0, value)
+  builder.finish()
+}
+
+test "a wrong solution isn't called exact because its product underflows" {
+  expect of_one(1e-200).relative_residual([1e-200], [0.0]) is none
+}

@@ -178,12 +178,31 @@ test "a force that moves nothing measurably is refused, since no support would c
   expect structure.respond([:force(26, Vector { x: 1e-30, y: 0.0, z: 0.0 })]) fails :underflow
 }
 
-// It's so small that its stresses overflow long before its displacements or reactions do.
-fn speck() -> Structure {
+fn scaled_pier(scale: F64) -> Mesh {
   var mesh = pier(1, Axis.all)
-  for edit point in mesh.points { point = point * 1e-6 }
-  Structure(mesh, limestone)
+  for edit point in mesh.points { point = point * scale }
+  mesh
 }
+
+fn stress_at_base(scale: F64, stone: Stone, load: Load) -> F64 {
+  Structure(scaled_pier(scale), stone).respond([load]).stresses[0].zz
+}
+
+test "a weight or a strain that underflows is refused, and not given a stress of 0" {
+  (scale, stone, load) = each(
+    (1e-100, Stone { ..limestone, density: 1e-30 }, Load.own_weight),
+    (
+      1e70,
+      Stone { ..limestone, youngs_modulus: 1e200 },
+      Load.force(26, Vector { x: 1.0, y: 0.0, z: 0.0 }),
+    ),
+  )
+
+  expect stress_at_base(scale, stone, load) fails :underflow
+}
+
+// It's so small that its stresses overflow long before its displacements or reactions do.
+fn speck() -> Structure { Structure(scaled_pier(1e-6), limestone) }
 
 test "a stress that overflows is refused, though the other figures are finite" {
   expect speck().respond([:force(26, Vector { x: 1e290, y: 0.0, z: 0.0 })]) succeeds
