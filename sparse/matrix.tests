@@ -122,3 +122,15 @@ fn of_one(value: F64) -> Matrix {
 test "a wrong solution isn't called exact because its product underflows" {
   expect of_one(1e-200).relative_residual([1e-200], [0.0]) is none
 }
+
+test "at any scale, a residual that's given is the true one" {
+  for stiffness in -1000..1000 by 37 {
+    matrix = of_one(0.7.ldexp(stiffness))
+    for size in -1000..1000 by 41 {
+      match matrix.relative_residual([0.3.ldexp(size)], [0.0]) {
+        some(residual) => { expect residual == 1.0 }
+        none => { expect (stiffness + size).abs() > 1000 }
+      }
+    }
+  }
+}

@@ -201,6 +201,32 @@ test "a weight or a strain that underflows is refused, and not given a stress of
   expect stress_at_base(scale, stone, load) fails :underflow
 }
 
+// Each of these is a power of two. A weight's stress grows with the pier's size, a force's falls
+// with its square, and the stone's stiffness changes neither.
+test "at any scale, a stress that's given is the ordinary pier's, scaled" {
+  (size, stiffness) = (each(-350, -330, -100, 0, 100, 230), each(-600, 0, 700))
+  (density, strength) = (each(-1000, -100, 0, 500), each(-1060, -900, 0, 600))
+  stone = Stone {
+    ..limestone,
+    youngs_modulus: 20e9.ldexp(stiffness),
+    density: 2200.0.ldexp(density),
+  }
+
+  along = Vector { x: 1.0, y: 0.0, z: 0.0 }
+  for (ordinary, load, power) in [
+    (Load.own_weight, Load.own_weight, density + size),
+    (Load.push(along), Load.push(along * 1.0.ldexp(strength)), strength + density + size),
+    (Load.force(26, along), Load.force(26, along * 1.0.ldexp(strength)), strength - 2 * size),
+  ] {
+    stress = stress_at_base(1.0.ldexp(size), stone, load) catch _ {
+      expect [size, stiffness, density, strength].any(exponent => exponent.abs() > 100)
+      continue
+    }
+
+    expect (stress.ldexp(-power) / stress_at_base(1.0, limestone, ordinary)).is_near(1.0, 1e-10)
+  }
+}
+
 // It's so small that its stresses overflow long before its displacements or reactions do.
 fn speck() -> Structure { Structure(scaled_pier(1e-6), limestone) }
 
