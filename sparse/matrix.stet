@@ -190,7 +190,8 @@ fn Matrix.band_times(self, band: Band, vector: [F64]) -> List<F64> {
 }
 
 // Measures how nearly `solution` solves the system, as |b - A x| / (|A| |x| + |b|) in the maximum
-// norm. Rounding alone leaves about 1e-16. It's none if any part of that isn't finite.
+// norm. Rounding alone leaves about 1e-16, or more if rows are very long. It's none if any part of
+// that isn't finite, or if the divisor underflows.
 pub fn Matrix.relative_residual(self, solution: [F64], loads: [F64]) -> F64? uses nothing {
   require solution.size == @size(), loads.size == @size()
   claim if result is some(ratio) { ratio.is_finite() }
@@ -203,7 +204,9 @@ pub fn Matrix.relative_residual(self, solution: [F64], loads: [F64]) -> F64? use
   })
 
   residual = largest(in_bands.map(each => each.0))
-  scale = @norm * largest(in_bands.map(each => each.1)) + largest(in_bands.map(each => each.2))
+  (value, load) = (largest(in_bands.map(each => each.1)), largest(in_bands.map(each => each.2)))
+  scale = @norm * value + load
+  if scale < F64.smallest_normal() and (load > 0.0 or (@norm > 0.0 and value > 0.0)) { return none }
   ratio = if residual == 0.0 { 0.0 } else { residual / scale }
   if scale.is_finite() and ratio.is_finite() { ratio } else { none }
 }

@@ -505,7 +505,7 @@ pub fn Factor.solve(self, loads: [F64]) -> List<F64> fails BadLoads uses nothing
 }
 
 // Below this, a figure's own rounding error is subnormal, so the residual may be far from tiny.
-const least_scale = F64.smallest_normal() / F64.epsilon()
+pub const least_scale = F64.smallest_normal() / F64.epsilon()
 
 // Only the largest load and value count, since the residual is measured against those.
 fn has_underflowed(largest_load: F64, largest_value: F64) -> Bool {

@@ -2,8 +2,8 @@
 import parallel
 import ../sparse/hashing { Fingerprint }
 import ../sparse/lists { Lists }
-import ../sparse/matrix
-import ../sparse/multifrontal
+import ../sparse/matrix { largest }
+import ../sparse/multifrontal { least_scale }
 import ../sparse/tree { Tree }
 import ../vault { Factor, Matrix }
 import ./assembly { Numbering, Play, Support, Use }
@@ -17,9 +17,9 @@ pub type Problem =
   | impossible_stone
   | no_such_point(Int)
   | distorted_brick(Int)
-  | unstable(Freedom)  // Its pivot was negative or had vanished.
-  | not_finite  // A point, a load, a stiffness or a result is infinite or NaN.
-  | underflow  // The loads or the displacements are so small that they've lost digits.
+  | unstable(Freedom)             // Its pivot was negative or had vanished.
+  | not_finite                    // A point, a load, a stiffness or a result is infinite or NaN.
+  | underflow                     // The masses, the loads or the results have lost digits.
   | overlapping_bricks(Int, Int)  // The first has the second's middle point.
 
 Problem is Shown {
@@ -31,7 +31,7 @@ Problem is Shown {
       :overlapping_bricks(a, b) => "bricks {a} and {b} fill the same space"
       :unstable(at) => "nothing stops point {at.point} from moving along {at.axis.name}"
       :not_finite => "a point, a load, a stiffness or a result isn't finite"
-      :underflow => "the loads or the displacements are too small to compute with"
+      :underflow => "the masses, the loads or the results are too small to compute with"
     }
   }
 }
@@ -222,6 +222,8 @@ fn prepare(take mesh: Mesh, stone: Stone) -> (Model, Tree) fails Problem {
   )
 
   stiffness = matrix.of(pattern, take values else fail :not_finite)
+  has_weight = stone.density > 0.0 and not bricks.is_empty()
+  if has_weight and largest(masses) < least_product(stone.density) { fail :underflow }
   (
     Model {
       mesh,
@@ -234,6 +236,11 @@ fn prepare(take mesh: Mesh, stone: Stone) -> (Model, Tree) fails Problem {
     },
     tree,
   )
+}
+
+// Below this, a product with `factor` may have lost digits, or its other factor may have.
+fn least_product(factor: F64) -> F64 {
+  if factor > 1.0 { least_scale * factor } else { least_scale }
 }
 
 fn masses_of(mesh: Mesh, bricks: [Brick], stone: Stone) -> List<F64> {
@@ -309,6 +316,10 @@ pub fn Structure.respond(self, loads: [Load]) -> Response fails Problem uses not
   claim if succeeds { result.relative_residual.is_finite() }
 
   forces = @model.forces(loads)
+  if forces.all(force => force == Vector.zero()) and loads.any(load => @model.is_too_slight(load)) {
+    fail :underflow
+  }
+
   var on_unknowns = List.filled(@factor.size(), 0.0)
   for point, play in @model.plays {
     for offset, axis in play.axes[..play.count] {
@@ -326,6 +337,12 @@ pub fn Structure.respond(self, loads: [Load]) -> Response fails Problem uses not
 
   displacements = @model.plays.map(play => play.spread(solution[play.first..], Vector.zero()))
   stresses = @model.stresses(displacements)
+  least_stress = least_product(@model.stone.youngs_modulus)
+  if stresses.all(stress => largest(stress.components()) < least_stress)
+      and largest(solution) > 0.0 {
+    fail :underflow
+  }
+
   reactions = @model.reactions(forces, solution)
   relative_residual =
     @model.stiffness.relative_residual(solution, on_unknowns) else fail :not_finite
@@ -374,6 +391,13 @@ fn Model.forces(self, loads: [Load]) -> List<Vector> fails Problem {
   }
 
   forces
+}
+
+// Whether it's a push whose forces may all be rounded to 0, which would look like no load.
+fn Model.is_too_slight(self, load: Load) -> Bool {
+  :push(Vector { x, y, z }) = load else return false
+  (fraction, mass) = (largest([x, y, z]), largest(@masses))
+  fraction > 0.0 and mass > 0.0 and fraction * mass < least_scale
 }
 
 fn Model.stresses(self, displacements: [Vector]) -> List<Stress> fails Problem {
