@@ -41,6 +41,15 @@ pub fn MatrixBuilder.new(size: UnknownCount) -> MatrixBuilder {
 pub fn MatrixBuilder.add(edit self, row: Int, column: Int, value: F64) fails BadEntry {
   claim succeeds == (0 <= column <= row < old @columns.size and value.is_finite())
   claim if fails { identical(self, old self) }
+  claim if succeeds {
+    @columns.size == old @columns.size and every other in 0..@columns.size {
+      was = (old self).columns[other]
+      identical(
+        @columns[other],
+        if other == column { was + [Term { row: u32(row), value }] } else { was },
+      )
+    }
+  }
 
   at = Position { row, column }
   if not (0 <= row < @columns.size and 0 <= column < @columns.size) { fail :outside(at) }

@@ -299,6 +299,7 @@ pub fn Structure.respond(self, loads: [Load]) -> Response fails Problem uses not
   }
 
   claim if fails :no_such_point(point) { not has_point(@mesh(), point) }
+  claim if fails problem { problem is :no_such_point(_) | :not_finite | :underflow }
   claim if succeeds {
     result.displacements.size == count
       and result.stresses.size == count
