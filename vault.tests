@@ -178,6 +178,15 @@ test "a pivot that's lost in rounding is named in the caller's numbering" (at: u
     and pivot.is_near(F64.epsilon() * diagonal, 1e-30)
 }
 
+test "a lost pivot is refused where the first four random loads all miss it" {
+  set_time_limit(120s)
+  last = 694_701
+  entries = List.filled_by(last, at => (at, at, 1.0))
+    + [(last, last - 1, each(1.0, -1.0)), (last, last, 1.0 + F64.epsilon())]
+  expect Factor(from_entries(last + 1, entries), 0.0) fails BadPivot { unknown, .. }
+    and unknown == last
+}
+
 // Unknown 0 joins two hubs, and is tied to the ground by a spring of stiffness `ground`. Each hub
 // has `count * ratio` levers, which follow it freely. Every entry is exact, so the matrix is
 // singular if `ground` is 0, but eliminating the levers rounds the same way again and again.
