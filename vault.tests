@@ -187,6 +187,17 @@ test "a lost pivot is refused where the first four random loads all miss it" {
     and unknown == last
 }
 
+// The last pivot is 1024 epsilon, and its error is about 48.
+test "a pivot that's well past the limit of noise is refused, whichever way its unknowns move" {
+  var rng = random.new(1)
+  for _ in 0..10_000 {
+    entries = List.filled_by(24, at => (at, at, 1.0))
+      + List.filled_by(24, at => (24, at, F64(2 * rng.below(2) - 1)))
+      + [(24, 24, 24.0 + 1024.0 * F64.epsilon())]
+    expect Factor(from_entries(25, entries), 0.0) fails BadPivot { .. }
+  }
+}
+
 // Unknown 0 joins two hubs, and is tied to the ground by a spring of stiffness `ground`. Each hub
 // has `count * ratio` levers, which follow it freely. Every entry is exact, so the matrix is
 // singular if `ground` is 0, but eliminating the levers rounds the same way again and again.
