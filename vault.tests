@@ -149,7 +149,7 @@ test "unless the caller says otherwise, a pivot vanishes at 1e-10 of its diagona
   expect Factor(nearly_tied(1.01e-10)) succeeds
 }
 
-// The second pivot's error is about 2 epsilon, which four random loads estimate to within a few
+// The second pivot's error is about 2 epsilon, which the random loads estimate to within a few
 // times.
 test "a pivot is lost in rounding when its error is about a thousandth of it" {
   error = 2.0 * F64.epsilon()

@@ -113,7 +113,8 @@ pub fn factor_by(
 }
 
 // Each pivot's rounding error is estimated from this many random loads, which are always the same.
-const probe_count = 4
+// They all miss a pivot that's nothing but rounding about once in 1e11.
+const probe_count = 8
 
 // A pivot has also vanished if its rounding error may be this fraction of it. In 864 trial vaults,
 // the estimate was at most 1.3e-5 if they could stand, and at least 0.15 if they could swing.
