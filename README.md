@@ -87,8 +87,9 @@ Proved of the solver:
   What that check estimates is only tested.
 - **A `BadPivot` names one of your unknowns,** and has that one's diagonal entry. That it's the
   first to fail is only tested.
-- `MatrixBuilder.add` accepts exactly the finite values that are in the lower triangle, and changes
-  nothing when it refuses one.
+- `MatrixBuilder.add` accepts exactly the finite values that are in the lower triangle, stores each
+  for its own entry, and changes nothing when it refuses one. That `finish` sums them into the right
+  places is only tested.
 - `Factor.solve` refuses loads that aren't finite or are of the wrong number, and only blames them
   for those faults if they have them.
 - **The innermost loops round as plain sums do,** bit for bit: the products and divisions of a tile
@@ -100,6 +101,8 @@ Proved of the masonry:
   that names a point which the mesh doesn't have. `respond` refuses a load that isn't finite or is
   on such a point. A stone or a point is only called impossible or missing if it is. Refusing a
   distorted brick is only tested.
+- A mesh is refused if one brick has another's middle point, as a brick that's listed twice does.
+  Other overlaps aren't looked for.
 - An unstable structure is blamed on one of its own points, and never along an axis that's held.
 - A response has one displacement, one stress and one reaction for each point.
 - `Barrel.mesh` refuses lengths and counts that aren't positive, a length that isn't finite, too low
@@ -134,10 +137,11 @@ Everything else is only tested.
   underflow to overflow. A blocked front has exactly the bits of the textbook's Cholesky
   factorisation.
 - **Bad pivots:** negative, vanishing and noisy ones are refused and named, the same under racing
-  threads.
+  threads, and with rows of up to 70,000 entries.
 - **Fill and memory:** the fronts against plain symbolic elimination, a grid's fill against straight
-  cuts, and the freeing of updates under a memory limit. The times above were measured by hand.
-- **Stresses:** a pier, a cantilever and a fixed arch against their formulas, and the balance of the
-  reactions on any supports.
+  cuts, the fill from hundreds of full rows, and the freeing of updates under a memory limit. The
+  times above were measured by hand.
+- **Stresses:** a pier, a cantilever and a fixed arch against their formulas, the balance of the
+  reactions on any supports, and a pier's stress at scales from underflow to overflow.
 
 The solver is in sparse/, and the model of the stone in stone/.

@@ -15,8 +15,9 @@ pub type PivotTolerance = F64 where 0.0 <= it < 1.0
 
 pub const default_pivot_tolerance = 1e-10
 
-// The first pivot, in the order of elimination, that was negative or had vanished. `unknown` is in
-// the caller's numbering, and `diagonal` is its entry in the matrix.
+// The first pivot, in the order of elimination, that was negative or too small, or else the first
+// that was lost in rounding. `unknown` is in the caller's numbering, and `diagonal` is its entry in
+// the matrix.
 pub data BadPivot { unknown: Int, pivot: F64, diagonal: F64 }
 
 BadPivot is Shown {

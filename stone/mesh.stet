@@ -14,6 +14,7 @@ pub data Freedom { point: Int, axis: Axis }
 pub data Mesh { points: List<Vector>, bricks: List<[Int; point_count]>, held: List<Freedom> }
 
 // Returns the first of the points that are nearest to a place, or none if the mesh is empty.
+// Distances are squared, so all those above about 1e154 tie, as do those below about 1e-162.
 pub fn Mesh.nearest_point(self, place: Vector) -> Int? {
   require place.is_finite()
 
