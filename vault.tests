@@ -54,7 +54,7 @@ fn is_solved(matrix: Matrix, solution: [F64], loads: [F64]) -> Bool {
   matrix.relative_residual(solution, loads) is some(residual) and residual < 1e-15
 }
 
-test "a small system's solution is dense elimination's" (points: u8, links: u8, is_tripled: Bool) {
+fn compare_with_dense(points: u8, links: u8, is_tripled: Bool) {
   matrix = if is_tripled {
     size = Int(points % 40)
     samples.springs(3 * size, samples.in_threes(size, samples.random_links(size, links, points)))
@@ -67,8 +67,20 @@ test "a small system's solution is dense elimination's" (points: u8, links: u8, 
   expect is_solved(matrix, solution, loads)
   expected = dense_solve(matrix, loads)
   scale = expected.map(value => value.abs()).max() else 0.0
-  for unknown, value in solution { expect value.is_near(expected[unknown], 1e-11 * scale) }
+
+  // Either method may be out by epsilon times the condition number. The eigenvalues are from the
+  // ground's 0.01 up to twice the largest diagonal entry.
+  condition = 2.0 * (List.filled_by(matrix.size(), at => matrix.at(at, at)).max() else 0.0) / 0.01
+  rounding = 2.0 * F64.epsilon() * condition
+  tolerance = if rounding > 1e-11 { rounding } else { 1e-11 }
+  for unknown, value in solution { expect value.is_near(expected[unknown], tolerance * scale) }
 }
+
+test "a small system's solution is dense elimination's" (points: u8, links: u8, is_tripled: Bool) {
+  compare_with_dense(points, links, is_tripled)
+}
+
+test "so is that of three unknowns with hundreds of springs" { compare_with_dense(41, 223, true) }
 
 test "systems of awkward shapes are solved" {
   size = 150
