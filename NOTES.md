@@ -1,22 +1,12 @@
 # Notes
 
 ## Open questions
-- **How small is a "vanishingly small" pivot?** SPEC.md gives no number. A pivot is judged against
-  its own unknown's diagonal entry, so that the choice of units doesn't matter, and the caller can
-  set the ratio. Whatever the ratio, a pivot has also vanished if it's subnormal, or if its
-  estimated rounding error is a thousandth of it. That estimate is made once the last front is done.
-- **Is an estimate of that error enough?** It comes from fixed random loads, which miss a pivot
-  that's all rounding about once in 1e11, and a matrix could be built to defeat them. The ratio still
-  applies then. The exact error would take about as long again as factoring.
-- **How tiny is a "tiny" residual?** A vault's is under 1e-15, but sums are plain, so rows of 100,000
-  entries have left 4e-12. Refining each solution would cost a second solve, and change every figure.
-- **How far should a caller's own mesh be checked?** Bricks are only refused for overlapping if one
-  has another's middle point. Otherwise the stone that they share counts twice, and finding it would
-  take a geometric search with a tolerance. A brick's shape is only checked at 54 places.
-- **Is a fused multiply-add "basic" arithmetic?** It's taken not to be.
-- **Which figures are "answers" in rule 4?** A solution, a residual, a response and the principal
-  stresses of one. `Matrix.times`, and `principal` of a stress that the caller made up, are plain
-  arithmetic that can overflow. The `pivot` in a `BadPivot` is given as it was, even if it's a NaN.
+- **Should two joints that share points split what passes there?** The ticket gives a joint all that
+  the piece receives at its points, so each reports it in full, and their sum counts it twice. Rule
+  9 is taken to be about joints that share no point. Faces that meet can be named as one joint.
+- **Which side of a bed joint is a point force on?** In a line of thrust, as in a joint's report,
+  it's part of what the piece receives. So a force on the crown's joint is judged against the course
+  on its right, and a vault's mirror image can get another reach.
 
 ## Rules that must always hold
 1. My checker gets the very same figures as I do, to the bit, on any machine and any number of
@@ -27,12 +17,24 @@
 3. A negative or vanishing pivot never gives me figures. I'm told which of my unknowns is
    responsible, and my checker is told the same one.
 4. Input that makes no sense is refused, and I'm never handed an infinity or a NaN as an answer.
+   Answers are solutions, residuals, responses and their principal stresses, and both kinds of report.
 5. A vault of a hundred thousand unknowns factors in seconds, with little fill, and no update is
    kept once its parent has absorbed it.
 6. I can use one factor for any number of loads, and no load changes the answer to another.
 7. The stresses are those of the stone that I described, and the supports carry all of the load.
+8. I'm never told that a vault stands without a line that balances my loads, and presses every joint
+   within its depth without slipping.
+9. Joints that cut a piece free balance its loads and supports, to within rounding, however coarse
+   the mesh.
 
 ## Other rules
+- Whatever the tolerance, a pivot has vanished if it's subnormal, or if its estimated rounding error
+  is a thousandth of it. The estimate comes from fixed random loads, which miss a pivot that's all
+  rounding about once in 1e11, and a matrix could be built to defeat them.
+- The `pivot` in a `BadPivot` is given as it was, even if it's a NaN.
+- Solutions aren't refined. A vault's residual is under 1e-15, but rows of 100,000 entries have left
+  4e-12.
+- Stone that's shared by bricks which overlap counts twice. A brick's shape is checked at 54 places.
 - The unknown that's named is the first in the order of elimination whose pivot fails the ratio or
   is subnormal, or if there's none, the first that's lost in rounding. If a whole part is loose,
   that's one of the unknowns that move with it, and it may be far from the missing support.
@@ -56,3 +58,19 @@
 - A stress above about 4e307 counts as an overflow, since its principal stresses might be infinite.
 - A point's stress is the mean over the bricks that share it.
 - A barrel's rise is at least half its span, and it's one rib's width longer than its bays.
+- A joint's face is eight flat triangles around its middle point. If the joint isn't flat, its
+  centroid weights them by the area that's seen along the normal, and its centre of pressure is in
+  the plane through that centroid.
+- A face turns a right angle if any quarter of it does, or comes within the rounding of its points.
+- A joint with several faults is refused for the first in this order: a missing brick, a missing
+  point, no faces, a stray point, a face inside the piece, no mean normal, a face that turns. The
+  lowest brick or point at fault is named.
+- Verdicts and slipping go by the figures as reported, with no allowance for rounding. So a joint that
+  carries only rounding error can get any verdict, and at friction 0 a shear of that size slips.
+- A line's forces are those on each bed joint's piece, and its centres are halfway along the nave.
+- A line is only given if its figures as reported press every joint and slip at none. If the only
+  lines are within rounding of failing that, there may be said to be none.
+- A line is refused for a structure whose mesh, with its supports, isn't exactly the barrel's, and
+  for any load with a part along the nave, even if another load cancels it.
+- Both kinds of report refuse all the loads that `respond` does, and figures of their own that
+  overflow or underflow.
