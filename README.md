@@ -31,6 +31,9 @@ fn main() {
 more than 1e-10 of its diagonal entry, which `Factor.new(matrix, pivot_tolerance: …)` changes, or if
 it's lost in rounding. The environment variable `STET_CORES` limits the threads.
 
+A matrix's product, `Matrix.times`, is plain arithmetic, and can overflow to an infinity or a NaN. So
+can the principal stresses of a `Stress` that you made up yourself.
+
 ## Analysing a vault
 
 ```stet
@@ -133,9 +136,9 @@ Everything else is only tested.
   the solution, the matrix's product, a mesh's stiffness and reactions, a brick's stresses and the
   principal stresses. The study and test/answers.stet also give the figures that were recorded before
   the tuning.
-- **The answers:** generated systems against dense elimination, and their residuals at scales from
-  underflow to overflow. A blocked front has exactly the bits of the textbook's Cholesky
-  factorisation.
+- **The answers:** generated systems against dense elimination, to 1e-11, or 2e-11 for three
+  unknowns, and their residuals at scales from underflow to overflow. A blocked front has exactly the
+  bits of the textbook's Cholesky factorisation.
 - **Bad pivots:** negative, vanishing and noisy ones are refused and named, the same under racing
   threads, and with rows of up to 70,000 entries.
 - **Fill and memory:** the fronts against plain symbolic elimination, a grid's fill against straight

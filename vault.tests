@@ -68,11 +68,8 @@ fn compare_with_dense(points: u8, links: u8, is_tripled: Bool) {
   expected = dense_solve(matrix, loads)
   scale = expected.map(value => value.abs()).max() else 0.0
 
-  // Either method may be out by epsilon times the condition number. The eigenvalues are from the
-  // ground's 0.01 up to twice the largest diagonal entry.
-  condition = 2.0 * (List.filled_by(matrix.size(), at => matrix.at(at, at)).max() else 0.0) / 0.01
-  rounding = 2.0 * F64.epsilon() * condition
-  tolerance = if rounding > 1e-11 { rounding } else { 1e-11 }
+  // Three unknowns can share hundreds of springs, which makes them the worst conditioned.
+  tolerance = if matrix.size() == 3 { 2e-11 } else { 1e-11 }
   for unknown, value in solution { expect value.is_near(expected[unknown], tolerance * scale) }
 }
 
@@ -81,6 +78,12 @@ test "a small system's solution is dense elimination's" (points: u8, links: u8, 
 }
 
 test "so is that of three unknowns with hundreds of springs" { compare_with_dense(41, 223, true) }
+
+// Of all that can be generated, these differ most: 1.5e-11 for three unknowns, and else 9.5e-12.
+test "so are those that come nearest to the tolerances" {
+  compare_with_dense(1, 204, true)
+  compare_with_dense(162, 255, true)
+}
 
 test "systems of awkward shapes are solved" {
   size = 150
