@@ -37,3 +37,18 @@ pub fn points_where(mesh: Mesh, is_wanted: fn(Vector) -> Bool) -> List<Int> {
 pub fn level(mesh: Mesh, piece: [Int], z: F64) -> Joint {
   Joint { piece, points: points_where(mesh, place => place.z == z) }
 }
+
+// A rotation that leaves no axis alone, and that rounds.
+pub fn turned(vector: Vector) -> Vector {
+  xyz(
+    vector.dot(xyz(2.0, 3.0, 6.0)),
+    vector.dot(xyz(3.0, -6.0, 2.0)),
+    vector.dot(xyz(6.0, 2.0, -3.0)),
+  ) / 7.0
+}
+
+pub fn moved(mesh: Mesh, move: fn(Vector) -> Vector) -> Mesh {
+  Mesh { ..mesh, points: mesh.points.map(move) }
+}
+
+pub fn is_near(a: Vector, b: Vector, tolerance: F64) -> Bool { (a - b).length() <= tolerance }

@@ -12,6 +12,8 @@ pub type JointFlaw =
   | no_faces
   | stray_point(Int)
   | inner_face(Int, Int)  // It's between these two bricks.
+  | no_mean_normal
+  | turned_face(Int)  // This brick's face is a right angle or more from the mean normal.
 
 JointFlaw is Shown {
   fn text(self) -> Text {
@@ -21,6 +23,8 @@ JointFlaw is Shown {
       :no_faces => "no face of the piece has all nine of its points named"
       :stray_point(point) => "point {point} is on none of its faces"
       :inner_face(a, b) => "a face is between bricks {a} and {b}, which are both in the piece"
+      :no_mean_normal => "its faces cancel out, so they have no mean normal"
+      :turned_face(brick) => "a face of brick {brick} turns a right angle or more from its normal"
     }
   }
 }
