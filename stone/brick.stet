@@ -151,6 +151,32 @@ pub simd fn Gradients.new(brick: Brick) -> Gradients {
   Gradients { plain, weighted }
 }
 
+// The force that each point needs to hold the brick in a displaced shape. It's the brick's
+// stiffness times the displacements, so the forces balance however coarse the brick is.
+pub fn Gradients.forces(
+  self,
+  stone: Stone,
+  displacements: [Vector; point_count],
+) -> [Vector; point_count] {
+  var forces = [Vector.zero(); point_count]
+  for place in 0..point_count {
+    var rates = [Vector.zero(); 3]
+    for axis, slopes in @plain[place] {
+      for point, displacement in displacements { rates[axis] += displacement * slopes[point] }
+    }
+
+    Stress { xx, yy, zz, xy, yz, zx } = stone.stress(rates[0], rates[1], rates[2])
+    [by_x, by_y, by_z] = @weighted[place]
+    for point, edit force in forces {
+      force += Vector { x: xx, y: xy, z: zx } * by_x[point]
+        + Vector { x: xy, y: yy, z: yz } * by_y[point]
+        + Vector { x: zx, y: yz, z: zz } * by_z[point]
+    }
+  }
+
+  forces
+}
+
 // Stiffnesses are found for this many of a brick's points at a time.
 pub const lane_count = 8
 

@@ -122,3 +122,13 @@ test "an even strain gives its stress at every point, and takes the work that it
     1e-4 * (even.xx + 5.0 * even.yy - 2.0 * even.zz - even.xy + 3.0 * even.yz + 4.0 * even.zx)
   expect work.is_near(8.0 * per_volume, 1e-7)
 }
+
+test "the forces at a brick's points are its stiffness times their displacements" (seed: u8) {
+  var rng = random.new(seed)
+  brick = curved_brick()
+  displacements = displaced(brick, _ => Vector { x: rng.float(), y: rng.float(), z: rng.float() })
+  found = Gradients(brick).forces(limestone, displacements)
+  for at, expected in forces(brick, displacements) {
+    expect found[at / 3].component(at % 3).is_near(expected, 1e-13 * limestone.youngs_modulus)
+  }
+}
