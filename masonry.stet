@@ -3,6 +3,8 @@
 pub module
 
 import ./stone/barrel
+import ./stone/bearing
+import ./stone/joint
 import ./stone/mesh
 import ./stone/stress
 import ./stone/structure
@@ -26,6 +28,14 @@ pub type Structure = structure.Structure
 pub type Load = structure.Load
 pub type Response = structure.Response
 pub type Problem = structure.Problem
+
+pub type Joint = joint.Joint
+pub type JointReport = bearing.JointReport
+pub type Pressure = bearing.Pressure
+pub type Verdict = bearing.Verdict
+pub type BadJoint = structure.BadJoint
+pub type JointFlaw = joint.JointFlaw
+pub type BadFriction = structure.BadFriction
 
 // A Structure lends out its stiffness and its factor.
 pub type Matrix = vault.Matrix

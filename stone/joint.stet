@@ -30,7 +30,9 @@ JointFlaw is Shown {
 }
 
 // Lists each brick and point once, in rising order, which fixes the order of every sum over them.
-pub fn Joint.in_order(self) -> Joint { Joint { piece: rising(@piece), points: rising(@points) } }
+internal fn Joint.in_order(self) -> Joint {
+  Joint { piece: rising(@piece), points: rising(@points) }
+}
 
 fn rising(numbers: [Int]) -> List<Int> { Set.of(numbers).keys().sorted() }
 
@@ -52,7 +54,7 @@ fn faces_of(brick: Int, points: [Int; point_count]) -> List<Face> {
   })
 }
 
-pub fn Joint.faces(self, mesh: Mesh) -> List<Face> fails JointFlaw {
+internal fn Joint.faces(self, mesh: Mesh) -> List<Face> fails JointFlaw {
   for brick in @piece {
     if not 0 <= brick < mesh.bricks.size { fail :no_such_brick(brick) }
   }

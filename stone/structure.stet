@@ -1,4 +1,6 @@
 // Turns a mesh into a stiffness matrix, and the solutions of that into stresses and reactions.
+part reports
+
 import parallel
 import ../sparse/hashing { Fingerprint }
 import ../sparse/lists { Lists }
@@ -7,8 +9,11 @@ import ../sparse/multifrontal { least_scale }
 import ../sparse/tree { Tree }
 import ../vault { Factor, Matrix }
 import ./assembly { Numbering, Play, Support, Use }
-import ./brick { Brick, Stresses, lane_count, middle_point, point_count }
+import ./bearing { JointReport }
+import ./brick { Brick, Gradients, Stresses, lane_count, middle_point, point_count }
+import ./joint { Joint, JointFlaw }
 import ./mesh { Axis, Freedom, Mesh }
+import ./section { Section }
 import ./stress { Stone, Stress, Vector }
 
 const gravity = 9.80665
