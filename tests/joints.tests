@@ -1,6 +1,10 @@
 // What joints carry, as a caller sees it.
-import ../masonry { BadFriction, BadJoint, Joint, JointReport, Load, Problem, Structure, limestone }
-import ../stone/blocks { is_near, level, pier, xyz }
+import random { Rng }
+import ../masonry {
+  Axis, BadFriction, BadJoint, Freedom, Joint, JointReport, Load, Problem, Stone, Structure, Vector,
+  limestone,
+}
+import ../stone/blocks { block, is_near, level, moved, pier, points_where, turned, xyz }
 
 fn on_pier(piece: [Int], z: F64, others: [Load], friction: F64 = 0.6) -> JointReport {
   joint = level(pier(), piece, z)
@@ -85,4 +89,107 @@ test "bad friction and bad loads are refused" {
   expect on_pier([0], 0.0, [], each(-0.1, F64.nan(), F64.infinity())) fails BadFriction { .. }
   expect on_pier([0], 0.0, [:force(81, xyz(0.0, 0.0, 0.0))]) fails Problem.no_such_point(81)
   expect on_pier([0], 0.0, [:push(xyz(F64.nan(), 0.0, 0.0))]) fails Problem.not_finite
+}
+
+fn any_vector(edit rng: Rng) -> Vector { xyz(rng.float(), rng.float(), rng.float()) - 0.5 }
+
+// This bends the joints, and keeps every volume.
+fn warped(place: Vector) -> Vector { turned(place + xyz(0.0, 0.0, 0.1 * place.x * place.x)) }
+
+// The piece is the two middle courses of a wall. This doesn't use the package's masses or gravity.
+test "the joints that cut a piece free balance its loads and supports" (seed: u16) {
+  var rng = random.new(seed)
+  plain = block(2, 1, 4)
+  var mesh = moved(plain, warped)
+  for _ in 0..seed % 30 {
+    mesh.held.push(Freedom { point: rng.below(mesh.points.size), axis: Axis.all[rng.below(3)] })
+  }
+
+  push = any_vector(edit rng)
+  forces = List.filled_by(12, _ => (rng.below(mesh.points.size), any_vector(edit rng) * 1e5))
+  loads = [Load.own_weight, Load.push(push)] + forces.map(((at, force)) => Load.force(at, force))
+  structure = Structure(mesh, limestone)
+
+  var total = (push - xyz(0.0, 0.0, 1.0)) * (4.0 * 2200.0 * 9.80665)
+  var moment = turned(xyz(1.0, 0.5, 2.0 + 0.4 / 3.0)).cross(total)
+  reactions = structure.respond(loads).reactions
+  for (point, force) in forces + List.filled_by(reactions.size, at => (at, reactions[at])) {
+    if not 1.0 < plain.points[point].z < 3.0 { continue }
+    total += force
+    moment += mesh.points[point].cross(force)
+  }
+
+  joints = [1.0, 3.0].map(z => level(plain, [2, 3, 4, 5], z))
+  for report in structure.joint_reports(joints, loads, 0.6) {
+    total += report.force
+    moment += report.moment + report.centroid.cross(report.force)
+  }
+
+  expect total.length() < 1e-6 and moment.length() < 1e-5
+}
+
+// The piece is all but the lowest brick on the left, and its top right one only has an edge there.
+test "a stepped joint carries the bricks that only touch it" {
+  var mesh = block(2, 1, 2)
+  mesh.held.retain(freedom => mesh.points[freedom.point].x < 1.0)
+  points = points_where(mesh, place => max(place.x, place.z) == 1.0)
+  joint = Joint { piece: [1, 2, 3], points }
+  report = Structure(mesh, limestone).joint_reports([joint], [:own_weight], 0.6)[0]
+  weight = xyz(0.0, 0.0, 3.0 * 21574.63)
+  expect is_near(report.force, weight, 1e-6)
+  expect is_near(report.moment, xyz(3.5 / 3.0 - 0.75, 0.0, 0.0).cross(weight), 1e-6)
+}
+
+test "order, repeats and other joints change no bit" (seed: u16) {
+  var rng = random.new(seed)
+  plain = block(2, 2, 2)
+  (joint, other) = (level(plain, [4, 5, 6, 7], 1.0), level(plain, [0, 1, 2, 3], 0.0))
+  var mixed = Joint { piece: joint.piece + [5, 5], points: joint.points + joint.points[3..9] }
+  rng.shuffle(edit mixed.piece)
+  rng.shuffle(edit mixed.points)
+  (structure, loads) =
+    (Structure(moved(plain, warped), limestone), [Load.push(any_vector(edit rng))])
+  expect structure.joint_reports([other, mixed], loads, 0.6)[1].fingerprint()
+    == structure.joint_reports([joint], loads, 0.6)[0].fingerprint()
+}
+
+// Each of these is a power of two. The force is on a corner of the top, over a corner of the base.
+test "at any scale, a report that's given is the ordinary cube's, scaled" {
+  (size, stiffness) = (each(-320, -100, 0, 100, 230), each(-600, 0, 700))
+  strength = each(-1060, -900, -700, 0, 600, 900)
+  cube = block(1, 1, 1)
+  stone = Stone { ..limestone, youngs_modulus: 20e9.ldexp(stiffness) }
+  load = Load.force(26, xyz(0.25, 0.0, -1.0) * 1.0.ldexp(strength))
+  reports = Structure(moved(cube, place => place * 1.0.ldexp(size)), stone)
+      .joint_reports([level(cube, [0], 0.0)], [load], 0.6) catch Problem(_) {
+    expect [size, stiffness, strength].any(exponent => exponent.abs() > 100)
+    return
+  }
+
+  (report, pressure) = (reports[0], try reports[0].pressure)
+  expect report.shear.ldexp(-strength).is_near(0.25, 1e-12)
+  expect report.moment.y.ldexp(-strength - size).is_near(-0.75, 1e-12)
+  expect pressure.centre.x.ldexp(-size).is_near(1.25, 1e-12)
+  expect pressure.greatest.ldexp(2 * size - strength).is_near(8.5, 1e-11)
+  expect report.verdict == :outside and not pressure.slips
+}
+
+type Number = Int where -1 <= it <= 4
+
+// The package's guards are only for its own bugs, so a panic here is one of those.
+test "any joint, loads and friction are refused, or get finite figures" (
+  piece: List<Number>,
+  extra: Int?,
+  z: Number,
+  loads: List<Load>,
+  friction: F64,
+) {
+  structure = Structure(pier(), limestone)
+  var wild = level(pier(), piece.map(brick => Int(brick)), F64(z))
+  if extra is some(point) { wild.points.push(point) }
+  for joint in [wild, level(pier(), [1], 1.0)] {
+    reports = structure.joint_reports([joint], loads, friction) catch _ { continue }
+    expect reports[0].moment.is_finite() and reports[0].shear.is_finite()
+    expect (reports[0].pressure?.greatest else 0.0).is_finite()
+  }
 }
