@@ -1,6 +1,7 @@
 // Generates a pointed barrel vault with transverse ribs, like the nave at Autun. x runs across the
 // nave from its middle, y along it and z up from the springing, where both walls hold the stone.
 import ./brick { point_count }
+import ./joint { Joint }
 import ./mesh { Axis, Freedom, Mesh }
 import ./stress { Vector }
 
@@ -45,6 +46,45 @@ pub fn Barrel.mesh(self, fineness: Fineness = Fineness {}) -> Mesh fails BadBarr
     @bay_count > 0 and fineness.up > 0 and fineness.along > 0 and fineness.through > 0
   }
 
+  Courses { mesh, .. } = take @courses(fineness)
+  mesh
+}
+
+// Returns the joints of `mesh(fineness)` that are at the springings and between its courses, from
+// left to right. Each one's piece is the next course towards the crown, and the crown's is the
+// course on its right.
+pub fn Barrel.bed_joints(self, fineness: Fineness = Fineness {}) -> List<Joint> fails BadBarrel
+    uses nothing {
+  @courses(fineness).bed_joints()
+}
+
+// A barrel's mesh, and where each point is on the way round it. Courses and joints are counted from
+// the left, so course c is between joints c and c + 1.
+internal data Courses {
+  mesh: Mesh,
+  count: Int,
+  steps: List<Int>,  // of each point from the left springing, in half bricks
+}
+
+internal fn Courses.course_of(self, brick: Int) -> Int { @steps[@mesh.bricks[brick][0]] / 2 }
+
+internal fn Courses.has_piece_on_right(self, joint: Int) -> Bool { joint <= @count / 2 }
+
+internal fn Courses.bed_joints(self) -> List<Joint> {
+  var courses = List.filled(@count, List<Int>())
+  for brick in 0..@mesh.bricks.size { courses[@course_of(brick)].push(brick) }
+  var joints = List.filled_by(@count + 1, joint => {
+    Joint { piece: courses[if @has_piece_on_right(joint) { joint } else { joint - 1 }], points: [] }
+  })
+
+  for point, step in @steps {
+    if step % 2 == 0 { joints[step / 2].points.push(point) }
+  }
+
+  joints
+}
+
+internal fn Barrel.courses(self, fineness: Fineness) -> Courses fails BadBarrel {
   if @flaw(fineness) is some(reason) { fail BadBarrel { reason } }
 
   var mesh = Mesh { points: [], bricks: [], held: [] }, point_at = Map<Station, Int>()
@@ -80,7 +120,8 @@ pub fn Barrel.mesh(self, fineness: Fineness = Fineness {}) -> Mesh fails BadBarr
     }
   }
 
-  mesh
+  steps = point_at.map((station, _) => station.around + 2 * fineness.up)
+  Courses { mesh, count: 2 * fineness.up, steps }
 }
 
 fn Barrel.flaw(self, fineness: Fineness) -> Str? {
