@@ -1,0 +1,95 @@
+// A line of thrust through a barrel's cross-section, by statics alone.
+import ../sparse/hashing { Fingerprint }
+import ./bearing { resolve }
+import ./stress { Vector }
+
+// A force in the cross-section, and its moment about the y axis.
+pub data Thrust { x: F64, z: F64, moment: F64 }
+pub Thrust is vector
+
+pub fn Thrust.zero() -> Thrust { Thrust { x: 0.0, z: 0.0, moment: 0.0 } }
+
+pub fn Thrust.of(force: Vector, place: Vector) -> Thrust {
+  Thrust { x: force.x, z: force.z, moment: place.z * force.x - place.x * force.z }
+}
+
+pub fn Thrust.force(self) -> Vector { Vector { x: @x, y: 0.0, z: @z } }
+
+pub fn Thrust.moment_about(self, place: Vector) -> F64 { @moment - (place.z * @x - place.x * @z) }
+
+// A bed joint in cross-section.
+pub data Bed {
+  normal: Vector,  // into the piece
+  middle: Vector,  // of its depth
+  half_depth: F64,
+  side: F64,     // 1 if the piece is on its right, and otherwise -1
+  load: Thrust,  // all that's added on the way from the left springing
+}
+
+// The unit vector that runs through a bed joint's depth.
+pub fn depthwise(normal: Vector) -> Vector { Vector { x: -normal.z, y: 0.0, z: normal.x } }
+
+// Where a line of thrust crosses a bed joint, and what it gives that joint's piece.
+pub data Crossing {
+  force: Vector,
+  pressing: F64,
+  shear: F64,
+  centre: Vector,  // of pressure
+  reach: F64,      // the centre's distance from the middle of the depth, over half the depth
+}
+
+// `wall` is what the left springing receives. The centre and the reach mean nothing unless the
+// joint is pressed.
+pub fn Bed.crossing(self, wall: Thrust) -> Crossing {
+  received = (wall + @load) * @side
+  (pressing, shear) = resolve(received.force(), @normal)
+  distance = received.moment_about(@middle) / pressing
+  Crossing {
+    force: received.force(),
+    pressing,
+    shear,
+    centre: @middle + depthwise(@normal) * distance,
+    reach: distance.abs() / @half_depth,
+  }
+}
+
+// Whether it presses the joint, and doesn't slip.
+internal fn Crossing.grips(self, friction: F64) -> Bool {
+  @pressing > 0.0 and @shear <= friction * @pressing
+}
+
+// It has a crossing for each bed joint, from left to right, and its reach is the greatest of
+// theirs.
+pub data ThrustLine { reach: F64, crossings: List<Crossing> }
+
+pub fn line_from(beds: [Bed], wall: Thrust) -> ThrustLine {
+  crossings = beds.map(bed => bed.crossing(wall))
+  reach = crossings.map(crossing => crossing.reach).max() else panic("a barrel has joints")
+  ThrustLine { reach, crossings }
+}
+
+internal fn ThrustLine.is_finite(self) -> Bool {
+  @reach.is_finite() and @crossings.all(crossing => crossing.is_finite())
+}
+
+fn Crossing.is_finite(self) -> Bool {
+  @force.is_finite() and @centre.is_finite() and @pressing.is_finite() and @shear.is_finite()
+}
+
+// `line` is one of least reach, among those that press every joint and slip at none.
+pub data ThrustReport { line: ThrustLine? }
+
+pub fn ThrustReport.stands(self) -> Bool { @line is some(line) and line.reach <= 1.0 }
+
+// Returns a SHA-256 of everything in the report, for a checker to compare.
+pub fn ThrustReport.fingerprint(self) -> Text {
+  var hash = Fingerprint.new()
+  if @line is some(line) {
+    hash.add([line.reach], reach => [reach])
+    hash.add(line.crossings, (Crossing { force, pressing, shear, centre, reach }) => {
+      [force.x, force.y, force.z, pressing, shear, centre.x, centre.y, centre.z, reach]
+    })
+  }
+
+  hash.text()
+}

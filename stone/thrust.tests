@@ -1,0 +1,42 @@
+import ./blocks { xyz }
+
+// An arch of two stones, whose joints are 1 deep and 4 from its centre. Each stone has a load of 8,
+// which is 1 inside its springing.
+pub fn two_stones() -> List<Bed> {
+  (up, down) = (xyz(0.0, 0.0, 1.0), xyz(0.0, 0.0, -8.0))
+  (left, right) = (Thrust.of(down, xyz(-3.0, 0.0, 3.0)), Thrust.of(down, xyz(3.0, 0.0, 3.0)))
+  [
+    (up, xyz(-4.0, 0.0, 0.0), 1.0, Thrust.zero()),
+    (xyz(1.0, 0.0, 0.0), xyz(0.0, 0.0, 4.0), 1.0, left),
+    (up, xyz(4.0, 0.0, 0.0), -1.0, left + right),
+  ].map(((normal, middle, side, load)) => Bed { normal, middle, half_depth: 0.5, side, load })
+}
+
+fn starting_at(x: F64) -> ThrustLine {
+  line_from(two_stones(), Thrust.of(xyz(2.0, 0.0, 8.0), xyz(x, 0.0, 0.0)))
+}
+
+test "the left wall's force and moment fix the whole line" {
+  line = starting_at(-4.25)
+  expect line.crossings.map(crossing => (crossing.force, crossing.centre, crossing.reach)) == [
+    (xyz(2.0, 0.0, 8.0), xyz(-4.25, 0.0, 0.0), 0.5),
+    (xyz(2.0, 0.0, 0.0), xyz(0.0, 0.0, 5.0), 2.0),
+    (xyz(-2.0, 0.0, 8.0), xyz(4.25, 0.0, 0.0), 0.5),
+  ]
+
+  expect line.reach == 2.0
+  expect line.crossings[2].grips(0.25) and not line.crossings[2].grips(0.24)
+}
+
+expect not two_stones()[0].crossing(Thrust.zero()).grips(0.6)
+
+test "a vault stands on a line that just touches its edge, and each line has its own fingerprint" {
+  reports = [
+    ThrustReport { line: starting_at(-4.125) },
+    ThrustReport { line: starting_at(-4.125 - 1e-14) },
+    ThrustReport { line: none },
+  ]
+
+  expect reports.map(report => report.stands()) == [true, false, false]
+  expect Set.of(reports.map(report => report.fingerprint())).size == 3
+}
