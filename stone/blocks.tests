@@ -3,6 +3,7 @@ import ./brick { point_count }
 import ./joint { Joint }
 import ./mesh { Axis, Freedom, Mesh }
 import ./stress { Vector }
+import ./thrust { Bed, Thrust }
 
 pub fn xyz(x: F64, y: F64, z: F64) -> Vector { Vector { x, y, z } }
 
@@ -52,3 +53,15 @@ pub fn moved(mesh: Mesh, move: fn(Vector) -> Vector) -> Mesh {
 }
 
 pub fn is_near(a: Vector, b: Vector, tolerance: F64) -> Bool { (a - b).length() <= tolerance }
+
+// An arch of two stones, whose joints are 1 deep and 4 from its centre. Each stone has a load of 8,
+// which is 1 inside its springing.
+pub fn two_stones() -> List<Bed> {
+  (up, down) = (xyz(0.0, 0.0, 1.0), xyz(0.0, 0.0, -8.0))
+  (left, right) = (Thrust.of(down, xyz(-3.0, 0.0, 3.0)), Thrust.of(down, xyz(3.0, 0.0, 3.0)))
+  [
+    (up, xyz(-4.0, 0.0, 0.0), 1.0, Thrust.zero()),
+    (xyz(1.0, 0.0, 0.0), xyz(0.0, 0.0, 4.0), 1.0, left),
+    (up, xyz(4.0, 0.0, 0.0), -1.0, left + right),
+  ].map(((normal, middle, side, load)) => Bed { normal, middle, half_depth: 0.5, side, load })
+}

@@ -1,16 +1,4 @@
-import ./blocks { xyz }
-
-// An arch of two stones, whose joints are 1 deep and 4 from its centre. Each stone has a load of 8,
-// which is 1 inside its springing.
-pub fn two_stones() -> List<Bed> {
-  (up, down) = (xyz(0.0, 0.0, 1.0), xyz(0.0, 0.0, -8.0))
-  (left, right) = (Thrust.of(down, xyz(-3.0, 0.0, 3.0)), Thrust.of(down, xyz(3.0, 0.0, 3.0)))
-  [
-    (up, xyz(-4.0, 0.0, 0.0), 1.0, Thrust.zero()),
-    (xyz(1.0, 0.0, 0.0), xyz(0.0, 0.0, 4.0), 1.0, left),
-    (up, xyz(4.0, 0.0, 0.0), -1.0, left + right),
-  ].map(((normal, middle, side, load)) => Bed { normal, middle, half_depth: 0.5, side, load })
-}
+import ./blocks { two_stones, xyz }
 
 fn starting_at(x: F64) -> ThrustLine {
   line_from(two_stones(), Thrust.of(xyz(2.0, 0.0, 8.0), xyz(x, 0.0, 0.0)))
