@@ -8,6 +8,7 @@ import ./stone/joint
 import ./stone/mesh
 import ./stone/stress
 import ./stone/structure
+import ./stone/thrust
 import ./vault
 
 pub type Vector = stress.Vector
@@ -36,6 +37,11 @@ pub type Verdict = bearing.Verdict
 pub type BadJoint = structure.BadJoint
 pub type JointFlaw = joint.JointFlaw
 pub type BadFriction = structure.BadFriction
+
+pub type ThrustReport = thrust.ThrustReport
+pub type ThrustLine = thrust.ThrustLine
+pub type Crossing = thrust.Crossing
+pub type LoadAlongNave = structure.LoadAlongNave
 
 // A Structure lends out its stiffness and its factor.
 pub type Matrix = vault.Matrix

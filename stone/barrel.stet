@@ -70,6 +70,13 @@ internal fn Courses.course_of(self, brick: Int) -> Int { @steps[@mesh.bricks[bri
 
 internal fn Courses.has_piece_on_right(self, joint: Int) -> Bool { joint <= @count / 2 }
 
+// The first joint, from the left, whose thrust includes a force on this point. A force on a joint
+// is part of what the piece receives, so it counts as being on the other side.
+internal fn Courses.joint_after(self, point: Int) -> Int {
+  (joint, is_on_it) = (@steps[point] / 2, @steps[point] % 2 == 0)
+  if is_on_it and @has_piece_on_right(joint) { joint } else { joint + 1 }
+}
+
 internal fn Courses.bed_joints(self) -> List<Joint> {
   var courses = List.filled(@count, List<Int>())
   for brick in 0..@mesh.bricks.size { courses[@course_of(brick)].push(brick) }

@@ -105,3 +105,87 @@ fn resultant(forces: Map<Int, Vector>, places: [Vector], shape: Section) -> (Vec
 
   (total, moment)
 }
+
+// `index` is the load's place in the list that was given.
+pub data LoadAlongNave { index: Int }
+
+LoadAlongNave is Shown {
+  fn text(self) -> Text { "load {@index} has a part along the nave" }
+}
+
+fn is_along_nave(load: Load) -> Bool {
+  match load {
+    :own_weight => false
+    :push(vector) | :force(_, vector) => vector.y != 0.0
+  }
+}
+
+// Finds a line of thrust of least reach, and so whether the barrel stands. The structure has to
+// have been made from `nave.mesh(fineness)`.
+pub fn Structure.thrust_report(
+  self,
+  nave: Barrel,
+  loads: [Load],
+  friction: F64,
+  fineness: Fineness = Fineness {},
+) -> ThrustReport fails Problem | BadFriction | BadBarrel | LoadAlongNave uses nothing {
+  check_friction(friction)
+
+  // The line doesn't depend on the response, but the same loads have to be refused.
+  _ = @respond(loads)
+  if loads.find_where(is_along_nave) is some(index) { fail LoadAlongNave { index } }
+
+  courses = nave.courses(fineness)
+  if courses.mesh != @mesh() {
+    fail BadBarrel { reason: "the structure's mesh isn't this barrel's, at this fineness" }
+  }
+
+  beds = @model.beds(courses, loads)
+  line = least_reach.best_line(beds, friction) catch _ { fail Problem.not_finite }
+  ThrustReport { line }
+}
+
+fn Model.beds(self, courses: Courses, loads: [Load]) -> List<Bed> fails Problem | BadBarrel {
+  added = @loads_up_to_joints(courses, loads)
+  most = largest(added.flat_map(load => [load.x, load.z]))
+  var beds = List<Bed>()
+  for index, named in courses.bed_joints() {
+    shape = @section(named, index) catch e { fail BadBarrel { reason: "{e}" } }
+    across = depthwise(shape.normal)
+    (low, high) = shape.extent(across)
+    half_depth = (high - low) / 2.0
+    if most > 0.0 and min(most, most * half_depth) < least_scale { fail Problem.underflow }
+    beds.push(Bed {
+      normal: shape.normal,
+      middle: shape.centroid + across * (low + half_depth),
+      half_depth,
+      side: if courses.has_piece_on_right(index) { 1.0 } else { -1.0 },
+      load: added[index],
+    })
+  }
+
+  beds
+}
+
+// Returns, for each bed joint, the sum of the loads between the left springing and it.
+fn Model.loads_up_to_joints(self, courses: Courses, loads: [Load]) -> List<Thrust> {
+  var sums = List.filled(courses.count + 1, Thrust.zero())
+  fraction = fraction_of_weight(loads)
+  for index, points in @mesh.bricks {
+    edit sum = sums[courses.course_of(index) + 1]
+    for at, weight in @weights(@brick(index)) {
+      sum += Thrust.of(fraction * weight, @mesh.points[points[at]])
+    }
+  }
+
+  for load in loads {
+    :force(point, newtons) = load else continue
+
+    // A force on a springing goes straight into its wall.
+    next = courses.joint_after(point)
+    if 0 < next <= courses.count { sums[next] += Thrust.of(newtons, @mesh.points[point]) }
+  }
+
+  for next in 1..sums.size { sums[next] += sums[next - 1] }
+  sums
+}

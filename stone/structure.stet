@@ -9,12 +9,15 @@ import ../sparse/multifrontal { least_scale }
 import ../sparse/tree { Tree }
 import ../vault { Factor, Matrix }
 import ./assembly { Numbering, Play, Support, Use }
+import ./barrel { BadBarrel, Barrel, Courses, Fineness }
 import ./bearing { JointReport }
 import ./brick { Brick, Gradients, Stresses, lane_count, middle_point, point_count }
 import ./joint { Joint, JointFlaw }
+import ./least_reach
 import ./mesh { Axis, Freedom, Mesh }
 import ./section { Section }
 import ./stress { Stone, Stress, Vector }
+import ./thrust { Bed, Thrust, ThrustReport, depthwise }
 
 const gravity = 9.80665
 
