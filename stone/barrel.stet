@@ -70,11 +70,12 @@ internal fn Courses.course_of(self, brick: Int) -> Int { @steps[@mesh.bricks[bri
 
 internal fn Courses.has_piece_on_right(self, joint: Int) -> Bool { joint <= @count / 2 }
 
-// The first joint, from the left, whose thrust includes a force on this point. A force on a joint
-// is part of what the piece receives, so it counts as being on the other side.
-internal fn Courses.joint_after(self, point: Int) -> Int {
+// The course that a force on this point loads. A force on a joint is part of what the piece
+// receives, so it counts as being on the other side. At a springing that's the wall, which is none.
+internal fn Courses.course_loaded_at(self, point: Int) -> Int? {
   (joint, is_on_it) = (@steps[point] / 2, @steps[point] % 2 == 0)
-  if is_on_it and @has_piece_on_right(joint) { joint } else { joint + 1 }
+  course = if is_on_it and @has_piece_on_right(joint) { joint - 1 } else { joint }
+  if 0 <= course < @count { course } else { none }
 }
 
 internal fn Courses.bed_joints(self) -> List<Joint> {

@@ -60,8 +60,8 @@ pub fn two_stones() -> List<Bed> {
   (up, down) = (xyz(0.0, 0.0, 1.0), xyz(0.0, 0.0, -8.0))
   (left, right) = (Thrust.of(down, xyz(-3.0, 0.0, 3.0)), Thrust.of(down, xyz(3.0, 0.0, 3.0)))
   [
-    (up, xyz(-4.0, 0.0, 0.0), 1.0, Thrust.zero()),
-    (xyz(1.0, 0.0, 0.0), xyz(0.0, 0.0, 4.0), 1.0, left),
-    (up, xyz(4.0, 0.0, 0.0), -1.0, left + right),
+    (up, xyz(-4.0, 0.0, 0.0), 1.0, left * -1.0),
+    (xyz(1.0, 0.0, 0.0), xyz(0.0, 0.0, 4.0), 1.0, Thrust.zero()),
+    (up, xyz(4.0, 0.0, 0.0), -1.0, right),
   ].map(((normal, middle, side, load)) => Bed { normal, middle, half_depth: 0.5, side, load })
 }

@@ -22,3 +22,26 @@ test "an overflow isn't taken for the lack of a line" {
   beds = two_stones().map(bed => Bed { ..bed, load: bed.load * 1e307 })
   expect best_line(beds, 0.6) fails Overflow {}
 }
+
+// Only one stone has a load, so the other's thrust has to be at 45 degrees to both of its joints.
+test "a line is found where a friction of 1 leaves nothing to spare" (push: i8, is_left: Bool) {
+  force = xyz(F64(push) / 77.0, 0.0, -8.3)
+  load = Thrust.of(force, xyz(if is_left { -3.0 } else { 3.0 }, 0.0, 3.0))
+  var beds = two_stones()
+  (beds[0].load, beds[2].load) = if is_left {
+    (load * -1.0, Thrust.zero())
+  } else {
+    (Thrust.zero(), load)
+  }
+
+  expect (try best_line(beds, 1.0)).reach <= 1e-6
+  expect best_line(beds, 1.0 - 1e-9) is none
+}
+
+test "a line is found without friction, if the loads leave no shear" (push: u8) {
+  inward = 0.1 + F64(push) / 7.0
+  var beds = two_stones()
+  beds[0].load = Thrust.of(xyz(inward, 0.0, -8.3), xyz(-4.0, 0.0, 4.0)) * -1.0
+  beds[2].load = Thrust.of(xyz(-inward, 0.0, -8.3), xyz(4.0, 0.0, 4.0))
+  expect (try best_line(beds, 0.0)).reach <= 1e-6
+}

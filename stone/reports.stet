@@ -146,7 +146,7 @@ pub fn Structure.thrust_report(
 }
 
 fn Model.beds(self, courses: Courses, loads: [Load]) -> List<Bed> fails Problem | BadBarrel {
-  added = @loads_up_to_joints(courses, loads)
+  added = @loads_from_crown(courses, loads)
   most = largest(added.flat_map(load => [load.x, load.z]))
   var beds = List<Bed>()
   for index, named in courses.bed_joints() {
@@ -167,25 +167,26 @@ fn Model.beds(self, courses: Courses, loads: [Load]) -> List<Bed> fails Problem 
   beds
 }
 
-// Returns, for each bed joint, the sum of the loads between the left springing and it.
-fn Model.loads_up_to_joints(self, courses: Courses, loads: [Load]) -> List<Thrust> {
-  var sums = List.filled(courses.count + 1, Thrust.zero())
+// Returns each bed joint's thrust from left to right, less the crown's.
+fn Model.loads_from_crown(self, courses: Courses, loads: [Load]) -> List<Thrust> {
+  var on_courses = List.filled(courses.count, Thrust.zero())
   fraction = fraction_of_weight(loads)
   for index, points in @mesh.bricks {
-    edit sum = sums[courses.course_of(index) + 1]
+    edit sum = on_courses[courses.course_of(index)]
     for at, weight in @weights(@brick(index)) {
       sum += Thrust.of(fraction * weight, @mesh.points[points[at]])
     }
   }
 
   for load in loads {
-    :force(point, newtons) = load else continue
-
-    // A force on a springing goes straight into its wall.
-    next = courses.joint_after(point)
-    if 0 < next <= courses.count { sums[next] += Thrust.of(newtons, @mesh.points[point]) }
+    if load is :force(point, newtons) and courses.course_loaded_at(point) is some(course) {
+      on_courses[course] += Thrust.of(newtons, @mesh.points[point])
+    }
   }
 
-  for next in 1..sums.size { sums[next] += sums[next - 1] }
+  crown = courses.count / 2
+  var sums = List.filled(courses.count + 1, Thrust.zero())
+  for course in crown..courses.count { sums[course + 1] = sums[course] + on_courses[course] }
+  for course in reverse 0..crown { sums[course] = sums[course + 1] - on_courses[course] }
   sums
 }

@@ -1,4 +1,5 @@
-// A line of thrust through a barrel's cross-section, by statics alone.
+// A line of thrust through a barrel's cross-section, by statics alone. The thrust at any one joint
+// fixes the rest, and the crown's is used, so that both halves round alike.
 import ../sparse/hashing { Fingerprint }
 import ./bearing { resolve }
 import ./stress { Vector }
@@ -23,7 +24,7 @@ pub data Bed {
   middle: Vector,  // of its depth
   half_depth: F64,
   side: F64,     // 1 if the piece is on its right, and otherwise -1
-  load: Thrust,  // all that's added on the way from the left springing
+  load: Thrust,  // between the crown and it, and negated if it's left of the crown
 }
 
 // The unit vector that runs through a bed joint's depth.
@@ -38,10 +39,10 @@ pub data Crossing {
   reach: F64,      // the centre's distance from the middle of the depth, over half the depth
 }
 
-// `wall` is what the left springing receives. The centre and the reach mean nothing unless the
+// `crown` is what the crown's piece receives. The centre and the reach mean nothing unless the
 // joint is pressed.
-pub fn Bed.crossing(self, wall: Thrust) -> Crossing {
-  received = (wall + @load) * @side
+pub fn Bed.crossing(self, crown: Thrust) -> Crossing {
+  received = (crown + @load) * @side
   (pressing, shear) = resolve(received.force(), @normal)
   distance = received.moment_about(@middle) / pressing
   Crossing {
@@ -62,8 +63,8 @@ internal fn Crossing.grips(self, friction: F64) -> Bool {
 // theirs.
 pub data ThrustLine { reach: F64, crossings: List<Crossing> }
 
-pub fn line_from(beds: [Bed], wall: Thrust) -> ThrustLine {
-  crossings = beds.map(bed => bed.crossing(wall))
+pub fn line_from(beds: [Bed], crown: Thrust) -> ThrustLine {
+  crossings = beds.map(bed => bed.crossing(crown))
   reach = crossings.map(crossing => crossing.reach).max() else panic("a barrel has joints")
   ThrustLine { reach, crossings }
 }

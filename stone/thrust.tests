@@ -1,7 +1,8 @@
 import ./blocks { two_stones, xyz }
 
 fn starting_at(x: F64) -> ThrustLine {
-  line_from(two_stones(), Thrust.of(xyz(2.0, 0.0, 8.0), xyz(x, 0.0, 0.0)))
+  beds = two_stones()
+  line_from(beds, Thrust.of(xyz(2.0, 0.0, 8.0), xyz(x, 0.0, 0.0)) - beds[0].load)
 }
 
 test "the left wall's force and moment fix the whole line" {
@@ -16,7 +17,7 @@ test "the left wall's force and moment fix the whole line" {
   expect line.crossings[2].grips(0.25) and not line.crossings[2].grips(0.24)
 }
 
-expect not two_stones()[0].crossing(Thrust.zero()).grips(0.6)
+expect not two_stones()[1].crossing(Thrust.zero()).grips(0.6)
 
 test "a vault stands on a line that just touches its edge, and each line has its own fingerprint" {
   reports = [
