@@ -90,3 +90,44 @@ test "a force on a springing goes into the wall, and changes no bit of the line"
   expect on_small([:own_weight, :force(point, xyz(1e9, 0.0, 1e9))]).fingerprint()
     == on_small([:own_weight]).fingerprint()
 }
+
+// Each of these is a power of two.
+test "at any scale, a line that's given has the ordinary barrel's reach" {
+  (size, density) = (each(-300, -60, 0, 60, 200), each(-900, -60, 0, 60, 980))
+  reach = reach_at_scale(1.0.ldexp(size), 2200.0.ldexp(density)) catch Problem(_) {
+    expect size.abs() > 100 or density.abs() > 100
+    return
+  }
+
+  expect (try reach).is_near(try reach_at_scale(1.0, 2200.0), 1e-6)
+}
+
+fn reach_at_scale(scale: F64, density: F64) -> F64? {
+  barrel = Barrel {
+    span: 10.0 * scale,
+    rise: 6.5 * scale,
+    thickness: 0.35 * scale,
+    bay_length: 5.0 * scale,
+    bay_count: 1,
+    rib_width: 0.6 * scale,
+    rib_depth: 0.3 * scale,
+  }
+
+  structure = Structure(barrel.mesh(coarse), masonry.Stone { ..limestone, density })
+  structure.thrust_report(barrel, [:own_weight], 0.6, coarse).line?.reach
+}
+
+// The package's guards are only for its own bugs, so a panic here is one of those.
+test "any forces and friction are refused, or get no line, or one that grips" (
+  forces: List<(u8, F64, F64)>,
+  has_weight: Bool,
+  friction: F64,
+) {
+  var loads = forces.map(((point, x, z)) => Load.force(point, xyz(x, 0.0, z)))
+  if has_weight { loads.push(:own_weight) }
+  report = on_small(loads, friction.abs()) catch _ { return }
+  for crossing in report.line?.crossings else [] {
+    expect crossing.centre.is_finite() and crossing.pressing > 0.0
+    expect crossing.shear <= friction.abs() * crossing.pressing
+  }
+}
