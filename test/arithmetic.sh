@@ -44,8 +44,10 @@ fi
 # A development build keeps a symbol for each function on floats that isn't one instruction, even
 # if only a library calls it. answers.stet makes its own inputs with ldexp, which is exact.
 stet build --dev test/answers.stet -o "$work/answers"
-nm "$work/answers" | sed -E 's/.* //; s/[#<].*//' | sort -u > "$work/functions"
+stet build --dev test/reports.stet -o "$work/reports"
+nm "$work/answers" "$work/reports" | sed -E 's/.* //; s/[#<].*//' | sort -u > "$work/functions"
 grep -qx 'strips.finish_diagonal' "$work/functions"
+grep -qx 'least_reach.best_line' "$work/functions"
 grep -q '^prelude\.F64\.' "$work/functions"
 grep -E '^prelude\.F(32|64)\.|multiply_add' "$work/functions" \
   | grep -vxE "prelude\.F64\.($exact|frexp|ldexp_far_|scaled_far_)" > "$work/found" || true

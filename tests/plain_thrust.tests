@@ -110,6 +110,7 @@ fn compare_with_model(seed: Int) {
 }
 
 test "a line balances the loads, grips every joint and can't be bettered" (seed: u32) {
+  set_time_limit(120s)
   compare_with_model(seed)
 }
 

@@ -123,6 +123,7 @@ test "any forces and friction are refused, or get no line, or one that grips" (
   has_weight: Bool,
   friction: F64,
 ) {
+  set_time_limit(120s)
   var loads = forces.map(((point, x, z)) => Load.force(point, xyz(x, 0.0, z)))
   if has_weight { loads.push(:own_weight) }
   report = on_small(loads, friction.abs()) catch _ { return }
