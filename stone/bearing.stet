@@ -30,7 +30,19 @@ pub fn resolve(force: Vector, normal: Vector) -> (F64, F64) {
   (force.dot(normal), magnitude(force.cross(normal)))
 }
 
+// Its verdict, and whether it slips, agree with its own figures.
+internal spec fn JointReport.is_consistent(self, friction: F64) -> Bool {
+  match @pressure {
+    none => @verdict == :not_pressed and not @pressing > 0.0
+    some(pressure) => @pressing > 0.0
+      and pressure.slips == (@shear > friction * @pressing)
+      and (@verdict == :outside or @verdict == if pressure.least < 0.0 { :opens } else { :closed })
+  }
+}
+
 pub fn judge(section: Section, force: Vector, moment: Vector, friction: F64) -> JointReport {
+  claim result.is_consistent(friction)
+
   (pressing, shear) = resolve(force, section.normal)
   Section { area, centroid, normal, .. } = section
   var report = JointReport {

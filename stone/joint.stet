@@ -34,7 +34,11 @@ internal fn Joint.in_order(self) -> Joint {
   Joint { piece: rising(@piece), points: rising(@points) }
 }
 
-fn rising(numbers: [Int]) -> List<Int> { Set.of(numbers).keys().sorted() }
+fn rising(numbers: [Int]) -> List<Int> {
+  claim every number in numbers { result.has(number) }
+
+  Set.of(numbers).keys().sorted()
+}
 
 // Point i + 3 j is i steps along the face's first axis and j along its second. Their cross product
 // points into the brick.
@@ -54,7 +58,14 @@ fn faces_of(brick: Int, points: [Int; point_count]) -> List<Face> {
   })
 }
 
+internal spec fn Joint.is_in(self, mesh: Mesh) -> Bool {
+  (every brick in @piece { 0 <= brick < mesh.bricks.size })
+    and (every point in @points { 0 <= point < mesh.points.size })
+}
+
 internal fn Joint.faces(self, mesh: Mesh) -> List<Face> fails JointFlaw {
+  claim if succeeds { @is_in(mesh) }
+
   for brick in @piece {
     if not 0 <= brick < mesh.bricks.size { fail :no_such_brick(brick) }
   }

@@ -48,8 +48,16 @@ fn leeway(bed: Bed) -> Linear { force_along(bed, bed.normal) * bed.half_depth }
 
 // The beds run from one level springing to the other, and the crown's is upright.
 pub fn best_line(beds: [Bed], friction: F64) -> ThrustLine? fails Overflow {
+  claim if succeeds and result is some(line) {
+    line.crossings.size == beds.size and line.is_sound(friction) and line.is_finite()
+  }
+
   var polygon = gripping_forces(beds, friction), best: ThrustLine? = none
   for _ in 0..max_rounds {
+    invariant if best is some(found) {
+      found.crossings.size == beds.size and found.is_sound(friction) and found.is_finite()
+    }
+
     middle = middle_of(polygon) else break
     crown = gripping_near(middle, beds, friction) else break
     (moment, high, low) = best_moment(beds, crown)
@@ -126,6 +134,10 @@ fn middle_of(polygon: [Corner]) -> Thrust? fails Overflow {
 // unloaded half needs a thrust at 45 degrees. It also happens at 0, when none of the three may be
 // sheared.
 fn gripping_near(middle: Thrust, beds: [Bed], friction: F64) -> Thrust? {
+  claim if result is some(found) {
+    every bed in beds { bed.crossing(found).grips(friction) }
+  }
+
   unsheared = Thrust { x: -beds[0].load.x, z: 0.0, moment: 0.0 }
   trials = [middle, Thrust { ..middle, z: middle.x }, Thrust { ..middle, z: -middle.x }, unsheared]
   trials.first_where(crown => beds.all(bed => bed.crossing(crown).grips(friction)))

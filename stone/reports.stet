@@ -26,6 +26,20 @@ pub fn Structure.joint_reports(
   loads: [Load],
   friction: F64,
 ) -> List<JointReport> fails Problem | BadFriction | BadJoint uses nothing {
+  claim (fails BadFriction) == (friction < 0.0 or not friction.is_finite())
+  claim if succeeds {
+    every load in loads { makes_sense(load, @mesh()) }
+  }
+
+  claim if succeeds { result.size == joints.size }
+  claim if succeeds {
+    every named in joints { named.is_in(@mesh()) }
+  }
+
+  claim if succeeds {
+    every report in result { report.is_consistent(friction) and report.is_finite() }
+  }
+
   check_friction(friction)
   response = @respond(loads)
   var reports = List<JointReport>()
@@ -129,6 +143,30 @@ pub fn Structure.thrust_report(
   friction: F64,
   fineness: Fineness = Fineness {},
 ) -> ThrustReport fails Problem | BadFriction | BadBarrel | LoadAlongNave uses nothing {
+  claim (fails BadFriction) == (friction < 0.0 or not friction.is_finite())
+  claim if succeeds {
+    every load in loads { makes_sense(load, @mesh()) }
+  }
+
+  claim if succeeds {
+    every load in loads {
+      if load is :push(vector) | :force(_, vector) { vector.y == 0.0 }
+    }
+  }
+
+  claim if succeeds and result.line is some(line) { line.is_sound(friction) and line.is_finite() }
+
+  // A vault is never said to stand without a line that holds at every one of its joints.
+  claim if succeeds and result.stands() {
+    result.line is some(line)
+      and line.crossings.size == 2 * fineness.up + 1
+      and every crossing in line.crossings {
+        crossing.pressing > 0.0
+          and crossing.reach <= 1.0
+          and crossing.shear <= friction * crossing.pressing
+      }
+  }
+
   check_friction(friction)
 
   // The line doesn't depend on the response, but the same loads have to be refused.

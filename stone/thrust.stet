@@ -63,7 +63,22 @@ internal fn Crossing.grips(self, friction: F64) -> Bool {
 // theirs.
 pub data ThrustLine { reach: F64, crossings: List<Crossing> }
 
+// It presses every joint and slips at none, and it goes no farther than its reach at any.
+internal spec fn ThrustLine.is_sound(self, friction: F64) -> Bool {
+  every crossing in @crossings {
+    crossing.pressing > 0.0
+      and crossing.shear <= friction * crossing.pressing
+      and crossing.reach <= @reach
+  }
+}
+
 pub fn line_from(beds: [Bed], crown: Thrust) -> ThrustLine {
+  claim result.crossings.size == beds.size
+  claim every at, bed in beds { identical(result.crossings[at], bed.crossing(crown)) }
+  claim if result.reach.is_finite() {
+    every crossing in result.crossings { crossing.reach <= result.reach }
+  }
+
   crossings = beds.map(bed => bed.crossing(crown))
   reach = crossings.map(crossing => crossing.reach).max() else panic("a barrel has joints")
   ThrustLine { reach, crossings }
