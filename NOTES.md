@@ -70,6 +70,8 @@
 - A line's forces are those on each bed joint's piece, and its centres are halfway along the nave.
 - A line is only given if its figures as reported press every joint and slip at none. If the only
   lines are within rounding of failing that, there may be said to be none.
+- A line's forces are good to the rounding of the largest load. So the millionth can be missed if the
+  reach depends on loads that are some hundred million times smaller.
 - A line is refused for a structure whose mesh, with its supports, isn't exactly the barrel's, and
   for any load with a part along the nave, even if another load cancels it.
 - Both kinds of report refuse all the loads that `respond` does, and figures of their own that

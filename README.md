@@ -3,7 +3,8 @@
 A solver for sparse, symmetric positive definite systems that gives the same figures, bit for bit,
 on any machine and any number of threads. It orders the unknowns by nested dissection, and factors a
 dense front at each node of the elimination tree, with independent subtrees on separate threads. A
-second module, `masonry`, uses it to find the stresses in a stone vault.
+second module, `masonry`, uses it to find the stresses in a stone vault, what its joints carry, and
+whether it stands.
 
 Add it to a project with `stet add PATH/TO/THIS/FOLDER stone/vault`.
 
@@ -71,6 +72,54 @@ src/study is the load that the package is tuned on: vaults of 3, 6 and 12 bays a
 springs, each under 20 loads. It takes about 6 s and 1.2 GB on 4 cores with AVX-512, and 7 s without.
 Factoring is limited by the arithmetic, and each load by how fast the memory delivers the factor.
 
+## Joints, and whether a barrel stands
+
+```stet
+import stone/vault/masonry { Barrel, Structure }
+
+fn main() {
+  barrel = Barrel { bay_count: 2 }
+  structure = Structure.new(barrel.mesh(), masonry.limestone)
+  friction = 0.6
+
+  joints = structure.joint_reports(barrel.bed_joints(), [:own_weight], friction)
+  Console.print("{joints[0].verdict.name}, {joints[20].verdict.name}")  // outside, opens
+
+  thrust = structure.thrust_report(barrel, [:own_weight], friction)
+  Console.print("{thrust.stands()}")                                      // true
+  if thrust.line is some(line) { Console.print(line.reach.to_fixed(3)) }  // 0.667
+  Console.print("{joints[0].fingerprint()} {thrust.fingerprint()}")
+}
+```
+
+If you gave `mesh` a fineness, give the same one to `bed_joints` and `thrust_report`.
+
+**A joint** in any mesh is `Joint { piece, points }`: those faces of the piece's bricks whose nine
+points are all named, as seen along their mean normal. Its report has its area, centroid and normal,
+and the force and moment that the piece receives there from other stone, supports and point forces.
+If it's pressed, `pressure` has the centre, the least and greatest pressure, with compression
+positive, and whether it slips. The verdict is the first of these that applies: `not_pressed`;
+`outside`, if the centre is beyond the joint's convex outline; `opens`, if the least pressure is
+negative; and `closed`. A `BadJoint` failure says which joint was refused, and why. Two joints that
+share points each report all that passes there.
+
+**A barrel's bed joints** are its springings and the boundaries between its courses, from left to
+right. Each one's piece is the next course towards the crown, and the crown's is on its right.
+
+**A barrel stands** if some line of thrust presses every bed joint within its depth, and slips at
+none, since cracked stone finds such a line. A line's *reach* is the farthest that it gets from the
+middle of a joint's depth, ribs included, as a fraction of half that depth. `thrust_report` gives a
+line of least reach, to within a millionth (relatively, above 1), with its force and centre at each
+joint, and the barrel stands if that reach is at most 1. If every line slips or leaves a joint
+unpressed, `line` is none, and it doesn't stand. These are the limits:
+- **The walls are rigid.** They take any thrust without spreading.
+- **The stone doesn't crush,** however near an edge the line runs.
+- **The whole length acts together.** A point force is shared by all of the nave, and a rib's depth
+  counts between the ribs too. A load with any part along the nave is refused.
+
+Neither report factors anything. Each call solves once, so ask for all your joints together. The
+default nave's 41 joints and best line take 0.2 s on 4 cores, and 0.3 s on one.
+
 ## Why the bits repeat
 
 Floats only meet `+`, `-`, `*`, `/` and `sqrt`, and none are fused. The ordering uses integers and
@@ -110,6 +159,11 @@ Proved of the masonry:
 - A response has one displacement, one stress and one reaction for each point.
 - `Barrel.mesh` refuses lengths and counts that aren't positive, a length that isn't finite, too low
   a rise, and ribs that are too wide or too deep. A rib's depth may be 0.
+- Both kinds of report refuse exactly the frictions that are negative or not finite, and refuse a
+  load that isn't finite or is on a missing point. A line is refused a load along the nave, and a
+  joint a missing brick or point. A joint's other refusals are only tested.
+- A joint's verdict agrees with its reported pressing force and least pressure, and its slipping with
+  its shear. Those figures, and whether a centre is outside, are only tested.
 
 Checked on every call, with a proof that no result gets past the check:
 - The order has each unknown once, each unknown is a pivot of one front, and each child comes before
@@ -117,12 +171,17 @@ Checked on every call, with a proof that no result gets past the check:
   the tree are found isn't proved, and a fault that broke those rules would be a panic.
 - A solution has one finite value for each load. A barrel's points, a response's figures and a
   residual are finite. That a response's principal stresses are finite too is only tested.
+- **A barrel is only said to stand with a line** whose own figures, at every bed joint, have a
+  positive pressing force, no more shear than the friction allows, and a reach of at most 1. That
+  those figures fit the joints' shapes and balance the loads, and that no line is better, is only
+  tested.
+- The figures in both kinds of report are finite.
 
-The compiler checks that building, factoring, solving and responding use no port, so they can't read
-the clock or the number of cores.
+The compiler checks that building, factoring, solving, responding and reporting use no port, so they
+can't read the clock or the number of cores.
 
-About 530 indexes, conversions and sums aren't proved safe, and are checked at run time. `stet add`
-reports those, and 12 loops that aren't proved to end. Generated matrices, meshes, stones and loads,
+About 570 indexes, conversions and sums aren't proved safe, and are checked at run time. `stet add`
+reports those, and 13 loops that aren't proved to end. Generated matrices, meshes, stones and loads,
 with wild values among them, haven't made one fail.
 
 Everything else is only tested.
@@ -130,7 +189,8 @@ Everything else is only tested.
   allowed. It looks for others in the source, and in a built program, where it also sees a library's
   calls unless they're inlined.
 - **The same bits:** the full-size vault against recorded figures, on 1 to 4 cores and with and
-  without AVX-512. A small vault's fingerprint also held in JavaScript and Wasm, when tried by hand.
+  without AVX-512. Its joints and lines are compared on one core and on all, and without AVX-512.
+  A small vault's fingerprint also held in JavaScript and Wasm, when tried by hand.
   No processor but x86-64 has been tried.
 - **The fast code against plain versions,** bit for bit, on generated inputs: the ordering, the tree,
   the solution, the matrix's product, a mesh's stiffness and reactions, a brick's stresses and the
@@ -146,5 +206,10 @@ Everything else is only tested.
   times above were measured by hand.
 - **Stresses:** a pier, a cantilever and a fixed arch against their formulas, the balance of the
   reactions on any supports, and a pier's stress at scales from underflow to overflow.
+- **Joints:** a pier's against statics, and flat, bent and L-shaped ones against their formulas. The
+  joints around a warped piece balance generated loads and supports, and order and repeats change no
+  bit.
+- **Lines of thrust:** generated barrels and loads against a plain model, which checks that the line
+  balances the loads, and that none is a millionth better.
 
 The solver is in sparse/, and the model of the stone in stone/.
