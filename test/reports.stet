@@ -1,5 +1,6 @@
 // Judges the default nave on real threads and vectors: for several loads at the same time, and then
-// on one core. Both have to give the figures in reports.txt.
+// on one core. Both have to give the figures in reports.txt. With --time, as speed.sh runs it, it
+// also has to be quick. Run as a script, it isn't optimized, so its time isn't a caller's.
 import cores
 import parallel
 import ../masonry { Barrel, Load, Structure, Vector }
@@ -32,8 +33,10 @@ fn main() -> u8 {
   racing = parallel.map(pushes, push => judged(structure, push)).join("")
   Stdout.write(racing)
 
-  // Other scripts share the machine, so it gets several tries.
-  if not any _ in 0..20 { time_to_judge(structure) < 1s } { panic("it takes over a second") }
+  if Env.args() is ["--time"] {
+    // Other scripts share the machine, so it gets several tries.
+    if not any _ in 0..20 { time_to_judge(structure) < 1s } { panic("it takes over a second") }
+  }
 
   cores.at_most(1)
   alone = pushes.map(push => judged(structure, push)).join("")

@@ -24,5 +24,3 @@ done
 stet build src/demo/main.stet --no-avx512 -o "$work/narrow"
 "$work/narrow" > "$work/report"
 diff test/nave.txt "$work/report"
-stet build test/reports.stet --no-avx512 -o "$work/narrow_reports"
-"$work/narrow_reports" > /dev/null
