@@ -211,5 +211,7 @@ Everything else is only tested.
   bit.
 - **Lines of thrust:** generated barrels and loads against a plain model, which checks that the line
   balances the loads, and that none is a millionth better.
+- **The reports' time:** in an optimized build, the default nave's 41 joints and best line take under
+  a second.
 
 The solver is in sparse/, and the model of the stone in stone/.
