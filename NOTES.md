@@ -1,12 +1,9 @@
 # Notes
 
 ## Open questions
-- **Should two joints that share points split what passes there?** The ticket gives a joint all that
-  the piece receives at its points, so each reports it in full, and their sum counts it twice. Rule
-  9 is taken to be about joints that share no point. Faces that meet can be named as one joint.
-- **Which side of a bed joint is a point force on?** In a line of thrust, as in a joint's report,
-  it's part of what the piece receives. So a force on the crown's joint is judged against the course
-  on its right, and a vault's mirror image can get another reach.
+- **Is a push limit meant to be rounded down?** The ticket only says to round it, and its cases fit
+  either way. It's rounded down, since the nearest thousandth can be a push under which the barrel
+  falls, against rule 8. The default barrel with two bays takes 0.1047, and gets 0.104.
 
 ## Rules that must always hold
 1. My checker gets the very same figures as I do, to the bit, on any machine and any number of
@@ -24,8 +21,10 @@
 7. The stresses are those of the stone that I described, and the supports carry all of the load.
 8. I'm never told that a vault stands without a line that balances my loads, and presses every joint
    within its depth without slipping.
-9. Joints that cut a piece free balance its loads and supports, to within rounding, however coarse
-   the mesh.
+9. Joints that cut a piece free, and share no point, balance its loads and supports, to within
+   rounding, however coarse the mesh.
+10. Each push limit is within a thousandth of the exact limit, or of 1 if that's less. I get none for
+    a barrel that doesn't stand under my loads alone.
 
 ## Other rules
 - Whatever the tolerance, a pivot has vanished if it's subnormal, or if its estimated rounding error
@@ -76,3 +75,11 @@
   for any load with a part along the nave, even if another load cancels it.
 - Both kinds of report refuse all the loads that `respond` does, and figures of their own that
   overflow or underflow.
+- Push limits are refused whenever a line of thrust is, with the same failure. They're also refused
+  if a push that's tried overflows.
+- Whether a barrel stands under the loads alone is the thrust report's verdict. Under a further push,
+  a line within the stone is looked for more closely than to that report's millionth. So at the limit
+  itself, a thrust report may give a reach that's up to a millionth above 1.
+- A push limit rests on lines that are good to the rounding of the largest load. So the thousandth
+  can be missed if the stone's weight is lost in that rounding.
+- No push moves stone that has no weight, so if such a barrel stands, both its limits are 1.
