@@ -12,6 +12,14 @@ test "too little friction for the centred line forces a greater reach" {
   expect line.reach.is_near((2.0 - 8.0 * friction) / (1.0 + friction), 1e-6 * max(line.reach, 1.0))
 }
 
+test "a line that's just good enough is found, though it's far less than a millionth better" {
+  friction = each(0.2, 0.1, 1e-3)
+  least = (2.0 - 8.0 * friction) / (1.0 + friction)
+  expect (try best_line(two_stones(), friction)).reach > least + 1e-12
+  expect (try best_line(two_stones(), friction, enough: least + 1e-12)).reach <= least + 1e-12
+  expect (try best_line(two_stones(), friction, enough: least - 1e-12)).reach.is_near(least, 1e-6)
+}
+
 test "there's no line without friction, or without a load that bears down" {
   expect best_line(two_stones(), 0.0) is none
   factor = each(0.0, -1.0)
