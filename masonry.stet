@@ -6,6 +6,7 @@ import ./stone/barrel
 import ./stone/bearing
 import ./stone/joint
 import ./stone/mesh
+import ./stone/pushing
 import ./stone/stress
 import ./stone/structure
 import ./stone/thrust
@@ -42,6 +43,7 @@ pub type ThrustReport = thrust.ThrustReport
 pub type ThrustLine = thrust.ThrustLine
 pub type Crossing = thrust.Crossing
 pub type LoadAlongNave = structure.LoadAlongNave
+pub type PushLimits = pushing.PushLimits
 
 // A Structure lends out its stiffness and its factor.
 pub type Matrix = vault.Matrix

@@ -15,6 +15,7 @@ import ./brick { Brick, Gradients, Stresses, lane_count, middle_point, point_cou
 import ./joint { Joint, JointFlaw }
 import ./least_reach
 import ./mesh { Axis, Freedom, Mesh }
+import ./pushing { PushLimits }
 import ./section { Section }
 import ./stress { Stone, Stress, Vector }
 import ./thrust { Bed, Thrust, ThrustReport, depthwise }
