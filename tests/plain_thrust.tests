@@ -1,6 +1,6 @@
-// Checks lines of thrust against a plain model. Any line that balances the loads is the elastic
-// one, which the joints' reports give, plus one force and moment that go from wall to wall. The
-// model finds which of those are allowed by trying every corner where three limits meet.
+// Checks lines of thrust and push limits against a plain model. Any line that balances the loads is
+// the elastic one, which the joints' reports give, plus one force and moment that go from wall to
+// wall. The model finds which of those are allowed by trying every corner where three limits meet.
 import random { Rng }
 import ../masonry { Barrel, Fineness, Joint, JointReport, Load, Mesh, Structure, Vector, limestone }
 import ../stone/blocks { is_near, xyz }
@@ -66,23 +66,30 @@ fn any_loads(mesh: Mesh, edit rng: Rng) -> List<Load> {
   })
 }
 
-fn compare_with_model(seed: Int) {
-  var rng = random.new(seed)
-  barrel = Barrel {
+fn any_barrel(edit rng: Rng) -> Barrel {
+  Barrel {
     rise: 5.0 + F64(rng.below(4)),
     thickness: 0.2 + rng.float(),
     bay_count: 1,
     rib_depth: 0.4 * F64(rng.below(3)),
   }
+}
 
+fn beds_of(mesh: Mesh, joints: [Joint], elastic: [JointReport]) -> List<Bed> {
+  List.filled_by(joints.size, at => {
+    bed_of(mesh, joints[at], elastic[at], if at <= joints.size / 2 { 1.0 } else { -1.0 })
+  })
+}
+
+fn compare_with_model(seed: Int) {
+  var rng = random.new(seed)
+  barrel = any_barrel(edit rng)
   fineness = Fineness { up: 2 + rng.below(4), along: 1, through: 1 }
   (mesh, joints) = (barrel.mesh(fineness), barrel.bed_joints(fineness))
   (loads, friction) = (any_loads(mesh, edit rng), [0.2, 0.3, 0.4, 0.6, 1.0, 100.0][rng.below(6)])
   structure = Structure(mesh, limestone)
   elastic = structure.joint_reports(joints, loads, friction)
-  beds = List.filled_by(joints.size, at => {
-    bed_of(mesh, joints[at], elastic[at], if at <= fineness.up { 1.0 } else { -1.0 })
-  })
+  beds = beds_of(mesh, joints, elastic)
 
   report = structure.thrust_report(barrel, loads, friction, fineness)
   line = report.line else {
@@ -115,3 +122,47 @@ test "a line balances the loads, grips every joint and can't be bettered" (seed:
 }
 
 test "so does one whose elastic line has a force along the nave" { compare_with_model(66) }
+
+fn bears(structure: Structure, joints: [Joint], loads: [Load], friction: F64, push: F64) -> Bool {
+  elastic = structure.joint_reports(joints, loads + [Load.push(xyz(push, 0.0, 0.0))], friction)
+  has_line(beds_of(structure.mesh(), joints, elastic), friction, 1.0)
+}
+
+test "a barrel stands under each push limit, and not under a thousandth more" (seed: u32) {
+  set_time_limit(120s)
+  var rng = random.new(seed)
+  (thin, fineness) = (any_barrel(edit rng), Fineness { up: 2 + rng.below(3), along: 1, through: 1 })
+  barrel = Barrel { ..thin, thickness: 3.0 * thin.thickness }
+  (structure, joints) = (Structure(barrel.mesh(fineness), limestone), barrel.bed_joints(fineness))
+  loads = any_loads(structure.mesh(), edit rng)
+  friction = [0.4, 0.6, 1.0, 100.0][rng.below(4)]
+  limits = structure.push_limits(barrel, loads, friction, fineness)
+  expect (limits is not none) == bears(structure, joints, loads, friction, 0.0)
+
+  found = limits else return
+  for (limit, way) in [(found.right, 1.0), (found.left, -1.0)] {
+    expect 0.0 <= limit <= 1.0 and limit == limit.round_to(3)
+    expect bears(structure, joints, loads, friction, way * limit)
+    expect limit == 1.0 or not bears(structure, joints, loads, friction, way * (limit + 0.001))
+  }
+}
+
+// A million times the weight takes a million times the push. The loads have nearly all of that, so
+// the rest changes the reach by only a few millionths.
+test "a push limit is as exact under loads a million times the stone's weight" {
+  set_time_limit(120s)
+  barrel = Barrel { rise: 5.0, thickness: 0.8, bay_count: 1, rib_depth: 0.0 }
+  fineness = Fineness { up: 4, along: 1, through: 1 }
+  (structure, joints) = (Structure(barrel.mesh(fineness), limestone), barrel.bed_joints(fineness))
+  var exact = 0.0
+  for halvings in 1..=40 {
+    trial = exact + 1.0.ldexp(-halvings)
+    if bears(structure, joints, [:own_weight], 100.0, trial) { exact = trial }
+  }
+
+  for rest in [0.25, 0.5, 0.75] {
+    loads = [Load.push(xyz(1e6 * exact - (rest + 0.0005), 0.0, -1e6))]
+    limits = try structure.push_limits(barrel, loads, 100.0, fineness)
+    expect limits.right == rest and limits.left == 1.0
+  }
+}

@@ -1,7 +1,7 @@
 // How hard a barrel can be pushed, as a caller sees it.
 import ../masonry {
   BadBarrel, BadFriction, Barrel, Fineness, Load, LoadAlongNave, Problem, PushLimits, Structure,
-  limestone,
+  Stone, limestone,
 }
 import ../stone/blocks { xyz }
 
@@ -84,4 +84,68 @@ test "what gets no line of thrust gets no limits, for the same reason" {
   expect structure.push_limits(barrel, [:own_weight], 0.6, Fineness { up: 19 }) fails BadBarrel {
     ..,
   }
+}
+
+const coarse = Fineness { up: 4, along: 1, through: 1 }
+
+fn on_small(loads: [Load], friction: F64, stone: Stone = limestone) -> PushLimits? {
+  barrel = round_barrel(3.0)
+  Structure(barrel.mesh(coarse), stone).push_limits(barrel, loads, friction, coarse)
+}
+
+fn on_crown(newtons: F64) -> Load {
+  top = round_barrel(3.0).mesh(coarse).nearest_point(xyz(0.0, 2.8, 8.0)) else panic("it has points")
+  :force(top, xyz(0.0, 0.0, -newtons))
+}
+
+test "a heavy force on the crown's joint makes a symmetric barrel's limits differ" {
+  light = try on_small([:own_weight, on_crown(1e4)], 0.8)
+  heavy = try on_small([:own_weight, on_crown(5e6)], 0.8)
+  expect light.right == light.left and heavy.right < heavy.left
+}
+
+test "a barrel that only just stands has a limit of 0, and not none" {
+  limit = (try on_small([:own_weight], 0.6)).right
+  limits = try on_small([:own_weight, sideways(limit)], 0.6)
+  expect "{limits.right}" == "0" and limits.left > limit
+}
+
+test "no push moves stone that has no weight" {
+  expect on_small([on_crown(1e6)], 2.0, Stone { ..limestone, density: 0.0 }) == each_way(1.0)
+}
+
+test "the limits don't depend on how heavy the stone is" {
+  stone = Stone { ..limestone, density: limestone.density.ldexp(each(-900, -60, 60, 900)) }
+  expect on_small([:own_weight], 0.6, stone) == try on_small([:own_weight], 0.6)
+}
+
+test "a push that overflows is refused, and isn't taken for a fall" {
+  loads = [on_crown(1e6)]
+  expect on_small(loads, 2.0, Stone { ..limestone, density: 1e305 }) == each_way(0.0)
+  expect on_small(loads, 2.0, Stone { ..limestone, density: 1e306 }) fails Problem.not_finite
+}
+
+type FewForces = List<(u8, F64, F64)> where it.size <= 3
+
+test "any forces and friction get limits just when the barrel stands, or the line's refusal" (
+  forces: FewForces,
+  has_weight: Bool,
+  friction: F64,
+) {
+  set_time_limit(120s)
+  var loads = forces.map(((point, x, z)) => Load.force(point, xyz(x, 0.0, z)))
+  if has_weight { loads.push(:own_weight) }
+  barrel = round_barrel(3.0)
+  structure = Structure(barrel.mesh(coarse), limestone)
+  report = structure.thrust_report(barrel, loads, friction.abs(), coarse) catch refusal {
+    _ = structure.push_limits(barrel, loads, friction.abs(), coarse) catch e {
+      expect "{e}" == "{refusal}"
+      return
+    }
+
+    panic("only the line was refused")
+  }
+
+  limits = structure.push_limits(barrel, loads, friction.abs(), coarse)
+  expect (limits is not none) == report.stands()
 }
