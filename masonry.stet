@@ -6,7 +6,6 @@ import ./stone/barrel
 import ./stone/bearing
 import ./stone/joint
 import ./stone/mesh
-import ./stone/pushing
 import ./stone/stress
 import ./stone/structure
 import ./stone/thrust
@@ -43,7 +42,7 @@ pub type ThrustReport = thrust.ThrustReport
 pub type ThrustLine = thrust.ThrustLine
 pub type Crossing = thrust.Crossing
 pub type LoadAlongNave = structure.LoadAlongNave
-pub type PushLimits = pushing.PushLimits
+pub type PushLimits = structure.PushLimits
 
 // A Structure lends out its stiffness and its factor.
 pub type Matrix = vault.Matrix

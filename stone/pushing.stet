@@ -2,46 +2,58 @@
 //
 // Pressing, slipping and staying within a joint's depth are all linear in the crown's thrust and
 // the push together. So a barrel that stands under two pushes stands under all those between them.
-import ./least_reach { Overflow, best_line }
-import ./thrust { Bed, Thrust }
+part of structure
 
 // Each is a fraction of the stone's weight from 0 to 1. It's rounded down to a thousandth, so that
 // the barrel stands under the figure itself. Right is towards positive x.
 pub data PushLimits { right: F64, left: F64 }
 
-const steps = 1000
+const push_steps = 1000
 
-// The barrel has to stand on these beds. `sways` is what a push of 1 to the right adds to each
-// one's load.
-pub fn limits(beds: [Bed], sways: [Thrust], friction: F64) -> PushLimits fails Overflow {
+// Finds how hard the barrel can be pushed each way across the nave, on top of the loads. It returns
+// none if the barrel doesn't stand under those alone, and refuses what `thrust_report` does.
+pub fn Structure.push_limits(
+  self,
+  nave: Barrel,
+  loads: [Load],
+  friction: F64,
+  fineness: Fineness = Fineness {},
+) -> PushLimits? fails Problem | BadFriction | BadBarrel | LoadAlongNave uses nothing {
+  if not @thrust_report(nave, loads, friction, fineness).stands() { return none }
+
+  courses = nave.courses(fineness)
   PushLimits {
-    right: greatest_push(beds, sways, friction),
-    left: greatest_push(beds, sways.map(sway => sway * -1.0), friction),
+    right: @model.greatest_push(courses, loads, friction, 1.0),
+    left: @model.greatest_push(courses, loads, friction, -1.0),
   }
 }
 
-fn greatest_push(beds: [Bed], sways: [Thrust], friction: F64) -> F64 fails Overflow {
-  var stood = 0, too_much = steps + 1
+// `way` is 1 for the right, and -1 for the left. The barrel has to stand without a push.
+fn Model.greatest_push(self, courses: Courses, loads: [Load], friction: F64, way: F64) -> F64
+    fails Problem | BadBarrel {
+  var stood = 0, too_much = push_steps + 1
   while too_much - stood > 1 {
     trial = (stood + too_much) / 2
-    if stands(pushed(beds, sways, fraction(trial)), friction) {
+    if @stands_pushed(courses, loads, friction, way * push_at(trial)) {
       stood = trial
     } else {
       too_much = trial
     }
   }
 
-  fraction(stood)
+  push_at(stood)
 }
 
-fn fraction(step: Int) -> F64 { F64(step) / F64(steps) }
+fn push_at(step: Int) -> F64 { F64(step) / F64(push_steps) }
 
-fn pushed(beds: [Bed], sways: [Thrust], push: F64) -> List<Bed> {
-  List.filled_by(beds.size, at => Bed { ..beds[at], load: beds[at].load + sways[at] * push })
-}
+fn Model.stands_pushed(self, courses: Courses, loads: [Load], friction: F64, push: F64) -> Bool
+    fails Problem | BadBarrel {
+  // Scaling one push would be quicker, but would round otherwise than a thrust report does, and the
+  // two would disagree where a joint is just about to slip.
+  beds = @beds(courses, loads + [Load.push(Vector { x: push, y: 0.0, z: 0.0 })])
 
-// Under loads far heavier than the stone, a millionth of reach is worth more than a thousandth of
-// push. So this asks for a line within the stone, and not for one that's nearly the best.
-fn stands(beds: [Bed], friction: F64) -> Bool fails Overflow {
-  best_line(beds, friction, enough: 1.0) is some(line) and line.reach <= 1.0
+  // Under loads far heavier than the stone, a millionth of reach is worth more than a thousandth of
+  // push. So this asks for a line within the stone, and not for one that's nearly the best.
+  line = least_reach.best_line(beds, friction, enough: 1.0) catch _ { fail Problem.not_finite }
+  ThrustReport { line }.stands()
 }

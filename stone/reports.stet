@@ -183,23 +183,6 @@ pub fn Structure.thrust_report(
   ThrustReport { line }
 }
 
-// Finds how hard the barrel can be pushed each way across the nave, on top of the loads. It returns
-// none if the barrel doesn't stand under those alone, and refuses what `thrust_report` does.
-pub fn Structure.push_limits(
-  self,
-  nave: Barrel,
-  loads: [Load],
-  friction: F64,
-  fineness: Fineness = Fineness {},
-) -> PushLimits? fails Problem | BadFriction | BadBarrel | LoadAlongNave uses nothing {
-  if not @thrust_report(nave, loads, friction, fineness).stands() { return none }
-
-  courses = nave.courses(fineness)
-  beds = @model.beds(courses, loads)
-  sways = @model.loads_from_crown(courses, [:push(Vector { x: 1.0, y: 0.0, z: 0.0 })])
-  pushing.limits(beds, sways, friction) catch _ { fail Problem.not_finite }
-}
-
 fn Model.beds(self, courses: Courses, loads: [Load]) -> List<Bed> fails Problem | BadBarrel {
   added = @loads_from_crown(courses, loads)
   most = largest(added.flat_map(load => [load.x, load.z]))

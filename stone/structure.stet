@@ -1,5 +1,5 @@
 // Turns a mesh into a stiffness matrix, and the solutions of that into stresses and reactions.
-part reports
+part pushing, reports
 
 import parallel
 import ../sparse/hashing { Fingerprint }
@@ -15,7 +15,6 @@ import ./brick { Brick, Gradients, Stresses, lane_count, middle_point, point_cou
 import ./joint { Joint, JointFlaw }
 import ./least_reach
 import ./mesh { Axis, Freedom, Mesh }
-import ./pushing { PushLimits }
 import ./section { Section }
 import ./stress { Stone, Stress, Vector }
 import ./thrust { Bed, Thrust, ThrustReport, depthwise }

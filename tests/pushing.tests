@@ -110,6 +110,20 @@ test "a barrel that only just stands has a limit of 0, and not none" {
   expect "{limits.right}" == "0" and limits.left > limit
 }
 
+// Both springings are just about to slip, so the answer turns on how the loads round.
+test "at a tie, a limit agrees with the line of thrust" {
+  fineness = Fineness { ..coarse, up: 1 }
+  barrel = round_barrel(each(3.0, 3.5, 4.0, 4.5))
+  structure = Structure(barrel.mesh(fineness), limestone)
+  for given in [0.0, 0.2, 0.3, 0.4] {
+    loads = [Load.own_weight, sideways(given)]
+    tie = (1.0 - given).round_to(3)
+    at_tie = structure.thrust_report(barrel, loads + [sideways(tie)], 1.0, fineness)
+    limits = try structure.push_limits(barrel, loads, 1.0, fineness)
+    expect limits.right == if at_tie.stands() { tie } else { (tie - 0.001).round_to(3) }
+  }
+}
+
 test "no push moves stone that has no weight" {
   expect on_small([on_crown(1e6)], 2.0, Stone { ..limestone, density: 0.0 }) == each_way(1.0)
 }
