@@ -48,6 +48,7 @@ stet build --dev test/reports.stet -o "$work/reports"
 nm "$work/answers" "$work/reports" | sed -E 's/.* //; s/[#<].*//' | sort -u > "$work/functions"
 grep -qx 'strips.finish_diagonal' "$work/functions"
 grep -qx 'least_reach.best_line' "$work/functions"
+grep -q 'greatest_push$' "$work/functions"
 grep -q '^prelude\.F64\.' "$work/functions"
 grep -E '^prelude\.F(32|64)\.|multiply_add' "$work/functions" \
   | grep -vxE "prelude\.F64\.($exact|frexp|ldexp_far_|scaled_far_)" > "$work/found" || true

@@ -8,8 +8,10 @@ import ../masonry { Barrel, Load, Structure, Vector }
 const recorded: [u8] = embed "reports.txt"
 const pushes = [0.0, 0.1, -0.3]
 
+fn loads_with(push: F64) -> List<Load> { [:own_weight, :push(Vector { x: push, y: 0.0, z: 0.0 })] }
+
 fn judged(structure: Structure, push: F64) -> Text {
-  loads = [Load.own_weight, Load.push(Vector { x: push, y: 0.0, z: 0.0 })]
+  loads = loads_with(push)
   thrust = structure.thrust_report(Barrel {}, loads, 0.6)
   reach = thrust.line?.reach else panic("the nave has a line")
   var text = "push {push}: reach {reach} {thrust.fingerprint()[..16]}\n"
@@ -18,6 +20,12 @@ fn judged(structure: Structure, push: F64) -> Text {
   }
 
   text
+}
+
+fn judged_with_limits(structure: Structure, push: F64) -> Text {
+  limits = structure.push_limits(Barrel {}, loads_with(push), 0.6)
+  figures = limits.map(found => "{found.right} to the right, {found.left} to the left") else "none"
+  judged(structure, push) + "  limits: {figures}\n"
 }
 
 fn time_to_judge(structure: Structure) -> Duration {
@@ -30,7 +38,7 @@ fn time_to_judge(structure: Structure) -> Duration {
 
 fn main() -> u8 {
   structure = Structure(Barrel {}.mesh(), masonry.limestone)
-  racing = parallel.map(pushes, push => judged(structure, push)).join("")
+  racing = parallel.map(pushes, push => judged_with_limits(structure, push)).join("")
   Stdout.write(racing)
 
   if Env.args() is ["--time"] {
@@ -39,7 +47,7 @@ fn main() -> u8 {
   }
 
   cores.at_most(1)
-  alone = pushes.map(push => judged(structure, push)).join("")
+  alone = pushes.map(push => judged_with_limits(structure, push)).join("")
   if racing != alone { panic("threads changed the figures") }
   if racing.bytes == recorded { 0 } else { 1 }
 }

@@ -40,6 +40,7 @@ push 0: reach 0.6676618268064535 45ce67c59f088564
   joint 38: opens f1ae4ea09045841e
   joint 39: opens 1d997882cde10146
   joint 40: outside b79726e71f952f0a
+  limits: 0.104 to the right, 0.104 to the left
 push 0.1: reach 0.9849077691830691 7104c472b6c7b658
   joint 0: opens b5c6818a8e016057
   joint 1: closed 535b56e78fa30e65
@@ -82,6 +83,7 @@ push 0.1: reach 0.9849077691830691 7104c472b6c7b658
   joint 38: outside 949149cae8d66c47
   joint 39: outside 262f2b531d6ce776
   joint 40: outside 4322c4311d829832
+  limits: 0.004 to the right, 0.204 to the left
 push -0.3: reach 1.7746615232390714 059b1a893961b4e6
   joint 0: outside 6ff214631d604e57
   joint 1: outside 4cb795328f62303d
@@ -124,3 +126,4 @@ push -0.3: reach 1.7746615232390714 059b1a893961b4e6
   joint 38: opens 7197fac3cc4d0df7
   joint 39: opens da347e002651faed
   joint 40: opens ae0b16496c9a0313
+  limits: none
