@@ -19,20 +19,59 @@ pub fn Structure.push_limits(
   friction: F64,
   fineness: Fineness = Fineness {},
 ) -> PushLimits? fails Problem | BadFriction | BadBarrel | LoadAlongNave uses nothing {
+  claim (fails BadFriction) == (friction < 0.0 or not friction.is_finite())
+
+  // Nothing that a line of thrust refuses gets an answer, and no barrel that falls gets figures.
+  claim if succeeds {
+    Structure.thrust_report(self, nave, loads, friction, fineness) returned _
+  }
+
+  claim if succeeds {
+    (result is not none) == @thrust_report(nave, loads, friction, fineness).stands()
+  }
+
+  claim if succeeds and result is some(limits) {
+    0.0 <= limits.right <= 1.0 and 0.0 <= limits.left <= 1.0
+  }
+
+  claim if succeeds and result is some(limits) {
+    every (way, limit) in [(1.0, limits.right), (-1.0, limits.left)] {
+      limit == F64(@model.greatest_push(nave.courses(fineness), loads, friction, way)) / 1000.0
+    }
+  }
+
   if not @thrust_report(nave, loads, friction, fineness).stands() { return none }
 
   courses = nave.courses(fineness)
   PushLimits {
-    right: @model.greatest_push(courses, loads, friction, 1.0),
-    left: @model.greatest_push(courses, loads, friction, -1.0),
+    right: push_at(@model.greatest_push(courses, loads, friction, 1.0)),
+    left: push_at(@model.greatest_push(courses, loads, friction, -1.0)),
   }
 }
 
-// `way` is 1 for the right, and -1 for the left. The barrel has to stand without a push.
-fn Model.greatest_push(self, courses: Courses, loads: [Load], friction: F64, way: F64) -> F64
+// Returns a number of thousandths. `way` is 1 for the right, and -1 for the left. The barrel has to
+// stand without a push.
+fn Model.greatest_push(self, courses: Courses, loads: [Load], friction: F64, way: F64) -> Int
     fails Problem | BadBarrel {
+  claim if succeeds { 0 <= result <= 1000 }
+
+  // A line is found under that push, and none under a thousandth more.
+  claim if succeeds and result > 0 {
+    @stands_pushed(courses, loads, friction, way * (F64(result) / 1000.0))
+  }
+
+  claim if succeeds and result < 1000 {
+    not @stands_pushed(courses, loads, friction, way * (F64(result + 1) / 1000.0))
+  }
+
   var stood = 0, too_much = push_steps + 1
   while too_much - stood > 1 {
+    invariant 0 <= stood < too_much <= push_steps + 1
+    invariant stood == 0 or @stands_pushed(courses, loads, friction, way * push_at(stood))
+    invariant too_much > push_steps
+      or not @stands_pushed(courses, loads, friction, way * push_at(too_much))
+    decreases too_much - stood
+
     trial = (stood + too_much) / 2
     if @stands_pushed(courses, loads, friction, way * push_at(trial)) {
       stood = trial
@@ -41,13 +80,25 @@ fn Model.greatest_push(self, courses: Courses, loads: [Load], friction: F64, way
     }
   }
 
-  push_at(stood)
+  stood
 }
 
 fn push_at(step: Int) -> F64 { F64(step) / F64(push_steps) }
 
 fn Model.stands_pushed(self, courses: Courses, loads: [Load], friction: F64, push: F64) -> Bool
     fails Problem | BadBarrel {
+  // A vault is never said to take a push without a line that holds at every one of its joints.
+  claim if succeeds and result {
+    last least_reach.best_line returned found
+      and found is some(line)
+      and line.crossings.size == courses.count + 1
+      and every crossing in line.crossings {
+        crossing.pressing > 0.0
+          and crossing.reach <= 1.0
+          and crossing.shear <= friction * crossing.pressing
+      }
+  }
+
   // Scaling one push would be quicker, but would round otherwise than a thrust report does, and the
   // two would disagree where a joint is just about to slip.
   beds = @beds(courses, loads + [Load.push(Vector { x: push, y: 0.0, z: 0.0 })])
