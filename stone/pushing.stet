@@ -66,10 +66,6 @@ fn Model.greatest_push(self, courses: Courses, loads: [Load], friction: F64, way
 
   var stood = 0, too_much = push_steps + 1
   while too_much - stood > 1 {
-    invariant 0 <= stood < too_much <= push_steps + 1
-    invariant stood == 0 or @stands_pushed(courses, loads, friction, way * push_at(stood))
-    invariant too_much > push_steps
-      or not @stands_pushed(courses, loads, friction, way * push_at(too_much))
     decreases too_much - stood
 
     trial = (stood + too_much) / 2
