@@ -81,5 +81,6 @@
   a line within the stone is looked for more closely than to that report's millionth. So at the limit
   itself, a thrust report may give a reach that's up to a millionth above 1.
 - A push limit rests on lines that are good to the rounding of the largest load. So the thousandth
-  can be missed if the stone's weight is lost in that rounding.
+  can be missed if the stone's weight is lost in that rounding. A limit can also be too low if the
+  only lines are within rounding of slipping over a range of pushes, as some are at a friction of 1.
 - No push moves stone that has no weight, so if such a barrel stands, both its limits are 1.

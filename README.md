@@ -3,8 +3,8 @@
 A solver for sparse, symmetric positive definite systems that gives the same figures, bit for bit,
 on any machine and any number of threads. It orders the unknowns by nested dissection, and factors a
 dense front at each node of the elimination tree, with independent subtrees on separate threads. A
-second module, `masonry`, uses it to find the stresses in a stone vault, what its joints carry, and
-whether it stands.
+second module, `masonry`, uses it to find the stresses in a stone vault, what its joints carry,
+whether it stands, and how hard it can be pushed.
 
 Add it to a project with `stet add PATH/TO/THIS/FOLDER stone/vault`.
 
@@ -101,7 +101,7 @@ If it's pressed, `pressure` has the centre, the least and greatest pressure, wit
 positive, and whether it slips. The verdict is the first of these that applies: `not_pressed`;
 `outside`, if the centre is beyond the joint's convex outline; `opens`, if the least pressure is
 negative; and `closed`. A `BadJoint` failure says which joint was refused, and why. Two joints that
-share points each report all that passes there.
+share points each report all that passes there, so only joints that share none need balance a piece.
 
 **A barrel's bed joints** are its springings and the boundaries between its courses, from left to
 right. Each one's piece is the next course towards the crown, and the crown's is on its right.
@@ -116,9 +116,41 @@ unpressed, `line` is none, and it doesn't stand. These are the limits:
 - **The stone doesn't crush,** however near an edge the line runs.
 - **The whole length acts together.** A point force is shared by all of the nave, and a rib's depth
   counts between the ribs too. A load with any part along the nave is refused.
+- **A force on the crown's joint loads the course on its left.** So a heavy force there can make
+  left and right differ in a symmetric vault.
 
 Neither report factors anything. Each call solves once, so ask for all your joints together. The
 default nave's 41 joints and best line take 0.2 s on 4 cores, and 0.3 s on one.
+
+## How hard a barrel can be pushed
+
+```stet
+import stone/vault/masonry { Barrel, Structure }
+
+fn main() {
+  barrel = Barrel { bay_count: 2 }
+  structure = Structure.new(barrel.mesh(), masonry.limestone)
+  friction = 0.4
+
+  match structure.push_limits(barrel, [:own_weight], friction) {
+    some(limits) => Console.print("{limits.right} right, {limits.left} left")  // 0.103 each way
+    none => Console.print("It doesn't stand under these loads alone.")
+  }
+}
+```
+
+`push_limits` gives the greatest sideways push, as a fraction of the stone's weight, under which the
+barrel still stands: to the right, which is towards positive x, and to the left. The push acts on all
+the stone, on top of your loads, even if they include a push. If the barrel doesn't stand under your
+loads alone, there are no figures, even if some push would set it right.
+
+Each figure is from 0 to 1, and is 1 if the barrel still stands there. It's **rounded down** to three
+decimals, so that the barrel stands under the figure itself, and it's within a thousandth of the exact
+limit. `to_fixed(3)` prints all three decimals. A figure can be lower if the only lines leave nothing
+to spare from slipping, as can happen at a friction of exactly 1 when own weight is left out.
+
+The call takes what `thrust_report` takes, refuses what it refuses, and has the limits above. It
+factors nothing, and takes 0.4 s for the default nave.
 
 ## Why the bits repeat
 
@@ -164,6 +196,11 @@ Proved of the masonry:
   joint a missing brick or point. A joint's other refusals are only tested.
 - A joint's verdict agrees with its reported pressing force and least pressure, and its slipping with
   its shear. Those figures, and whether a centre is outside, are only tested.
+- `push_limits` answers nothing that `thrust_report` refuses, and gives figures just when that says
+  the barrel stands. Each is a whole number of thousandths from 0 to 1. Unless it's 0, the search for
+  a line found one under that push, and unless it's 1, it found none under a thousandth more. That
+  the search is given the right loads and misses no line, and so that a figure is within a
+  thousandth of the exact limit, is only tested.
 
 Checked on every call, with a proof that no result gets past the check:
 - The order has each unknown once, each unknown is a pivot of one front, and each child comes before
@@ -174,7 +211,7 @@ Checked on every call, with a proof that no result gets past the check:
 - **A barrel is only said to stand with a line** whose own figures, at every bed joint, have a
   positive pressing force, no more shear than the friction allows, and a reach of at most 1. That
   those figures fit the joints' shapes and balance the loads, and that no line is better, is only
-  tested.
+  tested. The same holds for the line that's behind a push limit.
 - The figures in both kinds of report are finite.
 
 The compiler checks that building, factoring, solving, responding and reporting use no port, so they
@@ -189,8 +226,8 @@ Everything else is only tested.
   allowed. It looks for others in the source, and in a built program, where it also sees a library's
   calls unless they're inlined.
 - **The same bits:** the full-size vault against recorded figures, on 1 to 4 cores and with and
-  without AVX-512. Its joints and lines are compared on one core and on all, and without AVX-512.
-  A small vault's fingerprint also held in JavaScript and Wasm, when tried by hand.
+  without AVX-512. Its joints, lines and push limits are compared on one core and on all, and without
+  AVX-512. A small vault's fingerprint also held in JavaScript and Wasm, when tried by hand.
   No processor but x86-64 has been tried.
 - **The fast code against plain versions,** bit for bit, on generated inputs: the ordering, the tree,
   the solution, the matrix's product, a mesh's stiffness and reactions, a brick's stresses and the
@@ -211,6 +248,8 @@ Everything else is only tested.
   bit.
 - **Lines of thrust:** generated barrels and loads against a plain model, which checks that the line
   balances the loads, and that none is a millionth better.
+- **Push limits:** generated barrels and loads against the same model, which has a line under each
+  figure and none under a thousandth more, and one barrel under a million times its weight.
 - **The reports' time:** in an optimized build, the default nave's 41 joints and best line take under
   a second.
 
