@@ -161,8 +161,8 @@ solving, what a subtree owes to the unknowns above it waits, and is subtracted i
 
 ## What's proved, and what's tested
 
-The proofs are about calls that return. None says that a sound matrix or mesh is accepted, or that
-an answer is accurate, so those are only tested.
+The proofs are about calls that return. None says that a sound matrix, mesh or load is accepted,
+that an answer is accurate, or that a whole answer's bits repeat, so those are only tested.
 
 Proved of the solver:
 - **Every pivot passed its own test.** In any factor that you're given, each diagonal entry is the
@@ -191,16 +191,18 @@ Proved of the masonry:
 - A response has one displacement, one stress and one reaction for each point.
 - `Barrel.mesh` refuses lengths and counts that aren't positive, a length that isn't finite, too low
   a rise, and ribs that are too wide or too deep. A rib's depth may be 0.
-- Both kinds of report refuse exactly the frictions that are negative or not finite, and refuse a
-  load that isn't finite or is on a missing point. A line is refused a load along the nave, and a
-  joint a missing brick or point. A joint's other refusals are only tested.
+- `joint_reports` and `thrust_report` refuse exactly the frictions that are negative or not finite.
+  Both refuse a load that isn't finite or is on a missing point.
+- `thrust_report` refuses a load along the nave, and `joint_reports` a joint that names a missing
+  brick or point. Refusing other bad joints, or a barrel that isn't the structure's, is only tested.
 - A joint's verdict agrees with its reported pressing force and least pressure, and its slipping with
   its shear. Those figures, and whether a centre is outside, are only tested.
-- `push_limits` answers nothing that `thrust_report` refuses, and gives figures just when that says
-  the barrel stands. Each is a whole number of thousandths from 0 to 1. Unless it's 0, the search for
-  a line found one under that push, and unless it's 1, it found none under a thousandth more. That
-  the search is given the right loads and misses no line, and so that a figure is within a
-  thousandth of the exact limit, is only tested.
+- `push_limits` refuses whatever `thrust_report` refuses. When it answers, it has figures if
+  `thrust_report` says that the barrel stands under your loads alone, and none otherwise.
+- **A push limit is a whole number of thousandths from 0 to 1.** One above 0 has a line of thrust
+  behind it, which passed the check below. That it's within a thousandth of the exact limit is only
+  tested: no proof rules out a figure that's too low, even 0. Nor is it proved that `thrust_report`
+  says the barrel stands under the figure itself. REVIEWS.md has a case where each of those fails.
 
 Checked on every call, with a proof that no result gets past the check:
 - The order has each unknown once, each unknown is a pivot of one front, and each child comes before
@@ -210,9 +212,9 @@ Checked on every call, with a proof that no result gets past the check:
   residual are finite. That a response's principal stresses are finite too is only tested.
 - **A barrel is only said to stand with a line** whose own figures, at every bed joint, have a
   positive pressing force, no more shear than the friction allows, and a reach of at most 1. That
-  those figures fit the joints' shapes and balance the loads, and that no line is better, is only
-  tested. The same holds for the line that's behind a push limit.
-- The figures in both kinds of report are finite.
+  those figures fit the joints' shapes and balance the loads, with any push, is only tested. So is
+  that no line is better, and that a barrel which is said to fall has no line that would hold it.
+- The figures from `joint_reports` and `thrust_report` are finite.
 
 The compiler checks that building, factoring, solving, responding and reporting use no port, so they
 can't read the clock or the number of cores.
@@ -240,7 +242,8 @@ Everything else is only tested.
   threads, and with rows of up to 70,000 entries.
 - **Fill and memory:** the fronts against plain symbolic elimination, a grid's fill against straight
   cuts, the fill from hundreds of full rows, and the freeing of updates under a memory limit. The
-  times above were measured by hand.
+  times above were measured by hand. Many rows that are long but not full can still make the factor
+  nearly dense, as REVIEWS.md shows.
 - **Stresses:** a pier, a cantilever and a fixed arch against their formulas, the balance of the
   reactions on any supports, and a pier's stress at scales from underflow to overflow.
 - **Joints:** a pier's against statics, and flat, bent and L-shaped ones against their formulas. The
