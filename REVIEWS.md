@@ -74,3 +74,77 @@ figure is still within a thousandth. NOTES.md admits the millionth that's behind
 Two other gaps were seen only with input that no mason has. Opposite forces of 1e24 N lost the
 stone's weight in rounding, and a pier 750 times as tall as it's wide was called unstable. No matrix
 was built to defeat the random loads that find noisy pivots.
+
+## 2027-01-07, at a6da735
+
+A second look at the same code, where the review above didn't go. It found two more bugs and two more
+gaps. The three bugs above are still open.
+
+### What was tried
+All of it ran in an optimized caller that got the package by `stet add`.
+- 300 warped and shuffled meshes, with any stone and with points held on some axes only, against a
+  separate finite element model. Stresses, reactions and the balance at each point agreed to 1e-13.
+- 100,000 stresses that were built from known principal ones, with many ties. All agreed to 3e-15.
+- 3,000 joints of scattered and stepped faces, against statics. Pressures and slipping agreed. So did
+  verdicts, but for exact ties, which rounding decides, as NOTES.md says.
+- 1,200 shuffled systems, at scales up to 1e280 either way. The 909 with a loose part or a negative
+  diagonal each named an unknown at fault, and the rest were solved, alike on 1 core and on 4.
+- 1,500 barrels, from round to three times as high as wide. None was refused. Round and triangular
+  piers, empty and wholly held meshes, and 200 loads on one factor from several threads at once.
+- The fill of about 50 large graphs: bushy trees, networks, bands, wheels and grids with shared rows.
+
+JavaScript, Wasm and other processors weren't tried.
+
+### Bugs, worst first
+
+**1. A brick with a flat corner is often accepted, and gets stresses of 1e16 Pa without warning.**
+- Input: a triangular pier of limestone, as one brick whose fourth corner is halfway along the long
+  side. Its points 0 to 8 are at z = 0, and are held on all axes: (0, 0), (0.4, 0), (0.8, 0),
+  (0, 0.4), (0.3, 0.3), (0.6, 0.2), (0, 0.8), (0.2, 0.6) and (0.4, 0.4). Points 9 to 17 are the same
+  at z = 1.5, and 18 to 26 at z = 3. The brick lists them in order. Call `respond([:own_weight])`.
+- Right answer: `distorted_brick(0)`, which the same pier gets with sides of 1 in place of 0.8. Or
+  else the stone's stresses (rule 7), which are about -65,000 Pa at the foot, and about 0 on top.
+- What it did: point 26, on the unloaded top, has a tension of **5.2e16 Pa**, and point 17 has 2.4e16.
+  The residual is 4e-17, so nothing looks amiss.
+- It isn't rare. Of the 676 such piers with short sides from 0.5 to 3 in tenths, 292 were accepted,
+  and each of those had a stress above 1e12 Pa. One with sides of 1.6 and 1.2 did the same when it
+  was cut into 12 or 27 bricks.
+
+**2. A bushy tree, which needs no fill at all, gets up to 158 times the entries that it needs.**
+- Input: n unknowns, each with 1 on its diagonal. Each unknown i from 1 on has a spring, as above, to
+  unknown `(i - 1) / k`. Call `Factor.new`. Unlike in the first bug of the review above, no row is
+  long: none has more than k + 2 entries.
+- Right answer: a second or two, and a few entries for each unknown, as with k = 8. Eliminating from
+  the last unknown to the first gives a factor of just 2 n - 1 entries.
+- What it did, on 4 cores. The solutions were right. The last row took **166 s** on one core.
+
+  | n | k | Entries in the factor | Time | Peak memory |
+  |-|-|-|-|-|
+  | 1,000,000 | 8 | 8 million | 1.3 s | 0.4 GB |
+  | 111,111 | 10 | 2.5 million | 0.2 s | 0.1 GB |
+  | 500,000 | 10 | **138 million** | **14 s** | **2.6 GB** |
+  | 1,000,000 | 12 | **317 million** | **46 s** | **7.8 GB** |
+
+### Gaps that could hurt, for the owner to decide
+README.md and NOTES.md mention neither.
+- **A pointed barrel's bed joints aren't square to its arch, and that can decide whether it stands.**
+  They follow the mesh, so they lean away from the arc's radius, more and more towards the crown. In
+  the default barrel they lean by 7 degrees halfway up and 14 beside the crown, and with a rise of 8.66
+  by 15 and 28. A friction of 0.6 allows 31 in all. Stone that's cut along the radius gives other
+  figures, both higher and lower. Should the joints be radial? That could change today's figures.
+
+  These barrels have span 10, one bay, no ribs and own weight. The last column is from a separate
+  model, which keeps the crown's joint upright. Given the program's joints, it agreed with the program
+  to within 0.002 in all 30 cases that were tried.
+
+  | Rise | Thickness | Friction | `push_limits` | With radial joints |
+  |-|-|-|-|-|
+  | 8.66 | 1 | 0.6 | **0.181** | 0.153 |
+  | 8.66 | 1.5 | 0.6 | **0.257** | 0.215 |
+  | 8.66 | 1 | 0.4 | doesn't stand | 0.111 |
+  | 12 | 1 | 0.6 | doesn't stand | 0.093 |
+
+- **A coarse fineness can make a barrel stand that falls,** since a line is only checked at the mesh's
+  joints. Take a round barrel of span 10, with one bay, no ribs, own weight and friction 0.6. At
+  thickness 0.55 it falls at the default fineness, with reach 1.03, but with `up: 4` it stands and
+  takes 0.012. At thickness 0.1 its reach is 5.4, but with `up: 1` it stands and takes 0.364.
