@@ -25,6 +25,7 @@
    rounding, however coarse the mesh.
 10. Each push limit is within a thousandth of the exact limit, or of 1 if that's less. I get none for
     a barrel that doesn't stand under my loads alone.
+11. I never get stresses from a brick that's flat or nearly so where it's checked.
 
 ## Other rules
 - Whatever the tolerance, a pivot has vanished if it's subnormal, or if its estimated rounding error
@@ -33,7 +34,7 @@
 - The `pivot` in a `BadPivot` is given as it was, even if it's a NaN.
 - Solutions aren't refined. A vault's residual is under 1e-15, but rows of 100,000 entries have left
   4e-12.
-- Stone that's shared by bricks which overlap counts twice. A brick's shape is checked at 54 places.
+- Stone that's shared by bricks which overlap counts twice.
 - The unknown that's named is the first in the order of elimination whose pivot fails the ratio or
   is subnormal, or if there's none, the first that's lost in rounding. If a whole part is loose,
   that's one of the unknowns that move with it, and it may be far from the missing support.

@@ -55,6 +55,14 @@ a `Mesh` for any other shape. Units are metres, kilograms, newtons and pascals, 
 positive. The stone is linear elastic, so it doesn't crack: tension shows where real joints would
 open. As in any such model, the peak at a built-in corner keeps rising as the mesh is refined.
 
+**A brick that's nearly flat is refused,** as a `distorted_brick`. It's checked at 54 places: its 27
+points, and the 27 that it's integrated at. At each, its three mesh lines have tangents, which at a
+corner of a straight, evenly spaced brick are its three edges. They have to span **at least a
+hundredth** of the volume of a square-cornered box whose sides are the brick's longest tangent in each
+of those three directions. So size, place and thinness don't matter. But a corner within about a degree
+of flat is refused, and so is an edge that's under a hundredth of the one opposite. **A fold between
+those places can be missed.**
+
 The demo analyses a nave of six bays under three loads, and `--help` lists its options:
 
     stet build src/demo/main.stet -o tmp/demo
@@ -245,7 +253,8 @@ Everything else is only tested.
   times above were measured by hand. Many rows that are long but not full can still make the factor
   nearly dense, as REVIEWS.md shows.
 - **Stresses:** a pier, a cantilever and a fixed arch against their formulas, the balance of the
-  reactions on any supports, and a pier's stress at scales from underflow to overflow.
+  reactions on any supports, and a pier's stress at scales from underflow to overflow. A pier that's
+  squashed in any of four ways is refused, or has stresses of its weight's size.
 - **Joints:** a pier's against statics, and flat, bent and L-shaped ones against their formulas. The
   joints around a warped piece balance generated loads and supports, and order and repeats change no
   bit.

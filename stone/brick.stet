@@ -1,5 +1,6 @@
 // The finite element: a curved brick of 27 points, whose displacement is quadratic along each of
 // its three axes. Unlike a brick of 8 points, it isn't too stiff when a thin shell of them bends.
+import ../sparse/matrix { largest }
 import ./stress { Stone, Stress, Vector }
 
 pub const point_count = 27
@@ -100,19 +101,29 @@ inline fn Tangents.volume(self, place: Int) -> F64 {
   @along(0, place).dot(@along(1, place).cross(@along(2, place)))
 }
 
-// Returns none if the brick is flat or inside out at any place where it's sampled.
-pub fn Brick.of(points: [Vector; point_count]) -> Brick? {
-  is_sound = has_volume(Tangents(points, gauss_slopes_by_point))
-    and has_volume(Tangents(points, own_slopes_by_point))
-  if is_sound { Brick { points } } else { none }
-}
+// Stresses are divided by the volume at each place, so they're absurd where there's next to none.
+// It has to be this fraction of a box's whose sides are the brick's longest tangent along each axis.
+// Any box has all of that, however thin it is, and a flat corner or a vanishing edge has none.
+const least_fullness = 0.01
 
-fn has_volume(tangents: Tangents) -> Bool {
-  for place in 0..point_count {
-    if not 0.0 < tangents.volume(place) < F64.infinity() { return false }
+// Returns none if the brick is inside out, flat or nearly flat at any place where it's sampled.
+pub fn Brick.of(points: [Vector; point_count]) -> Brick? {
+  sampled = [Tangents(points, gauss_slopes_by_point), Tangents(points, own_slopes_by_point)]
+  var box = 1.0
+  for axis in 0..3 { box *= max(sampled[0].longest(axis), sampled[1].longest(axis)) }
+  for tangents in sampled {
+    for place in 0..point_count {
+      if not least_fullness <= tangents.volume(place) / box < F64.infinity() { return none }
+    }
   }
 
-  true
+  Brick { points }
+}
+
+fn Tangents.longest(self, axis: Int) -> F64 {
+  var squares = [0.0; point_count]
+  for place, edit square in squares { square = @along(axis, place).dot(@along(axis, place)) }
+  largest(squares).sqrt()
 }
 
 // The share of the brick's volume whose weight each point carries.
