@@ -26,6 +26,7 @@
 10. Each push limit is within a thousandth of the exact limit, or of 1 if that's less. I get none for
     a barrel that doesn't stand under my loads alone.
 11. I never get stresses from a brick that's flat or nearly so where it's checked.
+12. I never get figures that have lost one of my loads because others cancel.
 
 ## Other rules
 - Whatever the tolerance, a pivot has vanished if it's subnormal, or if its estimated rounding error
@@ -77,7 +78,7 @@
 - Both kinds of report refuse all the loads that `respond` does, and figures of their own that
   overflow or underflow.
 - Push limits are refused whenever a line of thrust is, with the same failure. They're also refused
-  if a push that's tried overflows.
+  if a push that's tried overflows, or makes a `lost_load`, for which it counts as my last load.
 - Whether a barrel stands under the loads alone is the thrust report's verdict. Under a further push,
   a line within the stone is looked for more closely than to that report's millionth. So at the limit
   itself, a thrust report may give a reach that's up to a millionth above 1.

@@ -63,6 +63,12 @@ of those three directions. So size, place and thinness don't matter. But a corne
 of flat is refused, and so is an edge that's under a hundredth of the one opposite. **A fold between
 those places can be missed.**
 
+**Huge loads that cancel are refused,** since their rounding could swallow another. Along each axis,
+what cancels is the lesser of the loads' totals each way, wherever they act. It may be **at most a
+billion times the smallest load** that isn't zero, or else no more than own weight and the pushes come
+to together. Those count as their force on all the stone, and a load's size is its largest component.
+`lost_load` gives the smallest load's index. This goes for responses, both reports and push limits.
+
 The demo analyses a nave of six bays under three loads, and `--help` lists its options:
 
     stet build src/demo/main.stet -o tmp/demo
@@ -255,6 +261,8 @@ Everything else is only tested.
 - **Stresses:** a pier, a cantilever and a fixed arch against their formulas, the balance of the
   reactions on any supports, and a pier's stress at scales from underflow to overflow. A pier that's
   squashed in any of four ways is refused, or has stresses of its weight's size.
+- **Loads that cancel:** generated forces and pushes are refused, or leave the whole force on the
+  supports, the springings and the line as it was, to a thousandth of the smallest load.
 - **Joints:** a pier's against statics, and flat, bent and L-shaped ones against their formulas. The
   joints around a warped piece balance generated loads and supports, and order and repeats change no
   bit.

@@ -102,15 +102,19 @@ inline fn Tangents.volume(self, place: Int) -> F64 {
 }
 
 // Stresses are divided by the volume at each place, so they're absurd where there's next to none.
-// It has to be this fraction of a box's whose sides are the brick's longest tangent along each axis.
-// Any box has all of that, however thin it is, and a flat corner or a vanishing edge has none.
+// It has to be this fraction of a box's whose sides are the brick's longest tangent along each
+// axis. Any box has all of that, however thin it is, and a flat corner or a vanishing edge has
+// none.
 const least_fullness = 0.01
 
 // Returns none if the brick is inside out, flat or nearly flat at any place where it's sampled.
 pub fn Brick.of(points: [Vector; point_count]) -> Brick? {
   sampled = [Tangents(points, gauss_slopes_by_point), Tangents(points, own_slopes_by_point)]
   var box = 1.0
-  for axis in 0..3 { box *= max(sampled[0].longest(axis), sampled[1].longest(axis)) }
+  for axis in 0..3 {
+    box *= max(sampled[0].longest(axis), sampled[1].longest(axis))
+  }
+
   for tangents in sampled {
     for place in 0..point_count {
       if not least_fullness <= tangents.volume(place) / box < F64.infinity() { return none }

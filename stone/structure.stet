@@ -29,6 +29,7 @@ pub type Problem =
   | not_finite                    // A point, a load, a stiffness or a result is infinite or NaN.
   | underflow                     // The masses, the loads or the results have lost digits.
   | overlapping_bricks(Int, Int)  // The first has the second's middle point.
+  | lost_load(Int)                // It's too small beside others that cancel.
 
 Problem is Shown {
   fn text(self) -> Text {
@@ -40,6 +41,8 @@ Problem is Shown {
       :unstable(at) => "nothing stops point {at.point} from moving along {at.axis.name}"
       :not_finite => "a point, a load, a stiffness or a result isn't finite"
       :underflow => "the masses, the loads or the results are too small to compute with"
+      :lost_load(index) =>
+        "load {index} would be lost in the rounding of far larger ones that cancel"
     }
   }
 }
@@ -307,7 +310,10 @@ pub fn Structure.respond(self, loads: [Load]) -> Response fails Problem uses not
   }
 
   claim if fails :no_such_point(point) { not has_point(@mesh(), point) }
-  claim if fails problem { problem is :no_such_point(_) | :not_finite | :underflow }
+  claim if fails problem {
+    problem is :no_such_point(_) | :not_finite | :underflow | :lost_load(_)
+  }
+
   claim if succeeds {
     result.displacements.size == count
       and result.stresses.size == count
@@ -325,6 +331,7 @@ pub fn Structure.respond(self, loads: [Load]) -> Response fails Problem uses not
   claim if succeeds { result.relative_residual.is_finite() }
 
   forces = @model.forces(loads)
+  if @model.lost_load(loads) is some(index) { fail :lost_load(index) }
   if forces.all(force => force == Vector.zero()) and loads.any(load => @model.is_too_slight(load)) {
     fail :underflow
   }
@@ -400,6 +407,37 @@ fn Model.forces(self, loads: [Load]) -> List<Vector> fails Problem {
   }
 
   forces
+}
+
+// Loads that cancel leave their rounding behind. If they're no more than this many times the
+// smallest load, that's about a ten millionth of it.
+const most_cancelled = 1e9
+
+// Returns the smallest load's index, if so much cancels along an axis that it could be lost. Where
+// the loads act doesn't matter, since a line of thrust adds them up over the whole barrel.
+fn Model.lost_load(self, loads: [Load]) -> Int? {
+  totals = loads.map(load => @total_force(load))
+  cancelled = largest(List.filled_by(3, axis => {
+    parts = totals.map(total => total.component(axis))
+    min(parts.sum(part => max(part, 0.0)), parts.sum(part => max(-part, 0.0)))
+  }))
+
+  // Every figure has the rounding of what acts on all the stone, so no more than that loses
+  // nothing.
+  if cancelled <= size_of(@total_force(:push(fraction_of_weight(loads)))) { return none }
+  sizes = totals.map(size_of)
+  smallest = try sizes.filter(size => size > 0.0).min()
+  if cancelled / most_cancelled > smallest { sizes.find(smallest) } else { none }
+}
+
+fn size_of(force: Vector) -> F64 { largest([force.x, force.y, force.z]) }
+
+fn Model.total_force(self, load: Load) -> Vector {
+  if load is :force(_, newtons) { return newtons }
+  fraction = fraction_of_weight([load])
+  var total = Vector.zero()
+  for mass in @masses { total += fraction * (mass * gravity) }
+  total
 }
 
 // Whether it's a push whose forces may all be rounded to 0, which would look like no load.

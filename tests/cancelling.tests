@@ -14,10 +14,10 @@ test "huge forces that cancel don't make a falling vault stand" {
     [Load.own_weight] + [huge, -500_000.0, -huge].map(z => Load.force(top, xyz(0.0, 0.0, z)))
   }) else panic("there are two")
 
-  expect structure.respond(lost) fails Problem(_)
-  expect structure.joint_reports(nave.bed_joints(), lost, 0.6) fails Problem(_)
-  expect structure.thrust_report(nave, lost, 0.6) fails Problem(_)
-  expect structure.push_limits(nave, lost, 0.6) fails Problem(_)
+  expect structure.respond(lost) fails Problem.lost_load(2)
+  expect structure.joint_reports(nave.bed_joints(), lost, 0.6) fails Problem.lost_load(2)
+  expect structure.thrust_report(nave, lost, 0.6) fails Problem.lost_load(2)
+  expect structure.push_limits(nave, lost, 0.6) fails Problem.lost_load(2)
 
   expect carried(structure.respond(kept)).round() == 2_155_938.0
   report = structure.thrust_report(nave, kept, 0.6)
@@ -101,4 +101,29 @@ test "a negligible load is no reason to refuse ordinary ones that oppose each ot
   slight = each(force_near(top, xyz(1e-13, 0.0, 0.0)), Load.push(xyz(0.1 + 0.2 - 0.3, 0.0, 0.0)))
   expect structure.push_limits(stout, ordinary + [slight], 0.8, coarse)
     == try structure.push_limits(stout, ordinary, 0.8, coarse)
+}
+
+test "up to a billion times the smallest load may cancel, and a push that's tried is a load" {
+  structure = Structure(stout.mesh(coarse), limestone)
+  [within, beyond] = [0.99e15, 1.01e15].map(huge => {
+    [Load.own_weight]
+      + [huge, -1e6, -huge].map(z => force_near(xyz(0.0, 0.0, 8.0), xyz(0.0, 0.0, z)))
+  }) else panic("there are two")
+
+  expect structure.respond(beyond) fails Problem.lost_load(2)
+  slight = Load.push(xyz(0.1, 0.0, 0.0))
+  expect structure.respond(within + [slight]) fails Problem.lost_load(4)
+
+  // With less friction, the limits are as slight as that.
+  expect structure.push_limits(stout, within, 0.5, coarse) is not none
+  expect structure.push_limits(stout, within, 0.35, coarse) fails Problem.lost_load(4)
+}
+
+test "loads that cancel exactly are accepted, unless that loses another" {
+  structure = Structure(stout.mesh(coarse), limestone)
+  afloat = [Load.own_weight, :push(xyz(0.0, 0.0, 1.0))]
+  expect carried(structure.respond(afloat + [Load.force(7, Vector.zero())])) == 0.0
+  expect structure.respond([Load.force(7, xyz(0.0, 0.0, 1e-20))] + afloat) fails Problem.lost_load(
+    0
+  )
 }

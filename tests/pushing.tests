@@ -139,6 +139,11 @@ test "a push that overflows is refused, and isn't taken for a fall" {
   expect on_small(loads, 2.0, Stone { ..limestone, density: 1e306 }) fails Problem.not_finite
 }
 
+fn is_any_lost(structure: Structure, loads: [Load]) -> Bool {
+  _ = structure.respond(loads) catch e { return e is :lost_load(_) }
+  false
+}
+
 type FewForces = List<(u8, F64, F64)> where it.size <= 3
 
 test "any forces and friction get limits just when the barrel stands, or the line's refusal" (
@@ -160,6 +165,14 @@ test "any forces and friction get limits just when the barrel stands, or the lin
     panic("only the line was refused")
   }
 
-  limits = structure.push_limits(barrel, loads, friction.abs(), coarse)
+  limits = structure.push_limits(barrel, loads, friction.abs(), coarse) catch Problem.lost_load(_) {
+    // Some push that it may try has to be refused as a load too.
+    expect report.stands() and any step in -1000..=1000 {
+      is_any_lost(structure, loads + [sideways(F64(step) / 1000.0)])
+    }
+
+    return
+  }
+
   expect (limits is not none) == report.stands()
 }
