@@ -56,6 +56,21 @@ test "a limit isn't rounded up to a push under which the barrel falls" {
   expect structure.push_limits(barrel, [:own_weight], 0.6) == each_way(0.104)
 }
 
+test "a barrel stands under its own limit, though its least reach is within a millionth of 1" {
+  set_time_limit(120s)
+  barrel = Barrel { bay_count: 2 }
+  structure = Structure(barrel.mesh(), limestone)
+  top = try structure.mesh().nearest_point(xyz(0.0, 5.3, 7.0))
+  for (newtons, limit, more) in [(47_722.0, 0.095, 0.096), (153_741.0, 0.06, 0.061)] {
+    loads = [Load.own_weight, Load.force(top, xyz(0.0, 0.0, -newtons))]
+    expect structure.push_limits(barrel, loads, 0.6) == each_way(limit)
+    for way in [1.0, -1.0] {
+      expect structure.thrust_report(barrel, loads + [sideways(way * limit)], 0.6).stands()
+      expect not structure.thrust_report(barrel, loads + [sideways(way * more)], 0.6).stands()
+    }
+  }
+}
+
 test "a barrel that doesn't stand gets no figures, even if a push would set it right" {
   set_time_limit(120s)
   expect on_round(0.56, [:own_weight]) is none
