@@ -40,6 +40,20 @@ pub fn Structure.push_limits(
     }
   }
 
+  // A checker who adds a limit's push is never told that the barrel falls, nor that it stands under
+  // a thousandth more.
+  claim if succeeds and result is not none and loads.size < Size.max_items() {
+    every way in [1.0, -1.0] {
+      step = @model.greatest_push(nave.courses(fineness), loads, friction, way)
+      every tried in [step, step + 1] {
+        pushed = loads + [Load.push(Vector { x: way * (F64(tried) / 1000.0), y: 0.0, z: 0.0 })]
+        if 0 < tried <= 1000 and @thrust_report(nave, pushed, friction, fineness) returns report {
+          report.stands() == (tried == step)
+        }
+      }
+    }
+  }
+
   if not @thrust_report(nave, loads, friction, fineness).stands() { return none }
 
   courses = nave.courses(fineness)

@@ -1,4 +1,5 @@
 // How hard a barrel can be pushed, as a caller sees it.
+import random
 import ../masonry {
   BadBarrel, BadFriction, Barrel, Fineness, Load, LoadAlongNave, Problem, PushLimits, Structure,
   Stone, limestone,
@@ -136,6 +137,36 @@ test "at a tie, a limit agrees with the line of thrust" {
     at_tie = structure.thrust_report(barrel, loads + [sideways(tie)], 1.0, fineness)
     limits = try structure.push_limits(barrel, loads, 1.0, fineness)
     expect limits.right == if at_tie.stands() { tie } else { (tie - 0.001).round_to(3) }
+  }
+}
+
+// The loads include all but `rest` of the push that topples it, give or take a hair. So the least
+// reach under a push of `rest` is anything from a ten thousandth off 1 to within rounding of it.
+test "however near its edge a barrel is, its limits and its thrust reports agree" (seed: u32) {
+  set_time_limit(120s)
+  var rng = random.new(seed)
+  (barrel, fineness) = (round_barrel(0.6 + 0.6 * rng.float()), Fineness { ..coarse, up: 3 })
+  structure = Structure(barrel.mesh(fineness), limestone)
+  friction = 0.5 + rng.float()
+  var edge = 0.0
+  for halvings in 1..=26 {
+    trial = edge + 1.0.ldexp(-halvings)
+    report = structure.thrust_report(barrel, [:own_weight, sideways(trial)], friction, fineness)
+    if report.stands() { edge = trial }
+  }
+
+  (rest, hair) = (F64(rng.below(3)) / 1000.0, (rng.float() - 0.25).ldexp(-16 - rng.below(14)))
+  loads = [Load.own_weight, sideways(edge - rest + hair)]
+  limits = structure.push_limits(barrel, loads, friction, fineness) else {
+    expect not structure.thrust_report(barrel, loads, friction, fineness).stands()
+    return
+  }
+
+  for (limit, way) in [(limits.right, 1.0), (limits.left, -1.0)] {
+    for push in [limit, min(limit + 0.001, 1.0).round_to(3)] {
+      report = structure.thrust_report(barrel, loads + [sideways(way * push)], friction, fineness)
+      expect report.stands() == (push == limit)
+    }
   }
 }
 
