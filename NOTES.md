@@ -27,6 +27,7 @@
     a barrel that doesn't stand under my loads alone.
 11. I never get stresses from a brick that's flat or nearly so where it's checked.
 12. I never get figures that have lost one of my loads because others cancel.
+13. A push limit and a thrust report never disagree.
 
 ## Other rules
 - Whatever the tolerance, a pivot has vanished if it's subnormal, or if its estimated rounding error
@@ -79,9 +80,8 @@
   overflow or underflow.
 - Push limits are refused whenever a line of thrust is, with the same failure. They're also refused
   if a push that's tried overflows, or makes a `lost_load`, for which it counts as my last load.
-- Whether a barrel stands under the loads alone is the thrust report's verdict. Under a further push,
-  a line within the stone is looked for more closely than to that report's millionth. So at the limit
-  itself, a thrust report may give a reach that's up to a millionth above 1.
+- A push that's tried for a limit gets no elastic response. So if that alone would overflow or
+  underflow, a thrust report with the limit's push is refused, and gives no verdict.
 - A push limit rests on lines that are good to the rounding of the largest load. So the thousandth
   can be missed if the stone's weight is lost in that rounding. A limit can also be too low if the
   only lines are within rounding of slipping over a range of pushes, as some are at a friction of 1.

@@ -124,7 +124,8 @@ right. Each one's piece is the next course towards the crown, and the crown's is
 none, since cracked stone finds such a line. A line's *reach* is the farthest that it gets from the
 middle of a joint's depth, ribs included, as a fraction of half that depth. `thrust_report` gives a
 line of least reach, to within a millionth (relatively, above 1), with its force and centre at each
-joint, and the barrel stands if that reach is at most 1. If every line slips or leaves a joint
+joint, and the barrel stands if that reach is at most 1. That millionth never decides the verdict,
+since a line within the stone is looked for however little better it is. If every line slips or leaves a joint
 unpressed, `line` is none, and it doesn't stand. These are the limits:
 - **The walls are rigid.** They take any thrust without spreading.
 - **The stone doesn't crush,** however near an edge the line runs.
@@ -162,6 +163,9 @@ Each figure is from 0 to 1, and is 1 if the barrel still stands there. It's **ro
 decimals, so that the barrel stands under the figure itself, and it's within a thousandth of the exact
 limit. `to_fixed(3)` prints all three decimals. A figure can be lower if the only lines leave nothing
 to spare from slipping, as can happen at a friction of exactly 1 when own weight is left out.
+
+A thrust report with a figure's push added last to your loads says that the barrel stands. With the
+next thousandth it says that it doesn't, unless the figure is 1.
 
 The call takes what `thrust_report` takes, refuses what it refuses, and has the limits above. It
 factors nothing, and takes 0.4 s for the default nave.
@@ -215,8 +219,11 @@ Proved of the masonry:
   `thrust_report` says that the barrel stands under your loads alone, and none otherwise.
 - **A push limit is a whole number of thousandths from 0 to 1.** One above 0 has a line of thrust
   behind it, which passed the check below. That it's within a thousandth of the exact limit is only
-  tested: no proof rules out a figure that's too low, even 0. Nor is it proved that `thrust_report`
-  says the barrel stands under the figure itself. REVIEWS.md has a case where each of those fails.
+  tested: no proof rules out a figure that's too low, even 0, and REVIEWS.md has one.
+- **A push limit and a thrust report agree.** If you add a limit above 0 to your loads, as the last
+  push, any report that you get says that the barrel stands. If you add the next thousandth after a
+  limit below 1, any report says that it doesn't. Adding a push of 0 is only tested, and so is that
+  those reports aren't refused.
 
 Checked on every call, with a proof that no result gets past the check:
 - The order has each unknown once, each unknown is a pivot of one front, and each child comes before

@@ -46,11 +46,8 @@ fn centring(bed: Bed) -> Linear {
 // How far the crown's moment may be from that, for each unit of reach.
 fn leeway(bed: Bed) -> Linear { force_along(bed, bed.normal) * bed.half_depth }
 
-// The beds run from one level springing to the other, and the crown's is upright. If a reach is
-// `enough`, the search stops at the first line that's within it, and doesn't pass over such a line
-// for being less than the tolerance better.
-pub fn best_line(beds: [Bed], friction: F64, enough: F64 = -F64.infinity()) -> ThrustLine?
-    fails Overflow {
+// The beds run from one level springing to the other, and the crown's is upright.
+pub fn best_line(beds: [Bed], friction: F64) -> ThrustLine? fails Overflow {
   claim if succeeds and result is some(line) {
     line.crossings.size == beds.size and line.is_sound(friction) and line.is_finite()
   }
@@ -69,8 +66,9 @@ pub fn best_line(beds: [Bed], friction: F64, enough: F64 = -F64.infinity()) -> T
     reach = min(line.reach, best?.reach else line.reach)
     if line.reach == reach { best = line }
 
-    goal = max(reach - tolerance * max(reach, 1.0), enough)
-    if reach <= enough or goal < 0.0 { break }
+    // A line within the stone changes the verdict, so it's looked for however little better it is.
+    goal = if reach > 1.0 { max(reach - tolerance * reach, 1.0) } else { reach - tolerance }
+    if goal < 0.0 { break }
     rest = cut(polygon, (leeway(high) + leeway(low)) * goal - (centring(high) - centring(low)))
     if rest == polygon { break }
     polygon = rest

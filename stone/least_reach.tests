@@ -12,12 +12,15 @@ test "too little friction for the centred line forces a greater reach" {
   expect line.reach.is_near((2.0 - 8.0 * friction) / (1.0 + friction), 1e-6 * max(line.reach, 1.0))
 }
 
-test "a line that's just good enough is found, though it's far less than a millionth better" {
+test "a line that's just within the stone is found, though it's far less than a millionth better" {
   friction = each(0.2, 0.1, 1e-3)
   least = (2.0 - 8.0 * friction) / (1.0 + friction)
-  expect (try best_line(two_stones(), friction)).reach > least + 1e-12
-  expect (try best_line(two_stones(), friction, enough: least + 1e-12)).reach <= least + 1e-12
-  expect (try best_line(two_stones(), friction, enough: least - 1e-12)).reach.is_near(least, 1e-6)
+  [inside, outside] = [least + 1e-12, least - 1e-12].map(depth => {
+    two_stones().map(bed => Bed { ..bed, half_depth: bed.half_depth * depth })
+  }) else panic("there are two")
+
+  expect (try best_line(inside, friction)).reach <= 1.0
+  expect 1.0 < (try best_line(outside, friction)).reach < 1.0 + 1e-6
 }
 
 test "there's no line without friction, or without a load that bears down" {

@@ -113,10 +113,5 @@ fn Model.stands_pushed(self, courses: Courses, loads: [Load], friction: F64, pus
   // two would disagree where a joint is just about to slip.
   pushed = loads + [Load.push(Vector { x: push, y: 0.0, z: 0.0 })]
   if @lost_load(pushed) is some(index) { fail Problem.lost_load(index) }
-  beds = @beds(courses, pushed)
-
-  // Under loads far heavier than the stone, a millionth of reach is worth more than a thousandth of
-  // push. So this asks for a line within the stone, and not for one that's nearly the best.
-  line = least_reach.best_line(beds, friction, enough: 1.0) catch _ { fail Problem.not_finite }
-  ThrustReport { line }.stands()
+  @thrust_report(courses, pushed, friction).stands()
 }

@@ -178,7 +178,13 @@ pub fn Structure.thrust_report(
     fail BadBarrel { reason: "the structure's mesh isn't this barrel's, at this fineness" }
   }
 
-  beds = @model.beds(courses, loads)
+  @model.thrust_report(courses, loads, friction)
+}
+
+// Push limits take their verdicts from here too, so the two can't disagree.
+fn Model.thrust_report(self, courses: Courses, loads: [Load], friction: F64) -> ThrustReport
+    fails Problem | BadBarrel {
+  beds = @beds(courses, loads)
   line = least_reach.best_line(beds, friction) catch _ { fail Problem.not_finite }
   ThrustReport { line }
 }
