@@ -62,6 +62,13 @@ test "however many hubs are added to a system, each costs about one row of the f
   expect fill_of(size, links) <= (fill_of(2500, own) + count * size) * 5 / 4
 }
 
+test "many fairly long rows don't make a grid's factor dense" {
+  set_time_limit(120s)
+  count = each(1000, 700)
+  links = samples.grid_links(200, 200) + samples.long_rows(40_000, count, 1500)
+  expect fill_of(40_000 + count, links) < 45_000_000
+}
+
 fn has_plain_order(size: Int, links: [(Int, Int)]) -> Bool {
   (graph, _) = graphs.of_pattern(samples.springs(size, links).layout())
   order(graph) == plain_dissection.order(graph)

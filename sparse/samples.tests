@@ -40,6 +40,12 @@ pub fn grid_links(width: Int, depth: Int, height: Int = 1) -> List<(Int, Int)> {
   links
 }
 
+// Adds `count` unknowns after the first `size`, each with `length` links to those, drawn at random.
+pub fn long_rows(size: Int, count: Int, length: Int, seed: Int = 1) -> List<(Int, Int)> {
+  var rng = random.new(seed)
+  List.filled_by(count * length, link => (size + link / length, rng.below(size)))
+}
+
 // Gives each point three unknowns, which are linked to each other and to all of its neighbours'.
 pub fn in_threes(size: Int, links: [(Int, Int)]) -> List<(Int, Int)> {
   (List.filled_by(size, point => (point, point)) + links).flat_map(
