@@ -1,3 +1,4 @@
+import random
 import ./graph as graphs
 import ./plain_dissection
 import ./samples
@@ -67,6 +68,26 @@ test "many fairly long rows don't make a grid's factor dense" {
   count = each(1000, 700)
   links = samples.grid_links(200, 200) + samples.long_rows(40_000, count, 1500)
   expect fill_of(40_000 + count, links) < 45_000_000
+}
+
+// Any system can have them, and the order that's known to be good leaves them until last.
+test "long rows of any length cost little more than they would if they were eliminated last" {
+  set_time_limit(120s)
+  var rng = random.new(each(0..12))
+  size = 8000
+  own = match rng.below(4) {
+    0 => samples.grid_links(size, 1)
+    1 => samples.grid_links(80, 100)
+    2 => samples.grid_links(20, 20, 20)
+    else => samples.grid_links(40, 100) + List.filled_by(4000, leaf => (leaf, 4000 + leaf))
+  }
+
+  count = 500 + rng.below(1000)
+  lengths = [100 + rng.below(700), 100 + rng.below(700)]
+  rows = samples.long_rows(size, count, lengths[0]).filter(((row, _)) => row % 2 == 0)
+    + samples.long_rows(size, count, lengths[1], seed: 2).filter(((row, _)) => row % 2 == 1)
+  if_last = fill_of(size, own) + count * (size + count / 2)
+  expect fill_of(size + count, own + rows) <= if_last * 5 / 4
 }
 
 fn has_plain_order(size: Int, links: [(Int, Int)]) -> Bool {
