@@ -262,9 +262,9 @@ Everything else is only tested.
 - **Bad pivots:** negative, vanishing and noisy ones are refused and named, the same under racing
   threads, and with rows of up to 70,000 entries.
 - **Fill and memory:** the fronts against plain symbolic elimination, a grid's fill against straight
-  cuts, the fill from hundreds of full rows, and the freeing of updates under a memory limit. The
-  times above were measured by hand. Many rows that are long but not full can still make the factor
-  nearly dense, as REVIEWS.md shows.
+  cuts, the fill from hundreds of full or long rows against eliminating them last, and the freeing of
+  updates under a memory limit. The times above were measured by hand. No bound on fill is proved, and
+  long rows can still cause far too much if they're as many as a third of all the rows.
 - **Stresses:** a pier, a cantilever and a fixed arch against their formulas, the balance of the
   reactions on any supports, and a pier's stress at scales from underflow to overflow. A pier that's
   squashed in any of four ways is refused, or has stresses of its weight's size.

@@ -113,3 +113,8 @@ test "so is that of a block that's large enough for batches" {
 test "and that of a grid with hubs" {
   expect has_plain_order(1600, samples.grid_links(40, 40) + hub_links(310, 1600))
 }
+
+test "and that of a chain with long rows" {
+  set_time_limit(120s)
+  expect has_plain_order(4400, samples.grid_links(4000, 1) + samples.long_rows(4000, 400, 400))
+}

@@ -61,10 +61,11 @@ fn dissect(whole: graphs.Graph, part: Part) -> List<Int> {
   var rng = random.new(part.vertices[0])
   cut = find(part.graph, edit rng)
 
-  // Hubs go last in the separator's place, if there are many and they're lighter.
-  most_edges = 10 * part.graph.size().isqrt()
+  // Hubs go last in the separator's place, if there are many and they're much lighter.
+  counts = part.graph.edges.map(edges => edges.size).sorted()
+  most_edges = max(3 * counts[counts.size / 2], counts[max(counts.size - max_patience, 0)] / 2)
   parted = part.split(part.graph.edges.map(edges => Int(edges.size > most_edges)), 2)
-  if max_patience <= parted[1].graph.weights.sum() < cut.weight(:separator) {
+  if max_patience <= parted[1].graph.weights.sum() < cut.weight(:separator) * 2 / 3 {
     return dissect(whole, parted[0]) + parted[1].vertices
   }
 

@@ -29,18 +29,24 @@ pub fn find(graph: Graph, edit rng: Rng) -> Cut? {
   find_in(graph, total, 1, edit moves, edit rng)
 }
 
-// A hub has far more neighbours than a mesh would give it. If one is left on a side, its neighbours
-// make up the separator, and a pass gives up before moving many hubs has paid. Says which vertices
-// are hubs, if there are that many and they weigh less than the separator.
+// A hub has over three times a typical vertex's neighbours, which a mesh of bricks doesn't give it.
+// If one is left on a side, its neighbours make up the separator, and a pass gives up before moving
+// many hubs has paid. Says which vertices are hubs, if there are that many and they're much lighter
+// than the separator.
 pub fn Cut.lighter_hubs(self, graph: Graph) -> List<Bool>? {
-  most_edges = 10 * graph.size().isqrt()
+  if @weight(:separator) <= max_patience { return none }
+  var counts = List.filled_by(graph.size(), vertex => graph.edges_of(vertex).size)
+  counts.sort_by_int(count => count)
+
+  // Only the largest hubs are taken. Lesser ones may be harmless, and if not they'll be found next.
+  most_edges = max(3 * counts[counts.size / 2], counts.last_items(max_patience)[0] / 2)
   is_hub = List.filled_by(graph.size(), vertex => graph.edges_of(vertex).size > most_edges)
   var weight = 0
   for vertex, own in graph.weights {
     if is_hub[vertex] { weight += own }
   }
 
-  if max_patience <= weight < @weight(:separator) { is_hub } else { none }
+  if max_patience <= weight < @weight(:separator) * 2 / 3 { is_hub } else { none }
 }
 
 // No edge is heavier than `heaviest`.
