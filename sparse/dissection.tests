@@ -90,6 +90,12 @@ test "long rows of any length cost little more than they would if they were elim
   expect fill_of(size + count, own + rows) <= if_last * 5 / 4
 }
 
+test "a bushy tree has little fill" {
+  set_time_limit(120s)
+  (size, branches) = each((500_000, 10), (1_000_000, 12))
+  expect fill_of(size, samples.tree_links(size, branches)) < 20 * size
+}
+
 fn has_plain_order(size: Int, links: [(Int, Int)]) -> Bool {
   (graph, _) = graphs.of_pattern(samples.springs(size, links).layout())
   order(graph) == plain_dissection.order(graph)

@@ -40,6 +40,11 @@ pub fn grid_links(width: Int, depth: Int, height: Int = 1) -> List<(Int, Int)> {
   links
 }
 
+// Links each unknown but the first to its parent.
+pub fn tree_links(size: Int, branches: Int) -> List<(Int, Int)> {
+  List.filled_by(size - 1, link => (link + 1, link / branches))
+}
+
 // Adds `count` unknowns after the first `size`, each with `length` links to those, drawn at random.
 pub fn long_rows(size: Int, count: Int, length: Int, seed: Int = 1) -> List<(Int, Int)> {
   var rng = random.new(seed)
