@@ -96,6 +96,19 @@ test "a bushy tree has little fill" {
   expect fill_of(size, samples.tree_links(size, branches)) < 20 * size
 }
 
+// A tree needs 2 entries for each unknown, and a front of 8 pivots stores some zeros too.
+test "any tree has a few entries for each unknown, even with some more links" {
+  set_time_limit(120s)
+  var rng = random.new(each(0..16))
+  (size, branches) = (50_000 + rng.below(100_000), 2 + rng.below(14))
+  links = samples.tree_links(size, branches).map(((child, parent)) => {
+    (child, if rng.below(100) == 0 { rng.below(child) } else { parent })
+  })
+
+  more = samples.random_links(size, 200 * rng.below(2), size)
+  expect fill_of(size, links + more) <= 8 * size
+}
+
 fn has_plain_order(size: Int, links: [(Int, Int)]) -> Bool {
   (graph, _) = graphs.of_pattern(samples.springs(size, links).layout())
   order(graph) == plain_dissection.order(graph)
