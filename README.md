@@ -254,17 +254,18 @@ Everything else is only tested.
   No processor but x86-64 has been tried.
 - **The fast code against plain versions,** bit for bit, on generated inputs: the ordering, the tree,
   the solution, the matrix's product, a mesh's stiffness and reactions, a brick's stresses and the
-  principal stresses. The study and test/answers.stet also give the figures that were recorded before
-  the tuning.
+  principal stresses. The study and test/answers.stet also give recorded figures, which for vaults are
+  from before the tuning.
 - **The answers:** generated systems against dense elimination, to 1e-11, or 2e-11 for three
   unknowns, and their residuals at scales from underflow to overflow. A blocked front has exactly the
   bits of the textbook's Cholesky factorisation.
 - **Bad pivots:** negative, vanishing and noisy ones are refused and named, the same under racing
   threads, and with rows of up to 70,000 entries.
 - **Fill and memory:** the fronts against plain symbolic elimination, a grid's fill against straight
-  cuts, the fill from hundreds of full or long rows against eliminating them last, and the freeing of
-  updates under a memory limit. The times above were measured by hand. No bound on fill is proved, and
-  long rows can still cause far too much if they're as many as a third of all the rows.
+  cuts, the fill from hundreds of full or long rows against eliminating them last, the fill of
+  trees of up to a million unknowns, and the freeing of updates under a memory limit. The times above
+  were measured by hand. No bound on fill is proved, and long rows can still cause far too much if
+  they're as many as a third of all the rows.
 - **Stresses:** a pier, a cantilever and a fixed arch against their formulas, the balance of the
   reactions on any supports, and a pier's stress at scales from underflow to overflow. A pier that's
   squashed in any of four ways is refused, or has stresses of its weight's size.

@@ -1,12 +1,22 @@
-// Shrinks a graph by merging pairs of neighbours, so that a separator is easier to find.
+// Shrinks a graph by merging pairs of nearby vertices, so that a separator is easier to find.
 import random { Rng }
 import ./graph { Edge, Graph }
 import ./lists { Lists }
 
+// A graph that's nearly as coarse as it can be leaves up to this many vertices too heavy for a
+// mate.
+const few_singles = 300
+
 // Returns the smaller graph, and its vertex for each of the original's. No pair is merged that
 // would weigh more than `max_weight`. No edge may be heavier than `heaviest`.
 pub fn coarsen(graph: Graph, max_weight: Size, heaviest: u32, edit rng: Rng) -> (Graph, List<u32>) {
-  mates = match_heavy_edges(graph, max_weight, heaviest, edit rng)
+  var mates = match_heavy_edges(graph, max_weight, heaviest, edit rng)
+  var single_count = 0
+  for vertex, mate in mates { single_count += Int(mate == vertex) }
+  if single_count > max(graph.size() * 3 / 4, few_singles) {
+    match_siblings(graph, max_weight, edit mates)
+  }
+
   var merged_into = List.filled(graph.size(), u32(0))
   var firsts = List.filled(graph.size(), u32(0))
   var count = 0
@@ -47,7 +57,7 @@ fn merge_edges(
       found.grow_to(2 * (own.size + others.size + 1), Edge { to: 0, weight: 0 })
     }
 
-    // The first that's found is the edge between the two, which is dropped.
+    // The first that's found is any edge between the two, which is dropped.
     number_of[merged_into[vertex]] = first_number
     var size = 1
     for edges in [own, others] {
@@ -98,4 +108,20 @@ fn match_heavy_edges(graph: Graph, max_weight: Size, heaviest: u32, edit rng: Rn
   }
 
   mates
+}
+
+// Pairs light vertices that have no mate, but have a neighbour in common. Only one of a vertex's
+// leaves can be its mate, so a bushy graph would hardly shrink without this.
+fn match_siblings(graph: Graph, max_weight: Size, edit mates: [u32]) {
+  for parent in 0..graph.size() {
+    var waiting: u32? = none
+    for Edge { to: vertex, .. } in graph.edges_of(parent) {
+      if mates[vertex] != vertex or 2 * graph.weights[vertex] > max_weight { continue }
+      if waiting.take() is some(mate) {
+        (mates[vertex], mates[mate]) = (mate, vertex)
+      } else {
+        waiting = vertex
+      }
+    }
+  }
 }

@@ -137,3 +137,7 @@ test "and that of a chain with long rows" {
   set_time_limit(120s)
   expect has_plain_order(4400, samples.grid_links(4000, 1) + samples.long_rows(4000, 400, 400))
 }
+
+test "and that of a bushy tree" {
+  expect has_plain_order(5000, samples.tree_links(5000, each(8, 12, 700)))
+}

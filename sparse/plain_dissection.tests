@@ -120,7 +120,7 @@ fn find(graph: Graph, edit rng: Rng) -> Cut {
   if graph.size() > coarsest_size {
     (coarse, merged_into) = coarsen(graph, 2 * total / coarsest_size, edit rng)
 
-    // Some graphs, such as a star, have few pairs to merge.
+    // A graph whose vertices are heavy has few pairs to merge.
     if coarse.size() <= graph.size() * 9 / 10 {
       coarse_cut = find(coarse, edit rng)
       var cut = Cut { ..coarse_cut, sides: merged_into.map(vertex => coarse_cut.sides[vertex]) }
@@ -261,7 +261,22 @@ fn Cut.gain(self, graph: Graph, vertex: Int, from: Side) -> Int {
 // Returns the smaller graph, and its vertex for each of the original's. No pair is merged that
 // would weigh more than `max_weight`.
 fn coarsen(graph: Graph, max_weight: Int, edit rng: Rng) -> (Graph, List<Int>) {
-  mates = match_heavy_edges(graph, max_weight, edit rng)
+  var mates = match_heavy_edges(graph, max_weight, edit rng)
+
+  // If most vertices of a large graph have no mate, the light ones around each vertex pair up.
+  singles = List.filled_by(graph.size(), vertex => mates[vertex] == vertex).count(each => each)
+  if singles > 300 and 4 * singles > 3 * graph.size() {
+    for edges in graph.edges {
+      siblings = edges.map(edge => Int(edge.to)).filter(vertex => {
+        mates[vertex] == vertex and graph.weights[vertex] <= max_weight / 2
+      })
+
+      for pair in siblings.chunks(2) {
+        if pair is [a, b] { (mates[a], mates[b]) = (b, a) }
+      }
+    }
+  }
+
   var merged_into = List.filled(graph.size(), 0), count = 0
   for vertex, mate in mates {
     if mate < vertex { continue }

@@ -54,7 +54,7 @@ fn find_in(graph: Graph, total: Int, heaviest: u32, edit moves: Moves, edit rng:
   if graph.size() > coarsest_size {
     (coarse, merged_into) = coarsening.coarsen(graph, 2 * total / coarsest_size, heaviest, edit rng)
 
-    // Some graphs, such as a star, have few pairs to merge.
+    // A graph whose vertices are heavy or isolated has few pairs to merge.
     if coarse.size() <= graph.size() * 9 / 10 {
       // allow(may-not-terminate): each graph is smaller than the last by a tenth or more.
       coarse_cut = try find_in(coarse, total, u32.max_value(), edit moves, edit rng)
@@ -64,7 +64,7 @@ fn find_in(graph: Graph, total: Int, heaviest: u32, edit moves: Moves, edit rng:
     }
   }
 
-  // Merging neighbours neither joins components nor parts them, and this graph is the smallest.
+  // Merging neither joins components nor parts them, and this graph is the smallest.
   if graph.components().1 > 1 { return none }
   best_of(seed_count, () => {
     var cut = grow(graph, total, rng.below(graph.size()))

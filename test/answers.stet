@@ -1,5 +1,6 @@
 // Runs generated systems and meshes of many shapes on real threads and vectors, and compares all
-// that a caller can see with answers.txt. The package's first, plain version recorded that.
+// that a caller can see with answers.txt. The package's first, plain version recorded that,
+// but for two of the systems with hubs.
 import random { Rng }
 import ../masonry { Axis, Barrel, Fineness, Freedom, Mesh, Stress, Structure, Vector }
 import ../vault { Factor, Matrix, MatrixBuilder }

@@ -30,9 +30,9 @@ hubs 1: unknown 1 has a negative or vanishing pivot (-9995.69979829038, from a d
 hubs 9: 45 45 ecffdadcf06ff7b0
 hubs 130: 12628 13094 ecc1959547b2594c
 hubs 401: unknown 1530 has a negative or vanishing pivot (-9985.351498470489, from a diagonal of -9985.05200701224)
-hubs 1013: 127941 127977 9edd242ddd4cb2c9
+hubs 1013: 127941 127977 6345a7941a42730d
 hubs 2519: unknown 4363 has a negative or vanishing pivot (-9928.064363136735, from a diagonal of -9928.011125762034)
-hubs 6000: 148150 148150 53d6597a3d054776
+hubs 6000: 148150 148150 7911f7c91c2480b5
 dense 1: unknown 1 has a negative or vanishing pivot (-9999.98006765391, from a diagonal of -9998.521888852738)
 dense 9: unknown 17 has a negative or vanishing pivot (-9977.86896303398, from a diagonal of -9975.519725443717)
 dense 130: 69751 69751 fee352700ef04dd2

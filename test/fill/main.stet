@@ -27,6 +27,10 @@ fn grid_with_long_rows(count: Int) -> Matrix {
   springs(40_000 + count, links)
 }
 
+fn tree(size: Int, branches: Int) -> Matrix {
+  springs(size, List.filled_by(size - 1, link => (link + 1, link / branches)))
+}
+
 // Returns the solution's fingerprint.
 fn solved(matrix: Matrix, most_entries: Int) -> Text {
   start = Clock.monotonic()
@@ -39,7 +43,13 @@ fn solved(matrix: Matrix, most_entries: Int) -> Text {
 }
 
 fn main() {
-  systems = [(grid_with_long_rows(1000), 45_000_000), (grid_with_long_rows(700), 45_000_000)]
+  systems = [
+    (grid_with_long_rows(1000), 45_000_000),
+    (grid_with_long_rows(700), 45_000_000),
+    (tree(1_000_000, 12), 20_000_000),
+    (tree(500_000, 10), 10_000_000),
+  ]
+
   racing = systems.map(((matrix, most_entries)) => solved(matrix, most_entries))
   cores.at_most(1)
   alone = systems.map(((matrix, most_entries)) => solved(matrix, most_entries))
