@@ -264,8 +264,9 @@ Everything else is only tested.
 - **Fill and memory:** the fronts against plain symbolic elimination, a grid's fill against straight
   cuts, the fill from hundreds of full or long rows against eliminating them last, the fill of
   trees of up to a million unknowns, and the freeing of updates under a memory limit. The times above
-  were measured by hand. No bound on fill is proved, and long rows can still cause far too much if
-  they're as many as a third of all the rows.
+  were measured by hand. No bound on fill is proved. Rows that link far-apart unknowns can still
+  cause far too much, if they're over a quarter of all the rows, or over an eighth and have no more
+  than about 124 entries.
 - **Stresses:** a pier, a cantilever and a fixed arch against their formulas, the balance of the
   reactions on any supports, and a pier's stress at scales from underflow to overflow. A pier that's
   squashed in any of four ways is refused, or has stresses of its weight's size.

@@ -118,3 +118,10 @@ test "a small vault has the recorded fingerprint" {
   expect response.fingerprint()
     == "28fe2b5346066ece94244c5e1993858adb058bbe68cd515a0d38514136218a12"
 }
+
+// Those points have over three times as many neighbours as most, but putting them last adds fill.
+test "the points where a vault's bricks meet aren't taken for hubs" {
+  set_time_limit(120s)
+  mesh = Barrel { bay_count: 3 }.mesh(Fineness { up: 18, along: 5 })
+  expect Structure(mesh, limestone).factor.entry_count() == 15_320_358
+}

@@ -63,7 +63,8 @@ fn dissect(whole: graphs.Graph, part: Part) -> List<Int> {
 
   // Hubs go last in the separator's place, if there are many and they're much lighter.
   counts = part.graph.edges.map(edges => edges.size).sorted()
-  most_edges = max(3 * counts[counts.size / 2], counts[max(counts.size - max_patience, 0)] / 2)
+  (median, large) = (counts[counts.size / 2], counts[max(counts.size - max_patience, 0)])
+  most_edges = max(max(3 * median, min(5 * median, 124)), large / 2)
   parted = part.split(part.graph.edges.map(edges => Int(edges.size > most_edges)), 2)
   if max_patience <= parted[1].graph.weights.sum() < cut.weight(:separator) * 2 / 3 {
     return dissect(whole, parted[0]) + parted[1].vertices

@@ -15,6 +15,10 @@ const seed_count = 5
 // separator is small.
 const max_patience = 300
 
+// Where eight bricks meet, a point has this many neighbours. That's up to five times as many as
+// their other points have, and doesn't make it a hub.
+const most_in_mesh = 124
+
 pub type Side = left | right | separator
 
 // No edge joins the left to the right, and neither weighs more than `max_side`.
@@ -29,17 +33,18 @@ pub fn find(graph: Graph, edit rng: Rng) -> Cut? {
   find_in(graph, total, 1, edit moves, edit rng)
 }
 
-// A hub has over three times a typical vertex's neighbours, which a mesh of bricks doesn't give it.
-// If one is left on a side, its neighbours make up the separator, and a pass gives up before moving
-// many hubs has paid. Says which vertices are hubs, if there are that many and they're much lighter
-// than the separator.
+// A hub has far more neighbours than a typical vertex. If one is left on a side, its neighbours
+// make up the separator, and a pass gives up before moving many hubs has paid. Says which vertices
+// are hubs, if there are that many and they're much lighter than the separator.
 pub fn Cut.lighter_hubs(self, graph: Graph) -> List<Bool>? {
   if @weight(:separator) <= max_patience { return none }
   var counts = List.filled_by(graph.size(), vertex => graph.edges_of(vertex).size)
   counts.sort_by_int(count => count)
+  typical = counts[counts.size / 2]
+  ordinary = most_in_mesh.clamp(3 * typical, 5 * typical)
 
   // Only the largest hubs are taken. Lesser ones may be harmless, and if not they'll be found next.
-  most_edges = max(3 * counts[counts.size / 2], counts.last_items(max_patience)[0] / 2)
+  most_edges = max(ordinary, counts.last_items(max_patience)[0] / 2)
   is_hub = List.filled_by(graph.size(), vertex => graph.edges_of(vertex).size > most_edges)
   var weight = 0
   for vertex, own in graph.weights {
