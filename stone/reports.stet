@@ -69,7 +69,7 @@ fn Model.received(self, named: Joint, loads: [Load], displacements: [Vector]) ->
   for index in named.piece {
     points = @mesh.bricks[index]
     if not points.any(point => forces.has(point)) { continue }
-    solid = @brick(index)
+    solid = @bricks[index]
     needed = Gradients(solid).forces(@stone, gather(displacements, points))
     for at, weight in @weights(solid) {
       if edit forces.get(points[at]) is some(force) { force += needed[at] - fraction * weight }
@@ -77,10 +77,6 @@ fn Model.received(self, named: Joint, loads: [Load], displacements: [Vector]) ->
   }
 
   forces
-}
-
-fn Model.brick(self, index: Int) -> Brick {
-  Brick.of(gather(@mesh.points, @mesh.bricks[index])) else panic("a model's bricks are sound")
 }
 
 // The share of a brick's weight at each of its points.
@@ -217,7 +213,7 @@ fn Model.loads_from_crown(self, courses: Courses, loads: [Load]) -> List<Thrust>
   fraction = fraction_of_weight(loads)
   for index, points in @mesh.bricks {
     edit sum = on_courses[courses.course_of(index)]
-    for at, weight in @weights(@brick(index)) {
+    for at, weight in @weights(@bricks[index]) {
       sum += Thrust.of(fraction * weight, @mesh.points[points[at]])
     }
   }

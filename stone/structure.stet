@@ -74,6 +74,7 @@ pub type Structure { model: Model, pub readonly factor: Factor }
 
 type Model {
   mesh: Mesh,
+  bricks: List<Brick>,
   stone: Stone,
   uses: Lists<Use>,
   masses: List<F64>,
@@ -238,6 +239,7 @@ fn prepare(take mesh: Mesh, stone: Stone) -> (Model, Tree) fails Problem {
   (
     Model {
       mesh,
+      bricks,
       stone,
       uses: numbering.uses,
       masses,
