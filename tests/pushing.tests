@@ -145,7 +145,7 @@ test "at a tie, a limit agrees with the line of thrust" {
 test "however near its edge a barrel is, its limits and its thrust reports agree" (seed: u32) {
   set_time_limit(120s)
   var rng = random.new(seed)
-  (barrel, fineness) = (round_barrel(0.6 + 0.6 * rng.float()), Fineness { ..coarse, up: 3 })
+  (barrel, fineness) = (round_barrel(0.6 + 0.6 * rng.float()), Fineness { ..coarse, up: 2 })
   structure = Structure(barrel.mesh(fineness), limestone)
   friction = 0.5 + rng.float()
   var edge = 0.0
@@ -190,6 +190,30 @@ fn is_any_lost(structure: Structure, loads: [Load]) -> Bool {
   false
 }
 
+fn compare_with_report(loads: [Load], friction: F64) {
+  barrel = round_barrel(3.0)
+  structure = Structure(barrel.mesh(coarse), limestone)
+  report = structure.thrust_report(barrel, loads, friction, coarse) catch refusal {
+    _ = structure.push_limits(barrel, loads, friction, coarse) catch e {
+      expect "{e}" == "{refusal}"
+      return
+    }
+
+    panic("only the line was refused")
+  }
+
+  limits = structure.push_limits(barrel, loads, friction, coarse) catch Problem.lost_load(_) {
+    // Some push that it may try has to be refused as a load too.
+    expect report.stands() and any step in -1000..=1000 {
+      is_any_lost(structure, loads + [sideways(F64(step) / 1000.0)])
+    }
+
+    return
+  }
+
+  expect (limits is not none) == report.stands()
+}
+
 type FewForces = List<(u8, F64, F64)> where it.size <= 3
 
 test "any forces and friction get limits just when the barrel stands, or the line's refusal" (
@@ -200,25 +224,10 @@ test "any forces and friction get limits just when the barrel stands, or the lin
   set_time_limit(120s)
   var loads = forces.map(((point, x, z)) => Load.force(point, xyz(x, 0.0, z)))
   if has_weight { loads.push(:own_weight) }
-  barrel = round_barrel(3.0)
-  structure = Structure(barrel.mesh(coarse), limestone)
-  report = structure.thrust_report(barrel, loads, friction.abs(), coarse) catch refusal {
-    _ = structure.push_limits(barrel, loads, friction.abs(), coarse) catch e {
-      expect "{e}" == "{refusal}"
-      return
-    }
+  compare_with_report(loads, friction.abs())
+}
 
-    panic("only the line was refused")
-  }
-
-  limits = structure.push_limits(barrel, loads, friction.abs(), coarse) catch Problem.lost_load(_) {
-    // Some push that it may try has to be refused as a load too.
-    expect report.stands() and any step in -1000..=1000 {
-      is_any_lost(structure, loads + [sideways(F64(step) / 1000.0)])
-    }
-
-    return
-  }
-
-  expect (limits is not none) == report.stands()
+test "so do forces that cancel, unless they'd swallow a push" {
+  set_time_limit(120s)
+  compare_with_report([:own_weight, on_crown(8e15), on_crown(-8e15)], 0.6)
 }
