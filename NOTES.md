@@ -1,9 +1,7 @@
 # Notes
 
 ## Open questions
-- **Is a push limit meant to be rounded down?** The ticket only says to round it, and its cases fit
-  either way. It's rounded down, since the nearest thousandth can be a push under which the barrel
-  falls, against rule 8. The default barrel with two bays takes 0.1047, and gets 0.104.
+None.
 
 ## Rules that must always hold
 1. My checker gets the very same figures as I do, to the bit, on any machine and any number of
@@ -23,8 +21,9 @@
    within its depth without slipping.
 9. Joints that cut a piece free, and share no point, balance its loads and supports, to within
    rounding, however coarse the mesh.
-10. Each push limit is within a thousandth of the exact limit, or of 1 if that's less. I get none for
-    a barrel that doesn't stand under my loads alone.
+10. Each push limit is within a thousandth of the exact limit, or of 1 if that's less, unless it
+    rests on a line with nothing to spare from slipping. I get none for a barrel that doesn't stand
+    under my loads alone.
 11. I never get stresses from a brick that's flat or nearly so where it's checked.
 12. I never get figures that have lost one of my loads because others cancel.
 13. A push limit and a thrust report never disagree.

@@ -58,10 +58,10 @@ open. As in any such model, the peak at a built-in corner keeps rising as the me
 **A brick that's nearly flat is refused,** as a `distorted_brick`. It's checked at 54 places: its 27
 points, and the 27 that it's integrated at. At each, its three mesh lines have tangents, which at a
 corner of a straight, evenly spaced brick are its three edges. They have to span **at least a
-hundredth** of the volume of a square-cornered box whose sides are the brick's longest tangent in each
-of those three directions. So size, place and thinness don't matter. But a corner within about a degree
-of flat is refused, and so is an edge that's under a hundredth of the one opposite. **A fold between
-those places can be missed.**
+hundredth** of the volume of a square-cornered box whose sides are the brick's longest tangent in
+each of those three directions. So size, place and thinness don't matter. But a corner within about
+a degree of flat is refused, and so is an edge that's under a hundredth of the one opposite. **A
+fold between those places can be missed.**
 
 **Huge loads that cancel are refused,** since their rounding could swallow another. Along each axis,
 what cancels is the lesser of the loads' totals each way, wherever they act. It may be **at most a
@@ -125,14 +125,19 @@ none, since cracked stone finds such a line. A line's *reach* is the farthest th
 middle of a joint's depth, ribs included, as a fraction of half that depth. `thrust_report` gives a
 line of least reach, to within a millionth (relatively, above 1), with its force and centre at each
 joint, and the barrel stands if that reach is at most 1. That millionth never decides the verdict,
-since a line within the stone is looked for however little better it is. If every line slips or leaves a joint
-unpressed, `line` is none, and it doesn't stand. These are the limits:
+since a line within the stone is looked for however little better it is. If every line slips or
+leaves a joint unpressed, `line` is none, and it doesn't stand. These are the limits:
 - **The walls are rigid.** They take any thrust without spreading.
 - **The stone doesn't crush,** however near an edge the line runs.
 - **The whole length acts together.** A point force is shared by all of the nave, and a rib's depth
   counts between the ribs too. A load with any part along the nave is refused.
 - **A force on the crown's joint loads the course on its left.** So a heavy force there can make
   left and right differ in a symmetric vault.
+- **A pointed barrel's bed joints follow the mesh,** and lean away from the arc's radius. Where
+  slipping decides, stone that's cut along the radius can take less or more, and the verdict can
+  differ.
+- **A line is checked only at the mesh's joints.** So a fineness with fewer courses than the real
+  vault has can make a falling barrel stand.
 
 Neither report factors anything. Each call solves once, so ask for all your joints together. The
 default nave's 41 joints and best line take 0.2 s on 4 cores, and 0.3 s on one.
@@ -168,7 +173,7 @@ A thrust report with a figure's push added last to your loads says that the barr
 next thousandth it says that it doesn't, unless the figure is 1.
 
 The call takes what `thrust_report` takes, refuses what it refuses, and has the limits above. It
-factors nothing, and takes 0.4 s for the default nave.
+factors nothing, and takes 0.3 s for the default nave.
 
 ## Why the bits repeat
 
@@ -219,7 +224,8 @@ Proved of the masonry:
   `thrust_report` says that the barrel stands under your loads alone, and none otherwise.
 - **A push limit is a whole number of thousandths from 0 to 1.** One above 0 has a line of thrust
   behind it, which passed the check below. That it's within a thousandth of the exact limit is only
-  tested: no proof rules out a figure that's too low, even 0, and REVIEWS.md has one.
+  tested: no proof rules out a figure that's too low, even 0. REVIEWS.md has a case at a friction of
+  1.
 - **A push limit and a thrust report agree.** If you add a limit above 0 to your loads, as the last
   push, any report that you get says that the barrel stands. If you add the next thousandth after a
   limit below 1, any report says that it doesn't. Adding a push of 0 is only tested, and so is that
@@ -262,11 +268,11 @@ Everything else is only tested.
 - **Bad pivots:** negative, vanishing and noisy ones are refused and named, the same under racing
   threads, and with rows of up to 70,000 entries.
 - **Fill and memory:** the fronts against plain symbolic elimination, a grid's fill against straight
-  cuts, the fill from hundreds of full or long rows against eliminating them last, the fill of
-  trees of up to a million unknowns, and the freeing of updates under a memory limit. The times above
-  were measured by hand. No bound on fill is proved. Rows that link far-apart unknowns can still
-  cause far too much, if they're over a quarter of all the rows, or over an eighth and have no more
-  than about 124 entries.
+  cuts, the fill from hundreds of full or long rows against eliminating them last, the fill of trees
+  of up to a million unknowns, and the freeing of updates under a memory limit. The times above were
+  measured by hand. No bound on fill is proved. Rows that link far-apart unknowns can still cause
+  far too much, if they're over a quarter of all the rows, or over an eighth and have no more than
+  about 124 entries.
 - **Stresses:** a pier, a cantilever and a fixed arch against their formulas, the balance of the
   reactions on any supports, and a pier's stress at scales from underflow to overflow. A pier that's
   squashed in any of four ways is refused, or has stresses of its weight's size.
