@@ -186,6 +186,8 @@ fn Model.thrust_report(self, courses: Courses, loads: [Load], friction: F64) -> 
 }
 
 fn Model.beds(self, courses: Courses, loads: [Load]) -> List<Bed> fails Problem | BadBarrel {
+  claim if succeeds { result.size == courses.count + 1 }
+
   added = @loads_from_crown(courses, loads)
   most = largest(added.flat_map(load => [load.x, load.z]))
   var beds = List<Bed>()
