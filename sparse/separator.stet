@@ -41,7 +41,7 @@ pub fn Cut.lighter_hubs(self, graph: Graph) -> List<Bool>? {
   var counts = List.filled_by(graph.size(), vertex => graph.edges_of(vertex).size)
   counts.sort_by_int(count => count)
   typical = counts[counts.size / 2]
-  ordinary = most_in_mesh.clamp(3 * typical, 5 * typical)
+  ordinary = max(3 * typical, min(5 * typical, most_in_mesh))
 
   // Only the largest hubs are taken. Lesser ones may be harmless, and if not they'll be found next.
   most_edges = max(ordinary, counts.last_items(max_patience)[0] / 2)
