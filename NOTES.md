@@ -16,22 +16,22 @@ None.
 5. A vault of a hundred thousand unknowns factors in seconds, with little fill, and no update is
    kept once its parent has absorbed it.
 6. I can use one factor for any number of loads, and no load changes the answer to another.
-7. The stresses are those of the stone that I described, and the supports carry all of the load.
+7. The figures are those of the stone and the loads that I described, and the supports carry all of
+   the load. So I get none from a brick that's flat or nearly so where it's checked, and none that
+   have lost one of my loads because others cancel.
 8. I'm never told that a vault stands without a line that balances my loads, and presses every joint
    within its depth without slipping.
 9. Joints that cut a piece free, and share no point, balance its loads and supports, to within
    rounding, however coarse the mesh.
-10. Each push limit is within a thousandth of the exact limit, or of 1 if that's less, unless it
-    rests on a line with nothing to spare from slipping. I get none for a barrel that doesn't stand
-    under my loads alone.
-11. I never get stresses from a brick that's flat or nearly so where it's checked.
-12. I never get figures that have lost one of my loads because others cancel.
-13. A push limit and a thrust report never disagree.
+10. Push limits never disagree with a thrust report, so I get none for a barrel that doesn't stand
+    under my loads alone. Each is within a thousandth of the exact limit, or of 1 if that's less,
+    unless it rests on a line with nothing to spare from slipping.
 
 ## Other rules
 - Whatever the tolerance, a pivot has vanished if it's subnormal, or if its estimated rounding error
   is a thousandth of it. The estimate comes from fixed random loads, which miss a pivot that's all
-  rounding about once in 1e11, and a matrix could be built to defeat them.
+  rounding about once in 1e11, and a matrix could be built to defeat them. A row of more than 400
+  entries is taken to round worse the longer it is, so pivots vanish sooner.
 - The `pivot` in a `BadPivot` is given as it was, even if it's a NaN.
 - Solutions aren't refined. A vault's residual is under 1e-15, but rows of 100,000 entries have left
   4e-12.
@@ -39,7 +39,6 @@ None.
 - The unknown that's named is the first in the order of elimination whose pivot fails the ratio or
   is subnormal, or if there's none, the first that's lost in rounding. If a whole part is loose,
   that's one of the unknowns that move with it, and it may be far from the missing support.
-- A row of more than 400 entries is taken to round worse the longer it is, so pivots vanish sooner.
 - A structure that's held is still called unstable if it's so flexible that a pivot vanishes, as a
   pier 750 times as tall as it's wide is.
 - The subtrees beside a bad pivot may run to their end before the failure is reported, even on one
@@ -70,9 +69,11 @@ None.
   carries only rounding error can get any verdict, and at friction 0 a shear of that size slips.
 - A line's forces are those on each bed joint's piece, and its centres are halfway along the nave.
 - A line is only given if its figures as reported press every joint and slip at none. If the only
-  lines are within rounding of failing that, there may be said to be none.
-- A line's forces are good to the rounding of the largest load. So the millionth can be missed if the
-  reach depends on loads that are some hundred million times smaller.
+  lines are within rounding of failing that, there may be said to be none. Where that's so over a
+  range of pushes, as it can be at a friction of 1, a push limit can be too low.
+- A line's forces are good to the rounding of the largest load. So a reach can miss its millionth if
+  it depends on loads that are some hundred million times smaller, and a push limit can miss its
+  thousandth if the stone's weight is lost in that rounding.
 - A line is refused for a structure whose mesh, with its supports, isn't exactly the barrel's, and
   for any load with a part along the nave, even if another load cancels it.
 - Both kinds of report refuse all the loads that `respond` does, and figures of their own that
@@ -81,7 +82,4 @@ None.
   if a push that's tried overflows, or makes a `lost_load`, for which it counts as my last load.
 - A push that's tried for a limit gets no elastic response. So if that alone would overflow or
   underflow, a thrust report with the limit's push is refused, and gives no verdict.
-- A push limit rests on lines that are good to the rounding of the largest load. So the thousandth
-  can be missed if the stone's weight is lost in that rounding. A limit can also be too low if the
-  only lines are within rounding of slipping over a range of pushes, as some are at a friction of 1.
 - No push moves stone that has no weight, so if such a barrel stands, both its limits are 1.
