@@ -107,6 +107,14 @@ test "a system with no unknowns has an empty solution" {
   expect Factor(from_entries(0, [])).solve([]).is_empty()
 }
 
+test "a 0 that's added counts as an entry, in the matrix and in its factor" {
+  (zeros, count) = each((List<(Int, Int, F64)>(), 3), ([(2, 0, 0.0)].list(), 4))
+  matrix = from_entries(3, List.filled_by(3, at => (at, at, 1.0)) + zeros)
+  factor = Factor(matrix)
+  expect matrix.entry_count() == count and factor.entry_count() == count
+  expect factor.solve([1.0, 2.0, 3.0]) == [1.0, 2.0, 3.0]
+}
+
 test "one load doesn't change the answer to another" {
   matrix = samples.springs(144, samples.grid_links(12, 12))
   factor = Factor(matrix)
