@@ -6,6 +6,7 @@ import ./stone/barrel
 import ./stone/bearing
 import ./stone/joint
 import ./stone/mesh
+import ./stone/problem
 import ./stone/stress
 import ./stone/structure
 import ./stone/thrust
@@ -28,7 +29,7 @@ pub type BadBarrel = barrel.BadBarrel
 pub type Structure = structure.Structure
 pub type Load = structure.Load
 pub type Response = structure.Response
-pub type Problem = structure.Problem
+pub type Problem = problem.Problem
 
 pub type Joint = joint.Joint
 pub type JointReport = bearing.JointReport

@@ -20,3 +20,10 @@ pub fn Mesh.nearest_point(self, place: Vector) -> Int? {
 
   @points.find_min_by(point => (point - place).dot(point - place))
 }
+
+// Returns a field's values at a brick's points.
+pub fn gather(field: [Vector], points: [Int; point_count]) -> [Vector; point_count] {
+  var values = [Vector.zero(); point_count]
+  for at, point in points { values[at] = field[point] }
+  values
+}

@@ -11,41 +11,17 @@ import ../vault { Factor, Matrix }
 import ./assembly { Numbering, Play, Support, Use }
 import ./barrel { BadBarrel, Barrel, Courses, Fineness }
 import ./bearing { JointReport }
-import ./brick { Brick, Gradients, Stresses, lane_count, middle_point, point_count }
+import ./brick { Brick, Gradients, Stresses, lane_count }
 import ./joint { Joint, JointFlaw }
 import ./least_reach
-import ./mesh { Axis, Freedom, Mesh }
+import ./mesh { Axis, Freedom, Mesh, gather }
+import ./mesh_checks { are_middles_unshared, check_point, has_point, is_whole }
+import ./problem { Problem }
 import ./section { Section }
 import ./stress { Stone, Stress, Vector }
 import ./thrust { Bed, Thrust, ThrustReport, depthwise }
 
 const gravity = 9.80665
-
-pub type Problem =
-  | impossible_stone
-  | no_such_point(Int)
-  | distorted_brick(Int)
-  | unstable(Freedom)             // Its pivot was negative or had vanished.
-  | not_finite                    // A point, a load, a stiffness or a result is infinite or NaN.
-  | underflow                     // The masses, the loads or the results have lost digits.
-  | overlapping_bricks(Int, Int)  // The first has the second's middle point.
-  | lost_load(Int)                // It's too small beside others that cancel.
-
-Problem is Shown {
-  fn text(self) -> Text {
-    match self {
-      :impossible_stone => "no stone has that stiffness, Poisson's ratio and density"
-      :no_such_point(point) => "the mesh has no point {point}"
-      :distorted_brick(brick) => "brick {brick} is flat or inside out"
-      :overlapping_bricks(a, b) => "bricks {a} and {b} fill the same space"
-      :unstable(at) => "nothing stops point {at.point} from moving along {at.axis.name}"
-      :not_finite => "a point, a load, a stiffness or a result isn't finite"
-      :underflow => "the masses, the loads or the results are too small to compute with"
-      :lost_load(index) =>
-        "load {index} would be lost in the rounding of far larger ones that cancel"
-    }
-  }
-}
 
 pub type Load =
   | own_weight
@@ -84,26 +60,6 @@ type Model {
 }
   claim @plays.size == @mesh.points.size and @masses.size == @mesh.points.size
 
-spec fn has_point(mesh: Mesh, point: Int) -> Bool { 0 <= point < mesh.points.size }
-
-// Its points are finite, and it only names points that it has.
-spec fn is_whole(mesh: Mesh) -> Bool {
-  (every point in mesh.points { point.is_finite() })
-    and (every points in mesh.bricks {
-      every point in points { has_point(mesh, point) }
-    })
-    and (every freedom in mesh.held { has_point(mesh, freedom.point) })
-}
-
-// A brick's middle point is inside it, so any other brick that has that point fills the same space.
-spec fn are_middles_unshared(mesh: Mesh) -> Bool {
-  every a in 0..mesh.bricks.size {
-    every b in 0..mesh.bricks.size {
-      every at in 0..point_count { a == b or mesh.bricks[a][at] != mesh.bricks[b][13] }
-    }
-  }
-}
-
 spec fn is_free(mesh: Mesh, point: Int, axis: Int) -> Bool {
   every freedom in mesh.held { freedom.point != point or Int(freedom.axis) != axis }
 }
@@ -133,69 +89,6 @@ pub fn Structure.mesh(self) -> read Mesh { @model.mesh }
 // The matrix that was factored. Its unknowns are the freedoms that aren't held, by point and axis.
 pub fn Structure.stiffness(self) -> read Matrix { @model.stiffness }
 
-fn check_point(mesh: Mesh, point: Int) fails Problem {
-  if not 0 <= point < mesh.points.size { fail :no_such_point(point) }
-}
-
-fn check_bricks(mesh: Mesh) fails Problem {
-  claim succeeds == every points in mesh.bricks {
-    every point in points { has_point(mesh, point) }
-  }
-
-  claim if fails problem {
-    problem is :no_such_point(point) and not has_point(mesh, point)
-  }
-
-  for points in mesh.bricks {
-    for point in points { check_point(mesh, point) }
-  }
-}
-
-fn check_overlaps(mesh: Mesh) fails Problem {
-  claim if succeeds { are_middles_unshared(mesh) }
-  claim if fails problem {
-    problem is :overlapping_bricks(a, b)
-      and a != b
-      and 0 <= a < mesh.bricks.size
-      and 0 <= b < mesh.bricks.size
-      and mesh.bricks[a].has(mesh.bricks[b][13])
-  }
-
-  var brick_around = List<Int?>.filled(mesh.points.size, none)
-  for index, points in mesh.bricks {
-    invariant every b in 0..index {
-      has_point(mesh, mesh.bricks[b][13]) and brick_around[mesh.bricks[b][13]] is not none
-    }
-
-    invariant every point in 0..brick_around.size {
-      if brick_around[point] is some(b) { 0 <= b < index and mesh.bricks[b][13] == point }
-    }
-
-    brick_around[points[middle_point]] = index
-  }
-
-  for index, points in mesh.bricks {
-    invariant every a in 0..index {
-      every at in 0..point_count {
-        has_point(mesh, mesh.bricks[a][at]) and (brick_around[mesh.bricks[a][at]] else a) == a
-      }
-    }
-
-    for point in points {
-      if brick_around[point] is some(other) and other != index {
-        fail :overlapping_bricks(index, other)
-      }
-    }
-  }
-}
-
-// Returns a field's values at a brick's points.
-fn gather(field: [Vector], points: [Int; point_count]) -> [Vector; point_count] {
-  var values = [Vector.zero(); point_count]
-  for at, point in points { values[at] = field[point] }
-  values
-}
-
 // Returns the model, and the tree to factor its stiffness by.
 fn prepare(take mesh: Mesh, stone: Stone) -> (Model, Tree) fails Problem {
   claim if succeeds { is_whole(mesh) and identical(result.0.mesh, mesh) }
@@ -211,16 +104,16 @@ fn prepare(take mesh: Mesh, stone: Stone) -> (Model, Tree) fails Problem {
   claim never fails :unstable(_)
 
   if not stone.is_possible() { fail :impossible_stone }
-  check_bricks(mesh)
+  mesh_checks.check_bricks(mesh)
   bricks = parallel.filled_by(mesh.bricks.size, index => {
     Brick.of(gather(mesh.points, mesh.bricks[index])) else fail Problem.distorted_brick(index)
   })
 
-  check_overlaps(mesh)
+  mesh_checks.check_overlaps(mesh)
 
   // A point that's in no brick hasn't been looked at yet.
   if mesh.points.any(point => not point.is_finite()) { fail :not_finite }
-  numbering = Numbering(mesh, held_freedoms(mesh))
+  numbering = Numbering(mesh, mesh_checks.held_freedoms(mesh))
   pattern = numbering.pattern(mesh)
 
   // Ordering only needs the pattern, and leaves cores idle at its start and its end.
@@ -265,28 +158,6 @@ fn masses_of(mesh: Mesh, bricks: [Brick], stone: Stone) -> List<F64> {
   }
 
   masses
-}
-
-// Says whether point p is held on axis a, at 3 p + a.
-fn held_freedoms(mesh: Mesh) -> List<Bool> fails Problem {
-  claim if succeeds { result.size == 3 * mesh.points.size }
-  claim if succeeds {
-    every freedom in mesh.held {
-      has_point(mesh, freedom.point) and result[3 * freedom.point + Int(freedom.axis)]
-    }
-  }
-
-  claim if fails problem {
-    problem is :no_such_point(point) and not has_point(mesh, point)
-  }
-
-  var is_held = List.filled(3 * mesh.points.size, false)
-  for freedom in mesh.held {
-    check_point(mesh, freedom.point)
-    is_held[3 * freedom.point + Int(freedom.axis)] = true
-  }
-
-  is_held
 }
 
 spec fn makes_sense(load: Load, mesh: Mesh) -> Bool {

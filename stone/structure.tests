@@ -1,5 +1,6 @@
 import random
 import ../vault { MatrixBuilder }
+import ./brick { point_count }
 import ./plain
 import ./stress { limestone }
 
@@ -266,7 +267,7 @@ data Anchor { freedom: Int, unknown: Int, stiffness: F64 }
 // Adds the bricks' stiffnesses an entry at a time. Freedom 3 p + a is point p's on axis a.
 fn plain_assembly(mesh: Mesh, stone: Stone) -> (Matrix, List<Anchor>, List<Int?>) {
   var unknown_of = List<Int?>(), count = 0
-  for is_held in held_freedoms(mesh) {
+  for is_held in mesh_checks.held_freedoms(mesh) {
     unknown_of.push(if is_held { none } else { count })
     count += Int(not is_held)
   }
