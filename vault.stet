@@ -2,7 +2,7 @@
 
 pub module
 
-import ./sparse/hashing { Fingerprint }
+import ./floats/hashing { Fingerprint }
 import ./sparse/matrix
 import ./sparse/multifrontal
 

@@ -1,5 +1,6 @@
 // Sparse symmetric matrices, and how they're built from entries.
 import parallel
+import ../floats/scale { largest }
 import ./lists
 import ./pattern { Pattern, groups_of_unknowns, max_width }
 import ./product { Band }
@@ -218,12 +219,4 @@ pub fn Matrix.relative_residual(self, solution: [F64], loads: [F64]) -> F64? use
   if scale < F64.smallest_normal() and (load > 0.0 or (@norm > 0.0 and value > 0.0)) { return none }
   ratio = if residual == 0.0 { 0.0 } else { residual / scale }
   if scale.is_finite() and ratio.is_finite() { ratio } else { none }
-}
-
-// Returns the largest magnitude, which isn't finite if a value isn't. Magnitudes have the order of
-// their bits, in which a NaN comes last.
-pub simd fn largest(values: [F64]) -> F64 {
-  var most: u64 = 0
-  for value in values { most = max(most, value.abs().bits()) }
-  F64.from_bits(most)
 }

@@ -1,10 +1,11 @@
 // The multifrontal Cholesky factorisation, and solving with it.
 import parallel
 import random
+import ../floats/scale { largest, least_scale }
 import ./dissection
 import ./front { Child, Shape, Update, root_at }
 import ./graph as graphs
-import ./matrix { Matrix, largest }
+import ./matrix { Matrix }
 import ./pattern { Pattern, max_width }
 import ./strips { Lanes, has_passed, height, is_usable }
 import ./substitution { ForkDepth, Plan, Triangle, are_starts, max_fork_depth, shape_of }
@@ -505,9 +506,6 @@ pub fn Factor.solve(self, loads: [F64]) -> List<F64> fails BadLoads uses nothing
   if has_underflowed(largest(loads), largest(solution)) { fail :underflow }
   solution
 }
-
-// Below this, a figure's own rounding error is subnormal, so the residual may be far from tiny.
-pub const least_scale = F64.smallest_normal() / F64.epsilon()
 
 // Only the largest load and value count, since the residual is measured against those.
 fn has_underflowed(largest_load: F64, largest_value: F64) -> Bool {

@@ -1,5 +1,5 @@
 // What a joint carries, and a mason's verdict on it.
-import ../sparse/hashing { Fingerprint }
+import ../floats/hashing { Fingerprint }
 import ./section { Section, magnitude }
 import ./stress { Vector }
 

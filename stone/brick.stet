@@ -1,6 +1,6 @@
 // The finite element: a curved brick of 27 points, whose displacement is quadratic along each of
 // its three axes. Unlike a brick of 8 points, it isn't too stiff when a thin shell of them bends.
-import ../sparse/matrix { largest }
+import ../floats/scale { largest }
 import ./stress { Stone, Stress, Vector }
 
 pub const point_count = 27

@@ -5,7 +5,7 @@
 // that would let those two do better than the best line so far are on one side of a straight line.
 // So each round tries the polygon's middle, and cuts away the other side. When nothing is left, no
 // line is better.
-import ../sparse/matrix { largest }
+import ../floats/scale { largest }
 import ./stress { Vector }
 import ./thrust { Bed, Thrust, ThrustLine, depthwise, line_from }
 

@@ -1,6 +1,6 @@
 // A joint's shape as it's seen along its mean normal, with straight edges between its points.
 import vectors { Vec2 }
-import ../sparse/matrix { largest }
+import ../floats/scale { largest }
 import ./joint { Face, JointFlaw }
 import ./stress { Vector }
 

@@ -2,10 +2,11 @@
 part pushing, reports
 
 import parallel
-import ../sparse/hashing { Fingerprint }
+import ../floats/hashing { Fingerprint }
+import ../floats/scale { largest, least_product, least_scale }
 import ../sparse/lists { Lists }
-import ../sparse/matrix { largest }
-import ../sparse/multifrontal { least_scale }
+import ../sparse/matrix
+import ../sparse/multifrontal
 import ../sparse/tree { Tree }
 import ../vault { Factor, Matrix }
 import ./assembly { Numbering, Play, Support, Use }
@@ -142,11 +143,6 @@ fn prepare(take mesh: Mesh, stone: Stone) -> (Model, Tree) fails Problem {
     },
     tree,
   )
-}
-
-// Below this, a product with `factor` may have lost digits, or its other factor may have.
-fn least_product(factor: F64) -> F64 {
-  if factor > 1.0 { least_scale * factor } else { least_scale }
 }
 
 fn masses_of(mesh: Mesh, bricks: [Brick], stone: Stone) -> List<F64> {

@@ -1,6 +1,6 @@
 // A line of thrust through a barrel's cross-section, by statics alone. The thrust at any one joint
 // fixes the rest, and the crown's is used, so that both halves round alike.
-import ../sparse/hashing { Fingerprint }
+import ../floats/hashing { Fingerprint }
 import ./bearing { resolve }
 import ./stress { Vector }
 
