@@ -5,6 +5,7 @@ pub module
 import ./stone/barrel
 import ./stone/bearing
 import ./stone/joint
+import ./stone/loads
 import ./stone/mesh
 import ./stone/problem
 import ./stone/stress
@@ -27,7 +28,7 @@ pub type Fineness = barrel.Fineness
 pub type BadBarrel = barrel.BadBarrel
 
 pub type Structure = structure.Structure
-pub type Load = structure.Load
+pub type Load = loads.Load
 pub type Response = structure.Response
 pub type Problem = problem.Problem
 
@@ -42,7 +43,7 @@ pub type BadFriction = structure.BadFriction
 pub type ThrustReport = thrust.ThrustReport
 pub type ThrustLine = thrust.ThrustLine
 pub type Crossing = thrust.Crossing
-pub type LoadAlongNave = structure.LoadAlongNave
+pub type LoadAlongNave = loads.LoadAlongNave
 pub type PushLimits = structure.PushLimits
 
 // A Structure lends out its stiffness and its factor.

@@ -112,6 +112,5 @@ fn Model.stands_pushed(self, courses: Courses, loads: [Load], friction: F64, pus
   // Scaling one push would be quicker, but would round otherwise than a thrust report does, and the
   // two would disagree where a joint is just about to slip.
   pushed = loads + [Load.push(Vector { x: push, y: 0.0, z: 0.0 })]
-  if @lost_load(pushed) is some(index) { fail Problem.lost_load(index) }
-  @thrust_report(courses, pushed, friction).stands()
+  @best_line(courses, @loading(pushed), friction).stands()
 }

@@ -41,12 +41,13 @@ pub fn Structure.joint_reports(
   }
 
   check_friction(friction)
-  response = @respond(loads)
+  loading = @model.loading(loads)
+  response = @response_to(loading)
   var reports = List<JointReport>()
   for index, named in joints {
     ordered = named.in_order()
     shape = @model.section(ordered, index)
-    forces = @model.received(ordered, loads, response.displacements)
+    forces = @model.received(ordered, loading, response.displacements)
     (force, moment) = resultant(forces, @mesh().points, shape)
     report = bearing.judge(shape, force, moment, friction)
     if not report.is_finite() { fail Problem.not_finite }
@@ -63,39 +64,24 @@ fn Model.section(self, named: Joint, index: Int) -> Section fails BadJoint {
 // Returns the force that the piece receives at each of the joint's points. That's what its bricks
 // need there to keep their shapes, less their own weight and push. A brick counts even if it only
 // touches the joint with an edge or a corner.
-fn Model.received(self, named: Joint, loads: [Load], displacements: [Vector]) -> Map<Int, Vector> {
+fn Model.received(
+  self,
+  named: Joint,
+  loading: Loading,
+  displacements: [Vector],
+) -> Map<Int, Vector> {
   var forces = Map.of(named.points, point => (point, Vector.zero()))
-  fraction = fraction_of_weight(loads)
   for index in named.piece {
     points = @mesh.bricks[index]
     if not points.any(point => forces.has(point)) { continue }
     solid = @bricks[index]
     needed = Gradients(solid).forces(@stone, gather(displacements, points))
-    for at, weight in @weights(solid) {
-      if edit forces.get(points[at]) is some(force) { force += needed[at] - fraction * weight }
+    for at, own in loading.on_brick(solid) {
+      if edit forces.get(points[at]) is some(force) { force += needed[at] - own }
     }
   }
 
   forces
-}
-
-// The share of a brick's weight at each of its points.
-fn Model.weights(self, solid: Brick) -> List<F64> {
-  solid.volumes().map(volume => @stone.density * volume * gravity)
-}
-
-// The force on all the stone, as a fraction of its weight.
-fn fraction_of_weight(loads: [Load]) -> Vector {
-  var total = Vector.zero()
-  for load in loads {
-    match load {
-      :own_weight => total.z -= 1.0
-      :push(fraction) => total += fraction
-      :force(_, _) => {}
-    }
-  }
-
-  total
 }
 
 // Returns the sum of the forces at a joint's points, and their moment about its centroid.
@@ -114,20 +100,6 @@ fn resultant(forces: Map<Int, Vector>, places: [Vector], shape: Section) -> (Vec
   }
 
   (total, moment)
-}
-
-// `index` is the load's place in the list that was given.
-pub data LoadAlongNave { index: Int }
-
-LoadAlongNave is Shown {
-  fn text(self) -> Text { "load {@index} has a part along the nave" }
-}
-
-fn is_along_nave(load: Load) -> Bool {
-  match load {
-    :own_weight => false
-    :push(vector) | :force(_, vector) => vector.y != 0.0
-  }
 }
 
 // Finds a line of thrust of least reach, and so whether the barrel stands. The structure has to
@@ -164,31 +136,32 @@ pub fn Structure.thrust_report(
   }
 
   check_friction(friction)
+  loading = @model.loading(loads)
 
   // The line doesn't depend on the response, but the same loads have to be refused.
-  _ = @respond(loads)
-  if loads.find_where(is_along_nave) is some(index) { fail LoadAlongNave { index } }
+  _ = @response_to(loading)
+  loading.check_across_nave()
 
   courses = nave.courses(fineness)
   if courses.mesh != @mesh() {
     fail BadBarrel { reason: "the structure's mesh isn't this barrel's, at this fineness" }
   }
 
-  @model.thrust_report(courses, loads, friction)
+  @model.best_line(courses, loading, friction)
 }
 
 // Push limits take their verdicts from here too, so the two can't disagree.
-fn Model.thrust_report(self, courses: Courses, loads: [Load], friction: F64) -> ThrustReport
+fn Model.best_line(self, courses: Courses, loading: Loading, friction: F64) -> ThrustReport
     fails Problem | BadBarrel {
-  beds = @beds(courses, loads)
+  beds = @beds(courses, loading)
   line = least_reach.best_line(beds, friction) catch _ { fail Problem.not_finite }
   ThrustReport { line }
 }
 
-fn Model.beds(self, courses: Courses, loads: [Load]) -> List<Bed> fails Problem | BadBarrel {
+fn Model.beds(self, courses: Courses, loading: Loading) -> List<Bed> fails Problem | BadBarrel {
   claim if succeeds { result.size == courses.count + 1 }
 
-  added = @loads_from_crown(courses, loads)
+  added = @loads_from_crown(courses, loading)
   most = largest(added.flat_map(load => [load.x, load.z]))
   var beds = List<Bed>()
   for index, named in courses.bed_joints() {
@@ -210,17 +183,16 @@ fn Model.beds(self, courses: Courses, loads: [Load]) -> List<Bed> fails Problem 
 }
 
 // Returns each bed joint's thrust from left to right, less the crown's.
-fn Model.loads_from_crown(self, courses: Courses, loads: [Load]) -> List<Thrust> {
+fn Model.loads_from_crown(self, courses: Courses, loading: Loading) -> List<Thrust> {
   var on_courses = List.filled(courses.count, Thrust.zero())
-  fraction = fraction_of_weight(loads)
   for index, points in @mesh.bricks {
     edit sum = on_courses[courses.course_of(index)]
-    for at, weight in @weights(@bricks[index]) {
-      sum += Thrust.of(fraction * weight, @mesh.points[points[at]])
+    for at, force in loading.on_brick(@bricks[index]) {
+      sum += Thrust.of(force, @mesh.points[points[at]])
     }
   }
 
-  for load in loads {
+  for load in loading.loads {
     if load is :force(point, newtons) and courses.course_loaded_at(point) is some(course) {
       on_courses[course] += Thrust.of(newtons, @mesh.points[point])
     }

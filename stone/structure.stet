@@ -15,19 +15,14 @@ import ./bearing { JointReport }
 import ./brick { Brick, Gradients, Stresses, lane_count }
 import ./joint { Joint, JointFlaw }
 import ./least_reach
+import ./loads { Load, LoadAlongNave, Loading, makes_sense }
 import ./mesh { Axis, Freedom, Mesh, gather }
-import ./mesh_checks { are_middles_unshared, check_point, has_point, is_whole }
+import ./mesh_checks { are_middles_unshared, has_point, is_whole }
 import ./problem { Problem }
 import ./section { Section }
 import ./stress { Stone, Stress, Vector }
 import ./thrust { Bed, Thrust, ThrustReport, depthwise }
-
-const gravity = 9.80665
-
-pub type Load =
-  | own_weight
-  | push(Vector)  // on all the stone, as a fraction of its weight, like an earthquake's
-  | force(point: Int, newtons: Vector)
+import ./weight { Weight }
 
 // Each list has an item for each point of the mesh.
 pub data Response {
@@ -54,12 +49,12 @@ type Model {
   bricks: List<Brick>,
   stone: Stone,
   uses: Lists<Use>,
-  masses: List<F64>,
+  weight: Weight,
   plays: List<Play>,
   stiffness: Matrix,
   supports: List<Support>,
 }
-  claim @plays.size == @mesh.points.size and @masses.size == @mesh.points.size
+  claim @plays.size == @mesh.points.size and @weight.masses.size == @mesh.points.size
 
 spec fn is_free(mesh: Mesh, point: Int, axis: Int) -> Bool {
   every freedom in mesh.held { freedom.point != point or Int(freedom.axis) != axis }
@@ -118,50 +113,31 @@ fn prepare(take mesh: Mesh, stone: Stone) -> (Model, Tree) fails Problem {
   pattern = numbering.pattern(mesh)
 
   // Ordering only needs the pattern, and leaves cores idle at its start and its end.
-  (tree, (values, supports, masses)) = take parallel.both_complete(
+  (tree, (values, supports, weight)) = take parallel.both_complete(
     () => multifrontal.tree_for(pattern),
     () => (
       numbering.stiffness(mesh, bricks, stone, pattern),
       numbering.supports(mesh, bricks, stone),
-      masses_of(mesh, bricks, stone),
+      Weight(mesh, bricks, stone),
     ),
   )
 
   stiffness = matrix.of(pattern, take values else fail :not_finite)
   has_weight = stone.density > 0.0 and not bricks.is_empty()
-  if has_weight and largest(masses) < least_product(stone.density) { fail :underflow }
+  if has_weight and largest(weight.masses) < least_product(stone.density) { fail :underflow }
   (
     Model {
       mesh,
       bricks,
       stone,
       uses: numbering.uses,
-      masses,
+      weight,
       plays: numbering.plays,
       stiffness,
       supports,
     },
     tree,
   )
-}
-
-fn masses_of(mesh: Mesh, bricks: [Brick], stone: Stone) -> List<F64> {
-  claim result.size == mesh.points.size
-
-  var masses = List.filled(mesh.points.size, 0.0)
-  for index, volumes in parallel.map(bricks, each => each.volumes()) {
-    for at, point in mesh.bricks[index] { masses[point] += stone.density * volumes[at] }
-  }
-
-  masses
-}
-
-spec fn makes_sense(load: Load, mesh: Mesh) -> Bool {
-  match load {
-    :own_weight => true
-    :push(fraction) => fraction.is_finite()
-    :force(point, newtons) => has_point(mesh, point) and newtons.is_finite()
-  }
 }
 
 spec fn are_finite(vectors: [Vector]) -> Bool {
@@ -199,12 +175,13 @@ pub fn Structure.respond(self, loads: [Load]) -> Response fails Problem uses not
 
   claim if succeeds { result.relative_residual.is_finite() }
 
-  forces = @model.forces(loads)
-  if @model.lost_load(loads) is some(index) { fail :lost_load(index) }
-  if forces.all(force => force == Vector.zero()) and loads.any(load => @model.is_too_slight(load)) {
-    fail :underflow
-  }
+  @response_to(@model.loading(loads))
+}
 
+fn Model.loading(self, loads: [Load]) -> Loading fails Problem { Loading(loads, @mesh, @weight) }
+
+fn Structure.response_to(self, loading: Loading) -> Response fails Problem {
+  forces = loading.on_points()
   var on_unknowns = List.filled(@factor.size(), 0.0)
   for point, play in @model.plays {
     for offset, axis in play.axes[..play.count] {
@@ -251,69 +228,6 @@ fn Model.reactions(self, forces: [Vector], solution: [F64]) -> List<Vector> fail
   }
 
   reactions
-}
-
-// Returns the force on each point.
-fn Model.forces(self, loads: [Load]) -> List<Vector> fails Problem {
-  claim succeeds == every load in loads { makes_sense(load, @mesh) }
-  claim if succeeds { result.size == @mesh.points.size }
-  claim if fails :no_such_point(point) { not has_point(@mesh, point) }
-
-  var forces = List.filled(@masses.size, Vector.zero())
-  for load in loads {
-    match load {
-      :own_weight => for point, mass in @masses { forces[point].z -= mass * gravity }
-      :push(fraction) => {
-        if not fraction.is_finite() { fail :not_finite }
-        for point, mass in @masses { forces[point] += fraction * (mass * gravity) }
-      }
-      :force(point, newtons) => {
-        check_point(@mesh, point)
-        if not newtons.is_finite() { fail :not_finite }
-        forces[point] += newtons
-      }
-    }
-  }
-
-  forces
-}
-
-// Loads that cancel leave their rounding behind. If they're no more than this many times the
-// smallest load, that's about a ten millionth of it.
-const most_cancelled = 1e9
-
-// Returns the smallest load's index, if so much cancels along an axis that it could be lost. Where
-// the loads act doesn't matter, since a line of thrust adds them up over the whole barrel.
-fn Model.lost_load(self, loads: [Load]) -> Int? {
-  totals = loads.map(load => @total_force(load))
-  cancelled = largest(List.filled_by(3, axis => {
-    parts = totals.map(total => total.component(axis))
-    min(parts.sum(part => max(part, 0.0)), parts.sum(part => max(-part, 0.0)))
-  }))
-
-  // Every figure has the rounding of what acts on all the stone, so no more than that loses
-  // nothing.
-  if cancelled <= size_of(@total_force(:push(fraction_of_weight(loads)))) { return none }
-  sizes = totals.map(size_of)
-  smallest = try sizes.filter(size => size > 0.0).min()
-  if cancelled / most_cancelled > smallest { sizes.find(smallest) } else { none }
-}
-
-fn size_of(force: Vector) -> F64 { largest([force.x, force.y, force.z]) }
-
-fn Model.total_force(self, load: Load) -> Vector {
-  if load is :force(_, newtons) { return newtons }
-  fraction = fraction_of_weight([load])
-  var total = Vector.zero()
-  for mass in @masses { total += fraction * (mass * gravity) }
-  total
-}
-
-// Whether it's a push whose forces may all be rounded to 0, which would look like no load.
-fn Model.is_too_slight(self, load: Load) -> Bool {
-  :push(Vector { x, y, z }) = load else return false
-  (fraction, mass) = (largest([x, y, z]), largest(@masses))
-  fraction > 0.0 and mass > 0.0 and fraction * mass < least_scale
 }
 
 fn Model.stresses(self, displacements: [Vector]) -> List<Stress> fails Problem {

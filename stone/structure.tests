@@ -323,7 +323,8 @@ test "the stiffness and the reactions have the bits of a plain assembly's" (seed
     }
   }
 
-  forces = structure.model.forces([:own_weight]).flat_map(each => [each.x, each.y, each.z])
+  loads = [Load.own_weight]
+  forces = structure.model.loading(loads).on_points().flat_map(each => [each.x, each.y, each.z])
   var on_unknowns = List<F64>(), reactions = List.filled(forces.size, 0.0)
   for freedom, force in forces {
     if unknown_of[freedom] is none { reactions[freedom] -= force } else { on_unknowns.push(force) }
