@@ -8,6 +8,7 @@ import ./stone/joint
 import ./stone/loads
 import ./stone/mesh
 import ./stone/problem
+import ./stone/response
 import ./stone/stress
 import ./stone/structure
 import ./stone/thrust
@@ -29,7 +30,7 @@ pub type BadBarrel = barrel.BadBarrel
 
 pub type Structure = structure.Structure
 pub type Load = loads.Load
-pub type Response = structure.Response
+pub type Response = response.Response
 pub type Problem = problem.Problem
 
 pub type Joint = joint.Joint

@@ -36,7 +36,7 @@ pub fn Structure.push_limits(
 
   claim if succeeds and result is some(limits) {
     every (way, limit) in [(1.0, limits.right), (-1.0, limits.left)] {
-      limit == F64(@model.greatest_push(nave.courses(fineness), loads, friction, way)) / 1000.0
+      limit == F64(greatest_push(@model, nave.courses(fineness), loads, friction, way)) / 1000.0
     }
   }
 
@@ -44,7 +44,7 @@ pub fn Structure.push_limits(
   // a thousandth more.
   claim if succeeds and result is not none and loads.size < Size.max_items() {
     every way in [1.0, -1.0] {
-      step = @model.greatest_push(nave.courses(fineness), loads, friction, way)
+      step = greatest_push(@model, nave.courses(fineness), loads, friction, way)
       every tried in [step, step + 1] {
         pushed = loads + [Load.push(Vector { x: way * (F64(tried) / 1000.0), y: 0.0, z: 0.0 })]
         if 0 < tried <= 1000 and @thrust_report(nave, pushed, friction, fineness) returns report {
@@ -58,24 +58,24 @@ pub fn Structure.push_limits(
 
   courses = nave.courses(fineness)
   PushLimits {
-    right: push_at(@model.greatest_push(courses, loads, friction, 1.0)),
-    left: push_at(@model.greatest_push(courses, loads, friction, -1.0)),
+    right: push_at(greatest_push(@model, courses, loads, friction, 1.0)),
+    left: push_at(greatest_push(@model, courses, loads, friction, -1.0)),
   }
 }
 
 // Returns a number of thousandths. `way` is 1 for the right, and -1 for the left. The barrel has to
 // stand without a push.
-fn Model.greatest_push(self, courses: Courses, loads: [Load], friction: F64, way: F64) -> Int
+fn greatest_push(model: Model, courses: Courses, loads: [Load], friction: F64, way: F64) -> Int
     fails Problem | BadBarrel {
   claim if succeeds { 0 <= result <= 1000 }
 
   // A line is found under that push, and none under a thousandth more.
   claim if succeeds and result > 0 {
-    @stands_pushed(courses, loads, friction, way * (F64(result) / 1000.0))
+    stands_pushed(model, courses, loads, friction, way * (F64(result) / 1000.0))
   }
 
   claim if succeeds and result < 1000 {
-    not @stands_pushed(courses, loads, friction, way * (F64(result + 1) / 1000.0))
+    not stands_pushed(model, courses, loads, friction, way * (F64(result + 1) / 1000.0))
   }
 
   var stood = 0, too_much = push_steps + 1
@@ -83,7 +83,7 @@ fn Model.greatest_push(self, courses: Courses, loads: [Load], friction: F64, way
     decreases too_much - stood
 
     trial = (stood + too_much) / 2
-    if @stands_pushed(courses, loads, friction, way * push_at(trial)) {
+    if stands_pushed(model, courses, loads, friction, way * push_at(trial)) {
       stood = trial
     } else {
       too_much = trial
@@ -95,7 +95,7 @@ fn Model.greatest_push(self, courses: Courses, loads: [Load], friction: F64, way
 
 fn push_at(step: Int) -> F64 { F64(step) / F64(push_steps) }
 
-fn Model.stands_pushed(self, courses: Courses, loads: [Load], friction: F64, push: F64) -> Bool
+fn stands_pushed(model: Model, courses: Courses, loads: [Load], friction: F64, push: F64) -> Bool
     fails Problem | BadBarrel {
   // A vault is never said to take a push without a line that holds at every one of its joints.
   claim if succeeds and result {
@@ -112,5 +112,5 @@ fn Model.stands_pushed(self, courses: Courses, loads: [Load], friction: F64, pus
   // Scaling one push would be quicker, but would round otherwise than a thrust report does, and the
   // two would disagree where a joint is just about to slip.
   pushed = loads + [Load.push(Vector { x: push, y: 0.0, z: 0.0 })]
-  @best_line(courses, @loading(pushed), friction).stands()
+  line_for(model, courses, model.loading(pushed), friction).stands()
 }

@@ -42,12 +42,12 @@ pub fn Structure.joint_reports(
 
   check_friction(friction)
   loading = @model.loading(loads)
-  response = @response_to(loading)
+  response = response_to(loading, @model, @factor)
   var reports = List<JointReport>()
   for index, named in joints {
     ordered = named.in_order()
-    shape = @model.section(ordered, index)
-    forces = @model.received(ordered, loading, response.displacements)
+    shape = section_of(@model, ordered, index)
+    forces = received(@model, ordered, loading, response.displacements)
     (force, moment) = resultant(forces, @mesh().points, shape)
     report = bearing.judge(shape, force, moment, friction)
     if not report.is_finite() { fail Problem.not_finite }
@@ -57,25 +57,25 @@ pub fn Structure.joint_reports(
   reports
 }
 
-fn Model.section(self, named: Joint, index: Int) -> Section fails BadJoint {
-  Section(named.faces(@mesh), @mesh.points) catch flaw { fail BadJoint { index, flaw } }
+fn section_of(model: Model, named: Joint, index: Int) -> Section fails BadJoint {
+  Section(named.faces(model.mesh), model.mesh.points) catch flaw { fail BadJoint { index, flaw } }
 }
 
 // Returns the force that the piece receives at each of the joint's points. That's what its bricks
 // need there to keep their shapes, less their own weight and push. A brick counts even if it only
 // touches the joint with an edge or a corner.
-fn Model.received(
-  self,
+fn received(
+  model: Model,
   named: Joint,
   loading: Loading,
   displacements: [Vector],
 ) -> Map<Int, Vector> {
   var forces = Map.of(named.points, point => (point, Vector.zero()))
   for index in named.piece {
-    points = @mesh.bricks[index]
+    points = model.mesh.bricks[index]
     if not points.any(point => forces.has(point)) { continue }
-    solid = @bricks[index]
-    needed = Gradients(solid).forces(@stone, gather(displacements, points))
+    solid = model.bricks[index]
+    needed = Gradients(solid).forces(model.stone, gather(displacements, points))
     for at, own in loading.on_brick(solid) {
       if edit forces.get(points[at]) is some(force) { force += needed[at] - own }
     }
@@ -139,7 +139,7 @@ pub fn Structure.thrust_report(
   loading = @model.loading(loads)
 
   // The line doesn't depend on the response, but the same loads have to be refused.
-  _ = @response_to(loading)
+  _ = response_to(loading, @model, @factor)
   loading.check_across_nave()
 
   courses = nave.courses(fineness)
@@ -147,25 +147,26 @@ pub fn Structure.thrust_report(
     fail BadBarrel { reason: "the structure's mesh isn't this barrel's, at this fineness" }
   }
 
-  @model.best_line(courses, loading, friction)
+  line_for(@model, courses, loading, friction)
 }
 
 // Push limits take their verdicts from here too, so the two can't disagree.
-fn Model.best_line(self, courses: Courses, loading: Loading, friction: F64) -> ThrustReport
+fn line_for(model: Model, courses: Courses, loading: Loading, friction: F64) -> ThrustReport
     fails Problem | BadBarrel {
-  beds = @beds(courses, loading)
+  beds = beds_of(model, courses, loading)
   line = least_reach.best_line(beds, friction) catch _ { fail Problem.not_finite }
   ThrustReport { line }
 }
 
-fn Model.beds(self, courses: Courses, loading: Loading) -> List<Bed> fails Problem | BadBarrel {
+fn beds_of(model: Model, courses: Courses, loading: Loading) -> List<Bed>
+    fails Problem | BadBarrel {
   claim if succeeds { result.size == courses.count + 1 }
 
-  added = @loads_from_crown(courses, loading)
+  added = loads_from_crown(model, courses, loading)
   most = largest(added.flat_map(load => [load.x, load.z]))
   var beds = List<Bed>()
   for index, named in courses.bed_joints() {
-    shape = @section(named, index) catch e { fail BadBarrel { reason: "{e}" } }
+    shape = section_of(model, named, index) catch e { fail BadBarrel { reason: "{e}" } }
     across = depthwise(shape.normal)
     (low, high) = shape.extent(across)
     half_depth = (high - low) / 2.0
@@ -183,18 +184,18 @@ fn Model.beds(self, courses: Courses, loading: Loading) -> List<Bed> fails Probl
 }
 
 // Returns each bed joint's thrust from left to right, less the crown's.
-fn Model.loads_from_crown(self, courses: Courses, loading: Loading) -> List<Thrust> {
+fn loads_from_crown(model: Model, courses: Courses, loading: Loading) -> List<Thrust> {
   var on_courses = List.filled(courses.count, Thrust.zero())
-  for index, points in @mesh.bricks {
+  for index, points in model.mesh.bricks {
     edit sum = on_courses[courses.course_of(index)]
-    for at, force in loading.on_brick(@bricks[index]) {
-      sum += Thrust.of(force, @mesh.points[points[at]])
+    for at, force in loading.on_brick(model.bricks[index]) {
+      sum += Thrust.of(force, model.mesh.points[points[at]])
     }
   }
 
   for load in loading.loads {
     if load is :force(point, newtons) and courses.course_loaded_at(point) is some(course) {
-      on_courses[course] += Thrust.of(newtons, @mesh.points[point])
+      on_courses[course] += Thrust.of(newtons, model.mesh.points[point])
     }
   }
 

@@ -2,7 +2,7 @@ import random
 import ../vault { MatrixBuilder }
 import ./brick { point_count }
 import ./plain
-import ./stress { limestone }
+import ./stress { Stress, limestone }
 
 // A pier of 0.4 by 0.4 metres, whose base is held on the given axes. Each course is one brick.
 fn pier(courses: Int, axes: [Axis], course_height: F64 = 1.0) -> Mesh {
