@@ -5,9 +5,11 @@ pub module
 import ./stone/barrel
 import ./stone/bearing
 import ./stone/joint
+import ./stone/joint_forces
 import ./stone/loads
 import ./stone/mesh
 import ./stone/problem
+import ./stone/pushing
 import ./stone/response
 import ./stone/stress
 import ./stone/structure
@@ -37,7 +39,7 @@ pub type Joint = joint.Joint
 pub type JointReport = bearing.JointReport
 pub type Pressure = bearing.Pressure
 pub type Verdict = bearing.Verdict
-pub type BadJoint = structure.BadJoint
+pub type BadJoint = joint_forces.BadJoint
 pub type JointFlaw = joint.JointFlaw
 pub type BadFriction = structure.BadFriction
 
@@ -45,7 +47,7 @@ pub type ThrustReport = thrust.ThrustReport
 pub type ThrustLine = thrust.ThrustLine
 pub type Crossing = thrust.Crossing
 pub type LoadAlongNave = loads.LoadAlongNave
-pub type PushLimits = structure.PushLimits
+pub type PushLimits = pushing.PushLimits
 
 // A Structure lends out its stiffness and its factor.
 pub type Matrix = vault.Matrix

@@ -2,7 +2,13 @@
 //
 // Pressing, slipping and staying within a joint's depth are all linear in the crown's thrust and
 // the push together. So a barrel that stands under two pushes stands under all those between them.
-part of structure
+import ./barrel { BadBarrel, Courses }
+import ./least_reach
+import ./loads { Load }
+import ./model { Model }
+import ./problem { Problem }
+import ./standing { line_for }
+import ./stress { Vector }
 
 // Each is a fraction of the stone's weight from 0 to 1. It's rounded down to a thousandth, so that
 // the barrel stands under the figure itself. Right is towards positive x.
@@ -10,62 +16,9 @@ pub data PushLimits { right: F64, left: F64 }
 
 const push_steps = 1000
 
-// Finds how hard the barrel can be pushed each way across the nave, on top of the loads. It returns
-// none if the barrel doesn't stand under those alone, and refuses what `thrust_report` does.
-pub fn Structure.push_limits(
-  self,
-  nave: Barrel,
-  loads: [Load],
-  friction: F64,
-  fineness: Fineness = Fineness {},
-) -> PushLimits? fails Problem | BadFriction | BadBarrel | LoadAlongNave uses nothing {
-  claim (fails BadFriction) == (friction < 0.0 or not friction.is_finite())
-
-  // Nothing that a line of thrust refuses gets an answer, and no barrel that falls gets figures.
-  claim if succeeds {
-    Structure.thrust_report(self, nave, loads, friction, fineness) returned _
-  }
-
-  claim if succeeds {
-    (result is not none) == @thrust_report(nave, loads, friction, fineness).stands()
-  }
-
-  claim if succeeds and result is some(limits) {
-    0.0 <= limits.right <= 1.0 and 0.0 <= limits.left <= 1.0
-  }
-
-  claim if succeeds and result is some(limits) {
-    every (way, limit) in [(1.0, limits.right), (-1.0, limits.left)] {
-      limit == F64(greatest_push(@model, nave.courses(fineness), loads, friction, way)) / 1000.0
-    }
-  }
-
-  // A checker who adds a limit's push is never told that the barrel falls, nor that it stands under
-  // a thousandth more.
-  claim if succeeds and result is not none and loads.size < Size.max_items() {
-    every way in [1.0, -1.0] {
-      step = greatest_push(@model, nave.courses(fineness), loads, friction, way)
-      every tried in [step, step + 1] {
-        pushed = loads + [Load.push(Vector { x: way * (F64(tried) / 1000.0), y: 0.0, z: 0.0 })]
-        if 0 < tried <= 1000 and @thrust_report(nave, pushed, friction, fineness) returns report {
-          report.stands() == (tried == step)
-        }
-      }
-    }
-  }
-
-  if not @thrust_report(nave, loads, friction, fineness).stands() { return none }
-
-  courses = nave.courses(fineness)
-  PushLimits {
-    right: push_at(greatest_push(@model, courses, loads, friction, 1.0)),
-    left: push_at(greatest_push(@model, courses, loads, friction, -1.0)),
-  }
-}
-
 // Returns a number of thousandths. `way` is 1 for the right, and -1 for the left. The barrel has to
 // stand without a push.
-fn greatest_push(model: Model, courses: Courses, loads: [Load], friction: F64, way: F64) -> Int
+pub fn greatest_push(model: Model, courses: Courses, loads: [Load], friction: F64, way: F64) -> Int
     fails Problem | BadBarrel {
   claim if succeeds { 0 <= result <= 1000 }
 
@@ -93,7 +46,7 @@ fn greatest_push(model: Model, courses: Courses, loads: [Load], friction: F64, w
   stood
 }
 
-fn push_at(step: Int) -> F64 { F64(step) / F64(push_steps) }
+pub fn push_at(step: Int) -> F64 { F64(step) / F64(push_steps) }
 
 fn stands_pushed(model: Model, courses: Courses, loads: [Load], friction: F64, push: F64) -> Bool
     fails Problem | BadBarrel {

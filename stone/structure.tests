@@ -1,6 +1,7 @@
 import random
 import ../vault { MatrixBuilder }
 import ./brick { point_count }
+import ./mesh { gather }
 import ./plain
 import ./stress { Stress, limestone }
 
