@@ -11,11 +11,7 @@ const few_singles = 300
 // would weigh more than `max_weight`. No edge may be heavier than `heaviest`.
 pub fn coarsen(graph: Graph, max_weight: Size, heaviest: u32, edit rng: Rng) -> (Graph, List<u32>) {
   var mates = match_heavy_edges(graph, max_weight, heaviest, edit rng)
-  var single_count = 0
-  for vertex, mate in mates { single_count += Int(mate == vertex) }
-  if single_count > max(graph.size() * 3 / 4, few_singles) {
-    match_siblings(graph, max_weight, edit mates)
-  }
+  if has_too_few_pairs(mates) { match_siblings(graph, max_weight, edit mates) }
 
   var merged_into = List.filled(graph.size(), u32(0))
   var firsts = List.filled(graph.size(), u32(0))
@@ -35,6 +31,15 @@ pub fn coarsen(graph: Graph, max_weight: Size, heaviest: u32, edit rng: Rng) -> 
   })
 
   (Graph(edges, weights), merged_into)
+}
+
+// The search for a separator stops coarsening at a step that shrinks the graph by under a tenth,
+// which is when four fifths of its vertices have no mate. A bushy tree would stop at once. Three
+// quarters is safely short of that, and leaves other graphs to pairs that share an edge.
+fn has_too_few_pairs(mates: [u32]) -> Bool {
+  var single_count = 0
+  for vertex, mate in mates { single_count += Int(mate == vertex) }
+  single_count > max(mates.size * 3 / 4, few_singles)
 }
 
 // Pushes the edges of some pairs, each of which is named by its first vertex. They're in the order

@@ -3,6 +3,7 @@
 import parallel
 import random
 import ./graph { Edge, Graph }
+import ./hubs
 import ./lists { Lists }
 import ./minimum_degree
 import ./separator { Side }
@@ -23,7 +24,7 @@ pub fn order(graph: Graph) -> List<Int> {
 // `part` has some of the whole graph's vertices, with the edges between them. `vertices` has their
 // original numbers.
 fn dissect(whole: Graph, part: Graph, vertices: [Int]) -> List<Int> {
-  (piece_of, count, ordered_count) = divide(part, vertices[0])
+  Division { piece_of, count, ordered_count } = divide(part, vertices[0])
   pieces = lists.dealt(count, u32(0), deal => {
     for vertex, piece in piece_of { deal(piece, u32(vertex)) }
   })
@@ -48,18 +49,30 @@ fn dissect(whole: Graph, part: Graph, vertices: [Int]) -> List<Int> {
   ordered
 }
 
+// A part's pieces, in the order of elimination. The first `ordered_count` of them are ordered in
+// their turn, and the vertices of any other are eliminated as they come.
+data Division { piece_of: List<Int>, count: Int, ordered_count: Int }
+
+// The piece `last` comes after all the others, and is the only one that isn't ordered.
+fn Division.ending_with(take piece_of: List<Int>, last: Int) -> Division {
+  Division { piece_of, count: last + 1, ordered_count: last }
+}
+
 // Divides a part into its components, or its hubs from the rest, or else into two sides and their
-// separator. Returns each vertex's piece, the number of pieces, and how many are to be ordered.
-fn divide(part: Graph, seed: Int) -> (List<Int>, Int, Int) {
+// separator.
+fn divide(part: Graph, seed: Int) -> Division {
   // Each part has its own generator, so its cut doesn't depend on when the others are made.
   var rng = random.new(seed)
-  if separator.find(part, edit rng) is some(cut) {
-    if cut.lighter_hubs(part) is some(is_hub) { return (is_hub.map(each => Int(each)), 2, 1) }
-    return (cut.sides.map(side => Int(side)), Side.all.size, Int(Side.separator))
+  cut = separator.find(part, edit rng) else {
+    (piece_of, count) = take part.components()
+    return Division { piece_of, count, ordered_count: count }
   }
 
-  (component_of, count) = take part.components()
-  (component_of, count, count)
+  if hubs.to_put_last(part, cut.weight(:separator)) is some(is_hub) {
+    return Division.ending_with(is_hub.map(each => Int(each)), last: Int(true))
+  }
+
+  Division.ending_with(cut.sides.map(side => Int(side)), last: Int(Side.separator))
 }
 
 // Returns the graph of one piece, without the edges that run to others.

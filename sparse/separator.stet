@@ -15,10 +15,6 @@ const seed_count = 5
 // separator is small.
 const max_patience = 300
 
-// Where eight bricks meet, a point has this many neighbours. That's up to five times as many as
-// their other points have, and doesn't make it a hub.
-const most_in_mesh = 124
-
 pub type Side = left | right | separator
 
 // No edge joins the left to the right, and neither weighs more than `max_side`.
@@ -31,27 +27,6 @@ pub fn find(graph: Graph, edit rng: Rng) -> Cut? {
   total = graph.weights.sum()
   var moves = Moves(total)
   find_in(graph, total, 1, edit moves, edit rng)
-}
-
-// A hub has far more neighbours than a typical vertex. If one is left on a side, its neighbours
-// make up the separator, and a pass gives up before moving many hubs has paid. Says which vertices
-// are hubs, if there are that many and they're much lighter than the separator.
-pub fn Cut.lighter_hubs(self, graph: Graph) -> List<Bool>? {
-  if @weight(:separator) <= max_patience { return none }
-  var counts = List.filled_by(graph.size(), vertex => graph.edges_of(vertex).size)
-  counts.sort_by_int(count => count)
-  typical = counts[counts.size / 2]
-  ordinary = max(3 * typical, min(5 * typical, most_in_mesh))
-
-  // Only the largest hubs are taken. Lesser ones may be harmless, and if not they'll be found next.
-  most_edges = max(ordinary, counts.last_items(max_patience)[0] / 2)
-  is_hub = List.filled_by(graph.size(), vertex => graph.edges_of(vertex).size > most_edges)
-  var weight = 0
-  for vertex, own in graph.weights {
-    if is_hub[vertex] { weight += own }
-  }
-
-  if max_patience <= weight < @weight(:separator) * 2 / 3 { is_hub } else { none }
 }
 
 // No edge is heavier than `heaviest`.
@@ -88,7 +63,7 @@ fn best_of(count: Int, attempt: fn() -> Cut) -> Cut {
   best
 }
 
-fn Cut.weight(self, side: Side) -> Int { @weights[Int(side)] }
+pub fn Cut.weight(self, side: Side) -> Int { @weights[Int(side)] }
 
 // A lighter separator is better, and then a more even cut.
 fn Cut.cost(self) -> (Int, Int) {
