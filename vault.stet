@@ -5,6 +5,7 @@ pub module
 import ./floats/hashing { Fingerprint }
 import ./sparse/matrix
 import ./sparse/multifrontal
+import ./sparse/pivots
 
 pub type UnknownCount = matrix.UnknownCount
 
@@ -14,8 +15,8 @@ pub type BadEntry = matrix.BadEntry
 pub type Position = matrix.Position
 
 pub type Factor = multifrontal.Factor
-pub type PivotTolerance = multifrontal.PivotTolerance
-pub type BadPivot = multifrontal.BadPivot
+pub type PivotTolerance = pivots.PivotTolerance
+pub type BadPivot = pivots.BadPivot
 pub type BadLoads = multifrontal.BadLoads
 
 // Lets two people compare their figures by reading out one line. It's the SHA-256 of the values'

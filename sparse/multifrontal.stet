@@ -1,31 +1,17 @@
 // The multifrontal Cholesky factorisation, and solving with it.
 import parallel
-import random
 import ../floats/scale { largest, least_scale }
 import ./dissection
 import ./front { Child, Shape, Update, root_at }
 import ./graph as graphs
 import ./matrix { Matrix }
-import ./pattern { Pattern, max_width }
+import ./noise
+import ./pattern { Pattern }
+import ./pivots { BadPivot, PivotTolerance, default_pivot_tolerance }
+import ./placement { place_children, put_entries }
 import ./strips { Lanes, has_passed, height, is_usable }
 import ./substitution { ForkDepth, Plan, Triangle, are_starts, max_fork_depth, shape_of }
 import ./tree { Node, Tree }
-
-// A pivot has vanished if it's no more than this fraction of its unknown's diagonal entry.
-pub type PivotTolerance = F64 where 0.0 <= it < 1.0
-
-pub const default_pivot_tolerance = 1e-10
-
-// The first pivot, in the order of elimination, that was negative or too small, or else the first
-// that was lost in rounding. `unknown` is in the caller's numbering, and `diagonal` is its entry in
-// the matrix.
-pub data BadPivot { unknown: Int, pivot: F64, diagonal: F64 }
-
-BadPivot is Shown {
-  fn text(self) -> Text {
-    "unknown {@unknown} has a negative or vanishing pivot ({@pivot}, from a diagonal of {@diagonal})"
-  }
-}
 
 pub type BadLoads = wrong_count(Int) | not_finite(Int) | overflow(Int) | underflow
 
@@ -59,11 +45,6 @@ pub spec fn Factor.has_sound_pivots(self, matrix: Matrix, tolerance: F64) -> Boo
     }
 }
 
-// Whether it names one of the matrix's unknowns, and gives that one's diagonal entry.
-pub spec fn BadPivot.is_about(self, matrix: Matrix) -> Bool {
-  0 <= @unknown < matrix.size() and identical(@diagonal, matrix.at(@unknown, @unknown))
-}
-
 // Orders and factors a matrix.
 pub fn Factor.new(
   matrix: Matrix,
@@ -92,7 +73,7 @@ pub fn factor_by(
   require tree.unknown_at.size == matrix.size()
   claim if succeeds { result.size() == matrix.size() }
   claim if succeeds { result.has_sound_pivots(matrix, pivot_tolerance) }
-  claim if succeeds { Factor.check_for_noise returned _ }
+  claim if succeeds { noise.check returned _ }
   claim if fails bad { bad.is_about(matrix) }
 
   var triangle = Triangle(tree)
@@ -109,64 +90,8 @@ pub fn factor_by(
   _ = job.factor_forest(edit triangle.lanes, 0, triangle.tree.roots, 0)
   prove job.have_passed(triangle.lanes, 0, 0, triangle.tree.nodes.size)
   plan = Plan(triangle)
-  factor = Factor { triangle, plan }
-  factor.check_for_noise(matrix.layout(), diagonals)
-  factor
-}
-
-// Each pivot's rounding error is estimated from this many random loads, which are always the same.
-// They all miss a pivot that's nothing but rounding about once in 1e11.
-const probe_count = 8
-
-// A pivot has also vanished if its rounding error may be this fraction of it. In 864 trial vaults,
-// the estimate was at most 1.3e-5 if they could stand, and at least 0.15 if they could swing.
-const max_noise = 1e-3
-
-// `max_noise` leaves room for the roundings of a row this long. Regular bricks give at most 375.
-const ordinary_row_size = 400
-
-// How many epsilons of its diagonal entry a row's sums may be out by. Like terms can all round the
-// same way, each by up to half an epsilon of a sum that's half done on average.
-fn roundings_in(row_size: Int) -> F64 { 1.0 + F64(max(row_size - ordinary_row_size, 0)) / 4.0 }
-
-// Fails at the first pivot that's lost in rounding. The pivot of a structure that can swing should
-// be 0, but it collects errors from everything that swings with it, and those can pass the
-// tolerance.
-//
-// If D is the matrix's diagonal times each row's roundings, a pivot's relative error is up to about
-// epsilon times the squared length of its row of L⁻¹ √D. Multiplying that by random vectors
-// measures all its rows at once.
-fn Factor.check_for_noise(self, pattern: Pattern, diagonals: [F64]) fails BadPivot {
-  require diagonals.size == @size()
-  claim if fails bad {
-    0 <= bad.unknown < @size()
-      and identical(bad.diagonal, diagonals[@triangle.tree.place_of[bad.unknown]])
-  }
-
-  Triangle { tree, starts, lanes } = @triangle
-  scales = parallel.filled_by(diagonals.size, place => {
-    diagonals[place].sqrt() * roundings_in(pattern.row_size(tree.unknown_at[place])).sqrt()
-  })
-
-  draws = parallel.filled_by(probe_count, seed => {
-    var rng = random.new(seed)
-    scales.map(scale => scale * (rng.float() - 0.5))
-  })
-
-  var probes = List.filled(diagonals.size, [0.0; probe_count])
-  for place, edit values in probes {
-    for probe in 0..probe_count { values[probe] = draws[probe][place] }
-  }
-
-  @triangle.solve_forward(@plan, edit probes)
-  variance = 1.0 / 12.0  // of rng.float()
-  for place, values in probes {
-    squared_length = values.sum(value => value * value) / (F64(probe_count) * variance)
-    if F64.epsilon() * squared_length < max_noise { continue }
-    index = tree.nodes.partition_point(node => node.end() <= place)
-    pivot = front.pivot(lanes[starts[index]..], place - tree.nodes[index].first_pivot)
-    fail BadPivot { unknown: tree.unknown_at[place], pivot, diagonal: diagonals[place] }
-  }
+  noise.check(triangle, plan, matrix.layout(), diagonals)
+  Factor { triangle, plan }
 }
 
 // A subtree with less work than this, which takes about a millisecond, stays on one thread.
@@ -348,12 +273,17 @@ fn Job.factor_subtree(self, edit lanes: [Lanes], root: Int, depth: ForkDepth) ->
     }
 
     batch = children[start..].first_items(batch_size)
-    last_batch = @placed(top, batch, @factor_forest(edit lanes[..split], origin, batch, depth + 1))
+    last_batch = place_children(
+      @tree,
+      top,
+      batch,
+      @factor_forest(edit lanes[..split], origin, batch, depth + 1),
+    )
     spec done = if batch.is_empty() { done } else { batch[batch.size - 1] + 1 }
     prove @have_passed(lanes, origin, first, done)
 
     // The panel isn't touched until it's needed, since it would only take up memory.
-    if start == 0 { @assemble(edit lanes[split..], top) }
+    if start == 0 { put_entries(edit lanes[split..], @matrix, @tree, top) }
   }
 
   prove @have_passed(lanes, origin, first, root)
@@ -376,80 +306,18 @@ fn Job.factor_in_order(self, edit lanes: [Lanes], root: Int) -> Update fails Bad
 
     (node, children) = (@tree.nodes[index], @tree.children.at(index))
     edit panel = lanes[@starts[index] - @starts[first]..@starts[index + 1] - @starts[first]]
-    @assemble(edit panel, node)
+    put_entries(edit panel, @matrix, @tree, node)
     var update = Update(node.border_size)
     @eliminate(
       edit panel,
       edit update,
       node,
-      @placed(node, children, waiting.split_off(waiting.size - children.size)),
+      place_children(@tree, node, children, waiting.split_off(waiting.size - children.size)),
     )
     waiting.push(update)
   }
 
   waiting.remove(0)
-}
-
-// Puts the matrix's own entries in a panel of zeros.
-fn Job.assemble(self, edit panel: [Lanes], node: Node) {
-  touch(edit panel)
-  (pattern, values, shape) = (@matrix.layout(), @matrix.blocks(), shape_of(node))
-  var pivot = 0
-  while pivot < node.pivot_count {
-    // A group's unknowns are eliminated one after another.
-    group = pattern.group_of(@tree.unknown_at[node.first_pivot + pivot])
-    width = pattern.width(group)
-    var guess = 0
-    for index, other in pattern.neighbours.at(group) {
-      place = @tree.place_of[pattern.firsts[other]]
-      if place < node.first_pivot + pivot { continue }
-      (top, block) = (@tree.row_of(node, place, guess), pattern.block_for(group, index))
-      guess = top + pattern.width(other)
-      for row in top..guess {
-        (at, lane) = shape.locate(row, pivot)
-        if width == max_width and top > pivot {
-          edit columns = panel[at..at + max_width]
-          for column in 0..max_width { columns[column][lane] = values[block.at(row - top, column)] }
-        } else {
-          for column in 0..min(width, row - pivot + 1) {
-            panel[at + column][lane] = values[block.at(row - top, column)]
-          }
-        }
-      }
-    }
-
-    pivot += width
-  }
-}
-
-// A page of memory has at least this many columns, and a huge one has this many.
-const page_size = 64
-const huge_page_size = 1 << 15
-
-// Writes to each page of a panel of zeros. If one were read first, the system would map it twice.
-fn touch(edit panel: [Lanes]) {
-  panel.parallel_chunks(huge_page_size, (_, edit pages) => {
-    for at in 0..pages.size by page_size { pages[at][0] = 0.0 }
-    pages[pages.size - 1][0] = 0.0
-  })
-}
-
-// Finds where each child's rows are in its parent's front.
-fn Job.placed(self, parent: Node, children: [u32], take updates: List<Update>) -> List<Child> {
-  require children.size == updates.size
-
-  var placed = List<Child>()
-  for index, update in take updates {
-    var row = -1
-    rows = @tree.border(@tree.nodes[children[index]]).map(place => {
-      row = @tree.row_of(parent, place, row + 1)
-      u32(row)
-    })
-
-    placed.push(Child(update, rows, shape_of(parent)))
-  }
-
-  placed
 }
 
 fn Job.eliminate(
