@@ -3,8 +3,8 @@
 pub module
 
 import ./floats/hashing { Fingerprint }
+import ./sparse/factor
 import ./sparse/matrix
-import ./sparse/multifrontal
 import ./sparse/pivots
 
 pub type UnknownCount = matrix.UnknownCount
@@ -14,10 +14,10 @@ pub type MatrixBuilder = matrix.MatrixBuilder
 pub type BadEntry = matrix.BadEntry
 pub type Position = matrix.Position
 
-pub type Factor = multifrontal.Factor
+pub type Factor = factor.Factor
 pub type PivotTolerance = pivots.PivotTolerance
 pub type BadPivot = pivots.BadPivot
-pub type BadLoads = multifrontal.BadLoads
+pub type BadLoads = factor.BadLoads
 
 // Lets two people compare their figures by reading out one line. It's the SHA-256 of the values'
 // bits, eight bytes each with the lowest first, in hexadecimal.

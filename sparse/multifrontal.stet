@@ -1,83 +1,40 @@
-// The multifrontal Cholesky factorisation, and solving with it.
+// The multifrontal Cholesky factorisation. It takes each front after its children, and shares
+// independent subtrees between threads.
 import parallel
-import ../floats/scale { largest, least_scale }
-import ./dissection
-import ./front { Child, Shape, Update, root_at }
-import ./graph as graphs
+import ./front { Child, Update, root_at }
 import ./matrix { Matrix }
-import ./noise
-import ./pattern { Pattern }
-import ./pivots { BadPivot, PivotTolerance, default_pivot_tolerance }
+import ./pivots { BadPivot }
 import ./placement { place_children, put_entries }
 import ./strips { Lanes, has_passed, height, is_usable }
-import ./substitution { ForkDepth, Plan, Triangle, are_starts, max_fork_depth, shape_of }
+import ./substitution { ForkDepth, Triangle, are_starts, max_fork_depth, shape_of }
 import ./tree { Node, Tree }
 
-pub type BadLoads = wrong_count(Int) | not_finite(Int) | overflow(Int) | underflow
+// A subtree with less work than this, which takes about a millisecond, stays on one thread.
+pub const least_shared_work = 1e7
 
-BadLoads is Shown {
-  fn text(self) -> Text {
-    match self {
-      :wrong_count(needed) => "there have to be {needed} loads, one for each unknown"
-      :not_finite(unknown) => "the load on unknown {unknown} isn't finite"
-      :overflow(unknown) => "the solution overflows at unknown {unknown}"
-      :underflow => "the loads or the solution are too small to compute with"
-    }
-  }
-}
+// A node absorbs this many children before any more are started, so that one with thousands never
+// holds all of their updates at once.
+const batch_size = 32
 
-// A factored matrix, which can solve for any number of loads.
-pub type Factor { triangle: Triangle, plan: Plan }
-
-// Whether every pivot passed the test, with the floor that its own unknown's diagonal entry sets.
-// The nodes' pivots are all of the places, and those are all of the unknowns (see Tree's claims).
-pub spec fn Factor.has_sound_pivots(self, matrix: Matrix, tolerance: F64) -> Bool {
-  Triangle { tree, starts, lanes } = @triangle
-  tree.unknown_at.size == matrix.size()
-    and are_starts(starts, tree)
-    and every index, node in tree.nodes {
-      every column in 0..node.pivot_count {
-        unknown = tree.unknown_at[node.first_pivot + column]
-        at = starts[index] + root_at(column)
-        0 <= at < lanes.size
-          and has_passed(lanes[at][column % height], tolerance * matrix.at(unknown, unknown))
-      }
-    }
-}
-
-// Orders and factors a matrix.
-pub fn Factor.new(
-  matrix: Matrix,
-  pivot_tolerance: PivotTolerance = default_pivot_tolerance,
-) -> Factor fails BadPivot uses nothing {
-  claim if succeeds { result.size() == matrix.size() }
-  claim if succeeds { result.has_sound_pivots(matrix, pivot_tolerance) }
-  claim if fails bad { bad.is_about(matrix) }
-
-  factor_by(tree_for(matrix.layout()), matrix, pivot_tolerance)
-}
-
-// Orders a matrix, which doesn't need its values.
-pub fn tree_for(pattern: Pattern) -> Tree {
-  (graph, members) = graphs.of_pattern(pattern)
-  Tree(graph, members, dissection.order(graph))
-}
-
-// Factors a matrix by the tree that was made for its pattern.
-pub fn factor_by(
+// `diagonals` has the matrix's diagonal in the order of elimination, and a subtree with less work
+// than `grain` stays on one thread.
+pub fn factor_fronts(
   take tree: Tree,
   matrix: Matrix,
-  pivot_tolerance: PivotTolerance = default_pivot_tolerance,
-  grain: F64 = least_shared_work,
-) -> Factor fails BadPivot {
-  require tree.unknown_at.size == matrix.size()
-  claim if succeeds { result.size() == matrix.size() }
-  claim if succeeds { result.has_sound_pivots(matrix, pivot_tolerance) }
-  claim if succeeds { noise.check returned _ }
+  diagonals: [F64],
+  pivot_tolerance: F64,
+  grain: F64,
+) -> Triangle fails BadPivot {
+  require tree.unknown_at.size == matrix.size(), diagonals.size == matrix.size()
+  proved require every place, unknown in tree.unknown_at {
+    identical(diagonals[place], matrix.at(unknown, unknown))
+  }
+
+  claim if succeeds { identical(result.tree, tree) }
+  claim if succeeds { pivots.are_sound(result, matrix, pivot_tolerance) }
   claim if fails bad { bad.is_about(matrix) }
 
   var triangle = Triangle(tree)
-  diagonals = triangle.tree.unknown_at.map(unknown => matrix.at(unknown, unknown))
   job = Job {
     matrix,
     tree: triangle.tree,
@@ -89,17 +46,8 @@ pub fn factor_by(
 
   _ = job.factor_forest(edit triangle.lanes, 0, triangle.tree.roots, 0)
   prove job.have_passed(triangle.lanes, 0, 0, triangle.tree.nodes.size)
-  plan = Plan(triangle)
-  noise.check(triangle, plan, matrix.layout(), diagonals)
-  Factor { triangle, plan }
+  triangle
 }
-
-// A subtree with less work than this, which takes about a millisecond, stays on one thread.
-const least_shared_work = 1e7
-
-// A node absorbs this many children before any more are started, so that one with thousands never
-// holds all of their updates at once.
-const batch_size = 32
 
 // `starts` has each node's place in the factor, and `diagonals` is in the order of elimination.
 type Job {
@@ -345,37 +293,4 @@ fn Job.eliminate(
     place = node.first_pivot + e.column
     fail BadPivot { unknown: @tree.unknown_at[place], pivot: e.pivot, diagonal: @diagonals[place] }
   }
-}
-
-// The number of unknowns.
-pub fn Factor.size(self) -> Size { @triangle.tree.place_of.size }
-
-// The number of entries in the triangular factor, including any zeros that its fronts store.
-pub fn Factor.entry_count(self) -> Int { @triangle.tree.entry_count() }
-
-// Returns the vector that the matrix turns into `loads`.
-pub fn Factor.solve(self, loads: [F64]) -> List<F64> fails BadLoads uses nothing {
-  claim if succeeds {
-    result.size == loads.size and result.all(value => value.is_finite())
-  }
-
-  claim if loads.size != @size() or loads.any(load => not load.is_finite()) { fails }
-  claim (fails :wrong_count(_)) == (loads.size != @size())
-  claim if fails :not_finite(at) { 0 <= at < loads.size and not loads[at].is_finite() }
-
-  if loads.size != @size() { fail :wrong_count(@size()) }
-  if loads.find_where(load => not load.is_finite()) is some(at) { fail :not_finite(at) }
-
-  var values = @triangle.tree.unknown_at.map(unknown => [loads[unknown]])
-  @triangle.solve_forward(@plan, edit values)
-  @triangle.solve_backward(@plan, edit values)
-  solution = @triangle.tree.place_of.map(place => values[place][0])
-  if solution.find_where(value => not value.is_finite()) is some(at) { fail :overflow(at) }
-  if has_underflowed(largest(loads), largest(solution)) { fail :underflow }
-  solution
-}
-
-// Only the largest load and value count, since the residual is measured against those.
-fn has_underflowed(largest_load: F64, largest_value: F64) -> Bool {
-  largest_load > 0.0 and (largest_load < least_scale or largest_value < least_scale)
 }

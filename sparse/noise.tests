@@ -1,6 +1,6 @@
+import ./factor { factor_by }
 import ./graph as graphs
 import ./matrix { MatrixBuilder }
-import ./multifrontal { factor_by }
 import ./tree { Tree }
 
 // The unknowns are a chain of points, and only `lost` is tied to the one before it.

@@ -1,9 +1,9 @@
 // Turns a mesh into a stiffness matrix, and keeps all else that's needed to load it.
 import parallel
 import ../floats/scale { largest, least_product }
+import ../sparse/factor { tree_for }
 import ../sparse/lists { Lists }
 import ../sparse/matrix { Matrix }
-import ../sparse/multifrontal
 import ../sparse/tree { Tree }
 import ./assembly { Numbering, Play, Support, Use }
 import ./brick { Brick }
@@ -59,7 +59,7 @@ pub fn prepare(take mesh: Mesh, stone: Stone) -> (Model, Tree) fails Problem {
 
   // Ordering only needs the pattern, and leaves cores idle at its start and its end.
   (tree, (values, supports, weight)) = take parallel.both_complete(
-    () => multifrontal.tree_for(pattern),
+    () => tree_for(pattern),
     () => (
       numbering.stiffness(mesh, bricks, stone, pattern),
       numbering.supports(mesh, bricks, stone),

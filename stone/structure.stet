@@ -1,6 +1,6 @@
 // The calls that a mason makes on a structure, with what each one promises and the order in which
 // it checks its input. The work is done in the modules that they call.
-import ../sparse/multifrontal
+import ../sparse/factor { factor_by }
 import ../vault { Factor, Matrix }
 import ./barrel { BadBarrel, Barrel, Fineness }
 import ./bearing { JointReport }
@@ -30,7 +30,7 @@ pub fn Structure.new(take mesh: Mesh, stone: Stone) -> Structure fails Problem u
   claim if fails :unstable(at) { has_point(mesh, at.point) and not mesh.held.has(at) }
 
   (model, tree) = take prepare(mesh, stone)
-  factor = multifrontal.factor_by(tree, model.stiffness) catch e {
+  factor = factor_by(tree, model.stiffness) catch e {
     point = model.plays.partition_point(play => play.first <= e.unknown) - 1
     play = model.plays[point]
     free_axes = play.axes[..play.count]
