@@ -3,15 +3,15 @@ import ../floats/scale { largest, least_scale }
 import ./dissection
 import ./graph as graphs
 import ./matrix { Matrix }
-import ./multifrontal { least_shared_work }
+import ./multifrontal { least_shared_subtree_work }
 import ./noise
 import ./pattern { Pattern }
 import ./pivots { BadPivot, PivotTolerance, default_pivot_tolerance }
-import ./substitution { Plan, Triangle }
+import ./substitution { Plan, LowerFactor }
 import ./tree { Tree }
 
 // A factored matrix, which can solve for any number of loads.
-pub type Factor { triangle: Triangle, plan: Plan }
+pub type Factor { lower: LowerFactor, plan: Plan }
 
 pub type BadLoads = wrong_count(Int) | not_finite(Int) | overflow(Int) | underflow
 
@@ -28,7 +28,7 @@ BadLoads is Shown {
 
 // Whether every pivot passed the test, with the floor that its own unknown's diagonal entry sets.
 pub spec fn Factor.has_sound_pivots(self, matrix: Matrix, tolerance: F64) -> Bool {
-  pivots.are_sound(@triangle, matrix, tolerance)
+  pivots.are_sound(@lower, matrix, tolerance)
 }
 
 // Orders and factors a matrix.
@@ -56,10 +56,10 @@ pub fn Factor.solve(self, loads: [F64]) -> List<F64> fails BadLoads uses nothing
   if loads.size != @size() { fail :wrong_count(@size()) }
   if loads.find_where(load => not load.is_finite()) is some(at) { fail :not_finite(at) }
 
-  var values = @triangle.tree.unknown_at.map(unknown => [loads[unknown]])
-  @triangle.solve_forward(@plan, edit values)
-  @triangle.solve_backward(@plan, edit values)
-  solution = @triangle.tree.place_of.map(place => values[place][0])
+  var values = @lower.tree.unknown_at.map(unknown => [loads[unknown]])
+  @lower.solve_forward(@plan, edit values)
+  @lower.solve_backward(@plan, edit values)
+  solution = @lower.tree.place_of.map(place => values[place][0])
   if solution.find_where(value => not value.is_finite()) is some(at) { fail :overflow(at) }
   if has_underflowed(largest(loads), largest(solution)) { fail :underflow }
   solution
@@ -71,10 +71,10 @@ fn has_underflowed(largest_load: F64, largest_value: F64) -> Bool {
 }
 
 // The number of unknowns.
-pub fn Factor.size(self) -> Size { @triangle.tree.place_of.size }
+pub fn Factor.size(self) -> Size { @lower.tree.place_of.size }
 
 // The number of entries in the triangular factor, including any zeros that its fronts store.
-pub fn Factor.entry_count(self) -> Int { @triangle.tree.entry_count() }
+pub fn Factor.entry_count(self) -> Int { @lower.tree.entry_count() }
 
 // Orders a matrix. That doesn't need its values, so a caller can work those out meanwhile.
 pub fn tree_for(pattern: Pattern) -> Tree {
@@ -87,7 +87,7 @@ pub fn factor_by(
   take tree: Tree,
   matrix: Matrix,
   pivot_tolerance: PivotTolerance = default_pivot_tolerance,
-  grain: F64 = least_shared_work,
+  grain: F64 = least_shared_subtree_work,
 ) -> Factor fails BadPivot {
   require tree.unknown_at.size == matrix.size()
   claim if succeeds { result.size() == matrix.size() }
@@ -96,8 +96,8 @@ pub fn factor_by(
   claim if fails bad { bad.is_about(matrix) }
 
   diagonals = tree.unknown_at.map(unknown => matrix.at(unknown, unknown))
-  triangle = multifrontal.factor_fronts(tree, matrix, diagonals, pivot_tolerance, grain)
-  plan = Plan(triangle)
-  noise.check(triangle, plan, matrix.layout(), diagonals)
-  Factor { triangle, plan }
+  lower = multifrontal.factor_fronts(tree, matrix, diagonals, pivot_tolerance, grain)
+  plan = Plan(lower)
+  noise.check(lower, plan, matrix.layout(), diagonals)
+  Factor { lower, plan }
 }

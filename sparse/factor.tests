@@ -1,4 +1,4 @@
-import ./panel { least_shared_size }
+import ./panel { least_shared_panel_size }
 import ./samples
 import ./substitution { shape_of }
 
@@ -79,11 +79,11 @@ fn plain_solve(matrix: Matrix, tree: Tree, loads: [F64]) -> List<F64> {
 }
 
 fn has_plain_bits(matrix: Matrix, grain: Int) -> Bool {
-  Factor { triangle, .. } = take Factor(matrix)
+  Factor { lower, .. } = take Factor(matrix)
   loads = List.filled_by(matrix.size(), at => F64(at % 11) - 4.5)
-  expected = plain_solve(matrix, triangle.tree, loads)
-  plan = Plan(triangle, grain)
-  bits_of(Factor { triangle, plan }.solve(loads)) == bits_of(expected)
+  expected = plain_solve(matrix, lower.tree, loads)
+  plan = Plan(lower, grain)
+  bits_of(Factor { lower, plan }.solve(loads)) == bits_of(expected)
 }
 
 fn bits_of(values: [F64]) -> List<u64> { values.map(value => value.bits()) }
@@ -115,7 +115,7 @@ test "so does one whose panel is shared between threads" {
 
   matrix = samples.springs(790, links)
   expect tree_for(matrix.layout()).nodes.any(node => {
-    node.border_size > 0 and shape_of(node).panel_size() >= least_shared_size
+    node.border_size > 0 and shape_of(node).panel_size() >= least_shared_panel_size
   })
 
   expect has_plain_bits(matrix, 1)

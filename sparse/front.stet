@@ -9,7 +9,7 @@
 // strips, and then the tail's from the last to the first. So solving reads the factor from end to
 // end and then straight back.
 import parallel
-import ./strips { FailedPivot, Lanes, Layout, Slab, Span, has_passed, height, triangle }
+import ./strips { FailedPivot, Lanes, Layout, Slab, Span, has_passed, height, triangle_layout }
 
 // A band of this many strips stays in the cache while other strips are read past it.
 const band_size = 8
@@ -18,7 +18,7 @@ const band_size = 8
 const slab_width = 192
 
 // A part that takes fewer operations than this is too little work to share between threads.
-const least_shared_work = 2e6
+const least_shared_part_work = 2e6
 
 pub data Shape { pivot_count: Size, border_size: Size }
 
@@ -27,7 +27,9 @@ pub inline fn Shape.head_strips(self) -> Int { @pivot_count.ceil_div(height) }
 pub inline fn Shape.tail_strips(self) -> Int { @border_size.ceil_div(height) }
 
 // The last strip of the head stops at the last pivot.
-pub inline fn Shape.head_size(self) -> Int { triangle.start(@head_strips() - 1) + @pivot_count }
+pub inline fn Shape.head_size(self) -> Int {
+  triangle_layout.start(@head_strips() - 1) + @pivot_count
+}
 
 pub inline fn Shape.panel_size(self) -> Int { @head_size() + @tail_strips() * @pivot_count }
 
@@ -38,7 +40,10 @@ pub inline fn Shape.tail_layout(self) -> Layout {
 
 // Where a panel has the column that holds an entry, and the entry's lane.
 pub inline fn Shape.locate(self, row: Int, column: Int) -> (Int, Int) {
-  if row < @pivot_count { return (triangle.start(row / height) + column, row % height) }
+  if row < @pivot_count {
+    return (triangle_layout.start(row / height) + column, row % height)
+  }
+
   below = row - @pivot_count
   (@head_size() + @tail_layout().start(below / height) + column, below % height)
 }
@@ -112,7 +117,7 @@ simd fn Child.add_to(
 
     var sources = [0; height]
     for lane in 0..height { sources[lane] = Int((chosen >> (8 * lane)) & 0xff) - 1 }
-    start = triangle.start(from) - triangle.start(from / band_size * band_size)
+    start = triangle_layout.start(from) - triangle_layout.start(from / band_size * band_size)
     end = min(columns.end, row)
     strips.add_columns(
       edit lanes[layout.start(to)..],
@@ -131,7 +136,7 @@ inline fn each_head_band(
   first: Int,
   work: pure fn(edit [Lanes], Layout, Span),
 ) {
-  (count, layout) = (shape.head_strips(), triangle.moved(-triangle.start(first)))
+  (count, layout) = (shape.head_strips(), triangle_layout.moved(-triangle_layout.start(first)))
   if count - first <= band_size {
     return work(edit rest, layout, Span { start: first, end: count })
   }
@@ -155,7 +160,7 @@ inline fn each_tail_band(
   work: pure fn(edit [Lanes], Layout, Span),
 ) {
   size = band_size * shape.pivot_count
-  if F64(tail.size * height) * F64(shape.pivot_count) >= least_shared_work {
+  if F64(tail.size * height) * F64(shape.pivot_count) >= least_shared_part_work {
     tail.parallel_chunks(size, (start, edit lanes) => {
       work(edit lanes, shape.tail_layout().moved(-start), shape.tail_band(start))
     })
@@ -172,7 +177,7 @@ inline fn Shape.tail_band(self, start: Int) -> Span {
 }
 
 inline fn Update.each_band(edit self, shape: Shape, work: pure fn(edit [Lanes], Layout, Span)) {
-  if F64(@size) * F64(@size) * F64(shape.pivot_count + 16) >= least_shared_work {
+  if F64(@size) * F64(@size) * F64(shape.pivot_count + 16) >= least_shared_part_work {
     @bands.parallel_each((band, edit lanes) => {
       (layout, span) = open_band(edit lanes, band, shape)
       work(edit lanes, layout, span)
@@ -188,7 +193,7 @@ inline fn Update.each_band(edit self, shape: Shape, work: pure fn(edit [Lanes], 
 // Fills one of an update's bands with zeros if it's empty, and returns its layout and strips.
 fn open_band(edit lanes: List<Lanes>, band: Int, shape: Shape) -> (Layout, Span) {
   span = Span { start: band * band_size, end: min((band + 1) * band_size, shape.tail_strips()) }
-  layout = triangle.moved(-triangle.start(span.start))
+  layout = triangle_layout.moved(-triangle_layout.start(span.start))
   if lanes.is_empty() { lanes = List.filled(layout.start(span.end), [0.0; height]) }
   (layout, span)
 }
@@ -265,12 +270,12 @@ fn factor_head(edit head: [Lanes], shape: Shape, floors: [F64]) fails FailedPivo
     if end == shape.pivot_count { break }
 
     below = Span { start: end / height, end: shape.head_strips() }
-    split = triangle.start(below.start)
+    split = triangle_layout.start(below.start)
     prove every column in 0..end { root_at(column) < split }
 
     finish_head(edit head[split..], head[..split], shape, Span { start, end })
     copied.grow_to((below.end - below.start) * slab_width, [0.0; height])
-    slab = copy_slab(edit copied, head, triangle.moved(start), below)
+    slab = copy_slab(edit copied, head, triangle_layout.moved(start), below)
     each_head_band(edit head[split..], shape, below.start, (edit lanes, layout, band) => {
       columns = Span { start: end, end: min(band.end * height, shape.pivot_count) }
       copy_of_slab = Slab { lanes: copied, layout: slab, width: slab_width }
@@ -291,14 +296,20 @@ fn factor_diagonal(edit head: [Lanes], slab: Span, floors: [F64]) fails FailedPi
     invariant have_passed(head, floors, min(first, slab.end))
 
     strip = first / height
-    prove every column in 0..first { root_at(column) < triangle.start(strip) } by {
+    prove every column in 0..first { root_at(column) < triangle_layout.start(strip) } by {
       roots_lie_before(strip, column)
     }
 
-    (from, to) = (triangle.start(strip) + slab.start, min(triangle.start(strip + 1), head.size))
+    (from, to) =
+      (triangle_layout.start(strip) + slab.start, min(triangle_layout.start(strip + 1), head.size))
     strips.finish_diagonal(edit head[from..to], first, floors)
     below = Span { start: strip + 1, end: slab.end.ceil_div(height) }
-    strips.finish_below(edit head[to..], triangle.moved(slab.start - to), below, head[from..to])
+    strips.finish_below(
+      edit head[to..],
+      triangle_layout.moved(slab.start - to),
+      below,
+      head[from..to],
+    )
   }
 }
 
@@ -328,7 +339,7 @@ fn finish_tail(edit tail: [Lanes], head: [Lanes], shape: Shape, children: [Child
         band,
         Span { start: end, end: shape.pivot_count },
         Slab { lanes: copied, layout: slab, width: slab_width },
-        Slab { lanes: head, layout: triangle.moved(start), width: slab_width },
+        Slab { lanes: head, layout: triangle_layout.moved(start), width: slab_width },
       )
     }
   })
@@ -337,7 +348,7 @@ fn finish_tail(edit tail: [Lanes], head: [Lanes], shape: Shape, children: [Child
 // Finishes a slab's columns in a band that's below its pivots.
 fn finish_band(edit lanes: [Lanes], layout: Layout, band: Span, head: [Lanes], slab: Span) {
   for first in slab.start..slab.end by height {
-    top = triangle.start(first / height)
+    top = triangle_layout.start(first / height)
     above = head[top + slab.start..top + min(first + height, slab.end)]
     strips.finish_below(edit lanes, layout.moved(slab.start), band, above)
   }
@@ -358,6 +369,6 @@ fn copy_slab(edit copied: [Lanes], lanes: [Lanes], layout: Layout, span: Span) -
 
 // One of the pivots that were eliminated, to within rounding.
 pub fn pivot(panel: [Lanes], column: Int) -> F64 {
-  root = panel[triangle.start(column / height) + column][column % height]
+  root = panel[triangle_layout.start(column / height) + column][column % height]
   root * root
 }

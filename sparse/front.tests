@@ -31,7 +31,7 @@ type Front { shape: Shape, panel: List<Lanes>, update: Update }
 // Where an update has the column that holds an entry: its band, and the index in that.
 fn in_update(row: Int, column: Int) -> (Int, Int) {
   band = row / height / band_size
-  (band, triangle.start(row / height) - triangle.start(band * band_size) + column)
+  (band, triangle_layout.start(row / height) - triangle_layout.start(band * band_size) + column)
 }
 
 fn Front.of(dense: Dense, pivot_count: Int) -> Front {

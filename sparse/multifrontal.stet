@@ -6,11 +6,11 @@ import ./matrix { Matrix }
 import ./pivots { BadPivot }
 import ./placement { place_children, put_entries }
 import ./strips { Lanes, has_passed, height, is_usable }
-import ./substitution { ForkDepth, Triangle, are_starts, max_fork_depth, shape_of }
+import ./substitution { ForkDepth, LowerFactor, are_starts, max_fork_depth, shape_of }
 import ./tree { Node, Tree }
 
 // A subtree with less work than this, which takes about a millisecond, stays on one thread.
-pub const least_shared_work = 1e7
+pub const least_shared_subtree_work = 1e7
 
 // A node absorbs this many children before any more are started, so that one with thousands never
 // holds all of their updates at once.
@@ -24,7 +24,7 @@ pub fn factor_fronts(
   diagonals: [F64],
   pivot_tolerance: F64,
   grain: F64,
-) -> Triangle fails BadPivot {
+) -> LowerFactor fails BadPivot {
   require tree.unknown_at.size == matrix.size(), diagonals.size == matrix.size()
   proved require every place, unknown in tree.unknown_at {
     identical(diagonals[place], matrix.at(unknown, unknown))
@@ -34,19 +34,12 @@ pub fn factor_fronts(
   claim if succeeds { pivots.are_sound(result, matrix, pivot_tolerance) }
   claim if fails bad { bad.is_about(matrix) }
 
-  var triangle = Triangle(tree)
-  job = Job {
-    matrix,
-    tree: triangle.tree,
-    starts: triangle.starts,
-    diagonals,
-    pivot_tolerance,
-    grain,
-  }
+  var lower = LowerFactor(tree)
+  job = Job { matrix, tree: lower.tree, starts: lower.starts, diagonals, pivot_tolerance, grain }
 
-  _ = job.factor_forest(edit triangle.lanes, 0, triangle.tree.roots, 0)
-  prove job.have_passed(triangle.lanes, 0, 0, triangle.tree.nodes.size)
-  triangle
+  _ = job.factor_forest(edit lower.lanes, 0, lower.tree.roots, 0)
+  prove job.have_passed(lower.lanes, 0, 0, lower.tree.nodes.size)
+  lower
 }
 
 // `starts` has each node's place in the factor, and `diagonals` is in the order of elimination.

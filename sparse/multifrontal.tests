@@ -8,20 +8,20 @@ import ./samples
 fn tree_of(matrix: Matrix) -> Tree { tree_for(matrix.layout()) }
 
 // Returns the factor without checking it for noise, and how many updates were left.
-fn factor_with(matrix: Matrix, tree: Tree, grain: F64) -> (Triangle, Int) {
-  var triangle = Triangle(tree)
+fn factor_with(matrix: Matrix, tree: Tree, grain: F64) -> (LowerFactor, Int) {
+  var lower = LowerFactor(tree)
   diagonals = tree.unknown_at.map(unknown => matrix.at(unknown, unknown))
   job = Job {
     matrix,
     tree,
-    starts: triangle.starts,
+    starts: lower.starts,
     diagonals,
     pivot_tolerance: default_pivot_tolerance,
     grain,
   }
 
-  updates = job.factor_forest(edit triangle.lanes, 0, tree.roots, 0)
-  (triangle, updates.size)
+  updates = job.factor_forest(edit lower.lanes, 0, tree.roots, 0)
+  (lower, updates.size)
 }
 
 test "how the tree is shared out changes no bit, and only the roots leave updates" (seed: u8) {

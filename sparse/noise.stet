@@ -4,7 +4,7 @@ import random
 import ./front
 import ./pattern { Pattern }
 import ./pivots { BadPivot }
-import ./substitution { Plan, Triangle }
+import ./substitution { Plan, LowerFactor }
 
 // Each pivot's rounding error is estimated from this many random loads, which are always the same.
 // They all miss a pivot that's nothing but rounding about once in 1e11.
@@ -28,14 +28,14 @@ fn roundings_in(row_size: Int) -> F64 { 1.0 + F64(max(row_size - ordinary_row_si
 // If D is the matrix's diagonal times each row's roundings, a pivot's relative error is up to about
 // epsilon times the squared length of its row of L⁻¹ √D. Multiplying that by random vectors
 // measures all its rows at once.
-pub fn check(triangle: Triangle, plan: Plan, pattern: Pattern, diagonals: [F64]) fails BadPivot {
-  require diagonals.size == triangle.tree.place_of.size
+pub fn check(lower: LowerFactor, plan: Plan, pattern: Pattern, diagonals: [F64]) fails BadPivot {
+  require diagonals.size == lower.tree.place_of.size
   claim if fails bad {
-    0 <= bad.unknown < triangle.tree.place_of.size
-      and identical(bad.diagonal, diagonals[triangle.tree.place_of[bad.unknown]])
+    0 <= bad.unknown < lower.tree.place_of.size
+      and identical(bad.diagonal, diagonals[lower.tree.place_of[bad.unknown]])
   }
 
-  Triangle { tree, starts, lanes } = triangle
+  LowerFactor { tree, starts, lanes } = lower
   scales = parallel.filled_by(diagonals.size, place => {
     diagonals[place].sqrt() * roundings_in(pattern.row_size(tree.unknown_at[place])).sqrt()
   })
@@ -50,7 +50,7 @@ pub fn check(triangle: Triangle, plan: Plan, pattern: Pattern, diagonals: [F64])
     for probe in 0..probe_count { values[probe] = draws[probe][place] }
   }
 
-  triangle.solve_forward(plan, edit probes)
+  lower.solve_forward(plan, edit probes)
   variance = 1.0 / 12.0  // of rng.float()
   for place, values in probes {
     squared_length = values.sum(value => value * value) / (F64(probe_count) * variance)

@@ -1,10 +1,10 @@
 // One front's steps of solving with the factor. They take as long as the memory needs to deliver
 // its panel, so they read that in order, and ask for it ahead of time.
 import ./front { Shape }
-import ./strips { Lanes, Span, height, triangle }
+import ./strips { Lanes, Span, height, triangle_layout }
 
 // A panel with fewer columns of strips than this is too little work to share between threads.
-pub const least_shared_size = 1 << 15
+pub const least_shared_panel_size = 1 << 15
 
 // Threads share this many of a head's strips at a time, and one of them solves their triangle.
 const block_size = 16
@@ -18,13 +18,13 @@ const part_count = 4
 // A panel, in the list that has the whole factor.
 pub data Panel { factor: [Lanes], start: Size, shape: Shape }
 
-inline fn Panel.head_start(self, strip: Int) -> Int { @start + triangle.start(strip) }
+inline fn Panel.head_start(self, strip: Int) -> Int { @start + triangle_layout.start(strip) }
 
 inline fn Panel.tail_start(self, strip: Int) -> Int {
   @start + @shape.head_size() + @shape.tail_layout().start(strip)
 }
 
-inline fn Panel.is_shared(self) -> Bool { @shape.panel_size() >= least_shared_size }
+inline fn Panel.is_shared(self) -> Bool { @shape.panel_size() >= least_shared_panel_size }
 
 // Asks for eight columns of the factor. Calls that are at most eight apart leave none out. A page
 // of memory holds 64 columns, and a core fetches four pages side by side faster than one after

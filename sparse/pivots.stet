@@ -2,7 +2,7 @@
 import ./front { root_at }
 import ./matrix { Matrix }
 import ./strips { has_passed, height }
-import ./substitution { Triangle, are_starts }
+import ./substitution { LowerFactor, are_starts }
 
 // A pivot has vanished if it's no more than this fraction of its unknown's diagonal entry.
 pub type PivotTolerance = F64 where 0.0 <= it < 1.0
@@ -27,8 +27,8 @@ pub spec fn BadPivot.is_about(self, matrix: Matrix) -> Bool {
 
 // Whether every pivot passed the test, with the floor that its own unknown's diagonal entry sets.
 // The nodes' pivots are all of the places, and those are all of the unknowns (see Tree's claims).
-pub spec fn are_sound(triangle: Triangle, matrix: Matrix, tolerance: F64) -> Bool {
-  Triangle { tree, starts, lanes } = triangle
+pub spec fn are_sound(lower: LowerFactor, matrix: Matrix, tolerance: F64) -> Bool {
+  LowerFactor { tree, starts, lanes } = lower
   tree.unknown_at.size == matrix.size()
     and are_starts(starts, tree)
     and every index, node in tree.nodes {

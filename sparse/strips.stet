@@ -20,7 +20,7 @@ pub data Span { start: Int, end: Int }
 // diagonal.
 pub data Layout { origin: Int = 0, step: Int = 0, is_triangle: Bool = false }
 
-pub const triangle = Layout { is_triangle: true }
+pub const triangle_layout = Layout { is_triangle: true }
 
 pub inline fn Layout.start(self, strip: Int) -> Int {
   @origin + strip * if @is_triangle { height / 2 * (strip + 1) } else { @step }

@@ -7,7 +7,7 @@ import ./strips { Lanes, height }
 import ./tree { Node, Tree }
 
 // A subtree with fewer columns of strips than this stays on one thread.
-const least_shared_size = 1 << 13
+const least_shared_subtree_size = 1 << 13
 
 // So does one that has less than one part in this many of the factor.
 const share_count = 64
@@ -17,8 +17,9 @@ pub const max_fork_depth = 64
 
 pub type ForkDepth = Int where 0 <= it <= max_fork_depth
 
-// The triangular factor. Its panels are in the order of the nodes, so each subtree's are together.
-pub data Triangle { tree: Tree, starts: List<Size>, lanes: List<Lanes> }
+// The whole lower triangular factor, L. Its panels are in the order of the nodes, so each subtree's
+// are together.
+pub data LowerFactor { tree: Tree, starts: List<Size>, lanes: List<Lanes> }
 
 // Whether there's a start for each node and one for the end, and no two panels overlap.
 pub spec fn are_starts(starts: [Int], tree: Tree) -> Bool {
@@ -28,7 +29,7 @@ pub spec fn are_starts(starts: [Int], tree: Tree) -> Bool {
 }
 
 // Returns a factor of zeros.
-pub fn Triangle.new(take tree: Tree) -> Triangle {
+pub fn LowerFactor.new(take tree: Tree) -> LowerFactor {
   claim identical(result.tree, tree) and are_starts(result.starts, tree)
 
   var starts: List<Size> = [0]
@@ -37,14 +38,14 @@ pub fn Triangle.new(take tree: Tree) -> Triangle {
 
   // Solving backward reads a little past the end of a panel.
   lanes = List.filled(starts[tree.nodes.size] + height, [0.0; height])
-  Triangle { tree, starts, lanes }
+  LowerFactor { tree, starts, lanes }
 }
 
 pub inline fn shape_of(node: Node) -> Shape {
   Shape { pivot_count: node.pivot_count, border_size: node.border_size }
 }
 
-inline fn Triangle.panel(self, index: Int) -> Panel {
+inline fn LowerFactor.panel(self, index: Int) -> Panel {
   Panel { factor: @lanes, start: @starts[index], shape: shape_of(@tree.nodes[index]) }
 }
 
@@ -58,12 +59,12 @@ pub type Plan { top: Task, slot_of: List<u32> }
 type Task { first: Size, own: Size, end: Size, below: List<Task>, bounds: List<Int> }
   where bounds.size == below.size + 1
 
-pub fn Plan.new(triangle: Triangle, grain: Int? = none) -> Plan {
-  least = grain else max(triangle.lanes.size / share_count, least_shared_size)
-  var slot_of = List.filled(triangle.tree.place_of.size, u32(0))
-  var below = tasks_for(triangle, triangle.tree.roots, least, 0, 0, edit slot_of)
+pub fn Plan.new(lower: LowerFactor, grain: Int? = none) -> Plan {
+  least = grain else max(lower.lanes.size / share_count, least_shared_subtree_size)
+  var slot_of = List.filled(lower.tree.place_of.size, u32(0))
+  var below = tasks_for(lower, lower.tree.roots, least, 0, 0, edit slot_of)
   if below.size == 1 { return Plan { top: below.remove(0), slot_of } }
-  count = triangle.tree.nodes.size
+  count = lower.tree.nodes.size
   Plan { top: Task.of(below, count, count, slot_of.size), slot_of }
 }
 
@@ -77,14 +78,14 @@ fn Task.of(take below: List<Task>, own: Size, end: Size, own_place: Size) -> Tas
 // Gives each large subtree a task that forks, and gathers its small neighbours into tasks that
 // don't.
 fn tasks_for(
-  triangle: Triangle,
+  lower: LowerFactor,
   roots: [u32],
   grain: Int,
   depth: ForkDepth,
   slot_count: Int,
   edit slot_of: [u32],
 ) -> List<Task> {
-  Triangle { tree, starts, .. } = triangle
+  LowerFactor { tree, starts, .. } = lower
   var tasks = List<Task>()
   for root in roots {
     (node, end) = (tree.nodes[root], Int(root) + 1)
@@ -95,7 +96,7 @@ fn tasks_for(
 
       // allow(may-not-terminate): it goes no deeper than max_fork_depth.
       below = tasks_for(
-        triangle,
+        lower,
         tree.children.at(root),
         grain,
         depth + 1,
@@ -120,12 +121,12 @@ fn tasks_for(
 type Debt<n> { start: Size, next: Size, amounts: List<[F64; n]> }
 
 // Solves L y = b in place, in the order of elimination, for `n` loads at once.
-pub fn Triangle.solve_forward<n>(self, plan: Plan, edit values: [[F64; n]]) {
+pub fn LowerFactor.solve_forward<n>(self, plan: Plan, edit values: [[F64; n]]) {
   _ = @forward(plan.top, edit values)
 }
 
 // `values` has the task's places. Returns its nodes' debts, in their order.
-fn Triangle.forward<n>(self, task: Task, edit values: [[F64; n]]) -> List<Debt<n>> {
+fn LowerFactor.forward<n>(self, task: Task, edit values: [[F64; n]]) -> List<Debt<n>> {
   (first, end) = (task.first, task.first + values.size)
   var debts = List<Debt<n>>()
   if not task.below.is_empty() {
@@ -188,11 +189,17 @@ inline fn count_below(border: [u32], end: Int) -> Int {
 }
 
 // Solves Lᵀ x = y in place, in the order of elimination.
-pub fn Triangle.solve_backward(self, plan: Plan, edit values: [[F64; 1]]) {
+pub fn LowerFactor.solve_backward(self, plan: Plan, edit values: [[F64; 1]]) {
   @backward(plan.top, plan.slot_of, [], edit values)
 }
 
-fn Triangle.backward(self, task: Task, slot_of: [u32], above: [[F64; 1]], edit values: [[F64; 1]]) {
+fn LowerFactor.backward(
+  self,
+  task: Task,
+  slot_of: [u32],
+  above: [[F64; 1]],
+  edit values: [[F64; 1]],
+) {
   (first, end) = (task.first, task.first + values.size)
   var scratch = List<Lanes>()
   for index in reverse task.own..task.end {
