@@ -93,6 +93,27 @@ inline fn Child.pivots(self) -> Span { Span { start: 0, end: @split } }
 
 inline fn Child.border(self) -> Span { Span { start: @split, end: @places.size } }
 
+type Part = head | tail | update
+
+// Adds the children's updates to a band of one part of their parent, in the order of the list.
+inline fn add_children(
+  edit lanes: [Lanes],
+  layout: Layout,
+  band: Span,
+  part: Part,
+  children: [Child],
+) {
+  for child in children {
+    (rows, columns) = match part {
+      :head => (child.pivots(), child.pivots())
+      :tail => (child.border(), child.pivots())
+      :update => (child.border(), child.border())
+    }
+
+    child.add_to(edit lanes, layout, band, rows, columns)
+  }
+}
+
 // Adds a block of the update to some strips of one part of its parent. Adding 0 to the other rows
 // changes no bit, since a sum that starts at 0 is never -0.
 simd fn Child.add_to(
@@ -202,23 +223,17 @@ fn open_band(edit lanes: List<Lanes>, band: Int, shape: Shape) -> (Layout, Span)
 pub fn absorb(edit panel: [Lanes], edit update: Update, shape: Shape, take children: List<Child>) {
   absorb_in_head(edit panel[..shape.head_size()], shape, children)
   each_tail_band(edit panel[shape.head_size()..], shape, (edit lanes, layout, band) => {
-    for child in children {
-      child.add_to(edit lanes, layout, band, child.border(), child.pivots())
-    }
+    add_children(edit lanes, layout, band, :tail, children)
   })
 
   update.each_band(shape, (edit lanes, layout, band) => {
-    for child in children {
-      child.add_to(edit lanes, layout, band, child.border(), child.border())
-    }
+    add_children(edit lanes, layout, band, :update, children)
   })
 }
 
 fn absorb_in_head(edit head: [Lanes], shape: Shape, children: [Child]) {
   each_head_band(edit head, shape, 0, (edit lanes, layout, band) => {
-    for child in children {
-      child.add_to(edit lanes, layout, band, child.pivots(), child.pivots())
-    }
+    add_children(edit lanes, layout, band, :head, children)
   })
 }
 
@@ -241,9 +256,7 @@ pub fn eliminate(
   factor_head(edit panel[..split], shape, floors)
   finish_tail(edit panel[split..], panel[..split], shape, children)
   update.each_band(shape, (edit lanes, layout, band) => {
-    for child in children {
-      child.add_to(edit lanes, layout, band, child.border(), child.border())
-    }
+    add_children(edit lanes, layout, band, :update, children)
 
     columns = Span { start: 0, end: band.end * height }
     for start in 0..shape.pivot_count by slab_width {
@@ -321,9 +334,7 @@ fn finish_head(edit below: [Lanes], above: [Lanes], shape: Shape, slab: Span) {
 
 fn finish_tail(edit tail: [Lanes], head: [Lanes], shape: Shape, children: [Child]) {
   each_tail_band(edit tail, shape, (edit lanes, layout, band) => {
-    for child in children {
-      child.add_to(edit lanes, layout, band, child.border(), child.pivots())
-    }
+    add_children(edit lanes, layout, band, :tail, children)
 
     var copied = List<Lanes>()
     for start in 0..shape.pivot_count by slab_width {
