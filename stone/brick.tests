@@ -1,5 +1,5 @@
 import random
-import ./plain { freedom_count }
+import ./plain_brick { freedom_count }
 import ./stress { limestone }
 
 // The rows of the stiffness matrix. Row and column 3 p + a belong to point p's movement on axis a.
@@ -67,8 +67,8 @@ fn dented_brick(seed: Int) -> Brick {
 
 test "vectors change no bit of a brick's stiffness or volumes" (seed: u8) {
   brick = dented_brick(seed)
-  expect brick.stiffness(limestone) == plain.stiffness(brick.points, limestone)
-  expect brick.volumes() == plain.volumes_of(brick.points)
+  expect brick.stiffness(limestone) == plain_brick.stiffness(brick.points, limestone)
+  expect brick.volumes() == plain_brick.volumes_of(brick.points)
 }
 
 test "leaving out the slopes that are 0 changes no bit of a stress" (seed: u8) {
@@ -80,7 +80,7 @@ test "leaving out the slopes that are 0 changes no bit of a stress" (seed: u8) {
 
   bits = [
     brick.stresses(limestone, displacements),
-    plain.stresses(brick.points, limestone, displacements),
+    plain_brick.stresses(brick.points, limestone, displacements),
   ].map(stresses => stresses.flat_map(stress => stress.components().map(part => part.bits())))
   expect bits[0] == bits[1]
 }

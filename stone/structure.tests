@@ -2,7 +2,7 @@ import random
 import ../vault { MatrixBuilder }
 import ./brick { point_count }
 import ./mesh { gather }
-import ./plain
+import ./plain_brick
 import ./stress { Stress, limestone }
 
 // A pier of 0.4 by 0.4 metres, whose base is held on the given axes. Each course is one brick.
@@ -275,7 +275,7 @@ fn plain_assembly(mesh: Mesh, stone: Stone) -> (Matrix, List<Anchor>, List<Int?>
 
   var builder = MatrixBuilder(count), anchors = List<Anchor>()
   for points in mesh.bricks {
-    rows = plain.stiffness(gather(mesh.points, points), stone)
+    rows = plain_brick.stiffness(gather(mesh.points, points), stone)
     freedoms = List.filled_by(3 * point_count, at => 3 * points[at / 3] + at % 3)
     for b, other in freedoms {
       unknown = unknown_of[other] else continue

@@ -1,6 +1,12 @@
 // Runs generated systems and meshes of many shapes on real threads and vectors, and compares all
-// that a caller can see with answers.txt. The package's first, plain version recorded that,
-// but for two of the systems with hubs.
+// that a caller can see with answers.txt.
+//
+// Only record that afresh for a change that's meant to alter the bits, and say why in its commit.
+// In the package's folder, run the lines below, and read the diff. The second exits with 1 if
+// anything has changed.
+//
+//     stet build test/answers.stet -o tmp/answers
+//     tmp/answers > test/answers.txt
 import random { Rng }
 import ../masonry { Axis, Barrel, Fineness, Freedom, Mesh, Stress, Structure, Vector }
 import ../vault { Factor, Matrix, MatrixBuilder }

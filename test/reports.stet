@@ -1,6 +1,6 @@
 // Judges the default nave on real threads and vectors: for several loads at the same time, and then
-// on one core. Both have to give the figures in reports.txt. With --time, as speed.sh runs it, it
-// also has to be quick. Run as a script, it isn't optimized, so its time isn't a caller's.
+// on one core. Both have to give the figures in reports.txt. With --time, as reports.sh runs it,
+// it also has to be quick. Run as a script, it isn't optimized, so its time isn't a caller's.
 import cores
 import parallel
 import ../masonry { Barrel, Load, Structure, Vector }

@@ -1,9 +1,9 @@
 // Whether a barrel stands, as a caller sees it.
-import ../masonry {
+import ../../masonry {
   BadBarrel, BadFriction, Barrel, Fineness, Load, LoadAlongNave, Problem, Structure, ThrustReport,
   limestone,
 }
-import ../stone/blocks { is_near, xyz }
+import ../../stone/blocks { is_near, xyz }
 
 const coarse = Fineness { up: 4, along: 1, through: 1 }
 

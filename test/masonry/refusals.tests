@@ -1,6 +1,6 @@
 // Which fault is named when there are several, as a caller sees it.
-import ../masonry { Barrel, Freedom, Load, Mesh, Stone, Structure, Vector, limestone }
-import ../stone/blocks { block, moved, xyz }
+import ../../masonry { Barrel, Freedom, Load, Mesh, Stone, Structure, Vector, limestone }
+import ../../stone/blocks { block, moved, xyz }
 
 // Returns the message that a call is refused with, or none if it answers.
 fn refusal_of<E: Shown>(call: fn() fails E) -> Text? {

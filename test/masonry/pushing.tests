@@ -1,10 +1,10 @@
 // How hard a barrel can be pushed, as a caller sees it.
 import random
-import ../masonry {
+import ../../masonry {
   BadBarrel, BadFriction, Barrel, Fineness, Load, LoadAlongNave, Problem, PushLimits, Structure,
   Stone, limestone,
 }
-import ../stone/blocks { xyz }
+import ../../stone/blocks { xyz }
 
 fn each_way(push: F64) -> PushLimits { PushLimits { right: push, left: push } }
 

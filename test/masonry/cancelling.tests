@@ -1,7 +1,9 @@
 // Loads that cancel, as a caller sees them.
 import random
-import ../masonry { Barrel, Fineness, Load, Problem, Response, Stone, Structure, Vector, limestone }
-import ../stone/blocks { is_near, xyz }
+import ../../masonry {
+  Barrel, Fineness, Load, Problem, Response, Stone, Structure, Vector, limestone,
+}
+import ../../stone/blocks { is_near, xyz }
 
 fn carried(response: Response) -> F64 { response.reactions.sum(reaction => reaction.z) }
 

@@ -1,10 +1,10 @@
 // What joints carry, as a caller sees it.
 import random { Rng }
-import ../masonry {
+import ../../masonry {
   Axis, BadFriction, BadJoint, Freedom, Joint, JointReport, Load, Problem, Stone, Structure, Vector,
   limestone,
 }
-import ../stone/blocks { block, is_near, level, moved, pier, points_where, turned, xyz }
+import ../../stone/blocks { block, is_near, level, moved, pier, points_where, turned, xyz }
 
 fn on_pier(piece: [Int], z: F64, others: [Load], friction: F64 = 0.6) -> JointReport {
   joint = level(pier(), piece, z)

@@ -1,6 +1,6 @@
 // The cases that README.md gives for the limits of a line of thrust.
-import ../masonry { Barrel, Fineness, Load, PushLimits, Structure, limestone }
-import ../stone/blocks { xyz }
+import ../../masonry { Barrel, Fineness, Load, PushLimits, Structure, limestone }
+import ../../stone/blocks { xyz }
 
 fn round_barrel(thickness: F64) -> Barrel {
   Barrel { span: 10.0, rise: 5.0, thickness, bay_count: 1, rib_depth: 0.0 }

@@ -1,8 +1,8 @@
 // Bricks that are flat or nearly so, as a caller sees them.
 import random
-import ../masonry { Barrel, Mesh, Problem, Structure, Vector, limestone }
-import ../stone/blocks { block, moved, turned, xyz }
-import ../stone/brick { Brick, point_count }
+import ../../masonry { Barrel, Mesh, Problem, Structure, Vector, limestone }
+import ../../stone/blocks { block, moved, turned, xyz }
+import ../../stone/brick { Brick, point_count }
 
 // A pier that's 3 high. In plan its corners are (0, 0), (width, 0), (0, depth) and (x, y).
 fn pier(width: F64, depth: F64, x: F64, y: F64, across: Int = 1, up: Int = 1) -> Mesh {

@@ -2,8 +2,10 @@
 // the elastic one, which the joints' reports give, plus one force and moment that go from wall to
 // wall. The model finds which of those are allowed by trying every corner where three limits meet.
 import random { Rng }
-import ../masonry { Barrel, Fineness, Joint, JointReport, Load, Mesh, Structure, Vector, limestone }
-import ../stone/blocks { is_near, xyz }
+import ../../masonry {
+  Barrel, Fineness, Joint, JointReport, Load, Mesh, Structure, Vector, limestone,
+}
+import ../../stone/blocks { is_near, xyz }
 
 // The model's forces are in this unit, so that they're about 1.
 const meganewton = 1e6

@@ -1,6 +1,6 @@
 // A barrel's bed joints, as a caller sees them.
-import ../masonry { BadBarrel, Barrel, Fineness, Structure, limestone }
-import ../stone/blocks { is_near, xyz }
+import ../../masonry { BadBarrel, Barrel, Fineness, Structure, limestone }
+import ../../stone/blocks { is_near, xyz }
 
 test "a vault's springings are outside, and its crown opens" {
   set_time_limit(120s)
