@@ -1,7 +1,7 @@
 import math { pi }
+import ./stone/barrels { coarse, nave }
 
 const unit_weight = 2200.0 * 9.80665
-const coarse = Fineness { up: 4, along: 1, through: 1 }
 
 // The force of the left wall on the vault.
 fn left_reaction(mesh: Mesh, response: Response) -> Vector {
@@ -48,7 +48,7 @@ fn arch_area(radius: F64, offset: F64) -> F64 {
 }
 
 test "each wall carries half of a pointed vault's web and ribs" {
-  mesh = Barrel { bay_count: 2 }.mesh(coarse)
+  mesh = nave.mesh(coarse)
   response = Structure(mesh, limestone).respond([:own_weight])
 
   // Arcs of radius 6.725 span 10 metres and rise by 6.5.
@@ -65,7 +65,7 @@ test "each wall carries half of a pointed vault's web and ribs" {
 }
 
 test "a vault has the span, rise and length that were asked for" {
-  points = Barrel { bay_count: 2 }.mesh(coarse).points
+  points = nave.mesh(coarse).points
   for place in [
     Vector { x: -5.0, y: 2.8, z: 0.0 },
     Vector { x: 5.35, y: 10.6, z: 0.0 },

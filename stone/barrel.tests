@@ -26,18 +26,18 @@ test "a barrel with any one odd figure is refused, or has all its bricks" (
   length: F64,
   count: Int,
 ) {
-  (plain, coarse) = (Barrel { bay_count: 1 }, Fineness { up: 1, along: 1, through: 1 })
+  (plain, coarsest) = (Barrel { bay_count: 1 }, Fineness { up: 1, along: 1, through: 1 })
   for (barrel, fineness) in [
-    (Barrel { ..plain, span: length }, coarse),
-    (Barrel { ..plain, rise: length }, coarse),
-    (Barrel { ..plain, thickness: length }, coarse),
-    (Barrel { ..plain, bay_length: length }, coarse),
-    (Barrel { ..plain, rib_width: length }, coarse),
-    (Barrel { ..plain, rib_depth: length }, coarse),
-    (Barrel { ..plain, bay_count: count }, coarse),
-    (plain, Fineness { ..coarse, up: count }),
-    (plain, Fineness { ..coarse, along: count }),
-    (plain, Fineness { ..coarse, through: count }),
+    (Barrel { ..plain, span: length }, coarsest),
+    (Barrel { ..plain, rise: length }, coarsest),
+    (Barrel { ..plain, thickness: length }, coarsest),
+    (Barrel { ..plain, bay_length: length }, coarsest),
+    (Barrel { ..plain, rib_width: length }, coarsest),
+    (Barrel { ..plain, rib_depth: length }, coarsest),
+    (Barrel { ..plain, bay_count: count }, coarsest),
+    (plain, Fineness { ..coarsest, up: count }),
+    (plain, Fineness { ..coarsest, along: count }),
+    (plain, Fineness { ..coarsest, through: count }),
   ] {
     // A large one is only judged, since building it could take all the memory there is.
     if barrel.flaw(fineness) is none and barrel.most_unknowns(fineness) > 1e4 { continue }

@@ -8,6 +8,7 @@
 | test/masonry/ | The tests of the masonry as a caller sees it, by subject. Its stresses are tested in masonry.tests and stone/structure.tests. |
 | sparse/samples.tests | The matrices and graphs that tests share. |
 | stone/blocks.tests | The meshes and joints that tests share. |
+| stone/barrels.tests | The barrels and loads that tests share. |
 | plain_*.tests | Slow, plain models that the code is compared with. They look like copies of it on purpose, so don't merge them with it. |
 
 The scripts use real threads and vector instructions, which a .tests file can't.

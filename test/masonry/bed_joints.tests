@@ -1,12 +1,12 @@
 // A barrel's bed joints, as a caller sees them.
-import ../../masonry { BadBarrel, Barrel, Fineness, Structure, limestone }
+import ../../masonry { BadBarrel, Barrel, Fineness }
+import ../../stone/barrels { nave, nave_and_top }
 import ../../stone/blocks { is_near, xyz }
 
 test "a vault's springings are outside, and its crown opens" {
   set_time_limit(120s)
-  barrel = Barrel { bay_count: 2 }
-  reports =
-    Structure(barrel.mesh(), limestone).joint_reports(barrel.bed_joints(), [:own_weight], 0.6)
+  (structure, _) = nave_and_top()
+  reports = structure.joint_reports(nave.bed_joints(), [:own_weight], 0.6)
   expect reports.size == 41 and reports.all(report => report.pressure?.slips == false)
   for (springing, side) in [(reports[0], -1.0), (reports[40], 1.0)] {
     expect springing.area.is_near(4.25, 1e-12)

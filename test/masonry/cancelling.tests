@@ -1,17 +1,14 @@
 // Loads that cancel, as a caller sees them.
 import random
-import ../../masonry {
-  Barrel, Fineness, Load, Problem, Response, Stone, Structure, Vector, limestone,
-}
+import ../../masonry { Fineness, Load, Problem, Response, Stone, Structure, Vector, limestone }
+import ../../stone/barrels { coarse, nave, nave_and_top, point_near, stout }
 import ../../stone/blocks { is_near, xyz }
 
 fn carried(response: Response) -> F64 { response.reactions.sum(reaction => reaction.z) }
 
 test "huge forces that cancel don't make a falling vault stand" {
   set_time_limit(120s)
-  nave = Barrel { bay_count: 2 }
-  structure = Structure(nave.mesh(), limestone)
-  top = try structure.mesh().nearest_point(xyz(0.0, 5.3, 7.0))
+  (structure, top) = nave_and_top()
   [lost, kept] = [1e23, 1e12].map(huge => {
     [Load.own_weight] + [huge, -500_000.0, -huge].map(z => Load.force(top, xyz(0.0, 0.0, z)))
   }) else panic("there are two")
@@ -27,12 +24,10 @@ test "huge forces that cancel don't make a falling vault stand" {
   expect structure.push_limits(nave, kept, 0.6) is none
 }
 
-// It weighs about 9e6.
-const stout = Barrel { rise: 5.0, thickness: 3.0, bay_count: 1, rib_depth: 0.0 }
-const coarse = Fineness { up: 2, along: 1, through: 1 }
+const two_up = Fineness { ..coarse, up: 2 }
 
 fn force_near(place: Vector, newtons: Vector) -> Load {
-  :force(stout.mesh(coarse).nearest_point(place) else panic("it has points"), newtons)
+  :force(point_near(stout.mesh(two_up), place), newtons)
 }
 
 // The whole force that the barrel gets from its supports, at its springings' joints and from its
@@ -40,9 +35,9 @@ fn force_near(place: Vector, newtons: Vector) -> Load {
 fn forces_in(structure: Structure, loads: [Load], in_wall: Vector = Vector.zero()) -> List<Vector> {
   var supported = in_wall, received = Vector.zero()
   for reaction in structure.respond(loads).reactions { supported += reaction }
-  joints = structure.joint_reports(stout.bed_joints(coarse), loads, 2.0)
+  joints = structure.joint_reports(stout.bed_joints(two_up), loads, 2.0)
   for at in [0, joints.size - 1] { received += joints[at].force }
-  line = structure.thrust_report(stout, loads, 2.0, coarse).line else panic("it has a line")
+  line = structure.thrust_report(stout, loads, 2.0, two_up).line else panic("it has a line")
   [supported, received, line.crossings[0].force + line.crossings[joints.size - 1].force]
 }
 
@@ -67,7 +62,7 @@ test "loads that cancel change no figure, or else they're huge and are refused" 
   set_time_limit(120s)
   var rng = random.new(seed)
   scale = 1.0.ldexp(100 * (rng.below(3) - 1))
-  structure = Structure(stout.mesh(coarse), Stone { ..limestone, density: 2200.0 * scale })
+  structure = Structure(stout.mesh(two_up), Stone { ..limestone, density: 2200.0 * scale })
   least = (1e5 + 1e5 * rng.float()) * scale
   var loads = [force_near(xyz(0.0, 0.0, 8.0), xyz(0.0, 0.0, -least))].list()
   if has_weight { loads.push(:own_weight) }
@@ -85,9 +80,9 @@ test "loads that cancel change no figure, or else they're huge and are refused" 
 
   _ = structure.respond(loads) catch _ {
     expect ratio > 1e8
-    expect structure.joint_reports(stout.bed_joints(coarse), loads, 2.0) fails Problem(_)
-    expect structure.thrust_report(stout, loads, 2.0, coarse) fails Problem(_)
-    expect structure.push_limits(stout, loads, 2.0, coarse) fails Problem(_)
+    expect structure.joint_reports(stout.bed_joints(two_up), loads, 2.0) fails Problem(_)
+    expect structure.thrust_report(stout, loads, 2.0, two_up) fails Problem(_)
+    expect structure.push_limits(stout, loads, 2.0, two_up) fails Problem(_)
     return
   }
 
@@ -97,16 +92,16 @@ test "loads that cancel change no figure, or else they're huge and are refused" 
 }
 
 test "a negligible load is no reason to refuse ordinary ones that oppose each other" {
-  structure = Structure(stout.mesh(coarse), limestone)
+  structure = Structure(stout.mesh(two_up), limestone)
   top = xyz(0.0, 0.0, 8.0)
   ordinary = [Load.own_weight, force_near(top, xyz(1e5, 0.0, 1e5)), :push(xyz(-0.1, 0.0, 0.0))]
   slight = each(force_near(top, xyz(1e-13, 0.0, 0.0)), Load.push(xyz(0.1 + 0.2 - 0.3, 0.0, 0.0)))
-  expect structure.push_limits(stout, ordinary + [slight], 0.8, coarse)
-    == try structure.push_limits(stout, ordinary, 0.8, coarse)
+  expect structure.push_limits(stout, ordinary + [slight], 0.8, two_up)
+    == try structure.push_limits(stout, ordinary, 0.8, two_up)
 }
 
 test "up to a billion times the smallest load may cancel, and a push that's tried is a load" {
-  structure = Structure(stout.mesh(coarse), limestone)
+  structure = Structure(stout.mesh(two_up), limestone)
   [within, beyond] = [0.99e15, 1.01e15].map(huge => {
     [Load.own_weight]
       + [huge, -1e6, -huge].map(z => force_near(xyz(0.0, 0.0, 8.0), xyz(0.0, 0.0, z)))
@@ -117,12 +112,12 @@ test "up to a billion times the smallest load may cancel, and a push that's trie
   expect structure.respond(within + [slight]) fails Problem.lost_load(4)
 
   // With less friction, the limits are as slight as that.
-  expect structure.push_limits(stout, within, 0.5, coarse) is not none
-  expect structure.push_limits(stout, within, 0.35, coarse) fails Problem.lost_load(4)
+  expect structure.push_limits(stout, within, 0.5, two_up) is not none
+  expect structure.push_limits(stout, within, 0.35, two_up) fails Problem.lost_load(4)
 }
 
 test "loads that cancel exactly are accepted, unless that loses another" {
-  structure = Structure(stout.mesh(coarse), limestone)
+  structure = Structure(stout.mesh(two_up), limestone)
   afloat = [Load.own_weight, :push(xyz(0.0, 0.0, 1.0))]
   expect carried(structure.respond(afloat + [Load.force(7, Vector.zero())])) == 0.0
   expect structure.respond([Load.force(7, xyz(0.0, 0.0, 1e-20))] + afloat) fails Problem.lost_load(

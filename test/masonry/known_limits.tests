@@ -1,10 +1,7 @@
 // The cases that README.md gives for the limits of a line of thrust.
-import ../../masonry { Barrel, Fineness, Load, PushLimits, Structure, limestone }
+import ../../masonry { Barrel, Fineness, PushLimits, Structure, limestone }
+import ../../stone/barrels { downward, point_near, round_barrel }
 import ../../stone/blocks { xyz }
-
-fn round_barrel(thickness: F64) -> Barrel {
-  Barrel { span: 10.0, rise: 5.0, thickness, bay_count: 1, rib_depth: 0.0 }
-}
 
 // Returns the reach under its own weight, and the push that it takes each way if it stands.
 fn judged(barrel: Barrel, fineness: Fineness = Fineness {}) -> (F64, F64?) {
@@ -32,11 +29,7 @@ test "limits are too low where a friction of exactly 1 leaves nothing to spare" 
   set_time_limit(120s)
   barrel = round_barrel(4.0)
   structure = Structure(barrel.mesh(), limestone)
-  loads = [4.95, -4.95].map(x => {
-    point = structure.mesh().nearest_point(xyz(x, 2.8, 4.95)) else panic("it has points")
-    Load.force(point, xyz(0.0, 0.0, -1e6))
-  })
-
+  loads = [4.95, -4.95].map(x => downward(point_near(structure.mesh(), xyz(x, 2.8, 4.95)), 1e6))
   expect structure.push_limits(barrel, loads, 1.000000001)
     == PushLimits { right: 0.082, left: 0.082 }
   expect structure.push_limits(barrel, loads, 1.0) == PushLimits { right: 0.08, left: 0.028 }

@@ -5,6 +5,7 @@ import random { Rng }
 import ../../masonry {
   Barrel, Fineness, Joint, JointReport, Load, Mesh, Structure, Vector, limestone,
 }
+import ../../stone/barrels { coarse, round_barrel, sideways }
 import ../../stone/blocks { is_near, xyz }
 
 // The model's forces are in this unit, so that they're about 1.
@@ -86,7 +87,7 @@ fn beds_of(mesh: Mesh, joints: [Joint], elastic: [JointReport]) -> List<Bed> {
 fn compare_with_model(seed: Int) {
   var rng = random.new(seed)
   barrel = any_barrel(edit rng)
-  fineness = Fineness { up: 2 + rng.below(4), along: 1, through: 1 }
+  fineness = Fineness { ..coarse, up: 2 + rng.below(4) }
   (mesh, joints) = (barrel.mesh(fineness), barrel.bed_joints(fineness))
   (loads, friction) = (any_loads(mesh, edit rng), [0.2, 0.3, 0.4, 0.6, 1.0, 100.0][rng.below(6)])
   structure = Structure(mesh, limestone)
@@ -126,14 +127,14 @@ test "a line balances the loads, grips every joint and can't be bettered" (seed:
 test "so does one whose elastic line has a force along the nave" { compare_with_model(66) }
 
 fn bears(structure: Structure, joints: [Joint], loads: [Load], friction: F64, push: F64) -> Bool {
-  elastic = structure.joint_reports(joints, loads + [Load.push(xyz(push, 0.0, 0.0))], friction)
+  elastic = structure.joint_reports(joints, loads + [sideways(push)], friction)
   has_line(beds_of(structure.mesh(), joints, elastic), friction, 1.0)
 }
 
 test "a barrel stands under each push limit, and not under a thousandth more" (seed: u32) {
   set_time_limit(120s)
   var rng = random.new(seed)
-  (thin, fineness) = (any_barrel(edit rng), Fineness { up: 2 + rng.below(3), along: 1, through: 1 })
+  (thin, fineness) = (any_barrel(edit rng), Fineness { ..coarse, up: 2 + rng.below(3) })
   barrel = Barrel { ..thin, thickness: 3.0 * thin.thickness }
   (structure, joints) = (Structure(barrel.mesh(fineness), limestone), barrel.bed_joints(fineness))
   loads = any_loads(structure.mesh(), edit rng)
@@ -153,9 +154,8 @@ test "a barrel stands under each push limit, and not under a thousandth more" (s
 // the rest changes the reach by only a few millionths.
 test "a push limit is as exact under loads a million times the stone's weight" {
   set_time_limit(120s)
-  barrel = Barrel { rise: 5.0, thickness: 0.8, bay_count: 1, rib_depth: 0.0 }
-  fineness = Fineness { up: 4, along: 1, through: 1 }
-  (structure, joints) = (Structure(barrel.mesh(fineness), limestone), barrel.bed_joints(fineness))
+  barrel = round_barrel(0.8)
+  (structure, joints) = (Structure(barrel.mesh(coarse), limestone), barrel.bed_joints(coarse))
   var exact = 0.0
   for halvings in 1..=40 {
     trial = exact + 1.0.ldexp(-halvings)
@@ -164,7 +164,7 @@ test "a push limit is as exact under loads a million times the stone's weight" {
 
   for rest in [0.25, 0.5, 0.75] {
     loads = [Load.push(xyz(1e6 * exact - (rest + 0.0005), 0.0, -1e6))]
-    limits = try structure.push_limits(barrel, loads, 100.0, fineness)
+    limits = try structure.push_limits(barrel, loads, 100.0, coarse)
     expect limits.right == rest and limits.left == 1.0
   }
 }

@@ -4,17 +4,14 @@ import ../../masonry {
   BadBarrel, BadFriction, Barrel, Fineness, Load, LoadAlongNave, Problem, PushLimits, Structure,
   Stone, limestone,
 }
+import ../../stone/barrels {
+  coarse, downward, nave, nave_and_top, point_near, round_barrel, sideways, stout,
+}
 import ../../stone/blocks { xyz }
 
 fn each_way(push: F64) -> PushLimits { PushLimits { right: push, left: push } }
 
-fn sideways(push: F64) -> Load { :push(xyz(push, 0.0, 0.0)) }
-
-fn round_barrel(thickness: F64) -> Barrel {
-  Barrel { span: 10.0, rise: 5.0, thickness, bay_count: 1, rib_depth: 0.0 }
-}
-
-fn on_round(thickness: F64, loads: [Load], friction: F64 = 0.6) -> PushLimits? {
+fn limits_of_round(thickness: F64, loads: [Load], friction: F64 = 0.6) -> PushLimits? {
   barrel = round_barrel(thickness)
   Structure(barrel.mesh(), limestone).push_limits(barrel, loads, friction)
 }
@@ -22,62 +19,58 @@ fn on_round(thickness: F64, loads: [Load], friction: F64 = 0.6) -> PushLimits? {
 test "a thicker round barrel takes a harder push" {
   set_time_limit(120s)
   (thickness, push) = each((0.57, 0.002), (0.6, 0.023), (0.8, 0.139), (1.0, 0.236))
-  expect on_round(thickness, [:own_weight]) == each_way(push)
+  expect limits_of_round(thickness, [:own_weight]) == each_way(push)
 }
 
 test "the push is on top of one that's among the loads" {
-  expect on_round(0.8, [:own_weight, sideways(0.05)]) == PushLimits { right: 0.089, left: 0.189 }
+  expect limits_of_round(0.8, [:own_weight, sideways(0.05)])
+    == PushLimits { right: 0.089, left: 0.189 }
 }
 
 test "slipping can set the limit, and none is above 1" {
   set_time_limit(120s)
-  expect on_round(1.0, [:own_weight], 0.4) == each_way(0.083)
-  expect on_round(4.0, [:own_weight], 5.0) == each_way(1.0)
+  expect limits_of_round(1.0, [:own_weight], 0.4) == each_way(0.083)
+  expect limits_of_round(4.0, [:own_weight], 5.0) == each_way(1.0)
 }
 
 test "a ribbed barrel takes less with a load on its crown" {
   set_time_limit(120s)
-  barrel = Barrel { bay_count: 2 }
-  structure = Structure(barrel.mesh(), limestone)
-  expect structure.push_limits(barrel, [:own_weight], 0.4) == each_way(0.103)
+  (structure, top) = nave_and_top()
+  expect structure.push_limits(nave, [:own_weight], 0.4) == each_way(0.103)
 
-  top = try structure.mesh().nearest_point(xyz(0.0, 5.3, 7.0))
   for (newtons, push) in [(100_000.0, 0.08), (200_000.0, 0.036)] {
-    loads = [Load.own_weight, Load.force(top, xyz(0.0, 0.0, -newtons))]
-    expect structure.push_limits(barrel, loads, 0.6) == each_way(push)
+    loads = [Load.own_weight, downward(top, newtons)]
+    expect structure.push_limits(nave, loads, 0.6) == each_way(push)
   }
 }
 
 test "a limit isn't rounded up to a push under which the barrel falls" {
   set_time_limit(120s)
-  barrel = Barrel { bay_count: 2 }
-  structure = Structure(barrel.mesh(), limestone)
-  expect structure.thrust_report(barrel, [:own_weight, sideways(0.1046)], 0.6).stands()
-  expect not structure.thrust_report(barrel, [:own_weight, sideways(0.105)], 0.6).stands()
-  expect structure.push_limits(barrel, [:own_weight], 0.6) == each_way(0.104)
+  (structure, _) = nave_and_top()
+  expect structure.thrust_report(nave, [:own_weight, sideways(0.1046)], 0.6).stands()
+  expect not structure.thrust_report(nave, [:own_weight, sideways(0.105)], 0.6).stands()
+  expect structure.push_limits(nave, [:own_weight], 0.6) == each_way(0.104)
 }
 
 test "a barrel stands under its own limit, though its least reach is within a millionth of 1" {
   set_time_limit(120s)
-  barrel = Barrel { bay_count: 2 }
-  structure = Structure(barrel.mesh(), limestone)
-  top = try structure.mesh().nearest_point(xyz(0.0, 5.3, 7.0))
+  (structure, top) = nave_and_top()
   for (newtons, limit, more) in [(47_722.0, 0.095, 0.096), (153_741.0, 0.06, 0.061)] {
-    loads = [Load.own_weight, Load.force(top, xyz(0.0, 0.0, -newtons))]
-    expect structure.push_limits(barrel, loads, 0.6) == each_way(limit)
+    loads = [Load.own_weight, downward(top, newtons)]
+    expect structure.push_limits(nave, loads, 0.6) == each_way(limit)
     for way in [1.0, -1.0] {
-      expect structure.thrust_report(barrel, loads + [sideways(way * limit)], 0.6).stands()
-      expect not structure.thrust_report(barrel, loads + [sideways(way * more)], 0.6).stands()
+      expect structure.thrust_report(nave, loads + [sideways(way * limit)], 0.6).stands()
+      expect not structure.thrust_report(nave, loads + [sideways(way * more)], 0.6).stands()
     }
   }
 }
 
 test "a barrel that doesn't stand gets no figures, even if a push would set it right" {
   set_time_limit(120s)
-  expect on_round(0.56, [:own_weight]) is none
-  expect on_round(1.0, [:own_weight], 0.25) is none
-  expect on_round(0.8, [:own_weight, sideways(0.2)]) is none
-  expect on_round(0.8, []) is none
+  expect limits_of_round(0.56, [:own_weight]) is none
+  expect limits_of_round(1.0, [:own_weight], 0.25) is none
+  expect limits_of_round(0.8, [:own_weight, sideways(0.2)]) is none
+  expect limits_of_round(0.8, []) is none
 }
 
 test "what gets no line of thrust gets no limits, for the same reason" {
@@ -102,27 +95,23 @@ test "what gets no line of thrust gets no limits, for the same reason" {
   }
 }
 
-const coarse = Fineness { up: 4, along: 1, through: 1 }
-
-fn on_small(loads: [Load], friction: F64, stone: Stone = limestone) -> PushLimits? {
-  barrel = round_barrel(3.0)
-  Structure(barrel.mesh(coarse), stone).push_limits(barrel, loads, friction, coarse)
+fn limits_of_stout(loads: [Load], friction: F64, stone: Stone = limestone) -> PushLimits? {
+  Structure(stout.mesh(coarse), stone).push_limits(stout, loads, friction, coarse)
 }
 
 fn on_crown(newtons: F64) -> Load {
-  top = round_barrel(3.0).mesh(coarse).nearest_point(xyz(0.0, 2.8, 8.0)) else panic("it has points")
-  :force(top, xyz(0.0, 0.0, -newtons))
+  downward(point_near(stout.mesh(coarse), xyz(0.0, 2.8, 8.0)), newtons)
 }
 
 test "a heavy force on the crown's joint makes a symmetric barrel's limits differ" {
-  light = try on_small([:own_weight, on_crown(1e4)], 0.8)
-  heavy = try on_small([:own_weight, on_crown(5e6)], 0.8)
+  light = try limits_of_stout([:own_weight, on_crown(1e4)], 0.8)
+  heavy = try limits_of_stout([:own_weight, on_crown(5e6)], 0.8)
   expect light.right == light.left and heavy.right < heavy.left
 }
 
 test "a barrel that only just stands has a limit of 0, and not none" {
-  limit = (try on_small([:own_weight], 0.6)).right
-  limits = try on_small([:own_weight, sideways(limit)], 0.6)
+  limit = (try limits_of_stout([:own_weight], 0.6)).right
+  limits = try limits_of_stout([:own_weight, sideways(limit)], 0.6)
   expect "{limits.right}" == "0" and limits.left > limit
 }
 
@@ -171,18 +160,18 @@ test "however near its edge a barrel is, its limits and its thrust reports agree
 }
 
 test "no push moves stone that has no weight" {
-  expect on_small([on_crown(1e6)], 2.0, Stone { ..limestone, density: 0.0 }) == each_way(1.0)
+  expect limits_of_stout([on_crown(1e6)], 2.0, Stone { ..limestone, density: 0.0 }) == each_way(1.0)
 }
 
 test "the limits don't depend on how heavy the stone is" {
   stone = Stone { ..limestone, density: limestone.density.ldexp(each(-900, -60, 60, 900)) }
-  expect on_small([:own_weight], 0.6, stone) == try on_small([:own_weight], 0.6)
+  expect limits_of_stout([:own_weight], 0.6, stone) == try limits_of_stout([:own_weight], 0.6)
 }
 
 test "a push that overflows is refused, and isn't taken for a fall" {
   loads = [on_crown(1e6)]
-  expect on_small(loads, 2.0, Stone { ..limestone, density: 1e305 }) == each_way(0.0)
-  expect on_small(loads, 2.0, Stone { ..limestone, density: 1e306 }) fails Problem.not_finite
+  expect limits_of_stout(loads, 2.0, Stone { ..limestone, density: 1e305 }) == each_way(0.0)
+  expect limits_of_stout(loads, 2.0, Stone { ..limestone, density: 1e306 }) fails Problem.not_finite
 }
 
 fn is_any_lost(structure: Structure, loads: [Load]) -> Bool {
@@ -191,10 +180,9 @@ fn is_any_lost(structure: Structure, loads: [Load]) -> Bool {
 }
 
 fn compare_with_report(loads: [Load], friction: F64) {
-  barrel = round_barrel(3.0)
-  structure = Structure(barrel.mesh(coarse), limestone)
-  report = structure.thrust_report(barrel, loads, friction, coarse) catch refusal {
-    _ = structure.push_limits(barrel, loads, friction, coarse) catch e {
+  structure = Structure(stout.mesh(coarse), limestone)
+  report = structure.thrust_report(stout, loads, friction, coarse) catch refusal {
+    _ = structure.push_limits(stout, loads, friction, coarse) catch e {
       expect "{e}" == "{refusal}"
       return
     }
@@ -202,7 +190,7 @@ fn compare_with_report(loads: [Load], friction: F64) {
     panic("only the line was refused")
   }
 
-  limits = structure.push_limits(barrel, loads, friction, coarse) catch Problem.lost_load(_) {
+  limits = structure.push_limits(stout, loads, friction, coarse) catch Problem.lost_load(_) {
     // Some push that it may try has to be refused as a load too.
     expect report.stands() and any step in -1000..=1000 {
       is_any_lost(structure, loads + [sideways(F64(step) / 1000.0)])

@@ -1,5 +1,6 @@
 // Which fault is named when there are several, as a caller sees it.
-import ../../masonry { Barrel, Freedom, Load, Mesh, Stone, Structure, Vector, limestone }
+import ../../masonry { Freedom, Load, Mesh, Stone, Structure, Vector, limestone }
+import ../../stone/barrels { downward, nave, nave_and_top }
 import ../../stone/blocks { block, moved, xyz }
 
 // Returns the message that a call is refused with, or none if it answers.
@@ -19,8 +20,7 @@ const speck_is_lost = "load 2 would be lost in the rounding of far larger ones t
 
 test "a speck beside forces that cancel is refused, unless it's 0 or the stone has its weight" {
   set_time_limit(120s)
-  structure = Structure(Barrel { bay_count: 2 }.mesh(), limestone)
-  top = try structure.mesh().nearest_point(xyz(0.0, 5.3, 7.0))
+  (structure, top) = nave_and_top()
   expect refusal_of(() => { _ = structure.respond(wind_on(top, 1e-13)) }) == speck_is_lost
   expect structure.respond(wind_on(top, 0.0)).displacements.all(each => each == Vector.zero())
   expect structure.respond([Load.own_weight] + wind_on(top, 1e-13)).fingerprint()
@@ -29,10 +29,8 @@ test "a speck beside forces that cancel is refused, unless it's 0 or the stone h
 
 test "the friction is blamed first, then a missing point, a lost load and one along the nave" {
   set_time_limit(120s)
-  nave = Barrel { bay_count: 2 }
-  structure = Structure(nave.mesh(), limestone)
-  top = try structure.mesh().nearest_point(xyz(0.0, 5.3, 7.0))
-  all = wind_on(top, 1e-13)[..3] + [Load.force(-1, xyz(0.0, 0.0, -1.0))]
+  (structure, top) = nave_and_top()
+  all = wind_on(top, 1e-13)[..3] + [downward(-1, 1.0)]
   for (count, friction, reason) in [
     (4, -1.0, "a friction of -1 is negative or isn't finite"),
     (4, 0.6, "the mesh has no point -1"),

@@ -3,9 +3,8 @@ import ../../masonry {
   BadBarrel, BadFriction, Barrel, Fineness, Load, LoadAlongNave, Problem, Structure, ThrustReport,
   limestone,
 }
+import ../../stone/barrels { coarse, downward, nave, nave_and_top, round_barrel, sideways }
 import ../../stone/blocks { is_near, xyz }
-
-const coarse = Fineness { up: 4, along: 1, through: 1 }
 
 fn has_reach(report: ThrustReport, reach: F64, stands: Bool) -> Bool {
   report.line is some(line) and line.reach.is_near(reach, 5e-4) and report.stands() == stands
@@ -13,62 +12,68 @@ fn has_reach(report: ThrustReport, reach: F64, stands: Bool) -> Bool {
 
 test "a vault whose joints open stands all the same, until it's pushed or loaded too hard" {
   set_time_limit(120s)
-  barrel = Barrel { bay_count: 2 }
-  structure = Structure(barrel.mesh(), limestone)
-  at_rest = structure.thrust_report(barrel, [:own_weight], 0.6)
+  (structure, top) = nave_and_top()
+  at_rest = structure.thrust_report(nave, [:own_weight], 0.6)
   expect has_reach(at_rest, 0.667, true)
   crossings = try at_rest.line?.crossings
   expect crossings.size == 41 and is_near(crossings[0].force, xyz(240777.0, 0.0, 827969.0), 2.0)
 
-  top = try structure.mesh().nearest_point(xyz(0.0, 5.3, 7.0))
   for (load, reach, stands) in [
-    (Load.push(xyz(0.1, 0.0, 0.0)), 0.984, true),
-    (Load.push(xyz(-0.1, 0.0, 0.0)), 0.984, true),
-    (Load.push(xyz(0.3, 0.0, 0.0)), 1.773, false),
-    (Load.force(top, xyz(0.0, 0.0, -500_000.0)), 1.244, false),
+    (sideways(0.1), 0.984, true),
+    (sideways(-0.1), 0.984, true),
+    (sideways(0.3), 1.773, false),
+    (downward(top, 500_000.0), 1.244, false),
   ] {
-    expect has_reach(structure.thrust_report(barrel, [:own_weight, load], 0.6), reach, stands)
+    expect has_reach(structure.thrust_report(nave, [:own_weight, load], 0.6), reach, stands)
   }
 }
 
-fn on_round(thickness: F64, loads: [Load], friction: F64 = 0.6) -> ThrustReport {
-  barrel = Barrel { span: 10.0, rise: 5.0, thickness, bay_count: 1, rib_depth: 0.0 }
+fn report_on_round(thickness: F64, loads: [Load], friction: F64 = 0.6) -> ThrustReport {
+  barrel = round_barrel(thickness)
   fineness = Fineness { ..coarse, up: 20 }
   Structure(barrel.mesh(fineness), limestone).thrust_report(barrel, loads, friction, fineness)
 }
 
 test "a round barrel needs enough thickness" {
-  expect has_reach(on_round(0.57, [:own_weight]), 0.994, true)
-  expect has_reach(on_round(0.56, [:own_weight]), 1.011, false)
+  expect has_reach(report_on_round(0.57, [:own_weight]), 0.994, true)
+  expect has_reach(report_on_round(0.56, [:own_weight]), 1.011, false)
 }
 
 test "a round barrel needs enough friction, and a load" {
-  expect has_reach(on_round(0.6, [:own_weight]), 0.947, true)
-  expect has_reach(on_round(0.6, [:own_weight], 0.35), 1.343, false)
-  for report in [on_round(0.6, [:own_weight], 0.25), on_round(0.6, [])] {
+  expect has_reach(report_on_round(0.6, [:own_weight]), 0.947, true)
+  expect has_reach(report_on_round(0.6, [:own_weight], 0.35), 1.343, false)
+  for report in [report_on_round(0.6, [:own_weight], 0.25), report_on_round(0.6, [])] {
     expect report.line is none and not report.stands()
   }
 }
 
-fn on_small(loads: [Load], friction: F64 = 0.6) -> ThrustReport {
+fn report_on_pointed(loads: [Load], friction: F64 = 0.6) -> ThrustReport {
   barrel = Barrel { bay_count: 1 }
   Structure(barrel.mesh(coarse), limestone).thrust_report(barrel, loads, friction, coarse)
 }
 
 test "a load along the nave is refused, even if it's slight or another cancels it" {
-  expect on_round(0.6, [:own_weight, :push(xyz(0.0, 0.1, 0.0))]) fails LoadAlongNave { index: 1 }
-  slight = xyz(0.0, 1e-300, 1.0)
-  expect on_small([:own_weight, :force(1, slight), :force(1, slight * -1.0)]) fails LoadAlongNave {
+  expect report_on_round(0.6, [:own_weight, :push(xyz(0.0, 0.1, 0.0))]) fails LoadAlongNave {
     index: 1,
   }
+
+  slight = xyz(0.0, 1e-300, 1.0)
+  expect report_on_pointed([
+    :own_weight,
+    :force(1, slight),
+    :force(1, slight * -1.0),
+  ]) fails LoadAlongNave { index: 1 }
 }
 
 test "bad friction and bad loads get no line" {
-  expect on_small([:own_weight], each(-0.1, F64.nan(), F64.infinity())) fails BadFriction { .. }
-  expect on_small([:force(-1, xyz(0.0, 0.0, 0.0))]) fails Problem.no_such_point(-1)
-  expect on_small([:push(xyz(0.0, F64.nan(), 0.0))]) fails Problem.not_finite
-  expect on_small([:force(1, xyz(0.0, 0.0, -1e308))]) fails Problem.not_finite
-  expect on_small([:force(1, xyz(0.0, 0.0, -1e-300))]) fails Problem.underflow
+  expect report_on_pointed([:own_weight], each(-0.1, F64.nan(), F64.infinity())) fails BadFriction {
+    ..,
+  }
+
+  expect report_on_pointed([:force(-1, xyz(0.0, 0.0, 0.0))]) fails Problem.no_such_point(-1)
+  expect report_on_pointed([:push(xyz(0.0, F64.nan(), 0.0))]) fails Problem.not_finite
+  expect report_on_pointed([:force(1, xyz(0.0, 0.0, -1e308))]) fails Problem.not_finite
+  expect report_on_pointed([:force(1, xyz(0.0, 0.0, -1e-300))]) fails Problem.underflow
 }
 
 test "a structure isn't judged as a barrel that it wasn't made from" {
@@ -87,8 +92,8 @@ test "a structure isn't judged as a barrel that it wasn't made from" {
 
 test "a force on a springing goes into the wall, and changes no bit of the line" {
   point = try Barrel { bay_count: 1 }.mesh(coarse).nearest_point(xyz(each(-5.0, 5.0), 0.0, 0.0))
-  expect on_small([:own_weight, :force(point, xyz(1e9, 0.0, 1e9))]).fingerprint()
-    == on_small([:own_weight]).fingerprint()
+  expect report_on_pointed([:own_weight, :force(point, xyz(1e9, 0.0, 1e9))]).fingerprint()
+    == report_on_pointed([:own_weight]).fingerprint()
 }
 
 // Each of these is a power of two.
@@ -126,7 +131,7 @@ test "any forces and friction are refused, or get no line, or one that grips" (
   set_time_limit(120s)
   var loads = forces.map(((point, x, z)) => Load.force(point, xyz(x, 0.0, z)))
   if has_weight { loads.push(:own_weight) }
-  report = on_small(loads, friction.abs()) catch _ { return }
+  report = report_on_pointed(loads, friction.abs()) catch _ { return }
   for crossing in report.line?.crossings else [] {
     expect crossing.centre.is_finite() and crossing.pressing > 0.0
     expect crossing.shear <= friction.abs() * crossing.pressing
