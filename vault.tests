@@ -55,13 +55,9 @@ fn is_solved(matrix: Matrix, solution: [F64], loads: [F64]) -> Bool {
 }
 
 fn compare_with_dense(points: u8, links: u8, is_tripled: Bool) {
-  matrix = if is_tripled {
-    size = Int(points % 40)
-    samples.springs(3 * size, samples.in_threes(size, samples.random_links(size, links, points)))
-  } else {
-    samples.springs(points % 160, samples.random_links(points % 160, 2 * Int(links), points))
-  }
-
+  size = Int(if is_tripled { points % 40 } else { points % 160 })
+  link_count = if is_tripled { Int(links) } else { 2 * Int(links) }
+  matrix = samples.springs_between(size, samples.random_links(size, link_count, points), is_tripled)
   loads = random_loads(matrix.size(), links)
   solution = Factor(matrix).solve(loads)
   expect is_solved(matrix, solution, loads)

@@ -1,12 +1,11 @@
 import random
-import ./graph as graphs
 import ./plain_dissection
 import ./samples
 import ./tree { Tree }
 
 test "every vertex is ordered once" (size: u8, link_count: u8) {
   links = samples.random_links(size, 2 * Int(link_count), size)
-  (graph, _) = graphs.of_pattern(samples.springs(size, links).layout())
+  (graph, _) = samples.spring_graph(size, links)
   expect order(graph).sorted() == List.filled_by(graph.size(), vertex => vertex)
 }
 
@@ -27,15 +26,13 @@ fn by_straight_cuts(width: Int, left: Int, right: Int, top: Int, bottom: Int) ->
 }
 
 test "a grid has less fill than straight cuts would give it" {
-  (graph, members) =
-    graphs.of_pattern(samples.springs(63 * 63, samples.grid_links(63, 63)).layout())
+  (graph, members) = samples.spring_graph(63 * 63, samples.grid_links(63, 63))
   expect Tree(graph, members, order(graph)).entry_count()
     < Tree(graph, members, by_straight_cuts(63, 0, 63, 0, 63)).entry_count()
 }
 
 test "a star's hub goes last" {
-  (graph, _) =
-    graphs.of_pattern(samples.springs(300, List.filled_by(300, leaf => (leaf, 0))).layout())
+  (graph, _) = samples.spring_graph(300, List.filled_by(300, leaf => (leaf, 0)))
   expect order(graph).last() == 0
 }
 
@@ -45,7 +42,7 @@ fn hub_links(hub_count: Int, size: Int) -> List<(Int, Int)> {
 }
 
 fn fill_of(size: Int, links: [(Int, Int)]) -> Int {
-  (graph, members) = graphs.of_pattern(samples.springs(size, links).layout())
+  (graph, members) = samples.spring_graph(size, links)
   Tree(graph, members, order(graph)).entry_count()
 }
 
@@ -109,8 +106,8 @@ test "any tree has a few entries for each unknown, even with some more links" {
   expect fill_of(size, links + more) <= 8 * size
 }
 
-fn has_plain_order(size: Int, links: [(Int, Int)]) -> Bool {
-  (graph, _) = graphs.of_pattern(samples.springs(size, links).layout())
+fn has_plain_order(size: Int, links: [(Int, Int)], is_tripled: Bool = false) -> Bool {
+  (graph, _) = samples.spring_graph(size, links, is_tripled)
   order(graph) == plain_dissection.order(graph)
 }
 
@@ -118,11 +115,7 @@ test "the order is the plain method's" (width: u8, depth: u8, extra: u8, is_trip
   (across, along) = (1 + Int(width % 24), 1 + Int(depth % 24))
   size = across * along + extra % 4 * 50
   links = samples.grid_links(across, along) + samples.random_links(size, extra, width)
-  expect if is_tripled {
-    has_plain_order(3 * size, samples.in_threes(size, links))
-  } else {
-    has_plain_order(size, links)
-  }
+  expect has_plain_order(size, links, is_tripled)
 }
 
 test "so is that of a block that's large enough for batches" {

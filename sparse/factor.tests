@@ -95,12 +95,7 @@ test "a solution has the plain method's bits, however it's shared out" (
 ) {
   size = Int(points % 60)
   links = samples.random_links(size, link_count, grain)
-  matrix = if grain % 2 == 0 {
-    samples.springs(3 * size, samples.in_threes(size, links))
-  } else {
-    samples.springs(size, links)
-  }
-
+  matrix = samples.springs_between(size, links, is_tripled: grain % 2 == 0)
   expect has_plain_bits(matrix, grain)
 }
 

@@ -1,10 +1,9 @@
-import ./graph as graphs
 import ./samples
 
 test "each vertex has the least degree when its turn comes" (points: u8, link_count: u8) {
   size = Int(points % 100)
   links = samples.random_links(size, link_count, points)
-  (graph, _) = graphs.of_pattern(samples.springs(size, links).layout())
+  (graph, _) = samples.spring_graph(size, links)
   var linked = List.filled_by(graph.size(), vertex => {
     Set.of(graph.edges_of(vertex).map(edge => Int(edge.to)))
   })

@@ -1,5 +1,7 @@
-// Matrices for the tests.
+// Matrices and graphs for the tests.
 import random
+import ./graph as graphs { Graph }
+import ./lists { Lists }
 import ./matrix { Matrix, MatrixBuilder }
 
 // Unknowns that are joined by springs of random stiffness. Each is tied to the ground by one whose
@@ -16,6 +18,24 @@ pub fn springs(size: Int, links: [(Int, Int)], ground: F64 = 0.01) -> Matrix {
   }
 
   builder.finish()
+}
+
+// The same between points, which have three unknowns each if they're tripled, and otherwise one.
+pub fn springs_between(point_count: Int, links: [(Int, Int)], is_tripled: Bool) -> Matrix {
+  if is_tripled {
+    springs(3 * point_count, in_threes(point_count, links))
+  } else {
+    springs(point_count, links)
+  }
+}
+
+// Returns the graph of `springs_between`, and the unknowns of each of its vertices.
+pub fn spring_graph(
+  point_count: Int,
+  links: [(Int, Int)],
+  is_tripled: Bool = false,
+) -> (Graph, Lists<u32>) {
+  graphs.of_pattern(springs_between(point_count, links, is_tripled).layout())
 }
 
 pub fn random_links(size: Int, count: Int, seed: Int) -> List<(Int, Int)> {
@@ -52,7 +72,7 @@ pub fn long_rows(size: Int, count: Int, length: Int, seed: Int = 1) -> List<(Int
 }
 
 // Gives each point three unknowns, which are linked to each other and to all of its neighbours'.
-pub fn in_threes(size: Int, links: [(Int, Int)]) -> List<(Int, Int)> {
+fn in_threes(size: Int, links: [(Int, Int)]) -> List<(Int, Int)> {
   (List.filled_by(size, point => (point, point)) + links).flat_map(
     ((a, b)) => List.filled_by(9, k => (3 * a + k / 3, 3 * b + k % 3))
   )

@@ -1,9 +1,8 @@
 import random
-import ./graph as graphs
 import ./samples
 
 fn cut_of(size: Int, links: [(Int, Int)], seed: Int = 0) -> (Graph, Cut) {
-  (graph, _) = graphs.of_pattern(samples.springs(size, links).layout())
+  (graph, _) = samples.spring_graph(size, links)
   var rng = random.new(seed)
   cut = find(graph, edit rng) else panic("it's connected")
   (graph, cut)

@@ -27,12 +27,7 @@ fn count_below_diagonal(filled: [List<Bool>]) -> Int {
 test "the fronts hold all the fill of any order" (points: u8, link_count: u8, is_tripled: Bool) {
   size = Int(points % 24)
   links = samples.random_links(size, link_count % 64, link_count)
-  matrix = if is_tripled {
-    samples.springs(3 * size, samples.in_threes(size, links))
-  } else {
-    samples.springs(size, links)
-  }
-
+  matrix = samples.springs_between(size, links, is_tripled)
   (graph, members) = graphs.of_pattern(matrix.layout())
   var order = List.filled_by(graph.size(), vertex => vertex), rng = random.new(points)
   rng.shuffle(edit order)
@@ -66,7 +61,7 @@ test "the fronts hold all the fill of any order" (points: u8, link_count: u8, is
 }
 
 test "a chain is merged into fronts of one strip" {
-  (graph, members) = graphs.of_pattern(samples.springs(24, samples.grid_links(24, 1)).layout())
+  (graph, members) = samples.spring_graph(24, samples.grid_links(24, 1))
   tree = Tree(graph, members, List.filled_by(24, vertex => vertex))
   expect tree.nodes.map(node => node.pivot_count) == [8, 8, 8]
   expect tree.nodes.map(node => tree.border(node).list()) == [[8], [16], []]
@@ -76,13 +71,7 @@ test "a chain is merged into fronts of one strip" {
 test "the tree is the one that the plain builder makes" (points: u8, link_count: u8, seed: u8) {
   size = Int(points)
   links = samples.random_links(size, 2 * Int(link_count), seed)
-  matrix = if seed % 2 == 0 {
-    samples.springs(3 * size, samples.in_threes(size, links))
-  } else {
-    samples.springs(size, links)
-  }
-
-  (graph, members) = graphs.of_pattern(matrix.layout())
+  (graph, members) = samples.spring_graph(size, links, is_tripled: seed % 2 == 0)
   var order = List.filled_by(graph.size(), vertex => vertex), rng = random.new(seed)
   if seed % 3 == 0 { order = dissection.order(graph) } else { rng.shuffle(edit order) }
   (tree, plain) = (Tree(graph, members, order), plain_tree.Tree(graph, members, order))

@@ -28,6 +28,7 @@ pub fn block(width: Int, depth: Int, height: Int) -> Mesh {
   }
 }
 
+// Four unit cubes, one on another.
 pub fn pier() -> Mesh { block(1, 1, 4) }
 
 pub fn points_where(mesh: Mesh, is_wanted: fn(Vector) -> Bool) -> List<Int> {

@@ -1,34 +1,23 @@
 import random
 import ../vault { MatrixBuilder }
+import ./blocks { block, moved, xyz }
 import ./brick { point_count }
 import ./mesh { gather }
 import ./plain_brick
 import ./stress { Stress, limestone }
 
 // A pier of 0.4 by 0.4 metres, whose base is held on the given axes. Each course is one brick.
-fn pier(courses: Int, axes: [Axis], course_height: F64 = 1.0) -> Mesh {
-  Mesh {
-    points: List.filled_by(9 * (2 * courses + 1), at => {
-      Vector {
-        x: 0.2 * F64(at % 3),
-        y: 0.2 * F64(at / 3 % 3),
-        z: 0.5 * course_height * F64(at / 9),
-      }
-    }),
-    bricks: List.filled_by(courses, level => {
-      var points = [0; point_count]
-      for at in 0..point_count { points[at] = 18 * level + at }
-      points
-    }),
-    held: axes.flat_map(axis => List.filled_by(9, point => Freedom { point, axis })),
-  }
+fn slim_pier(courses: Int, axes: [Axis], course_height: F64 = 1.0) -> Mesh {
+  var mesh = moved(block(1, 1, courses), at => xyz(0.4 * at.x, 0.4 * at.y, course_height * at.z))
+  mesh.held.retain(freedom => axes.has(freedom.axis))
+  mesh
 }
 
 const without_narrowing = Stone { ..limestone, poissons_ratio: 0.0 }
 const unit_weight = 2200.0 * 9.80665
 
 test "each course of a pier carries the stone above it" {
-  mesh = pier(3, Axis.all)
+  mesh = slim_pier(3, Axis.all)
   response = Structure(mesh, without_narrowing).respond([:own_weight])
   for point, place in mesh.points {
     expected = Stress { ..Stress.zero(), zz: -unit_weight * (3.0 - place.z) }
@@ -41,7 +30,7 @@ test "each course of a pier carries the stone above it" {
 }
 
 test "a pier that's pushed sideways bends as a cantilever does" {
-  mesh = pier(40, Axis.all, course_height: 0.25)
+  mesh = slim_pier(40, Axis.all, course_height: 0.25)
   response = Structure(mesh, without_narrowing).respond([:push(Vector { x: 0.1, y: 0.0, z: 0.0 })])
   per_metre = 0.1 * unit_weight * 0.16
   inertia = 0.16 * 0.16 / 12.0
@@ -54,7 +43,7 @@ test "a pier that's pushed sideways bends as a cantilever does" {
 }
 
 test "the supports balance any force, and its moment" (at: u8, x: i8, y: i8, z: i8) {
-  mesh = pier(2, Axis.all)
+  mesh = slim_pier(2, Axis.all)
   point = Int(at % 45)
   force = Vector { x: F64(x), y: F64(y), z: F64(z) }
   response = Structure(mesh, limestone).respond([:force(point, force)])
@@ -70,7 +59,7 @@ test "the supports balance any force, and its moment" (at: u8, x: i8, y: i8, z: 
 
 // This doesn't use the package's own stiffness, masses or gravity.
 test "on any supports, the reactions balance the loads, and act only where it's held" (seed: u8) {
-  var mesh = pier(2, Axis.all), rng = random.new(seed)
+  var mesh = slim_pier(2, Axis.all), rng = random.new(seed)
   for _ in 0..seed % 60 {
     mesh.held.push(Freedom { point: rng.below(45), axis: Axis.all[rng.below(3)] })
   }
@@ -101,7 +90,7 @@ test "on any supports, the reactions balance the loads, and act only where it's 
 }
 
 test "loads that act together add up" {
-  structure = Structure(pier(2, Axis.all), limestone)
+  structure = Structure(slim_pier(2, Axis.all), limestone)
   force = Load.force(40, Vector { x: 300.0, y: 0.0, z: 0.0 })
   together = structure.respond([force, :own_weight]).stresses[0]
   apart = structure.respond([force]).stresses[0] + structure.respond([:own_weight]).stresses[0]
@@ -109,17 +98,17 @@ test "loads that act together add up" {
 }
 
 test "a pier that can slide is refused, and the direction is named" {
-  expect Structure(pier(2, [:x, :z]), limestone) fails :unstable(Freedom { axis: :y, .. })
+  expect Structure(slim_pier(2, [:x, :z]), limestone) fails :unstable(Freedom { axis: :y, .. })
 }
 
 test "a point that belongs to no brick is named" {
-  var mesh = pier(1, Axis.all)
+  var mesh = slim_pier(1, Axis.all)
   mesh.points.push(Vector.zero())
   expect Structure(mesh, limestone) fails :unstable(Freedom { point: 27, .. })
 }
 
 test "a point that's held on some axes is blamed on the first that's free" (is_held: [Bool; 3]) {
-  var mesh = pier(1, Axis.all)
+  var mesh = slim_pier(1, Axis.all)
   mesh.points.push(Vector.zero())
   for axis in Axis.all {
     if is_held[Int(axis)] { mesh.held.push(Freedom { point: 27, axis }) }
@@ -134,7 +123,7 @@ test "a point that's held on some axes is blamed on the first that's free" (is_h
 }
 
 test "a pier on rails is blamed on the axis that they leave free" {
-  var mesh = pier(1, [])
+  var mesh = slim_pier(1, [])
   free = each(Axis.all)
   mesh.held = Axis.all
     .filter(axis => axis != free)
@@ -144,14 +133,16 @@ test "a pier on rails is blamed on the axis that they leave free" {
 }
 
 test "a bad mesh or stone is refused" {
-  var missing = pier(2, Axis.all), folded = pier(2, Axis.all), unheld = pier(2, Axis.all)
+  var missing = slim_pier(2, Axis.all)
+  var folded = slim_pier(2, Axis.all)
+  var unheld = slim_pier(2, Axis.all)
   missing.bricks[1][4] = 45
   folded.points[40].z = 0.0
   unheld.held.push(Freedom { point: -1, axis: :x })
   expect Structure(missing, limestone) fails :no_such_point(45)
   expect Structure(folded, limestone) fails :distorted_brick(1)
   expect Structure(unheld, limestone) fails :no_such_point(-1)
-  mesh = pier(1, Axis.all)
+  mesh = slim_pier(1, Axis.all)
   expect Structure(mesh, Stone { ..limestone, density: -1.0 }) fails :impossible_stone
   expect Structure(mesh, Stone {
     ..limestone,
@@ -161,13 +152,13 @@ test "a bad mesh or stone is refused" {
 }
 
 test "a brick that's listed twice is refused, since it would halve its stress" {
-  var mesh = pier(2, Axis.all)
+  var mesh = slim_pier(2, Axis.all)
   mesh.bricks.push(mesh.bricks[0])
   expect Structure(mesh, limestone) fails :overlapping_bricks(0, 2)
 }
 
 test "a bad load is refused, even on a support" {
-  structure = Structure(pier(1, Axis.all), limestone)
+  structure = Structure(slim_pier(1, Axis.all), limestone)
   expect structure.respond([:force(27, Vector.zero())]) fails :no_such_point(27)
   expect structure.respond([
     :force(each(0, 26), Vector { x: F64.nan(), y: 0.0, z: 0.0 }),
@@ -176,15 +167,11 @@ test "a bad load is refused, even on a support" {
 }
 
 test "a force that moves nothing measurably is refused, since no support would carry it" {
-  structure = Structure(pier(1, Axis.all), Stone { ..limestone, youngs_modulus: 1e300 })
+  structure = Structure(slim_pier(1, Axis.all), Stone { ..limestone, youngs_modulus: 1e300 })
   expect structure.respond([:force(26, Vector { x: 1e-30, y: 0.0, z: 0.0 })]) fails :underflow
 }
 
-fn scaled_pier(scale: F64) -> Mesh {
-  var mesh = pier(1, Axis.all)
-  for edit point in mesh.points { point = point * scale }
-  mesh
-}
+fn scaled_pier(scale: F64) -> Mesh { moved(slim_pier(1, Axis.all), point => point * scale) }
 
 fn stress_at_base(scale: F64, stone: Stone, load: Load) -> F64 {
   Structure(scaled_pier(scale), stone).respond([load]).stresses[0].zz
@@ -293,7 +280,7 @@ fn plain_assembly(mesh: Mesh, stone: Stone) -> (Matrix, List<Anchor>, List<Int?>
 
 // A pier whose points are moved a little, renumbered, and held here and there on single axes.
 fn odd_pier(seed: Int) -> Mesh {
-  var mesh = pier(2, Axis.all), rng = random.new(seed)
+  var mesh = slim_pier(2, Axis.all), rng = random.new(seed)
   var numbers = List.filled_by(mesh.points.size, point => point)
   rng.shuffle(edit numbers)
   for point, place in copy mesh.points {
@@ -341,7 +328,7 @@ test "the stiffness and the reactions have the bits of a plain assembly's" (seed
 }
 
 test "a mesh that's held everywhere, or has no points, has nothing to solve" {
-  var mesh = pier(1, [])
+  var mesh = slim_pier(1, [])
   mesh.held = Axis.all.flat_map(axis => List.filled_by(27, point => Freedom { point, axis }))
   reactions = Structure(mesh, limestone).respond([:own_weight]).reactions
   expect reactions.sum(reaction => reaction.z).is_near(0.16 * unit_weight, 1e-9)
@@ -384,7 +371,7 @@ test "a damaged mesh is refused, or its supports carry the load" (
   odd_stone: Stone?,
   odd_loads: List<Load>,
 ) {
-  var mesh = pier(2, Axis.all)
+  var mesh = slim_pier(2, Axis.all)
   for how in damages[..count % 4] { damage(edit mesh, how) }
   structure = Structure(mesh, odd_stone else limestone) catch _ { return }
   _ = structure.respond(odd_loads) catch _ { none }

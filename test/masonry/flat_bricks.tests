@@ -5,7 +5,7 @@ import ../../stone/blocks { block, moved, turned, xyz }
 import ../../stone/brick { Brick, point_count }
 
 // A pier that's 3 high. In plan its corners are (0, 0), (width, 0), (0, depth) and (x, y).
-fn pier(width: F64, depth: F64, x: F64, y: F64, across: Int = 1, up: Int = 1) -> Mesh {
+fn skewed_pier(width: F64, depth: F64, x: F64, y: F64, across: Int = 1, up: Int = 1) -> Mesh {
   moved(block(across, across, up), place => {
     (u, v) = (place.x / F64(across), place.y / F64(across))
     xyz(
@@ -25,7 +25,7 @@ test "a triangular pier has a flat corner, and is refused however its sides roun
   for across in 5..=30 {
     for along in 5..=30 {
       (width, depth) = (F64(across) / 10.0, F64(along) / 10.0)
-      mesh = pier(width, depth, width / 2.0, depth / 2.0)
+      mesh = skewed_pier(width, depth, width / 2.0, depth / 2.0)
       expect Structure(mesh, limestone) fails Problem.distorted_brick(0)
     }
   }
@@ -33,19 +33,21 @@ test "a triangular pier has a flat corner, and is refused however its sides roun
 
 test "so is one that's cut into smaller bricks" {
   across = each(2, 3)
-  expect Structure(pier(1.6, 1.2, 0.8, 0.6, across, 3), limestone) fails Problem.distorted_brick(at)
-    and at == across * across - 1
+  expect Structure(
+    skewed_pier(1.6, 1.2, 0.8, 0.6, across, 3),
+    limestone,
+  ) fails Problem.distorted_brick(at) and at == across * across - 1
 }
 
 test "a corner that's nearly flat is refused, at any size or place" {
   corner = each(0.400001, 0.4001)
-  for mesh in resized_and_moved(pier(0.8, 0.8, corner, corner)) {
+  for mesh in resized_and_moved(skewed_pier(0.8, 0.8, corner, corner)) {
     expect Structure(mesh, limestone) fails Problem.distorted_brick(0)
   }
 }
 
 test "one that's a centimetre off flat is accepted" {
-  mesh = pier(0.8, 0.8, 0.41, 0.41)
+  mesh = skewed_pier(0.8, 0.8, 0.41, 0.41)
   for other in resized_and_moved(mesh) { expect Structure(other, limestone) succeeds }
   stresses = Structure(mesh, limestone).respond([:own_weight]).stresses
   principal = stresses.flat_map(stress => stress.principal())
