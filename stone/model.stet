@@ -30,7 +30,9 @@ pub spec fn is_free(mesh: Mesh, point: Int, axis: Int) -> Bool {
   every freedom in mesh.held { freedom.point != point or Int(freedom.axis) != axis }
 }
 
-// Returns the model, and the tree to factor its stiffness by.
+// Returns the model, and the tree to factor its stiffness by. It refuses the stone first, then the
+// bricks' points, shapes and overlaps, then the other points and the supports, and then figures
+// that are out of range.
 pub fn prepare(take mesh: Mesh, stone: Stone) -> (Model, Tree) fails Problem {
   claim if succeeds { is_whole(mesh) and identical(result.0.mesh, mesh) }
   claim if succeeds { are_middles_unshared(mesh) }
