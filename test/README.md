@@ -19,6 +19,7 @@ The scripts use real threads and vector instructions, which a .tests file can't.
 | arithmetic.sh | Floats only meet `+`, `-`, `*`, `/` and `sqrt`. | |
 | fill.sh | The large systems in fill/main.stet have little fill. | |
 | races.stet | Racing threads change no solution, and blame the same pivot. | |
+| readme.sh | The examples in README.md print what it shows. | README.md |
 | reports.stet | The default nave's joints, lines and push limits keep their bits. | reports.txt |
 | reports.sh | Optimized, reports.stet has the same bits with and without AVX-512, and is quick. | reports.txt |
 | study.sh | src/study keeps its bits. | study.txt |
