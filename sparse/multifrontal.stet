@@ -38,6 +38,8 @@ pub fn factor_fronts(
   job = Job { matrix, tree: lower.tree, starts: lower.starts, diagonals, pivot_tolerance, grain }
 
   _ = job.factor_forest(edit lower.lanes, 0, lower.tree.roots, 0)
+
+  // The roots' subtrees are all of the nodes, so no pivot has been left out.
   prove job.have_passed(lower.lanes, 0, 0, lower.tree.nodes.size)
   lower
 }
